@@ -1,0 +1,11 @@
+// The kinds of character that the rest of the package tells apart.
+import unicode
+
+// Combining marks count, since scripts such as Thai and Devanagari write their vowels with them.
+pub fn is_letter(c: Char) -> Bool {
+  unicode.is_letter(c) or unicode.category(c) is :nonspacing_mark | :spacing_mark
+}
+
+// Returns the same character for every case of a letter. Unicode's case folding won't do, since it
+// keeps the Turkish ı apart from its own capital.
+pub fn caseless(c: Char) -> Char { unicode.lower_char(unicode.upper_char(c)) }

@@ -1,0 +1,76 @@
+// Which characters are on which key.
+import ./characters { caseless, is_letter }
+
+// The caller's own number for a key, such as the digit on it or a remote control's code.
+pub type KeyCode = Int
+
+// A key's characters, in the order that tapping goes through them.
+pub type Cycle = List<Char> where it.size > 0
+
+pub type LayoutError = empty_key(KeyCode) | repeated_key(KeyCode) | repeated_character(Char)
+
+LayoutError is Shown {
+  fn text(self) -> Text {
+    match self {
+      :empty_key(key) => "key {key} has no characters"
+      :repeated_key(key) => "key {key} is listed twice"
+      :repeated_character(c) => "'{c}' is assigned twice"
+    }
+  }
+}
+
+pub type Layout {
+  cycles: Map<KeyCode, Cycle>,
+  // The key of each caseless character, but only for the keys that have letters.
+  letter_keys: Map<Char, KeyCode>,
+}
+
+// Takes each key's code and its characters, as in `[(2, "abc"), (3, "def")]`.
+pub fn Layout.new(keys: [(KeyCode, Str)]) -> Layout fails LayoutError {
+  var layout = Layout { cycles: Map(), letter_keys: Map() }, owners = Map<Char, KeyCode>()
+  for (key, characters) in keys {
+    if layout.cycles.has(key) { fail :repeated_key(key) }
+    cycle = Cycle.of(characters.char_list()) else fail :empty_key(key)
+    has_letters = cycle.any(is_letter)
+    for at, c in cycle {
+      // A letter on two keys would give a word two sets of keys, even if their cases differed.
+      is_on_another_key = owners.put(caseless(c), key) is some(owner) and owner != key
+      if is_on_another_key or cycle[..at].has(c) { fail :repeated_character(c) }
+      if has_letters { layout.letter_keys[caseless(c)] = key }
+    }
+
+    layout.cycles[key] = cycle
+  }
+
+  layout
+}
+
+// A telephone's keys, with punctuation on 1 and the space on 0.
+pub fn Layout.phone() -> Layout {
+  Layout.new([
+    (1, ".,?!'-1"),
+    (2, "abc2"),
+    (3, "def3"),
+    (4, "ghi4"),
+    (5, "jkl5"),
+    (6, "mno6"),
+    (7, "pqrs7"),
+    (8, "tuv8"),
+    (9, "wxyz9"),
+    (0, " 0"),
+  ]) catch _ {
+    panic("the phone's layout is valid")
+  }
+}
+
+// Returns none if the layout has no such key.
+pub fn Layout.characters(self, key: KeyCode) -> read Cycle? { @cycles.get(key) }
+
+// Returns the key that predicts a character in either case, or none if no key with letters has it.
+pub fn Layout.letter_key(self, c: Char) -> KeyCode? { try @letter_keys.get(caseless(c)) }
+
+// Returns the presses that predict a word. A character that isn't on a key with letters takes no
+// press, so on a phone "don't" is 3668.
+pub fn Layout.keys_of(self, word: Str) -> List<KeyCode> {
+  word.char_list().filter_map(c => @letter_key(c))
+}

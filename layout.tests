@@ -1,0 +1,32 @@
+test "a word takes one press for each letter, whatever its case" {
+  phone = Layout.phone()
+  expect phone.keys_of("hello") == [4, 3, 5, 5, 6]
+  expect phone.keys_of("HeLLo") == [4, 3, 5, 5, 6]
+  expect phone.keys_of("mp3") == [6, 7, 3]
+}
+
+test "what isn't on a key with letters takes no press" {
+  phone = Layout.phone()
+  expect phone.keys_of("don't") == [3, 6, 6, 8]
+  expect phone.keys_of("AT&T") == [2, 8, 8]
+  expect phone.keys_of("pump1") == [7, 8, 6, 7]
+}
+
+test "keys can have any codes, and any alphabet" {
+  layout = Layout.new([(-7, "αβσς"), (4000, "ЖЯ"), (3, "iı")])
+  expect layout.keys_of("Σαςжİı") == [-7, -7, -7, 4000, 3, 3]
+  expect layout.characters(4000) is some(cycle) and cycle == ['Ж', 'Я']
+  expect layout.characters(5) is none
+}
+
+test "a key may have both cases of a letter" {
+  expect Layout.new([(1, "abAB")]).keys_of("aB") == [1, 1]
+}
+
+test "a layout that's unclear is refused" {
+  expect Layout.new([(1, "")]) fails :empty_key(1)
+  expect Layout.new([(1, "a"), (1, "b")]) fails :repeated_key(1)
+  expect Layout.new([(1, "aba")]) fails :repeated_character('a')
+  expect Layout.new([(1, "ab"), (2, "cB")]) fails :repeated_character('B')
+  expect Layout.new([(1, "."), (2, "a.")]) fails :repeated_character('.')
+}
