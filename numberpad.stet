@@ -2,6 +2,7 @@
 
 pub module
 
+import ./dictionary
 import ./layout
 
 pub type Cycle = layout.Cycle
@@ -9,3 +10,5 @@ pub type Cycle = layout.Cycle
 pub type KeyCode = layout.KeyCode
 pub type Layout = layout.Layout
 pub type LayoutError = layout.LayoutError
+pub type Dictionary = dictionary.Dictionary
+pub type WordError = dictionary.WordError

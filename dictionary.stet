@@ -1,0 +1,82 @@
+// The words that can be predicted, filed under their keys.
+import sorted { SortedMap }
+import ./characters { is_letter }
+import ./layout { KeyCode, Layout }
+
+pub type WordError = no_letters(Text) | has_space(Text) | no_key(word: Text, letter: Char)
+
+WordError is Shown {
+  fn text(self) -> Text {
+    match self {
+      :no_letters(word) => "\"{word}\" has no letters"
+      :has_space(word) => "\"{word}\" has a space in it"
+      :no_key(word, letter) => "\"{word}\" has '{letter}', which isn't on any key"
+    }
+  }
+}
+
+data Entry { word: Text, weight: Int }
+
+pub type Dictionary {
+  pub readonly layout: Layout,
+  // The words that share their keys, heaviest first. The map is sorted so that the words that
+  // begin with the same keys are neighbors.
+  groups: SortedMap<List<KeyCode>, List<Entry>>,
+}
+
+// Takes each word and its weight, such as how often it's used. Heavier words are offered first.
+pub fn Dictionary.new(take layout: Layout, words: [(Str, Int)] = []) -> Dictionary fails WordError {
+  var dictionary = Dictionary { layout, groups: SortedMap.new() }
+  for (word, weight) in words { dictionary.add(word, weight) }
+  dictionary
+}
+
+// Adds a word after any that are as heavy. A word that's added twice keeps the greater weight.
+pub fn Dictionary.add(edit self, word: Str, weight: Int) fails WordError {
+  if refusal(@layout, word) is some(reason) { fail reason }
+  add_by_weight(edit @groups.get_or_insert(@layout.keys_of(word), []), Entry { word, weight })
+}
+
+// Returns the words that have exactly these keys, heaviest first.
+pub fn Dictionary.matches(self, keys: [KeyCode]) -> List<Text> {
+  group = @groups.get(keys) else return []
+  group.map(entry => entry.word)
+}
+
+// Returns the heaviest word whose keys begin with these.
+pub fn Dictionary.completion(self, keys: [KeyCode]) -> Text? {
+  var best: read Entry? = none
+  for (group_keys, group) in @groups.iter().at_least(keys).pairs() {
+    if group_keys.first_items(keys.size) != keys { break }
+    heaviest = group.first() else panic("a group is made for its first word")
+    if best is some(entry) and entry.weight >= heaviest.weight { continue }
+    best = heaviest
+  }
+
+  best?.word
+}
+
+fn refusal(layout: Layout, word: Str) -> WordError? {
+  letters = word.char_list().filter(is_letter)
+  if letters.is_empty() { return :no_letters(word) }
+
+  // This is usually a line of a word list that wasn't split, and would be typed into the text.
+  if word.char_list().any(c => c.is_space()) { return :has_space(word) }
+
+  // Without its press, the letter would make the word match the wrong keys.
+  if letters.first_where(c => layout.letter_key(c) is none) is some(letter) {
+    return :no_key(word, letter)
+  }
+
+  none
+}
+
+fn add_by_weight(edit group: List<Entry>, take added: Entry) {
+  if group.find_where(entry => entry.word == added.word) is some(known) {
+    if group[known].weight >= added.weight { return }
+    group.remove(known)
+  }
+
+  at = group.find_where(entry => entry.weight < added.weight) else group.size
+  group.insert(at, added)
+}
