@@ -1,14 +1,123 @@
 // Text entry on a few keys, by repeated tapping or by prediction from a word list.
+//
+// The package reads no clock. Each time is a Duration since any start that the caller likes, such
+// as when the device was switched on.
 
 pub module
 
 import ./dictionary
 import ./layout
-
-pub type Cycle = layout.Cycle
+import ./tap { Tap }
 
 pub type KeyCode = layout.KeyCode
+pub type Cycle = layout.Cycle
 pub type Layout = layout.Layout
 pub type LayoutError = layout.LayoutError
 pub type Dictionary = dictionary.Dictionary
 pub type WordError = dictionary.WordError
+
+pub type Button =
+  | key(KeyCode)  // One of the layout's keys.
+  | accept        // Commits what's provisional.
+  | backspace     // Takes back what's provisional, or else deletes the last character.
+
+pub type Timeout = Duration where it > 0s
+
+pub data Options {
+  // How long after its last tap a character is committed.
+  timeout: Timeout = 1s,
+}
+
+pub data NoSuchKey { key: KeyCode }
+
+NoSuchKey is Shown {
+  fn text(self) -> Text { "the layout has no key {@key}" }
+}
+
+// What has been entered but not yet committed.
+type Pending = nothing | tap(Tap)
+
+// One text field, with its cursor at the end.
+pub type Editor {
+  pub readonly dictionary: Dictionary,
+  options: Options,
+  text: Text = "",
+  pending: Pending = :nothing,
+}
+
+pub fn Editor.new(take dictionary: Dictionary, options: Options = Options {}) -> Editor {
+  Editor { dictionary, options }
+}
+
+pub fn Editor.committed(self) -> Text { @text }
+
+// Returns the character that would be committed now, to be shown after the committed text.
+pub fn Editor.provisional(self) -> Text {
+  match @pending {
+    :nothing => ""
+    :tap(tap) => "{tap.character()}"
+  }
+}
+
+// Returns all that the user can cycle through, in order, including the provisional one.
+pub fn Editor.alternatives(self) -> List<Text> {
+  match @pending {
+    :nothing => []
+    :tap(tap) => tap.cycle.map(c => "{c}")
+  }
+}
+
+// Returns when to call `tick`, or none if nothing is waiting for a timeout.
+pub fn Editor.deadline(self) -> Duration? {
+  if @pending is :tap(tap) { tap.deadline } else { none }
+}
+
+// Commits a tapped character whose time is up. `press` does this too, so ticks only keep the
+// display up to date.
+pub fn Editor.tick(edit self, now: Duration) {
+  if @deadline() is some(deadline) and now >= deadline { @commit() }
+}
+
+// Handles a press. One that fails changes nothing.
+pub fn Editor.press(edit self, button: Button, now: Duration) fails NoSuchKey {
+  if button is :key(key) and @dictionary.layout.characters(key) is none { fail NoSuchKey { key } }
+  @tick(now)
+  match button {
+    :key(key) => @press_key(key, now)
+    :accept => @commit()
+    :backspace => @backspace()
+  }
+}
+
+// Commits what's provisional, and returns the whole text. The editor is then empty.
+pub fn Editor.finish(edit self) -> Text {
+  @commit()
+  replace(edit @text, "")
+}
+
+fn Editor.press_key(edit self, key: KeyCode, now: Duration) {
+  deadline = now + @options.timeout
+  if edit @pending is :tap(tap) and tap.key == key {
+    tap.repeat(deadline)
+    return
+  }
+
+  @commit()
+  cycle = @dictionary.layout.characters(key) else panic("press has checked the key")
+  @pending = :tap(Tap.new(key, cycle, deadline))
+
+  // With nothing to cycle through, a second tap has to be a second character.
+  if cycle.size == 1 { @commit() }
+}
+
+fn Editor.backspace(edit self) {
+  match @pending {
+    :nothing => _ = @text.pop()
+    :tap(_) => @pending = :nothing
+  }
+}
+
+fn Editor.commit(edit self) {
+  @text.add(@provisional())
+  @pending = :nothing
+}

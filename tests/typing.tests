@@ -1,0 +1,26 @@
+// Helpers that let a test write its presses as text.
+import numberpad { Button, Editor }
+
+pub type Typist { pub editor: Editor, now: Duration = 0s }
+
+pub fn Typist.new(take editor: Editor) -> Typist { Typist { editor } }
+
+// Makes the presses 100 ms apart, and returns the screen, with what's provisional in brackets. A
+// digit is a key, `_` waits for two seconds, and spaces are only there for the reader.
+pub fn Typist.enter(edit self, presses: Str) -> Text {
+  for symbol in presses.replace(" ", "").chars {
+    @now += if symbol == '_' { 2s } else { 100ms }
+    if symbol == '_' { @editor.tick(@now) } else { @editor.press(button_for(symbol), @now) }
+  }
+
+  provisional = @editor.provisional()
+  @editor.committed() + if provisional.is_empty() { "" } else { "[{provisional}]" }
+}
+
+fn button_for(symbol: Char) -> Button {
+  match symbol {
+    '=' => :accept
+    '<' => :backspace
+    else => :key(symbol.to_digit(10) else panic("no button is written as {symbol}"))
+  }
+}
