@@ -66,6 +66,12 @@ pub fn Layout.phone() -> Layout {
 // Returns none if the layout has no such key.
 pub fn Layout.characters(self, key: KeyCode) -> read Cycle? { @cycles.get(key) }
 
+// Returns none for a key that has no letters, such as the space or the punctuation.
+pub fn Layout.first_letter(self, key: KeyCode) -> Char? {
+  cycle = try @cycles.get(key)
+  try cycle.first_where(is_letter)
+}
+
 // Returns the key that predicts a character in either case, or none if no key with letters has it.
 pub fn Layout.letter_key(self, c: Char) -> KeyCode? { try @letter_keys.get(caseless(c)) }
 

@@ -7,6 +7,7 @@ pub module
 
 import ./dictionary
 import ./layout
+import ./prediction { Prediction }
 import ./tap { Tap }
 
 pub type KeyCode = layout.KeyCode
@@ -18,12 +19,20 @@ pub type WordError = dictionary.WordError
 
 pub type Button =
   | key(KeyCode)  // One of the layout's keys.
+  | next          // Shows the next word that matches. After a tap, it commits the character.
+  | previous      // The same, in the other direction.
   | accept        // Commits what's provisional.
-  | backspace     // Takes back what's provisional, or else deletes the last character.
+  | backspace     // Takes back a provisional letter, or else deletes the last character.
+  | switch_mode   // Commits what's provisional, and changes between prediction and tapping.
+
+// A key without letters is tapped in any mode.
+pub type Mode = predictive | tapping
 
 pub type Timeout = Duration where it > 0s
 
 pub data Options {
+  // The mode to start in.
+  mode: Mode = :predictive,
   // How long after its last tap a character is committed.
   timeout: Timeout = 1s,
 }
@@ -35,35 +44,39 @@ NoSuchKey is Shown {
 }
 
 // What has been entered but not yet committed.
-type Pending = nothing | tap(Tap)
+type Pending = nothing | tap(Tap) | word(Prediction)
 
 // One text field, with its cursor at the end.
 pub type Editor {
   pub readonly dictionary: Dictionary,
+  pub readonly mode: Mode,
   options: Options,
   text: Text = "",
   pending: Pending = :nothing,
 }
 
 pub fn Editor.new(take dictionary: Dictionary, options: Options = Options {}) -> Editor {
-  Editor { dictionary, options }
+  Editor { dictionary, mode: options.mode, options }
 }
 
 pub fn Editor.committed(self) -> Text { @text }
 
-// Returns the character that would be committed now, to be shown after the committed text.
+// Returns the word or character that would be committed now, to be shown after the committed text.
 pub fn Editor.provisional(self) -> Text {
   match @pending {
     :nothing => ""
     :tap(tap) => "{tap.character()}"
+    :word(prediction) => prediction.word()
   }
 }
 
-// Returns all that the user can cycle through, in order, including the provisional one.
+// Returns all that the user can cycle through, in order, including the provisional one. If
+// something is provisional and this is empty, no word matches the keys.
 pub fn Editor.alternatives(self) -> List<Text> {
   match @pending {
     :nothing => []
     :tap(tap) => tap.cycle.map(c => "{c}")
+    :word(prediction) => prediction.alternatives()
   }
 }
 
@@ -84,8 +97,14 @@ pub fn Editor.press(edit self, button: Button, now: Duration) fails NoSuchKey {
   @tick(now)
   match button {
     :key(key) => @press_key(key, now)
+    :next => if edit @pending is :word(prediction) { prediction.next() } else { @commit() }
+    :previous => if edit @pending is :word(prediction) { prediction.previous() } else { @commit() }
     :accept => @commit()
     :backspace => @backspace()
+    :switch_mode => {
+      @commit()
+      @mode = if @mode is :predictive { :tapping } else { :predictive }
+    }
   }
 }
 
@@ -102,7 +121,17 @@ fn Editor.press_key(edit self, key: KeyCode, now: Duration) {
     return
   }
 
+  has_letters = @dictionary.layout.first_letter(key) is not none
+  if has_letters and @pending is :word(prediction) {
+    @predict(prediction.keys + [key])
+    return
+  }
+
   @commit()
+  if has_letters and @mode is :predictive { @predict([key]) } else { @start_tap(key, deadline) }
+}
+
+fn Editor.start_tap(edit self, key: KeyCode, deadline: Duration) {
   cycle = @dictionary.layout.characters(key) else panic("press has checked the key")
   @pending = :tap(Tap.new(key, cycle, deadline))
 
@@ -110,10 +139,17 @@ fn Editor.press_key(edit self, key: KeyCode, now: Duration) {
   if cycle.size == 1 { @commit() }
 }
 
+fn Editor.predict(edit self, take keys: List<KeyCode>) {
+  @pending = :word(Prediction.new(@dictionary, keys))
+}
+
 fn Editor.backspace(edit self) {
   match @pending {
     :nothing => _ = @text.pop()
-    :tap(_) => @pending = :nothing
+    :word(prediction) if prediction.keys.size > 1 => {
+      @predict(prediction.keys[..prediction.keys.size - 1])
+    }
+    :word(_) | :tap(_) => @pending = :nothing
   }
 }
 

@@ -2,7 +2,7 @@ import numberpad { Dictionary, Editor, Layout, NoSuchKey, Options }
 import ./typing { Typist }
 
 fn editor(take layout: Layout = Layout.phone()) -> Editor {
-  Editor.new(Dictionary.new(layout), Options { timeout: 800ms })
+  Editor.new(Dictionary.new(layout), Options { mode: :tapping, timeout: 800ms })
 }
 
 fn screen(presses: Str) -> Text {
@@ -16,10 +16,11 @@ test "taps go through a key's characters, and round again" {
   expect typist.editor.alternatives() == ["a", "b", "c", "2"]
 }
 
-test "a different key, a pause or accept commits the letter" {
+test "a different key, a pause or a button commits the letter" {
   expect screen("44 33") == "h[e]"
   expect screen("44 33 555_555 666_") == "hello"
   expect screen("22= 2") == "b[a]"
+  expect screen("22+ 2") == "b[a]"
 }
 
 test "the timeout runs from the last tap, and ends exactly at its deadline" {

@@ -19,6 +19,9 @@ pub fn Typist.enter(edit self, presses: Str) -> Text {
 
 fn button_for(symbol: Char) -> Button {
   match symbol {
+    '+' => :next
+    '-' => :previous
+    'm' => :switch_mode
     '=' => :accept
     '<' => :backspace
     else => :key(symbol.to_digit(10) else panic("no button is written as {symbol}"))

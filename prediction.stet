@@ -1,0 +1,78 @@
+// A word that's being entered with one press for each letter.
+import ./dictionary { Dictionary }
+import ./layout { KeyCode, Layout }
+
+// The words that match the keys, and the one that the user has cycled to.
+pub type Choice { pub readonly words: List<Text>, pub readonly chosen: Size }
+  where chosen < words.size
+
+// With no match, the user still sees a letter for each press.
+pub type Proposal = choice(Choice) | stand_in(Text)
+
+pub type Prediction { pub readonly keys: List<KeyCode>, pub readonly proposal: Proposal }
+
+// Each key has to be one that has letters.
+pub fn Prediction.new(dictionary: Dictionary, take keys: List<KeyCode>) -> Prediction {
+  words = dictionary.matches(keys)
+  proposal: Proposal = if words.is_empty() {
+    :stand_in(stand_in(dictionary, keys))
+  } else {
+    :choice(Choice { words, chosen: 0 })
+  }
+
+  Prediction { keys, proposal }
+}
+
+pub fn Prediction.word(self) -> Text {
+  match @proposal {
+    :choice(choice) => choice.words[choice.chosen]
+    :stand_in(letters) => letters
+  }
+}
+
+pub fn Prediction.alternatives(self) -> List<Text> {
+  match @proposal {
+    :choice(choice) => choice.words
+    :stand_in(_) => []
+  }
+}
+
+pub fn Prediction.next(edit self) {
+  if edit @proposal is :choice(choice) { choice.chosen = (choice.chosen + 1) % choice.words.size }
+}
+
+pub fn Prediction.previous(edit self) {
+  if edit @proposal is :choice(choice) {
+    choice.chosen = (choice.chosen - 1).floor_mod(choice.words.size)
+  }
+}
+
+// Follows the likeliest longer word for as many keys as any word fits, and then takes the first
+// letter of each key.
+fn stand_in(dictionary: Dictionary, keys: [KeyCode]) -> Text {
+  var letters = "", covered = 0
+  for count in reverse 1..=keys.size {
+    word = dictionary.completion(keys[..count]) else continue
+    letters = start_of(dictionary.layout, word, count)
+    covered = count
+    break
+  }
+
+  for key in keys[covered..] {
+    letters.push_char(dictionary.layout.first_letter(key) else panic("key {key} has no letters"))
+  }
+
+  letters
+}
+
+// Returns as much of a word as its first presses enter.
+fn start_of(layout: Layout, word: Str, presses: Int) -> Text {
+  var start = "", left = presses
+  for c in word.chars {
+    if left == 0 { break }
+    start.push_char(c)
+    if layout.letter_key(c) is not none { left -= 1 }
+  }
+
+  start
+}

@@ -1,0 +1,73 @@
+import numberpad { Dictionary, Editor, Layout, Options }
+import ./typing { Typist }
+
+fn typist() -> Typist {
+  dictionary = Dictionary.new(Layout.phone(), [
+    ("good", 9),
+    ("home", 7),
+    ("gone", 5),
+    ("go", 8),
+    ("in", 9),
+    ("computer", 4),
+    ("cool", 2),
+    ("don't", 3),
+    ("o'clock", 1),
+  ])
+
+  Typist.new(Editor.new(dictionary, Options {}))
+}
+
+fn screen(presses: Str) -> Text {
+  var user = typist()
+  user.enter(presses)
+}
+
+test "one press for each letter proposes the heaviest match" {
+  var user = typist()
+  expect user.enter("4663") == "[good]"
+  expect user.editor.alternatives() == ["good", "home", "gone"]
+  expect screen("3668") == "[don't]"
+}
+
+test "cycling goes round the matches in both directions" {
+  var user = typist()
+  _ = user.enter("4663")
+  for word in ["home", "gone", "good", "home"] { expect user.enter("+") == "[{word}]" }
+  for word in ["good", "gone", "home"] { expect user.enter("-") == "[{word}]" }
+}
+
+test "a word has no timeout" { expect screen("46_63_") == "[good]" }
+
+test "a key without letters commits the word, and is tapped" {
+  expect screen("46+ 0 4663+ 1111") == "go home[!]"
+  expect screen("46+ 11 0 46") == "go, [in]"
+}
+
+test "accept commits a word, so that another can follow it" {
+  expect screen("4663+= 4663") == "home[good]"
+}
+
+test "an unfinished word shows the start of the likeliest longer one" {
+  var user = typist()
+  expect user.enter("2667") == "[comp]"
+  expect user.editor.alternatives().is_empty()
+  expect user.enter("+-") == "[comp]"
+  expect screen("625") == "[o'cl]"
+}
+
+test "presses that fit no word aren't lost" {
+  expect screen("2667 99") == "[compww]"
+  expect screen("97 0_") == "wp "
+}
+
+test "backspace takes back one press at a time" {
+  var user = typist()
+  expect user.enter("46= 46639") == "in[goodw]"
+  for expected in ["in[good]", "in[goo]", "in[in]", "in[i]", "in", "i"] {
+    expect user.enter("<") == expected
+  }
+}
+
+test "switching the mode commits what's provisional" {
+  expect screen("4663+ m 7777 m 0 46") == "homes [in]"
+}
