@@ -6,6 +6,8 @@ pub fn is_letter(c: Char) -> Bool {
   unicode.is_letter(c) or unicode.category(c) is :nonspacing_mark | :spacing_mark
 }
 
+pub fn is_letter_or_digit(c: Char) -> Bool { is_letter(c) or unicode.is_digit(c) }
+
 // Returns the same character for every case of a letter. Unicode's case folding won't do, since it
 // keeps the Turkish ı apart from its own capital.
 pub fn caseless(c: Char) -> Char { unicode.lower_char(unicode.upper_char(c)) }

@@ -5,6 +5,8 @@
 
 pub module
 
+import unicode
+import ./capitals { starts_sentence }
 import ./dictionary
 import ./layout
 import ./prediction { Prediction }
@@ -23,6 +25,7 @@ pub type Button =
   | previous      // The same, in the other direction.
   | accept        // Commits what's provisional.
   | backspace     // Takes back a provisional letter, or else deletes the last character.
+  | shift         // Gives or refuses a capital to the predicted word, or else to what comes next.
   | switch_mode   // Commits what's provisional, and changes between prediction and tapping.
 
 // A key without letters is tapped in any mode.
@@ -35,6 +38,8 @@ pub data Options {
   mode: Mode = :predictive,
   // How long after its last tap a character is committed.
   timeout: Timeout = 1s,
+  // Whether a sentence begins with a capital, with no need for shift.
+  automatic_capitals: Bool = true,
 }
 
 pub data NoSuchKey { key: KeyCode }
@@ -53,6 +58,7 @@ pub type Editor {
   options: Options,
   text: Text = "",
   pending: Pending = :nothing,
+  is_shifted: Bool = false,
 }
 
 pub fn Editor.new(take dictionary: Dictionary, options: Options = Options {}) -> Editor {
@@ -65,7 +71,7 @@ pub fn Editor.committed(self) -> Text { @text }
 pub fn Editor.provisional(self) -> Text {
   match @pending {
     :nothing => ""
-    :tap(tap) => "{tap.character()}"
+    :tap(tap) => "{@in_case(tap.character())}"
     :word(prediction) => prediction.word()
   }
 }
@@ -75,9 +81,15 @@ pub fn Editor.provisional(self) -> Text {
 pub fn Editor.alternatives(self) -> List<Text> {
   match @pending {
     :nothing => []
-    :tap(tap) => tap.cycle.map(c => "{c}")
+    :tap(tap) => tap.cycle.map(c => "{@in_case(c)}")
     :word(prediction) => prediction.alternatives()
   }
+}
+
+// Says whether what's provisional gets a capital, or with nothing provisional, what comes next.
+pub fn Editor.is_capital(self) -> Bool {
+  is_automatic = @options.automatic_capitals and starts_sentence(@text)
+  is_automatic != @is_shifted
 }
 
 // Returns when to call `tick`, or none if nothing is waiting for a timeout.
@@ -101,6 +113,7 @@ pub fn Editor.press(edit self, button: Button, now: Duration) fails NoSuchKey {
     :previous => if edit @pending is :word(prediction) { prediction.previous() } else { @commit() }
     :accept => @commit()
     :backspace => @backspace()
+    :shift => @shift()
     :switch_mode => {
       @commit()
       @mode = if @mode is :predictive { :tapping } else { :predictive }
@@ -111,6 +124,7 @@ pub fn Editor.press(edit self, button: Button, now: Duration) fails NoSuchKey {
 // Commits what's provisional, and returns the whole text. The editor is then empty.
 pub fn Editor.finish(edit self) -> Text {
   @commit()
+  @is_shifted = false
   replace(edit @text, "")
 }
 
@@ -140,7 +154,7 @@ fn Editor.start_tap(edit self, key: KeyCode, deadline: Duration) {
 }
 
 fn Editor.predict(edit self, take keys: List<KeyCode>) {
-  @pending = :word(Prediction.new(@dictionary, keys))
+  @pending = :word(Prediction.new(@dictionary, keys, @is_capital()))
 }
 
 fn Editor.backspace(edit self) {
@@ -153,7 +167,20 @@ fn Editor.backspace(edit self) {
   }
 }
 
+fn Editor.shift(edit self) {
+  if @pending is :tap(_) { @commit() }
+  @is_shifted = not @is_shifted
+  is_capital = @is_capital()
+  if edit @pending is :word(prediction) { prediction.set_capital(@dictionary, is_capital) }
+}
+
+fn Editor.in_case(self, c: Char) -> Char {
+  if @is_capital() { unicode.title_char(c) } else { c }
+}
+
 fn Editor.commit(edit self) {
+  if @pending is :nothing { return }
   @text.add(@provisional())
   @pending = :nothing
+  @is_shifted = false
 }

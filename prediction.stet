@@ -1,4 +1,5 @@
 // A word that's being entered with one press for each letter.
+import ./capitals { capitalized }
 import ./dictionary { Dictionary }
 import ./layout { KeyCode, Layout }
 
@@ -12,10 +13,17 @@ pub type Proposal = choice(Choice) | stand_in(Text)
 pub type Prediction { pub readonly keys: List<KeyCode>, pub readonly proposal: Proposal }
 
 // Each key has to be one that has letters.
-pub fn Prediction.new(dictionary: Dictionary, take keys: List<KeyCode>) -> Prediction {
-  words = dictionary.matches(keys)
+pub fn Prediction.new(
+  dictionary: Dictionary,
+  take keys: List<KeyCode>,
+  is_capital: Bool,
+) -> Prediction {
+  // With a capital, "polish" and "Polish" look the same, and cycling mustn't show that twice.
+  var words = List<Text>()
+  for word in dictionary.matches(keys) { words.push_unique(in_case(word, is_capital)) }
+
   proposal: Proposal = if words.is_empty() {
-    :stand_in(stand_in(dictionary, keys))
+    :stand_in(in_case(stand_in(dictionary, keys), is_capital))
   } else {
     :choice(Choice { words, chosen: 0 })
   }
@@ -45,6 +53,20 @@ pub fn Prediction.previous(edit self) {
   if edit @proposal is :choice(choice) {
     choice.chosen = (choice.chosen - 1).floor_mod(choice.words.size)
   }
+}
+
+// Proposes the words again with or without a capital, and stays on the one that was chosen.
+pub fn Prediction.set_capital(edit self, dictionary: Dictionary, is_capital: Bool) {
+  wanted = capitalized(@word())
+  self = Prediction.new(dictionary, @keys, is_capital)
+  if edit @proposal is :choice(choice) {
+    found = choice.words.find_where(word => capitalized(word) == wanted)
+    choice.chosen = found else panic("the same words match in either case")
+  }
+}
+
+fn in_case(word: Str, is_capital: Bool) -> Text {
+  if is_capital { capitalized(word) } else { word }
 }
 
 // Follows the likeliest longer word for as many keys as any word fits, and then takes the first

@@ -14,7 +14,7 @@ fn typist() -> Typist {
     ("o'clock", 1),
   ])
 
-  Typist.new(Editor.new(dictionary, Options {}))
+  Typist.new(Editor.new(dictionary, Options { automatic_capitals: false }))
 }
 
 fn screen(presses: Str) -> Text {

@@ -2,7 +2,8 @@ import numberpad { Dictionary, Editor, Layout, NoSuchKey, Options }
 import ./typing { Typist }
 
 fn editor(take layout: Layout = Layout.phone()) -> Editor {
-  Editor.new(Dictionary.new(layout), Options { mode: :tapping, timeout: 800ms })
+  options = Options { mode: :tapping, timeout: 800ms, automatic_capitals: false }
+  Editor.new(Dictionary.new(layout), options)
 }
 
 fn screen(presses: Str) -> Text {

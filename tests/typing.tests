@@ -22,6 +22,7 @@ fn button_for(symbol: Char) -> Button {
     '+' => :next
     '-' => :previous
     'm' => :switch_mode
+    '^' => :shift
     '=' => :accept
     '<' => :backspace
     else => :key(symbol.to_digit(10) else panic("no button is written as {symbol}"))
