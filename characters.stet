@@ -8,6 +8,9 @@ pub fn is_letter(c: Char) -> Bool {
 
 pub fn is_letter_or_digit(c: Char) -> Bool { is_letter(c) or unicode.is_digit(c) }
 
+// These can be inside a word, as in "don't" and "e-mail".
+pub fn is_joiner(c: Char) -> Bool { c is '\'' | '’' | '-' }
+
 // Returns the same character for every case of a letter. Unicode's case folding won't do, since it
 // keeps the Turkish ı apart from its own capital.
 pub fn caseless(c: Char) -> Char { unicode.lower_char(unicode.upper_char(c)) }

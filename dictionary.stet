@@ -15,6 +15,9 @@ WordError is Shown {
   }
 }
 
+// A learned word goes last, so that a typo never displaces a word of the list.
+const learned_weight = Int.min_value()
+
 data Entry { word: Text, weight: Int }
 
 pub type Dictionary {
@@ -22,6 +25,8 @@ pub type Dictionary {
   // The words that share their keys, heaviest first. The map is sorted so that the words that
   // begin with the same keys are neighbors.
   groups: SortedMap<List<KeyCode>, List<Entry>>,
+  // The words that `learn` has added, oldest first. To keep them, save these and learn them again.
+  pub readonly learned: List<Text> = [],
 }
 
 // Takes each word and its weight, such as how often it's used. Heavier words are offered first.
@@ -35,6 +40,13 @@ pub fn Dictionary.new(take layout: Layout, words: [(Str, Int)] = []) -> Dictiona
 pub fn Dictionary.add(edit self, word: Str, weight: Int) fails WordError {
   if refusal(@layout, word) is some(reason) { fail reason }
   add_by_weight(edit @groups.get_or_insert(@layout.keys_of(word), []), Entry { word, weight })
+}
+
+// Adds a word after all the others that have its keys, unless it's already known.
+pub fn Dictionary.learn(edit self, word: Str) fails WordError {
+  if @matches(@layout.keys_of(word)).any(known => known == word) { return }
+  @add(word, learned_weight)
+  @learned.push(word)
 }
 
 // Returns the words that have exactly these keys, heaviest first.

@@ -34,3 +34,11 @@ test "the completion is the heaviest word that begins with the keys" {
   expect dictionary.completion([2, 6, 6, 5]) == "cool"
   expect dictionary.completion([2, 7]) is none
 }
+
+test "a learned word goes last, and is recorded only if it's new" {
+  var dictionary = on_phone([("cat", -5)])
+  for word in ["bat", "cat", "act", "bat"] { dictionary.learn(word) }
+  expect dictionary.learn("café") fails :no_key("café", 'é')
+  expect dictionary.matches([2, 2, 8]) == ["cat", "bat", "act"]
+  expect dictionary.learned == ["bat", "act"]
+}

@@ -8,6 +8,7 @@ pub module
 import unicode
 import ./capitals { starts_sentence }
 import ./dictionary
+import ./draft { Draft }
 import ./layout
 import ./prediction { Prediction }
 import ./tap { Tap }
@@ -23,13 +24,15 @@ pub type Button =
   | key(KeyCode)  // One of the layout's keys.
   | next          // Shows the next word that matches. After a tap, it commits the character.
   | previous      // The same, in the other direction.
-  | accept        // Commits what's provisional.
+  | accept        // Commits what's provisional, and ends the word.
   | backspace     // Takes back a provisional letter, or else deletes the last character.
   | shift         // Gives or refuses a capital to the predicted word, or else to what comes next.
+  | spell         // Drops the predicted word, so that it can be tapped instead.
   | switch_mode   // Commits what's provisional, and changes between prediction and tapping.
 
-// A key without letters is tapped in any mode.
-pub type Mode = predictive | tapping
+// A key without letters is tapped in any mode. Spelling is tapping until the word ends, and then
+// turns back into prediction.
+pub type Mode = predictive | tapping | spelling
 
 pub type Timeout = Duration where it > 0s
 
@@ -40,6 +43,8 @@ pub data Options {
   timeout: Timeout = 1s,
   // Whether a sentence begins with a capital, with no need for shift.
   automatic_capitals: Bool = true,
+  // Turn this off for a password, or it would be learned and offered like any other word.
+  learns_words: Bool = true,
 }
 
 pub data NoSuchKey { key: KeyCode }
@@ -56,7 +61,7 @@ pub type Editor {
   pub readonly dictionary: Dictionary,
   pub readonly mode: Mode,
   options: Options,
-  text: Text = "",
+  draft: Draft = Draft.new(),
   pending: Pending = :nothing,
   is_shifted: Bool = false,
 }
@@ -65,7 +70,7 @@ pub fn Editor.new(take dictionary: Dictionary, options: Options = Options {}) ->
   Editor { dictionary, mode: options.mode, options }
 }
 
-pub fn Editor.committed(self) -> Text { @text }
+pub fn Editor.committed(self) -> Text { @draft.text }
 
 // Returns the word or character that would be committed now, to be shown after the committed text.
 pub fn Editor.provisional(self) -> Text {
@@ -88,7 +93,7 @@ pub fn Editor.alternatives(self) -> List<Text> {
 
 // Says whether what's provisional gets a capital, or with nothing provisional, what comes next.
 pub fn Editor.is_capital(self) -> Bool {
-  is_automatic = @options.automatic_capitals and starts_sentence(@text)
+  is_automatic = @options.automatic_capitals and starts_sentence(@draft.text)
   is_automatic != @is_shifted
 }
 
@@ -111,21 +116,20 @@ pub fn Editor.press(edit self, button: Button, now: Duration) fails NoSuchKey {
     :key(key) => @press_key(key, now)
     :next => if edit @pending is :word(prediction) { prediction.next() } else { @commit() }
     :previous => if edit @pending is :word(prediction) { prediction.previous() } else { @commit() }
-    :accept => @commit()
+    :accept => @accept()
     :backspace => @backspace()
     :shift => @shift()
-    :switch_mode => {
-      @commit()
-      @mode = if @mode is :predictive { :tapping } else { :predictive }
-    }
+    :spell => @spell()
+    :switch_mode => @switch_mode()
   }
 }
 
-// Commits what's provisional, and returns the whole text. The editor is then empty.
+// Accepts what's provisional, and returns the whole text. The editor is then empty, and keeps the
+// words that it has learned.
 pub fn Editor.finish(edit self) -> Text {
-  @commit()
+  @accept()
   @is_shifted = false
-  replace(edit @text, "")
+  replace(edit @draft, Draft.new()).text
 }
 
 fn Editor.press_key(edit self, key: KeyCode, now: Duration) {
@@ -159,7 +163,7 @@ fn Editor.predict(edit self, take keys: List<KeyCode>) {
 
 fn Editor.backspace(edit self) {
   match @pending {
-    :nothing => _ = @text.pop()
+    :nothing => @draft.delete_last()
     :word(prediction) if prediction.keys.size > 1 => {
       @predict(prediction.keys[..prediction.keys.size - 1])
     }
@@ -178,9 +182,45 @@ fn Editor.in_case(self, c: Char) -> Char {
   if @is_capital() { unicode.title_char(c) } else { c }
 }
 
+fn Editor.accept(edit self) {
+  @commit()
+  @end_word()
+  @draft.break_word()
+}
+
+fn Editor.spell(edit self) {
+  if @pending is :word(_) { @pending = :nothing } else { @commit() }
+  if @mode is :predictive {
+    @mode = :spelling
+    @draft.break_word()
+  }
+}
+
+fn Editor.switch_mode(edit self) {
+  mode: Mode = if @mode is :predictive { :tapping } else { :predictive }
+  @commit()
+  @end_word()
+  @mode = mode
+}
+
 fn Editor.commit(edit self) {
-  if @pending is :nothing { return }
-  @text.add(@provisional())
-  @pending = :nothing
+  match replace(edit @pending, :nothing) {
+    :nothing => return
+    :word(prediction) => @draft.add_predicted(prediction.word())
+    :tap(tap) => {
+      shown = @in_case(tap.character())
+      if not @draft.is_continued_by(shown) { @end_word() }
+      @draft.add_tapped(shown, if @is_shifted { shown } else { tap.character() })
+    }
+  }
+
   @is_shifted = false
+}
+
+fn Editor.end_word(edit self) {
+  if @options.learns_words and @draft.spelled_word() is some(word) {
+    @dictionary.learn(word) catch e { panic("a word from the keys can be predicted, but {e}") }
+  }
+
+  if @mode is :spelling { @mode = :predictive }
 }

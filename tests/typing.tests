@@ -23,6 +23,7 @@ fn button_for(symbol: Char) -> Button {
     '-' => :previous
     'm' => :switch_mode
     '^' => :shift
+    's' => :spell
     '=' => :accept
     '<' => :backspace
     else => :key(symbol.to_digit(10) else panic("no button is written as {symbol}"))

@@ -1,0 +1,69 @@
+import numberpad { Dictionary, Editor, Layout, Options }
+import ./typing { Typist }
+
+fn typist(options: Options = Options {}) -> Typist {
+  Typist.new(Editor.new(Dictionary.new(Layout.phone(), [("good", 9), ("in", 9)]), options))
+}
+
+// Returns the words that are learned from these presses, starting in tapping mode.
+fn learned(presses: Str) -> List<Text> {
+  var user = typist(Options { mode: :tapping })
+  _ = user.enter(presses)
+  user.editor.dictionary.learned
+}
+
+test "a word is spelled once, and predicted from then on" {
+  var user = typist()
+  expect user.enter("4663 s") == ""
+  expect user.editor.mode == :spelling
+  expect user.enter("44 666_666 333 0 4663") == "Hoof [good]"
+  expect user.editor.mode == :predictive
+  expect user.editor.alternatives() == ["good", "hoof"]
+  _ = user.editor.finish()
+  expect user.enter("4663+") == "[Hoof]"
+}
+
+test "a word is learned however it ends, and not before" {
+  expect learned("2 3_").is_empty()
+  expect learned("2 3 0").is_empty()
+  expect learned("2 3" + each("0_", "1_", "=", "m", "0 4")) == ["ad"]
+
+  var user = typist()
+  _ = user.enter("s 2 3")
+  expect user.editor.finish() == "Ad"
+  expect user.editor.dictionary.learned == ["ad"]
+}
+
+test "shift's capitals are learned, and a sentence's isn't" {
+  expect learned("2 3 0 ^4 5=") == ["ad", "Gj"]
+  expect learned("2 ^3 ^4=") == ["ADG"]
+}
+
+test "apostrophes, hyphens and digits can be inside a word" {
+  expect learned("6 11111 2=") == ["m'a"]
+  expect learned("6 111111 2=") == ["m-a"]
+  expect learned("6 7 3333=") == ["mp3"]
+  expect learned("11111 2 3 11111 0_") == ["ad"]
+  expect learned("2 111111_111111 3=") == ["a", "d"]
+}
+
+test "a word that's mended is learned as it ends up" {
+  expect learned("2 3 4_ < 5=") == ["adj"]
+  expect learned("2 3 4 0_ << 0_") == ["adg", "ad"]
+  expect learned("m 4663 m 7777=") == ["Goods"]
+}
+
+test "a word that's spelled straight after another is its own word" {
+  expect learned("2 3= 4 5=") == ["ad", "gj"]
+  expect learned("m 4663= s 2 3=") == ["ad"]
+}
+
+test "known words, numbers and stand-ins aren't learned" {
+  expect learned("444 66 0 2222 3333 0 m 9797 0_").is_empty()
+}
+
+test "nothing is learned when learning is off" {
+  var user = typist(Options { learns_words: false })
+  expect user.enter("s 2 3 0 46") == "Ad [in]"
+  expect user.editor.dictionary.learned.is_empty()
+}
