@@ -1,0 +1,192 @@
+// Compares the editor with a plain model, on a layout so small that most words share their keys.
+import numberpad { Button, Dictionary, Editor, Layout, Mode }
+import random
+
+const keys: List<Text> = [" ", ".'", "ab", "cde"]
+
+const words: List<Text> = [
+  "a", "b", "B", "ad", "be", "b'd", "bC", "cab", "dab", "ebb", "Dab", "bead",
+]
+
+type Key = Int where 0 <= it <= 3
+type Step = key(Key) | next | previous | accept | backspace | shift | spell | switch_mode | wait
+
+// One committed character. `tapped` is the letter that the user meant, if it was tapped.
+data Cell { shown: Text, tapped: Text? = none }
+
+data Model {
+  cells: List<Cell> = [],
+  breaks: List<Int> = [],
+  learned: List<Text> = [],
+  mode: Mode = :predictive,
+  is_shifted: Bool = false,
+  pressed: List<Int> = [],  // The keys of the predicted word.
+  tapping: Int? = none,
+  turns: Int = 0,
+}
+
+fn keys_of(word: Str) -> List<Int> {
+  word.lower_ascii().char_list().filter_map(c => match c {
+    'a' | 'b' => some(2)
+    'c' | 'd' | 'e' => some(3)
+    else => none
+  })
+}
+
+fn with_capital(word: Str) -> Text {
+  if word != word.lower_ascii() { word } else { word[..1].upper_ascii() + word[1..] }
+}
+
+fn Model.text(self) -> Text { @cells.map(cell => cell.shown).join("") }
+
+fn Model.is_capital(self) -> Bool {
+  text = @text()
+  last_letter = text.bytes.find_last_where(c => c.is_letter()) else return not @is_shifted
+  text[last_letter..].replace("'", "").contains(". ") != @is_shifted
+}
+
+fn Model.alternatives(self) -> List<Text> {
+  all: List<Text> = if @tapping is some(key) {
+    keys[key].char_list().map(c => "{c}")
+  } else {
+    (words + @learned).filter(word => keys_of(word) == @pressed)
+  }
+
+  Set.of(all.map(word => if @is_capital() { with_capital(word) } else { word })).keys()
+}
+
+// The model has no opinion on a stand-in, so it's given the editor's.
+fn Model.provisional(self, stand_in: Str) -> Text {
+  if @tapping is none and @pressed.is_empty() { return "" }
+  alternatives = @alternatives()
+  if alternatives.is_empty() { stand_in } else { alternatives[@turns.floor_mod(alternatives.size)] }
+}
+
+fn Model.end_word(edit self) {
+  if @mode is :spelling { @mode = :predictive }
+  run = @text()[@breaks.max() else 0..].replace(".", " ").replace("''", " ")
+  start = @cells.size - (run.split(' ').last() else "").size
+  cells = @cells[start..]
+  if not cells.any(cell => cell.tapped is some(letter) and letter != "'") { return }
+  meant = cells.map(cell => cell.tapped else cell.shown).join("")
+  spelling: Text = if meant == meant.lower_ascii() { meant } else { @text()[start..] }
+  word: Text = spelling.trim_chars("'")
+  if not words.has(word) { @learned.push_unique(word) }
+}
+
+fn Model.commit(edit self, stand_in: Str) {
+  shown = @provisional(stand_in)
+  if shown.is_empty() { return }
+  if @tapping is none {
+    for c in shown.chars { @cells.push(Cell { shown: "{c}" }) }
+  } else {
+    follows_letter = @text().bytes.last() is some(c) and c.is_letter()
+    if shown is " " | "." or (shown == "'" and not follows_letter) { @end_word() }
+    @cells.push(Cell { shown, tapped: if @is_shifted { shown } else { shown.lower_ascii() } })
+  }
+
+  @drop_provisional()
+  @is_shifted = false
+}
+
+fn Model.drop_provisional(edit self) { (@pressed, @tapping, @turns) = ([], none, 0) }
+
+fn Model.press_key(edit self, key: Int, stand_in: Str) {
+  if @tapping == key {
+    @turns += 1
+    return
+  }
+
+  if key < 2 or @tapping is not none { @commit(stand_in) }
+  @turns = 0
+  if key >= 2 and @mode is :predictive { @pressed.push(key) } else { @tapping = key }
+  if key == 0 { @commit(stand_in) }
+}
+
+fn Model.backspace(edit self) {
+  if @tapping is none and @pressed.is_empty() { @cells.pop() }
+  @breaks = @breaks.filter(at => at <= @cells.size)
+  @pressed.pop()
+  (@tapping, @turns) = (none, 0)
+}
+
+fn Model.shift(edit self, stand_in: Str) {
+  if @tapping is not none { @commit(stand_in) }
+  before = @provisional(stand_in)
+  @is_shifted = not @is_shifted
+  @turns = @alternatives().find_where(word => with_capital(word) == with_capital(before)) else 0
+}
+
+fn Model.take_step(edit self, step: Step, stand_in: Str) {
+  match step {
+    :key(key) => @press_key(key, stand_in)
+    :next if @pressed.size > 0 => @turns += 1
+    :previous if @pressed.size > 0 => @turns -= 1
+    :next | :previous | :wait => if @tapping is not none { @commit(stand_in) }
+    :backspace => @backspace()
+    :shift => @shift(stand_in)
+    :accept => {
+      @commit(stand_in)
+      @end_word()
+      @breaks.push(@cells.size)
+    }
+    :spell => {
+      if @tapping is not none { @commit(stand_in) } else { @drop_provisional() }
+      if @mode is :predictive {
+        @mode = :spelling
+        @breaks.push(@cells.size)
+      }
+    }
+    :switch_mode => {
+      was_predictive = @mode is :predictive
+      @commit(stand_in)
+      @end_word()
+      @mode = if was_predictive { :tapping } else { :predictive }
+    }
+  }
+}
+
+fn button_for(step: Step) -> Button? {
+  match step {
+    :key(key) => :key(key)
+    :next => :next
+    :previous => :previous
+    :accept => :accept
+    :backspace => :backspace
+    :shift => :shift
+    :spell => :spell
+    :switch_mode => :switch_mode
+    :wait => none
+  }
+}
+
+fn compare(steps: [Step]) {
+  var dictionary =
+    Dictionary.new(Layout.new([(0, keys[0]), (1, keys[1]), (2, keys[2]), (3, keys[3])]))
+  for rank, word in reverse words { dictionary.add(word, -rank) }
+  var editor = Editor.new(dictionary), model = Model {}, now = 0s
+  for step in steps {
+    model.take_step(step, editor.provisional())
+    now += if step is :wait { 1s } else { 1ms }
+    if button_for(step) is some(button) { editor.press(button, now) } else { editor.tick(now) }
+
+    expect editor.committed() == model.text()
+    expect editor.alternatives() == model.alternatives()
+    expect editor.provisional() == model.provisional(editor.provisional())
+    expect editor.mode == model.mode and editor.is_capital() == model.is_capital()
+    expect editor.dictionary.learned == model.learned
+    if model.tapping is none { expect keys_of(editor.provisional()) == model.pressed }
+  }
+}
+
+test "the editor agrees with the model" (steps: List<Step>) { compare(steps) }
+
+// Generated lists are short, and seldom spell a word and then press its keys.
+test "they agree over long runs that are mostly letters" {
+  common: List<Step> = [:key(2), :key(3), :key(2), :key(3), :key(0), :key(1), :next, :backspace]
+  rare: List<Step> = [:previous, :accept, :shift, :spell, :switch_mode, :wait]
+  var rng = random.new(each(0..40))
+  compare(List.filled_by(300, _ => {
+    if rng.below(4) > 0 { common[rng.below(common.size)] } else { rare[rng.below(rare.size)] }
+  }))
+}
