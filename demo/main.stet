@@ -1,0 +1,78 @@
+// Enters text on a telephone's keys. Each argument is a run of presses, and the screen is printed
+// after it. With no arguments, it plays an example.
+import numberpad { Button, Dictionary, Editor, Layout }
+
+const help = "0-9 keys, + next, - previous, = accept, b backspace, c shift, s spell, m mode, _ wait"
+
+const example: List<Text> = [
+  "4663", "0 6676", "464", "1 0", "4", "0 26", "0 4663", "+", "11 0", "963", "s", "c9999 666 33",
+  "1111 0", "963", "=",
+]
+
+const words: List<(Text, Int)> = [
+  ("the", 100),
+  ("I", 90),
+  ("to", 80),
+  ("you", 70),
+  ("in", 60),
+  ("is", 60),
+  ("am", 40),
+  ("an", 30),
+  ("go", 30),
+  ("good", 25),
+  ("home", 20),
+  ("don't", 20),
+  ("gone", 10),
+  ("morning", 10),
+  ("hello", 10),
+  ("world", 5),
+  ("hood", 1),
+]
+
+fn button_for(symbol: Char) -> Button? {
+  match symbol {
+    '+' => :next
+    '-' => :previous
+    '=' => :accept
+    'b' => :backspace
+    'c' => :shift
+    's' => :spell
+    'm' => :switch_mode
+    else => :key(try symbol.to_digit(10))
+  }
+}
+
+fn screen(editor: Editor) -> Text {
+  provisional = editor.provisional()
+  if provisional.is_empty() { return editor.committed() }
+  alternatives = editor.alternatives()
+  hint = if alternatives.is_empty() { "no match yet" } else { alternatives.join("|") }
+  "{editor.committed()}[{provisional}]  ({hint})"
+}
+
+fn main() -> u8 {
+  var dictionary = Dictionary.new(Layout.phone())
+  for (word, weight) in words { dictionary.add(word, weight) }
+  var editor = Editor.new(dictionary), now = 0s
+
+  args = Env.args().map(arg => "{arg}")
+  runs = if args.is_empty() { example } else { args }
+  for presses in runs {
+    for symbol in presses.replace(" ", "").chars {
+      now += if symbol == '_' { 2s } else { 200ms }
+      if symbol == '_' {
+        editor.tick(now)
+      } else if button_for(symbol) is some(button) {
+        editor.press(button, now)
+      } else {
+        Log.line("{symbol} isn't a press. They are: {help}")
+        return 2
+      }
+    }
+
+    Console.print("{presses.pad_end(14)} {screen(editor)}")
+  }
+
+  Console.print("learned: {editor.dictionary.learned.join(", ")}")
+  0
+}
