@@ -28,6 +28,21 @@ pub type Dictionary {
   // The words that `learn` has added, oldest first. To keep them, save these and learn them again.
   pub readonly learned: List<Text> = [],
 }
+  claim @groups.is_valid()
+  claim every group in @groups.entries() { is_group(@layout, group.key, group.value) }
+
+spec fn is_group(layout: Layout, keys: [KeyCode], group: [Entry]) -> Bool {
+  group.size > 0 and every entry in group { layout.keys_of(entry.word) == keys }
+}
+
+spec fn has_word(group: [Entry], word: Str) -> Bool {
+  any entry in group { entry.word == word }
+}
+
+// True if the word is filed under its own keys.
+pub spec fn Dictionary.knows(self, word: Str) -> Bool {
+  @groups.value_of(@layout.keys_of(word)) is some(group) and has_word(group, word)
+}
 
 // Takes each word and its weight, such as how often it's used. Heavier words are offered first.
 pub fn Dictionary.new(take layout: Layout, words: [(Str, Int)] = []) -> Dictionary fails WordError {
@@ -38,19 +53,32 @@ pub fn Dictionary.new(take layout: Layout, words: [(Str, Int)] = []) -> Dictiona
 
 // Adds a word after any that are as heavy. A word that's added twice keeps the greater weight.
 pub fn Dictionary.add(edit self, word: Str, weight: Int) fails WordError {
+  claim succeeds == is_predictable(@layout, word)
+  claim every other: Text {
+    @knows(other) == ((old self).knows(other) or (succeeds and other == word))
+  }
+
   if refusal(@layout, word) is some(reason) { fail reason }
   add_by_weight(edit @groups.get_or_insert(@layout.keys_of(word), []), Entry { word, weight })
 }
 
 // Adds a word after all the others that have its keys, unless it's already known.
 pub fn Dictionary.learn(edit self, word: Str) fails WordError {
-  if @matches(@layout.keys_of(word)).any(known => known == word) { return }
+  claim every other: Text {
+    @knows(other) == ((old self).knows(other) or (succeeds and other == word))
+  }
+
+  if @matches(@layout.keys_of(word)).has(word) { return }
   @add(word, learned_weight)
   @learned.push(word)
 }
 
 // Returns the words that have exactly these keys, heaviest first.
 pub fn Dictionary.matches(self, keys: [KeyCode]) -> List<Text> {
+  claim every word: Text {
+    result.has(word) == (@knows(word) and @layout.keys_of(word) == keys)
+  }
+
   group = @groups.get(keys) else return []
   group.map(entry => entry.word)
 }
@@ -66,6 +94,13 @@ pub fn Dictionary.completion(self, keys: [KeyCode]) -> Text? {
   }
 
   best?.word
+}
+
+spec fn is_predictable(layout: Layout, word: Str) -> Bool {
+  chars = word.char_list()
+  chars.any(is_letter) and every c in chars {
+    not c.is_space() and (not is_letter(c) or layout.letter_key(c) is not none)
+  }
 }
 
 fn refusal(layout: Layout, word: Str) -> WordError? {
@@ -84,6 +119,11 @@ fn refusal(layout: Layout, word: Str) -> WordError? {
 }
 
 fn add_by_weight(edit group: List<Entry>, take added: Entry) {
+  claim group.size > 0
+  claim every word: Text {
+    has_word(group, word) == (word == old added.word or has_word(old group, word))
+  }
+
   if group.find_where(entry => entry.word == added.word) is some(known) {
     if group[known].weight >= added.weight { return }
     group.remove(known)

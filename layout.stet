@@ -24,6 +24,11 @@ pub type Layout {
   // The key of each caseless character, but only for the keys that have letters.
   letter_keys: Map<Char, KeyCode>,
 }
+  claim every c, key in @letter_keys { @cycles.get(key) is some(cycle) and has_caseless(cycle, c) }
+
+spec fn has_caseless(cycle: [Char], c: Char) -> Bool {
+  any each in cycle { caseless(each) == c }
+}
 
 // Takes each key's code and its characters, as in `[(2, "abc"), (3, "def")]`.
 pub fn Layout.new(keys: [(KeyCode, Str)]) -> Layout fails LayoutError {
@@ -73,7 +78,13 @@ pub fn Layout.first_letter(self, key: KeyCode) -> Char? {
 }
 
 // Returns the key that predicts a character in either case, or none if no key with letters has it.
-pub fn Layout.letter_key(self, c: Char) -> KeyCode? { try @letter_keys.get(caseless(c)) }
+pub fn Layout.letter_key(self, c: Char) -> KeyCode? {
+  claim if result is some(key) {
+    @characters(key) is some(cycle) and has_caseless(cycle, caseless(c))
+  }
+
+  try @letter_keys.get(caseless(c))
+}
 
 // Returns the presses that predict a word. A character that isn't on a key with letters takes no
 // press, so on a phone "don't" is 3668.
