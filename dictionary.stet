@@ -44,6 +44,10 @@ pub spec fn Dictionary.knows(self, word: Str) -> Bool {
   @groups.value_of(@layout.keys_of(word)) is some(group) and has_word(group, word)
 }
 
+pub spec fn Dictionary.is_match(self, word: Str, keys: [KeyCode]) -> Bool {
+  @knows(word) and @layout.keys_of(word) == keys
+}
+
 // Takes each word and its weight, such as how often it's used. Heavier words are offered first.
 pub fn Dictionary.new(take layout: Layout, words: [(Str, Int)] = []) -> Dictionary fails WordError {
   var dictionary = Dictionary { layout, groups: SortedMap.new() }
@@ -75,9 +79,7 @@ pub fn Dictionary.learn(edit self, word: Str) fails WordError {
 
 // Returns the words that have exactly these keys, heaviest first.
 pub fn Dictionary.matches(self, keys: [KeyCode]) -> List<Text> {
-  claim every word: Text {
-    result.has(word) == (@knows(word) and @layout.keys_of(word) == keys)
-  }
+  claim every word: Text { result.has(word) == @is_match(word, keys) }
 
   group = @groups.get(keys) else return []
   group.map(entry => entry.word)

@@ -10,7 +10,7 @@ import ./capitals { starts_sentence }
 import ./dictionary
 import ./draft { Draft }
 import ./layout
-import ./prediction { Prediction }
+import ./prediction { Prediction, are_matches }
 import ./tap { Tap }
 
 pub type KeyCode = layout.KeyCode
@@ -65,6 +65,13 @@ pub type Editor {
   pending: Pending = :nothing,
   is_shifted: Bool = false,
 }
+  claim if @pending is :word(prediction) { prediction.offers_matches(@dictionary) }
+  // No word is ever forgotten.
+  claim every pub method {
+    every word: Text {
+      if (old self).dictionary.knows(word) { @dictionary.knows(word) }
+    }
+  }
 
 pub fn Editor.new(take dictionary: Dictionary, options: Options = Options {}) -> Editor {
   Editor { dictionary, mode: options.mode, options }
@@ -84,6 +91,11 @@ pub fn Editor.provisional(self) -> Text {
 // Returns all that the user can cycle through, in order, including the provisional one. If
 // something is provisional and this is empty, no word matches the keys.
 pub fn Editor.alternatives(self) -> List<Text> {
+  claim if @pending is :word(prediction) {
+    are_matches(result, @dictionary, prediction.keys, true)
+      or are_matches(result, @dictionary, prediction.keys, false)
+  }
+
   match @pending {
     :nothing => []
     :tap(tap) => tap.cycle.map(c => "{@in_case(c)}")
@@ -105,11 +117,30 @@ pub fn Editor.deadline(self) -> Duration? {
 // Commits a tapped character whose time is up. `press` does this too, so ticks only keep the
 // display up to date.
 pub fn Editor.tick(edit self, now: Duration) {
+  claim if (old self).deadline() is some(deadline) and now >= deadline {
+    @committed() == (old self).committed() + (old self).provisional() and @provisional() == ""
+  } else {
+    identical(self, old self)
+  }
+
   if @deadline() is some(deadline) and now >= deadline { @commit() }
 }
 
 // Handles a press. One that fails changes nothing.
 pub fn Editor.press(edit self, button: Button, now: Duration) fails NoSuchKey {
+  claim fails == (button is :key(key) and @dictionary.layout.characters(key) is none)
+  claim if fails { identical(self, old self) }
+  claim button is :backspace or @committed().starts_with((old self).committed())
+
+  // A tapped character is committed as it was shown, by the timeout or by a different key.
+  claim if succeeds and button is not :backspace and old @pending is :tap(tap) {
+    if button == :key(tap.key) and now < tap.deadline {
+      @committed() == (old self).committed() and @deadline() == now + @options.timeout
+    } else {
+      @committed().starts_with((old self).committed() + (old self).provisional())
+    }
+  }
+
   if button is :key(key) and @dictionary.layout.characters(key) is none { fail NoSuchKey { key } }
   @tick(now)
   match button {
@@ -218,6 +249,11 @@ fn Editor.commit(edit self) {
 }
 
 fn Editor.end_word(edit self) {
+  // A word that's learned during a prediction could be missing from its alternatives.
+  proved require @pending is :nothing
+
+  claim if @options.learns_words and @draft.spelled_word() is some(word) { @dictionary.knows(word) }
+
   if @options.learns_words and @draft.spelled_word() is some(word) {
     @dictionary.learn(word) catch e { panic("a word from the keys can be predicted, but {e}") }
   }

@@ -12,16 +12,38 @@ pub type Proposal = choice(Choice) | stand_in(Text)
 
 pub type Prediction { pub readonly keys: List<KeyCode>, pub readonly proposal: Proposal }
 
+// True if the alternatives are just the known words that have the keys, and none is there twice.
+pub spec fn Prediction.offers_matches(self, dictionary: Dictionary) -> Bool {
+  words = @alternatives()
+  are_matches(words, dictionary, @keys, true) or are_matches(words, dictionary, @keys, false)
+}
+
+pub spec fn are_matches(
+  words: [Text],
+  dictionary: Dictionary,
+  keys: [KeyCode],
+  is_capital: Bool,
+) -> Bool {
+  words.all_distinct(word => word)
+    and (every shown in words {
+      any word: Text {
+        dictionary.is_match(word, keys) and shown == in_case(word, is_capital)
+      }
+    })
+    and every word: Text {
+      if dictionary.is_match(word, keys) { words.has(in_case(word, is_capital)) }
+    }
+}
+
 // Each key has to be one that has letters.
 pub fn Prediction.new(
   dictionary: Dictionary,
   take keys: List<KeyCode>,
   is_capital: Bool,
 ) -> Prediction {
-  // With a capital, "polish" and "Polish" look the same, and cycling mustn't show that twice.
-  var words = List<Text>()
-  for word in dictionary.matches(keys) { words.push_unique(in_case(word, is_capital)) }
+  claim result.keys == old keys and result.offers_matches(dictionary)
 
+  words = matches_in_case(dictionary, keys, is_capital)
   proposal: Proposal = if words.is_empty() {
     :stand_in(in_case(stand_in(dictionary, keys), is_capital))
   } else {
@@ -57,12 +79,34 @@ pub fn Prediction.previous(edit self) {
 
 // Proposes the words again with or without a capital, and stays on the one that was chosen.
 pub fn Prediction.set_capital(edit self, dictionary: Dictionary, is_capital: Bool) {
+  claim @keys == old @keys and @offers_matches(dictionary)
+
   wanted = capitalized(@word())
   self = Prediction.new(dictionary, @keys, is_capital)
   if edit @proposal is :choice(choice) {
     found = choice.words.find_where(word => capitalized(word) == wanted)
     choice.chosen = found else panic("the same words match in either case")
   }
+}
+
+fn matches_in_case(dictionary: Dictionary, keys: [KeyCode], is_capital: Bool) -> List<Text> {
+  claim are_matches(result, dictionary, keys, is_capital)
+
+  // With a capital, "polish" and "Polish" look the same, and cycling mustn't show that twice.
+  matches = dictionary.matches(keys)
+  var words = List<Text>()
+  for at, word in matches {
+    invariant words.all_distinct(each => each)
+    invariant every shown in words {
+      any each in matches { shown == in_case(each, is_capital) }
+    }
+
+    invariant every each in matches[..at] { words.has(in_case(each, is_capital)) }
+
+    words.push_unique(in_case(word, is_capital))
+  }
+
+  words
 }
 
 fn in_case(word: Str, is_capital: Bool) -> Text {
