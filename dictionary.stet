@@ -32,7 +32,7 @@ pub type Dictionary {
   claim every group in @groups.entries() { is_group(@layout, group.key, group.value) }
 
 spec fn is_group(layout: Layout, keys: [KeyCode], group: [Entry]) -> Bool {
-  group.size > 0 and every entry in group { layout.keys_of(entry.word) == keys }
+  keys.size > 0 and group.size > 0 and every entry in group { layout.keys_of(entry.word) == keys }
 }
 
 spec fn has_word(group: [Entry], word: Str) -> Bool {
@@ -106,6 +106,9 @@ spec fn is_predictable(layout: Layout, word: Str) -> Bool {
 }
 
 fn refusal(layout: Layout, word: Str) -> WordError? {
+  claim (result is none) == is_predictable(layout, word)
+  claim if result is none { layout.keys_of(word).size > 0 }
+
   letters = word.char_list().filter(is_letter)
   if letters.is_empty() { return :no_letters(word) }
 

@@ -24,7 +24,9 @@ pub type Layout {
   // The key of each caseless character, but only for the keys that have letters.
   letter_keys: Map<Char, KeyCode>,
 }
-  claim every c, key in @letter_keys { @cycles.get(key) is some(cycle) and has_caseless(cycle, c) }
+  claim every c, key in @letter_keys {
+    @cycles.get(key) is some(cycle) and has_caseless(cycle, c) and cycle.any(is_letter)
+  }
 
 spec fn has_caseless(cycle: [Char], c: Char) -> Bool {
   any each in cycle { caseless(each) == c }
@@ -89,5 +91,10 @@ pub fn Layout.letter_key(self, c: Char) -> KeyCode? {
 // Returns the presses that predict a word. A character that isn't on a key with letters takes no
 // press, so on a phone "don't" is 3668.
 pub fn Layout.keys_of(self, word: Str) -> List<KeyCode> {
+  claim every key in result { @first_letter(key) is not none }
+  claim every c in word.char_list() {
+    if @letter_key(c) is some(key) { result.has(key) }
+  }
+
   word.char_list().filter_map(c => @letter_key(c))
 }

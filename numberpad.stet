@@ -91,9 +91,9 @@ pub fn Editor.provisional(self) -> Text {
 // Returns all that the user can cycle through, in order, including the provisional one. If
 // something is provisional and this is empty, no word matches the keys.
 pub fn Editor.alternatives(self) -> List<Text> {
-  claim if @pending is :word(prediction) {
-    are_matches(result, @dictionary, prediction.keys, true)
-      or are_matches(result, @dictionary, prediction.keys, false)
+  claim if @pressed().size > 0 {
+    are_matches(result, @dictionary, @pressed(), true)
+      or are_matches(result, @dictionary, @pressed(), false)
   }
 
   match @pending {
@@ -101,6 +101,25 @@ pub fn Editor.alternatives(self) -> List<Text> {
     :tap(tap) => tap.cycle.map(c => "{@in_case(c)}")
     :word(prediction) => prediction.alternatives()
   }
+}
+
+// Returns the position of the provisional word or character among the alternatives.
+pub fn Editor.chosen(self) -> Size? {
+  claim (result is none) == @alternatives().is_empty()
+  claim if result is some(at) {
+    at < @alternatives().size and @alternatives()[at] == @provisional()
+  }
+
+  match @pending {
+    :nothing => none
+    :tap(tap) => tap.chosen
+    :word(prediction) => if prediction.proposal is :choice(choice) { choice.chosen } else { none }
+  }
+}
+
+// Returns the keys of the word that's being predicted, or an empty list if there isn't one.
+pub fn Editor.pressed(self) -> List<KeyCode> {
+  if @pending is :word(prediction) { prediction.keys } else { [] }
 }
 
 // Says whether what's provisional gets a capital, or with nothing provisional, what comes next.

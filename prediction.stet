@@ -109,7 +109,7 @@ fn matches_in_case(dictionary: Dictionary, keys: [KeyCode], is_capital: Bool) ->
   words
 }
 
-fn in_case(word: Str, is_capital: Bool) -> Text {
+pub fn in_case(word: Str, is_capital: Bool) -> Text {
   if is_capital { capitalized(word) } else { word }
 }
 

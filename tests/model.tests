@@ -173,6 +173,8 @@ fn compare(steps: [Step]) {
     expect editor.committed() == model.text()
     expect editor.alternatives() == model.alternatives()
     expect editor.provisional() == model.provisional(editor.provisional())
+    expect editor.pressed() == model.pressed
+    expect editor.chosen() == model.alternatives().find_where(each => each == editor.provisional())
     expect editor.mode == model.mode and editor.is_capital() == model.is_capital()
     expect editor.dictionary.learned == model.learned
     if model.tapping is none { expect keys_of(editor.provisional()) == model.pressed }
