@@ -5,6 +5,9 @@
 
 pub module
 
+// A device has to keep taking input, so no press may trip an index or a sum.
+must only panic explicitly
+
 import unicode
 import ./capitals { starts_sentence }
 import ./dictionary
