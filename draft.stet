@@ -28,6 +28,8 @@ pub fn Draft.delete_last(edit self) {
   @tapped.swap_remove(@text.size)
 }
 
+pub fn Draft.ends_with_letter_or_digit(self) -> Bool { ends_with_letter_or_digit(@text) }
+
 // Says whether adding this character would leave the last word unfinished.
 pub fn Draft.is_continued_by(self, c: Char) -> Bool { is_in_word(@text, c) }
 
@@ -61,7 +63,10 @@ fn Draft.word_start(self) -> Size {
 }
 
 fn is_in_word(before: Str, c: Char) -> Bool {
-  var rest = before
-  follows_word = rest.next_back() is some(last) and is_letter_or_digit(last)
-  is_letter_or_digit(c) or (is_joiner(c) and follows_word)
+  is_letter_or_digit(c) or (is_joiner(c) and ends_with_letter_or_digit(before))
+}
+
+fn ends_with_letter_or_digit(text: Str) -> Bool {
+  var rest = text
+  rest.next_back() is some(last) and is_letter_or_digit(last)
 }

@@ -245,7 +245,9 @@ fn Editor.spell(edit self) {
   if @pending is :word(_) { @pending = :nothing } else { @commit() }
   if @mode is :predictive {
     @mode = :spelling
-    @draft.break_word()
+
+    // Straight after a letter, the user is mending that word. After "l'", this is a new one.
+    if not @draft.ends_with_letter_or_digit() { @draft.break_word() }
   }
 }
 

@@ -51,11 +51,13 @@ test "a word that's mended is learned as it ends up" {
   expect learned("2 3 4_ < 5=") == ["adj"]
   expect learned("2 3 4 0_ << 0_") == ["adg", "ad"]
   expect learned("m 4663 m 7777=") == ["Goods"]
+  expect learned("m s 2 3 4 0_ << s 5=") == ["adg", "adj"]
 }
 
 test "a word that's spelled straight after another is its own word" {
   expect learned("2 3= 4 5=") == ["ad", "gj"]
   expect learned("m 4663= s 2 3=") == ["ad"]
+  expect learned("m 4663 111111 s 2 3=") == ["ad"]
 }
 
 test "known words, numbers and stand-ins aren't learned" {

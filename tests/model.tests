@@ -134,7 +134,7 @@ fn Model.take_step(edit self, step: Step, stand_in: Str) {
       if @tapping is not none { @commit(stand_in) } else { @drop_provisional() }
       if @mode is :predictive {
         @mode = :spelling
-        @breaks.push(@cells.size)
+        if @text().ends_with("'") { @breaks.push(@cells.size) }
       }
     }
     :switch_mode => {
