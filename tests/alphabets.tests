@@ -1,0 +1,44 @@
+import numberpad { Button, Dictionary, Editor, Layout, Options }
+
+// These have odd capitals, or none, or are marks. The last key mixes letters with other things.
+const keys: List<Text> = [" \n", "ßǆiı", "σςΣ", "ЖЯ", "กี", "ა'7.😀"]
+
+type Key = Int where 0 <= it <= 5
+type Position = Int where 0 <= it <= 3
+
+fn editor(options: Options) -> Editor {
+  var assigned = List<(Int, Str)>()
+  for key, characters in keys { assigned.push((key, characters)) }
+  Editor.new(Dictionary.new(Layout.new(assigned)), options)
+}
+
+type LetterKey = Int where 1 <= it <= 4
+
+test "a word in any alphabet is offered as it was spelled" (letters: List<(LetterKey, Position)>) {
+  if letters.is_empty() { return }
+  var pad = editor(Options { automatic_capitals: each(true, false) })
+  pad.press(:spell, 0s)
+  for (key, position) in letters {
+    for _ in 0..=position { pad.press(:key(key), 0s) }
+    pad.press(:next, 0s)
+  }
+
+  spelled = pad.finish()
+  for (key, _) in letters { pad.press(:key(key), 0s) }
+  expect pad.alternatives() == [spelled]
+}
+
+test "a proposal has the keys that were pressed, after any presses at any times" (
+  presses: List<(Key, Button, Duration)>,
+  options: Options,
+) {
+  var pad = editor(options)
+  for (key, button, now) in presses {
+    pad.press(:key(key), now)
+    if button is not :key(_) { pad.press(button, now) }
+    if pad.pressed().is_empty() { continue }
+    for word in pad.alternatives() + [pad.provisional()] {
+      expect pad.dictionary.layout.keys_of(word) == pad.pressed()
+    }
+  }
+}
