@@ -14,3 +14,19 @@ SPEC.md is a short brief, so these were decided without the owner.
 4. A word that I've spelled is offered whenever I press its keys again.
 5. Text that I've committed changes only when I delete it or the program takes it.
 6. My sentences begin with a capital, unless I say otherwise.
+
+## Other rules
+- Words of equal weight keep the list's order. A word that's listed twice keeps its greater weight. Use doesn't change the order.
+- Spellings that differ in case are different words, but are offered once where a capital makes them look the same.
+- A predicted word has no timeout. Adding or taking back a press returns to its first match, and shift keeps the chosen one.
+- A stand-in is the start of the heaviest word that fits the most presses, and then the first letter of each remaining key.
+- A timeout ends exactly at its deadline, and counts from the last tap. A time that's earlier than the last one is accepted, and times nothing out.
+- A key with a single character commits it at once.
+- A layout is refused if a key is empty or listed twice, a character is repeated, or a letter's two cases are on different keys.
+- A sentence starts the text or a line, or follows `.`, `?` or `!` and a space. Abbreviations aren't recognized, so "e.g. " gives a capital too.
+- A word with capitals of its own, such as "iPhone", isn't given another. Capitals are Unicode's default ones, so a Turkish i becomes I.
+- Shift reverses the automatic choice for one tapped character or predicted word.
+- A word is learned in tapping mode too, if any of its letters was tapped. That happens when it ends: at a space or punctuation, accept, a change of mode or `finish`.
+- A spelled word can have digits, and single apostrophes or hyphens inside it. A number isn't learned.
+- A word is learned without a tapped letter's automatic capital, unless it has other capitals, as "NASA" does.
+- After accept, the next letters are a new word even with no space. Spell straight after a letter carries on that word, so that it can be mended.
