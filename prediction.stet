@@ -132,7 +132,7 @@ fn stand_in(dictionary: Dictionary, keys: [KeyCode]) -> Text {
 }
 
 // Returns as much of a word as its first presses enter.
-fn start_of(layout: Layout, word: Str, presses: Int) -> Text {
+fn start_of(layout: Layout, word: Str, presses: Size) -> Text {
   var start = "", left = presses
   for c in word.chars {
     if left == 0 { break }
