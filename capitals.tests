@@ -11,10 +11,26 @@ test "nothing else starts one" {
   )
 }
 
+test "each stop ends a sentence by itself, before any kind of space" {
+  expect starts_sentence("Hi" + each(".", "?", "!") + each(" ", "\t", "\u{a0}"))
+}
+
+test "no other punctuation or space ends one" {
+  c = Char(u8(each(0..128)))
+  expect starts_sentence("Hi{c} ") == (c is '.' | '?' | '!' | '\n')
+}
+
+test "a comma, a semicolon or a colon carries the sentence on after a stop" {
+  c = Char(u8(each(0..128)))
+  is_word = c is 'a'..='z' | 'A'..='Z' | '0'..='9'
+  expect starts_sentence("etc.{c} ") == not (is_word or c is ',' | ';' | ':')
+}
+
 expect capitalized("élan") == "Élan"
 expect capitalized("'tis") == "'Tis"
 expect capitalized("2nd") == "2nd"
 expect capitalized("iPhone") == "iPhone"
+expect capitalized("мГц") == "мГц"
 expect capitalized("") == ""
 
 test "a capital is on the same key, is still a letter, and is its own capital" {

@@ -1,4 +1,5 @@
 import numberpad { Button, Dictionary, Editor, Layout, Options }
+import ./typing { Typist }
 
 // These have odd capitals, or none, or are marks. The last key mixes letters with other things.
 const keys: List<Text> = [" \n", "ßǆiı", "σςΣ", "ЖЯ", "กี", "ა'7.😀"]
@@ -26,6 +27,19 @@ test "a word in any alphabet is offered as it was spelled" (letters: List<(Lette
   spelled = pad.finish()
   for (key, _) in letters { pad.press(:key(key), 0s) }
   expect pad.alternatives() == [spelled]
+}
+
+test "a word keeps its curly apostrophe and its vowel signs" {
+  layout = Layout.new([(1, "lé"), (2, "क\u{93e}"), (3, "’"), (0, " ")])
+  var user = Typist.new(Editor.new(Dictionary.new(layout), Options { mode: :tapping }))
+  expect user.enter("1 3 11 0 2_22 0") == "L’é का "
+  expect user.editor.dictionary.learned == ["l’é", "का"]
+}
+
+test "accept separates words whose letters take several bytes" {
+  var user = Typist.new(editor(Options { mode: :tapping }))
+  _ = user.enter("4 2= 2 1=")
+  expect user.editor.dictionary.learned == ["กσ", "σß"]
 }
 
 test "a proposal has the keys that were pressed, after any presses at any times" (

@@ -52,6 +52,8 @@ test "a word that's mended is learned as it ends up" {
   expect learned("2 3 4 0_ << 0_") == ["adg", "ad"]
   expect learned("m 4663 m 7777=") == ["Goods"]
   expect learned("m s 2 3 4 0_ << s 5=") == ["adg", "adj"]
+  expect learned("m s 6 7 3333 0_ < s 7777=") == ["mp3", "mp3s"]
+  expect learned("m s 2222 0_ < s 3=") == ["2d"]
 }
 
 test "a word that's spelled straight after another is its own word" {
