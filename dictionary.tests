@@ -12,6 +12,10 @@ test "a word that's listed twice is offered once, at its greater weight" {
   expect dictionary.matches([2, 2, 8]) == ["act", "cat", "bat"]
 }
 
+test "listing a word again at the same weight doesn't move it" {
+  expect on_phone([("cat", 1), ("bat", 1), ("cat", 1)]).matches([2, 2, 8]) == ["cat", "bat"]
+}
+
 test "spellings that differ in case or punctuation are different words" {
   dictionary = on_phone([("its", 3), ("it's", 2), ("ITS", 1)])
   expect dictionary.matches([4, 8, 7]) == ["its", "it's", "ITS"]
@@ -22,9 +26,16 @@ test "a word that can't be predicted is refused" {
   expect dictionary.add("", 1) fails :no_letters("")
   expect dictionary.add("42", 1) fails :no_letters("42")
   expect dictionary.add("cat\r", 1) fails :has_space("cat\r")
+  expect dictionary.add("cat\u{a0}", 1) fails :has_space("cat\u{a0}")
   expect dictionary.add("café", 1) fails :no_key("café", 'é')
   expect dictionary.matches([2, 2, 3]).is_empty()
   expect on_phone([("cat", 1), ("a cat", 1)]) fails :has_space("a cat")
+}
+
+test "a refusal names the word and the reason" {
+  expect "{WordError.no_letters("42")}" == `"42" has no letters`
+  expect "{WordError.has_space("a b")}" == `"a b" has a space in it`
+  expect "{WordError.no_key("café", 'é')}" == `"café" has 'é', which isn't on any key`
 }
 
 test "the completion is the heaviest word that begins with the keys" {
@@ -36,7 +47,7 @@ test "the completion is the heaviest word that begins with the keys" {
 }
 
 test "a learned word goes last, and is recorded only if it's new" {
-  var dictionary = on_phone([("cat", -5)])
+  var dictionary = on_phone([("cat", each(-5, Int.min_value()))])
   for word in ["bat", "cat", "act", "bat"] { dictionary.learn(word) }
   expect dictionary.learn("café") fails :no_key("café", 'é')
   expect dictionary.matches([2, 2, 8]) == ["cat", "bat", "act"]

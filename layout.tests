@@ -1,3 +1,11 @@
+test "a phone has the usual keys" {
+  phone = Layout.phone()
+  usual = [" 0", ".,?!'-1", "abc2", "def3", "ghi4", "jkl5", "mno6", "pqrs7", "tuv8", "wxyz9"]
+  for key, characters in usual {
+    expect phone.characters(key) is some(cycle) and cycle == characters.char_list()
+  }
+}
+
 test "a word takes one press for each letter, whatever its case" {
   phone = Layout.phone()
   expect phone.keys_of("hello") == [4, 3, 5, 5, 6]
@@ -29,4 +37,10 @@ test "a layout that's unclear is refused" {
   expect Layout.new([(1, "aba")]) fails :repeated_character('a')
   expect Layout.new([(1, "ab"), (2, "cB")]) fails :repeated_character('B')
   expect Layout.new([(1, "."), (2, "a.")]) fails :repeated_character('.')
+}
+
+test "a refusal names the key or the character" {
+  expect "{LayoutError.empty_key(1)}" == "key 1 has no characters"
+  expect "{LayoutError.repeated_key(1)}" == "key 1 is listed twice"
+  expect "{LayoutError.repeated_character('a')}" == "'a' is assigned twice"
 }

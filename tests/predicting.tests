@@ -60,6 +60,11 @@ test "presses that fit no word aren't lost" {
   expect screen("97 0_") == "wp "
 }
 
+test "a stand-in has letters, even from a key that begins with its digit" {
+  var user = Typist.new(Editor.new(Dictionary.new(Layout.new([(2, "2abc"), (3, "3def")]))))
+  expect user.enter("232") == "[Ada]"
+}
+
 test "backspace takes back one press at a time" {
   var user = typist()
   expect user.enter("46= 46639") == "in[goodw]"
@@ -70,4 +75,11 @@ test "backspace takes back one press at a time" {
 
 test "switching the mode commits what's provisional" {
   expect screen("4663+ m 7777 m 0 46") == "homes [in]"
+}
+
+test "finish keeps the mode that the user switched to" {
+  var user = typist()
+  _ = user.enter("46 m 7777")
+  expect user.editor.finish() == "ins"
+  expect user.enter("44") == "[h]"
 }

@@ -36,6 +36,12 @@ test "the timeout runs from the last tap, and ends exactly at its deadline" {
   expect pad.committed() == "b" and pad.provisional() == "" and pad.deadline() is none
 }
 
+test "the timeout is one second unless it's set" {
+  var pad = Editor.new(Dictionary.new(Layout.phone()))
+  pad.press(:key(1), 5s)
+  expect pad.deadline() == 6s
+}
+
 test "a late press finds the letter committed, even with no tick" {
   var pad = editor()
   pad.press(:key(2), 0ms)
@@ -66,6 +72,7 @@ test "a key that the layout lacks changes nothing" {
   var pad = editor()
   pad.press(:key(2), 0s)
   expect pad.press(:key(11), 5s) fails NoSuchKey { key: 11 }
+  expect "{NoSuchKey { key: 11 }}" == "the layout has no key 11"
   expect pad.committed() == "" and pad.provisional() == "a"
 }
 
