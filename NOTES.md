@@ -29,4 +29,4 @@ SPEC.md is a short brief, so these were decided without the owner.
 - A word is learned in tapping mode too, if any of its letters was tapped. That happens when it ends: at a space or punctuation, accept, a change of mode or `finish`.
 - A spelled word can have digits, and single apostrophes or hyphens inside it. A number isn't learned.
 - A word is learned without a tapped letter's automatic capital, unless it has other capitals, as "NASA" does.
-- After accept, the next letters are a new word even with no space. Spell straight after a letter carries on that word, so that it can be mended.
+- After accept, the next letters are a new word even with no space. Spell straight after a letter carries on that word, so that it can be mended. After an apostrophe or a hyphen, spell ends the word before it, as accept does.

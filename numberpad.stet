@@ -244,10 +244,9 @@ fn Editor.accept(edit self) {
 fn Editor.spell(edit self) {
   if @pending is :word(_) { @pending = :nothing } else { @commit() }
   if @mode is :predictive {
-    @mode = :spelling
-
     // Straight after a letter, the user is mending that word. After "l'", this is a new one.
-    if not @draft.ends_with_letter_or_digit() { @draft.break_word() }
+    if not @draft.ends_with_letter_or_digit() { @accept() }
+    @mode = :spelling
   }
 }
 

@@ -62,6 +62,10 @@ test "a word that's spelled straight after another is its own word" {
   expect learned("m 4663 111111 s 2 3=") == ["ad"]
 }
 
+test "a mended word is learned when spell starts another after its hyphen" {
+  expect learned("m s 2 3 4 0_ << 111111 s 5 6=") == ["adg", "ad", "jm"]
+}
+
 test "known words, numbers and stand-ins aren't learned" {
   expect learned("444 66 0 2222 3333 0 m 9797 0_").is_empty()
 }

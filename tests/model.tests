@@ -133,8 +133,12 @@ fn Model.take_step(edit self, step: Step, stand_in: Str) {
     :spell => {
       if @tapping is not none { @commit(stand_in) } else { @drop_provisional() }
       if @mode is :predictive {
+        if @text().ends_with("'") {
+          @end_word()
+          @breaks.push(@cells.size)
+        }
+
         @mode = :spelling
-        if @text().ends_with("'") { @breaks.push(@cells.size) }
       }
     }
     :switch_mode => {
