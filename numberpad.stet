@@ -10,6 +10,7 @@ must only panic explicitly
 
 import unicode
 import ./capitals { starts_sentence }
+import ./characters { is_letter }
 import ./dictionary
 import ./draft { Draft }
 import ./layout
@@ -69,6 +70,12 @@ pub type Editor {
   is_shifted: Bool = false,
 }
   claim if @pending is :word(prediction) { prediction.offers_matches(@dictionary) }
+  claim if @pending is :word(prediction) { @mode is :predictive and prediction.keys.size > 0 }
+  claim if @pending is :tap(tap) {
+    @dictionary.layout.characters(tap.key) is some(cycle)
+      and cycle == tap.cycle
+      and not (@mode is :predictive and cycle.any(is_letter))
+  }
   // No word is ever forgotten.
   claim every pub method {
     every word: Text {
@@ -136,6 +143,23 @@ pub fn Editor.deadline(self) -> Duration? {
   if @pending is :tap(tap) { tap.deadline } else { none }
 }
 
+// True if pressing the key now would go on to the tapped character's next one.
+internal spec fn Editor.repeats(self, key: KeyCode, now: Duration) -> Bool {
+  @pending is :tap(tap) and tap.key == key and now < tap.deadline
+}
+
+// True if what's provisional is a tapped character that ends the word before it, such as a space.
+internal spec fn Editor.has_separator(self) -> Bool {
+  @pending is :tap(tap) and not @draft.is_continued_by(@in_case(tap.character()))
+}
+
+// True if pressing the key now would be for a predicted word, and not a tap.
+internal spec fn Editor.predicts(self, key: KeyCode, now: Duration) -> Bool {
+  @dictionary.layout.first_letter(key) is not none
+    and not @repeats(key, now)
+    and (@mode is :predictive or (@mode is :spelling and @has_separator()))
+}
+
 // Commits a tapped character whose time is up. `press` does this too, so ticks only keep the
 // display up to date.
 pub fn Editor.tick(edit self, now: Duration) {
@@ -160,6 +184,16 @@ pub fn Editor.press(edit self, button: Button, now: Duration) fails NoSuchKey {
       @committed() == (old self).committed() and @deadline() == now + @options.timeout
     } else {
       @committed().starts_with((old self).committed() + (old self).provisional())
+    }
+  }
+
+  // A key adds itself to the predicted word, and backspace takes off the last one.
+  claim if succeeds {
+    @pressed() == match button {
+      :key(key) if (old self).predicts(key, now) => (old self).pressed() + [key]
+      :backspace => (old self).pressed()[..max((old self).pressed().size - 1, 0)]
+      :next | :previous | :shift => (old self).pressed()
+      :key(_) | :accept | :spell | :switch_mode => []
     }
   }
 
@@ -203,6 +237,8 @@ fn Editor.press_key(edit self, key: KeyCode, now: Duration) {
 }
 
 fn Editor.start_tap(edit self, key: KeyCode, deadline: Duration) {
+  proved require @mode is not :predictive or @dictionary.layout.first_letter(key) is none
+
   cycle = @dictionary.layout.characters(key) else panic("press has checked the key")
   @pending = :tap(Tap.new(key, cycle, deadline))
 
@@ -211,6 +247,8 @@ fn Editor.start_tap(edit self, key: KeyCode, deadline: Duration) {
 }
 
 fn Editor.predict(edit self, take keys: List<KeyCode>) {
+  proved require @mode is :predictive and keys.size > 0
+
   @pending = :word(Prediction.new(@dictionary, keys, @is_capital()))
 }
 
