@@ -160,6 +160,22 @@ internal spec fn Editor.predicts(self, key: KeyCode, now: Duration) -> Bool {
     and (@mode is :predictive or (@mode is :spelling and @has_separator()))
 }
 
+// True if the key was tapped just once after this text, at this time.
+spec fn Editor.has_tapped(self, key: KeyCode, before: [u8], now: Duration) -> Bool {
+  cycle = @dictionary.layout.characters(key) else return false
+  if cycle.size > 1 {
+    @committed() == before
+      and @pending is :tap(tap)
+      and tap.key == key
+      and tap.chosen == 0
+      and tap.deadline == now + @options.timeout
+  } else {
+    @pending is :nothing
+      and (@committed() == before + "{cycle[0]}"
+        or @committed() == before + "{unicode.title_char(cycle[0])}")
+  }
+}
+
 // Commits a tapped character whose time is up. `press` does this too, so ticks only keep the
 // display up to date.
 pub fn Editor.tick(edit self, now: Duration) {
@@ -181,7 +197,11 @@ pub fn Editor.press(edit self, button: Button, now: Duration) fails NoSuchKey {
   // A tapped character is committed as it was shown, by the timeout or by a different key.
   claim if succeeds and button is not :backspace and old @pending is :tap(tap) {
     if button == :key(tap.key) and now < tap.deadline {
-      @committed() == (old self).committed() and @deadline() == now + @options.timeout
+      @committed() == (old self).committed()
+        and @deadline() == now + @options.timeout
+        and @pending is :tap(next)
+        and next.key == tap.key
+        and next.chosen == (tap.chosen + 1) % tap.cycle.size
     } else {
       @committed().starts_with((old self).committed() + (old self).provisional())
     }
@@ -194,6 +214,20 @@ pub fn Editor.press(edit self, button: Button, now: Duration) fails NoSuchKey {
       :backspace => (old self).pressed()[..max((old self).pressed().size - 1, 0)]
       :next | :previous | :shift => (old self).pressed()
       :key(_) | :accept | :spell | :switch_mode => []
+    }
+  }
+
+  // What's provisional is committed whole and as it was shown, or not at all, and nothing else is.
+  spec entered = (old self).committed() + (old self).provisional()
+
+  claim if succeeds {
+    match button {
+      :accept | :switch_mode => @committed() == entered and @provisional() == ""
+      :key(key) if (old self).repeats(key, now) => @committed() == (old self).committed()
+      :key(key) if not (old self).predicts(key, now) => @has_tapped(key, entered, now)
+      :backspace => true
+      else => @committed()
+        == if (old self).pressed().size > 0 { (old self).committed() } else { entered }
     }
   }
 
@@ -214,6 +248,9 @@ pub fn Editor.press(edit self, button: Button, now: Duration) fails NoSuchKey {
 // Accepts what's provisional, and returns the whole text. The editor is then empty, and keeps the
 // words that it has learned.
 pub fn Editor.finish(edit self) -> Text {
+  claim result == (old self).committed() + (old self).provisional()
+  claim @committed() == "" and @provisional() == ""
+
   @accept()
   @is_shifted = false
   replace(edit @draft, Draft.new()).text
