@@ -1,6 +1,7 @@
 // The committed text, and enough of how it was entered to tell which words were spelled out.
 import unicode
 import ./characters { is_joiner, is_letter, is_letter_or_digit }
+import ./last_character { split_last, without_last }
 
 pub type Draft {
   pub readonly text: Text = "",
@@ -23,8 +24,11 @@ pub fn Draft.add_tapped(edit self, shown: Char, meant: Char) {
 pub fn Draft.break_word(edit self) { @breaks.add(@text.size) }
 
 pub fn Draft.delete_last(edit self) {
+  claim @text == without_last(old @text)
+
   @breaks.swap_remove(@text.size)
-  _ = @text.pop()
+  (before, _) = split_last(@text) else return
+  @text.truncate(before.size)
   @tapped.swap_remove(@text.size)
 }
 

@@ -13,6 +13,7 @@ import ./capitals { starts_sentence }
 import ./characters { is_letter }
 import ./dictionary
 import ./draft { Draft }
+import ./last_character { undoes_adding, without_last }
 import ./layout
 import ./prediction { Prediction, are_matches }
 import ./tap { Tap }
@@ -218,6 +219,7 @@ pub fn Editor.press(edit self, button: Button, now: Duration) fails NoSuchKey {
   }
 
   // What's provisional is committed whole and as it was shown, or not at all, and nothing else is.
+  // Backspace deletes one character, and only if there's nothing provisional to take back.
   spec entered = (old self).committed() + (old self).provisional()
 
   claim if succeeds {
@@ -225,13 +227,18 @@ pub fn Editor.press(edit self, button: Button, now: Duration) fails NoSuchKey {
       :accept | :switch_mode => @committed() == entered and @provisional() == ""
       :key(key) if (old self).repeats(key, now) => @committed() == (old self).committed()
       :key(key) if not (old self).predicts(key, now) => @has_tapped(key, entered, now)
-      :backspace => true
+      :backspace if old @pending is :nothing => @committed() == without_last((old self).committed())
+      :backspace => @committed() == (old self).committed()
       else => @committed()
         == if (old self).pressed().size > 0 { (old self).committed() } else { entered }
     }
   }
 
   if button is :key(key) and @dictionary.layout.characters(key) is none { fail NoSuchKey { key } }
+
+  // A late backspace finds the tapped character committed, and deletes just that.
+  proof if @pending is :tap(tap) { undoes_adding(@committed(), @in_case(tap.character())) }
+
   @tick(now)
   match button {
     :key(key) => @press_key(key, now)
