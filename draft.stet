@@ -1,7 +1,7 @@
 // The committed text, and enough of how it was entered to tell which words were spelled out.
-import unicode
-import ./characters { is_joiner, is_letter, is_letter_or_digit }
-import ./last_character { split_last, without_last }
+import ./characters { is_joiner, is_letter_or_digit }
+import ./last_character { last_of, split_last, undoes_adding, without_last }
+import ./spelling { Entered, is_spelling, spelling_of }
 
 pub type Draft {
   pub readonly text: Text = "",
@@ -11,17 +11,33 @@ pub type Draft {
   // The offsets where a new word starts even if nothing separates it from the one before.
   breaks: Set<Int> = Set(),
 }
+  claim every at in @breaks { @text.is_boundary(at) }
 
 pub fn Draft.new() -> Draft { Draft {} }
 
 pub fn Draft.add_predicted(edit self, word: Str) { @text.add(word) }
 
 pub fn Draft.add_tapped(edit self, shown: Char, meant: Char) {
+  claim @text == old @text + "{shown}"
+  claim @word()
+    == if continues(old @text, shown) {
+      (old self).word() + [Entered { shown, tapped: meant }]
+    } else {
+      []
+    }
+
+  spec before = self
+  proof undoes_adding(@text, shown)
   @tapped[@text.size] = meant
   @text.push_char(shown)
+  proof later_taps_are_ignored(before.text, before.tapped, @tapped, @breaks)
 }
 
-pub fn Draft.break_word(edit self) { @breaks.add(@text.size) }
+pub fn Draft.break_word(edit self) {
+  claim @text == old @text and @word().is_empty()
+
+  @breaks.add(@text.size)
+}
 
 pub fn Draft.delete_last(edit self) {
   claim @text == without_last(old @text)
@@ -39,38 +55,60 @@ pub fn Draft.is_continued_by(self, c: Char) -> Bool { is_in_word(@text, c) }
 
 // Returns the word that the text ends with, if any of its letters were tapped.
 pub fn Draft.spelled_word(self) -> Text? {
-  start = @word_start()
-  var meant = "", has_tapped_letter = false
-  for (offset, c) in unicode.char_indices(@text[start..]) {
-    tapped = @tapped.get(start + offset)
-    meant.push_char(tapped else c)
-    if tapped is not none and is_letter(c) { has_tapped_letter = true }
-  }
+  claim every spelling: Text { (result == spelling) == is_spelling(spelling, @word()) }
 
-  if not has_tapped_letter { return none }
-
-  // An automatic capital isn't part of a spelling, unless the user added others, as in "NASA".
-  spelling: Str = if meant.char_list().any(unicode.is_upper) { @text[start..] } else { meant }
-  unicode.trim_where(spelling, is_joiner)
-}
-
-fn Draft.word_start(self) -> Size {
-  var rest: Str = @text
+  var rest: Str = @text, backward = List<Entered>()
   while not @breaks.has(rest.size) {
-    var before = rest
-    c = before.next_back() else break
+    invariant @word() == last_word(rest, @tapped, @breaks) + backward.reversed()
+
+    (before, c) = split_last(rest) else break
     if not is_in_word(before, c) { break }
+    backward.push(Entered { shown: c, tapped: @tapped.get(before.size) })
     rest = before
   }
 
-  rest.size
+  prove @word() == backward.reversed()
+  spelling_of(backward.reversed())
+}
+
+// The word that the text ends with. It's empty after a space, other punctuation or a break.
+pub spec fn Draft.word(self) -> [Entered] { last_word(@text, @tapped, @breaks) }
+
+spec fn last_word(text: [u8], tapped: Map<Int, Char>, breaks: Set<Int>) -> [Entered] {
+  decreases text.size
+
+  c = last_of(text) else return []
+  before = without_last(text)
+  if breaks.has(text.size) or not continues(before, c) { return [] }
+  last_word(before, tapped, breaks) + [Entered { shown: c, tapped: tapped.get(before.size) }]
+}
+
+proof fn later_taps_are_ignored(
+  text: [u8],
+  a: Map<Int, Char>,
+  b: Map<Int, Char>,
+  breaks: Set<Int>,
+) {
+  require every at in 0..text.size { a.get(at) == b.get(at) }
+  decreases text.size
+
+  claim last_word(text, a, breaks) == last_word(text, b, breaks)
+
+  if text.size > 0 { later_taps_are_ignored(without_last(text), a, b, breaks) }
+}
+
+// A joiner is only part of a word if it follows a letter or a digit.
+pub spec fn continues(before: [u8], c: Char) -> Bool {
+  is_letter_or_digit(c)
+    or (is_joiner(c) and last_of(before) is some(last) and is_letter_or_digit(last))
 }
 
 fn is_in_word(before: Str, c: Char) -> Bool {
+  claim result == continues(before, c)
+
   is_letter_or_digit(c) or (is_joiner(c) and ends_with_letter_or_digit(before))
 }
 
 fn ends_with_letter_or_digit(text: Str) -> Bool {
-  var rest = text
-  rest.next_back() is some(last) and is_letter_or_digit(last)
+  split_last(text) is some((_, last)) and is_letter_or_digit(last)
 }

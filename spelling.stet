@@ -1,0 +1,58 @@
+// Which word the user spelled, given how each of its characters was entered.
+import unicode
+import ./characters { is_joiner, is_letter }
+
+// One character of the text. If it was tapped, `tapped` is what it was before any automatic
+// capital.
+pub data Entered { shown: Char, tapped: Char? }
+
+// True if this is the spelling to learn from the word.
+pub spec fn is_spelling(spelling: Str, word: [Entered]) -> Bool {
+  opaque
+
+  shown = word.map(each => each.shown)
+  meant = word.map(each => each.tapped else each.shown)
+  word.any(each => each.tapped is not none and is_letter(each.shown))
+    and spelling.char_list()
+      == without_outer_joiners(if meant.any(unicode.is_upper) { shown } else { meant })
+}
+
+spec fn without_outer_joiners(chars: [Char]) -> [Char] {
+  first = chars.find_where(c => not is_joiner(c)) else return []
+  last = chars.find_last_where(c => not is_joiner(c)) else return []
+  chars[first..last + 1]
+}
+
+// Returns the spelling to learn, or none if no letter of the word was tapped.
+pub fn spelling_of(word: [Entered]) -> Text? {
+  claim every spelling: Text { (result == spelling) == is_spelling(spelling, word) }
+
+  if not word.any(each => each.tapped is not none and is_letter(each.shown)) { return none }
+
+  // An automatic capital isn't part of a spelling, unless the user added others, as in "NASA".
+  meant = word.map(each => each.tapped else each.shown)
+  chars = if meant.any(unicode.is_upper) { word.map(each => each.shown) } else { meant }
+  text_of(trimmed(chars))
+}
+
+fn trimmed(chars: [Char]) -> [Char] {
+  claim result == without_outer_joiners(chars)
+
+  first = chars.find_where(c => not is_joiner(c)) else return []
+  last = chars.find_last_where(c => not is_joiner(c)) else return []
+  chars[first..last + 1]
+}
+
+fn text_of(chars: [Char]) -> Text {
+  claim every text: Text { (text == result) == (text.char_list() == chars) }
+
+  text = Text.from_chars(chars)
+  prove text.char_list() == chars
+  prove every other: Text {
+    if other.char_list() == chars { other == text }
+  } by {
+    utf8_back(other, text)
+  }
+
+  text
+}
