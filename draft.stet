@@ -15,7 +15,11 @@ pub type Draft {
 
 pub fn Draft.new() -> Draft { Draft {} }
 
-pub fn Draft.add_predicted(edit self, word: Str) { @text.add(word) }
+pub fn Draft.add_predicted(edit self, word: Str) {
+  claim @text == old @text + word and @word() == (old self).word_with(word)
+
+  @text.add(word)
+}
 
 pub fn Draft.add_tapped(edit self, shown: Char, meant: Char) {
   claim @text == old @text + "{shown}"
@@ -74,7 +78,14 @@ pub fn Draft.spelled_word(self) -> Text? {
 // The word that the text ends with. It's empty after a space, other punctuation or a break.
 pub spec fn Draft.word(self) -> [Entered] { last_word(@text, @tapped, @breaks) }
 
+// What that word would be after these predicted letters.
+pub spec fn Draft.word_with(self, letters: Str) -> [Entered] {
+  last_word(@text + letters, @tapped, @breaks)
+}
+
 spec fn last_word(text: [u8], tapped: Map<Int, Char>, breaks: Set<Int>) -> [Entered] {
+  opaque
+
   decreases text.size
 
   c = last_of(text) else return []

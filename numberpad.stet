@@ -10,12 +10,13 @@ must only panic explicitly
 
 import unicode
 import ./capitals { starts_sentence }
-import ./characters { is_letter }
+import ./characters { is_joiner, is_letter, is_letter_or_digit }
 import ./dictionary
 import ./draft { Draft }
-import ./last_character { undoes_adding, without_last }
+import ./last_character { last_of, undoes_adding, without_last }
 import ./layout
 import ./prediction { Prediction, are_matches }
+import ./spelling { Entered, is_spelling }
 import ./tap { Tap }
 
 pub type KeyCode = layout.KeyCode
@@ -177,6 +178,46 @@ spec fn Editor.has_tapped(self, key: KeyCode, before: [u8], now: Duration) -> Bo
   }
 }
 
+// The word that's being entered, with what's provisional, unless that's a separator.
+internal spec fn Editor.word(self) -> [Entered] {
+  match @pending {
+    :word(prediction) => @draft.word_with(prediction.word())
+    :tap(tap) if not @has_separator() => {
+      shown = @in_case(tap.character())
+      @draft.word() + [Entered { shown, tapped: if @is_shifted { shown } else { tap.character() } }]
+    }
+    :tap(_) | :nothing => @draft.word()
+  }
+}
+
+// True if the press would end that word.
+internal spec fn Editor.ends_word(self, button: Button, now: Duration) -> Bool {
+  match button {
+    :accept | :switch_mode => true
+    :key(key) => not @repeats(key, now) and (@has_separator() or @is_lone_separator(key))
+    :next | :previous | :shift => @has_separator()
+    :backspace => @has_separator() and @deadline() is some(deadline) and now >= deadline
+    :spell => @has_separator()
+      or (@mode is :predictive
+        and @pressed().is_empty()
+        and last_of(@committed() + @provisional()) is some(last)
+        and not is_letter_or_digit(last))
+  }
+}
+
+// True if the key's only character is never part of a word, with or without a capital.
+spec fn Editor.is_lone_separator(self, key: KeyCode) -> Bool {
+  @dictionary.layout.characters(key) is some([c])
+    and [c, unicode.title_char(c)].all(each => not is_letter_or_digit(each) and not is_joiner(each))
+}
+
+// True if the dictionary knows the word's spelling. A word with no tapped letter has none.
+internal spec fn Editor.has_learned(self, word: [Entered]) -> Bool {
+  every spelling: Text {
+    if is_spelling(spelling, word) { @dictionary.knows(spelling) }
+  }
+}
+
 // Commits a tapped character whose time is up. `press` does this too, so ticks only keep the
 // display up to date.
 pub fn Editor.tick(edit self, now: Duration) {
@@ -184,6 +225,10 @@ pub fn Editor.tick(edit self, now: Duration) {
     @committed() == (old self).committed() + (old self).provisional() and @provisional() == ""
   } else {
     identical(self, old self)
+  }
+
+  claim if @options.learns_words and (old self).has_separator() and @deadline() is none {
+    @has_learned((old self).word())
   }
 
   if @deadline() is some(deadline) and now >= deadline { @commit() }
@@ -234,6 +279,11 @@ pub fn Editor.press(edit self, button: Button, now: Duration) fails NoSuchKey {
     }
   }
 
+  // A word that was spelled is learned as it ends.
+  claim if succeeds and @options.learns_words and (old self).ends_word(button, now) {
+    @has_learned((old self).word())
+  }
+
   if button is :key(key) and @dictionary.layout.characters(key) is none { fail NoSuchKey { key } }
 
   // A late backspace finds the tapped character committed, and deletes just that.
@@ -257,6 +307,7 @@ pub fn Editor.press(edit self, button: Button, now: Duration) fails NoSuchKey {
 pub fn Editor.finish(edit self) -> Text {
   claim result == (old self).committed() + (old self).provisional()
   claim @committed() == "" and @provisional() == ""
+  claim if @options.learns_words { @has_learned((old self).word()) }
 
   @accept()
   @is_shifted = false
@@ -357,7 +408,7 @@ fn Editor.end_word(edit self) {
   // A word that's learned during a prediction could be missing from its alternatives.
   proved require @pending is :nothing
 
-  claim if @options.learns_words and @draft.spelled_word() is some(word) { @dictionary.knows(word) }
+  claim if @options.learns_words { @has_learned(@draft.word()) }
 
   if @options.learns_words and @draft.spelled_word() is some(word) {
     @dictionary.learn(word) catch e { panic("a word from the keys can be predicted, but {e}") }
