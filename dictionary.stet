@@ -50,8 +50,23 @@ pub spec fn Dictionary.is_match(self, word: Str, keys: [KeyCode]) -> Bool {
 
 // Takes each word and its weight, such as how often it's used. Heavier words are offered first.
 pub fn Dictionary.new(take layout: Layout, words: [(Str, Int)] = []) -> Dictionary fails WordError {
+  claim succeeds == every (word, _) in words { is_predictable(old layout, word) }
+  claim if succeeds {
+    identical(result.layout, old layout)
+      and every word: Text { result.knows(word) == words.any(given => given.0 == word) }
+  }
+
   var dictionary = Dictionary { layout, groups: SortedMap.new() }
-  for (word, weight) in words { dictionary.add(word, weight) }
+  for done, (word, weight) in words {
+    invariant identical(dictionary.layout, old layout)
+    invariant every (given, _) in words[..done] { is_predictable(dictionary.layout, given) }
+    invariant every other: Text {
+      dictionary.knows(other) == words[..done].any(given => given.0 == other)
+    }
+
+    dictionary.add(word, weight)
+  }
+
   dictionary
 }
 
@@ -68,6 +83,10 @@ pub fn Dictionary.add(edit self, word: Str, weight: Int) fails WordError {
 
 // Adds a word after all the others that have its keys, unless it's already known.
 pub fn Dictionary.learn(edit self, word: Str) fails WordError {
+  spec is_new = not (old self).knows(word)
+
+  claim succeeds == (not is_new or is_predictable(@layout, word))
+  claim @learned == if succeeds and is_new { old @learned + [word] } else { old @learned }
   claim every other: Text {
     @knows(other) == ((old self).knows(other) or (succeeds and other == word))
   }

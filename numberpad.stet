@@ -84,8 +84,17 @@ pub type Editor {
       if (old self).dictionary.knows(word) { @dictionary.knows(word) }
     }
   }
+  // With learning off, as for a password, nothing that's entered gets into the dictionary.
+  claim every pub method {
+    @options == old @options
+      and identical(@dictionary.layout, old @dictionary.layout)
+      and (@options.learns_words or identical(@dictionary, old @dictionary))
+  }
 
 pub fn Editor.new(take dictionary: Dictionary, options: Options = Options {}) -> Editor {
+  claim identical(result.dictionary, old dictionary) and result.options == options
+  claim result.mode == options.mode and result.committed() == "" and result.provisional() == ""
+
   Editor { dictionary, mode: options.mode, options }
 }
 
