@@ -71,7 +71,9 @@ pub type Editor {
   pending: Pending = :nothing,
   is_shifted: Bool = false,
 }
-  claim if @pending is :word(prediction) { prediction.offers_matches(@dictionary) }
+  claim if @pending is :word(prediction) {
+    prediction.offers_matches(@dictionary, is_capital(@options, @draft.text, @is_shifted))
+  }
   claim if @pending is :word(prediction) { @mode is :predictive and prediction.keys.size > 0 }
   claim if @pending is :tap(tap) {
     @dictionary.layout.characters(tap.key) is some(cycle)
@@ -112,10 +114,7 @@ pub fn Editor.provisional(self) -> Text {
 // Returns all that the user can cycle through, in order, including the provisional one. If
 // something is provisional and this is empty, no word matches the keys.
 pub fn Editor.alternatives(self) -> List<Text> {
-  claim if @pressed().size > 0 {
-    are_matches(result, @dictionary, @pressed(), true)
-      or are_matches(result, @dictionary, @pressed(), false)
-  }
+  claim if @pressed().size > 0 { are_matches(result, @dictionary, @pressed(), @is_capital()) }
 
   match @pending {
     :nothing => []
@@ -144,9 +143,11 @@ pub fn Editor.pressed(self) -> List<KeyCode> {
 }
 
 // Says whether what's provisional gets a capital, or with nothing provisional, what comes next.
-pub fn Editor.is_capital(self) -> Bool {
-  is_automatic = @options.automatic_capitals and starts_sentence(@draft.text)
-  is_automatic != @is_shifted
+pub fn Editor.is_capital(self) -> Bool { is_capital(@options, @draft.text, @is_shifted) }
+
+fn is_capital(options: Options, before: Str, is_shifted: Bool) -> Bool {
+  is_automatic = options.automatic_capitals and starts_sentence(before)
+  is_automatic != is_shifted
 }
 
 // Returns when to call `tick`, or none if nothing is waiting for a timeout.
@@ -219,6 +220,8 @@ spec fn Editor.is_lone_separator(self, key: KeyCode) -> Bool {
   @dictionary.layout.characters(key) is some([c])
     and [c, unicode.title_char(c)].all(each => not is_letter_or_digit(each) and not is_joiner(each))
 }
+
+internal spec fn Editor.learns_words(self) -> Bool { @options.learns_words }
 
 // True if the dictionary knows the word's spelling. A word with no tapped letter has none.
 internal spec fn Editor.has_learned(self, word: [Entered]) -> Bool {
@@ -368,9 +371,9 @@ fn Editor.backspace(edit self) {
 
 fn Editor.shift(edit self) {
   if @pending is :tap(_) { @commit() }
+  gets_capital = not @is_capital()
   @is_shifted = not @is_shifted
-  is_capital = @is_capital()
-  if edit @pending is :word(prediction) { prediction.set_capital(@dictionary, is_capital) }
+  if edit @pending is :word(prediction) { prediction.set_capital(@dictionary, gets_capital) }
 }
 
 fn Editor.in_case(self, c: Char) -> Char {

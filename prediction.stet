@@ -13,9 +13,8 @@ pub type Proposal = choice(Choice) | stand_in(Text)
 pub type Prediction { pub readonly keys: List<KeyCode>, pub readonly proposal: Proposal }
 
 // True if the alternatives are just the known words that have the keys, and none is there twice.
-pub spec fn Prediction.offers_matches(self, dictionary: Dictionary) -> Bool {
-  words = @alternatives()
-  are_matches(words, dictionary, @keys, true) or are_matches(words, dictionary, @keys, false)
+pub spec fn Prediction.offers_matches(self, dictionary: Dictionary, is_capital: Bool) -> Bool {
+  are_matches(@alternatives(), dictionary, @keys, is_capital)
 }
 
 pub spec fn are_matches(
@@ -41,7 +40,7 @@ pub fn Prediction.new(
   take keys: List<KeyCode>,
   is_capital: Bool,
 ) -> Prediction {
-  claim result.keys == old keys and result.offers_matches(dictionary)
+  claim result.keys == old keys and result.offers_matches(dictionary, is_capital)
 
   words = matches_in_case(dictionary, keys, is_capital)
   proposal: Proposal = if words.is_empty() {
@@ -79,7 +78,7 @@ pub fn Prediction.previous(edit self) {
 
 // Proposes the words again with or without a capital, and stays on the one that was chosen.
 pub fn Prediction.set_capital(edit self, dictionary: Dictionary, is_capital: Bool) {
-  claim @keys == old @keys and @offers_matches(dictionary)
+  claim @keys == old @keys and @offers_matches(dictionary, is_capital)
 
   wanted = capitalized(@word())
   self = Prediction.new(dictionary, @keys, is_capital)

@@ -2,6 +2,7 @@
 // package's users can't import it.
 import ./numberpad { Editor, KeyCode }
 import ./prediction { in_case }
+import ./spelling { is_spelling }
 
 // Presses next or previous once for each alternative, and returns the words that were shown. Each
 // alternative is among them exactly once, and the user ends up where they began.
@@ -44,22 +45,51 @@ spec fn wrapped(at: Int, size: Int) -> Int {
   if at < 0 { at + size } else if at >= size { at - size } else { at }
 }
 
-// Presses the keys of a word that's known, which includes every word that has been learned.
-pub fn press_keys_of(edit editor: Editor, word: Str, now: Duration) {
-  require editor.mode is :predictive and editor.pressed().is_empty() and editor.deadline() is none
+// Presses a word's keys, each at its own time. The word is offered if it's known, or if it has just
+// been spelled and the space after it is still provisional.
+pub fn press_keys_of(edit editor: Editor, word: Str, times: [Duration]) {
+  require times.size == editor.dictionary.layout.keys_of(word).size
+  proved require is_ready_for(editor, word, times)
 
   claim succeeds
-  claim if (old editor).dictionary.knows(word) {
-    editor.alternatives().has(in_case(word, false))
-      or editor.alternatives().has(in_case(word, true))
+  claim if (old editor).dictionary.knows(word) or is_about_to_learn(old editor, word) {
+    offers(editor, word)
   }
 
   keys = editor.dictionary.layout.keys_of(word)
   for at, key in keys {
-    invariant editor.mode is :predictive and editor.deadline() is none
+    invariant if at == 0 { identical(editor, old editor) } else { editor.mode is :predictive }
     invariant editor.pressed() == keys[..at]
-    invariant identical(editor.dictionary, old editor.dictionary)
+    invariant identical(editor.dictionary.layout, old editor.dictionary.layout)
+    invariant if (old editor).dictionary.knows(word)
+        or (at > 0 and is_about_to_learn(old editor, word)) {
+      editor.dictionary.knows(word)
+    }
 
-    editor.press(:key(key), now)
+    editor.press(:key(key), times[at])
   }
+}
+
+// True if the word's first key would start a prediction. While spelling it does once the word has
+// ended, unless the layout has the space on that very key, and this is another tap of it.
+spec fn is_ready_for(editor: Editor, word: Str, times: [Duration]) -> Bool {
+  match editor.mode {
+    :predictive => editor.pressed().is_empty()
+    :spelling => editor.has_separator()
+      and editor.dictionary.layout.keys_of(word).first() is some(key)
+      and times.first() is some(now)
+      and not editor.repeats(key, now)
+    :tapping => false
+  }
+}
+
+spec fn is_about_to_learn(editor: Editor, word: Str) -> Bool {
+  editor.learns_words()
+    and editor.has_separator()
+    and is_spelling(word, editor.word())
+    and editor.dictionary.layout.keys_of(word).size > 0
+}
+
+spec fn offers(editor: Editor, word: Str) -> Bool {
+  editor.alternatives().has(in_case(word, editor.is_capital()))
 }
