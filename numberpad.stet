@@ -10,9 +10,9 @@ must only panic explicitly
 
 import unicode
 import ./capitals { starts_sentence }
-import ./characters { is_joiner, is_letter, is_letter_or_digit }
+import ./characters { is_letter, is_letter_or_digit }
 import ./dictionary
-import ./draft { Draft }
+import ./draft { Draft, continues }
 import ./last_character { last_of, undoes_adding, without_last }
 import ./layout
 import ./prediction { Prediction, are_matches }
@@ -66,10 +66,10 @@ type Pending = nothing | tap(Tap) | word(Prediction)
 pub type Editor {
   pub readonly dictionary: Dictionary,
   pub readonly mode: Mode,
-  options: Options,
-  draft: Draft = Draft.new(),
+  internal readonly options: Options,
+  internal readonly draft: Draft = Draft.new(),
   pending: Pending = :nothing,
-  is_shifted: Bool = false,
+  internal readonly is_shifted: Bool = false,
 }
   claim if @pending is :word(prediction) {
     prediction.offers_matches(@dictionary, is_capital(@options, @draft.text, @is_shifted))
@@ -160,6 +160,10 @@ internal spec fn Editor.repeats(self, key: KeyCode, now: Duration) -> Bool {
   @pending is :tap(tap) and tap.key == key and now < tap.deadline
 }
 
+spec fn Editor.is_due(self, now: Duration) -> Bool {
+  @deadline() is some(deadline) and now >= deadline
+}
+
 // True if what's provisional is a tapped character that ends the word before it, such as a space.
 internal spec fn Editor.has_separator(self) -> Bool {
   @pending is :tap(tap) and not @draft.is_continued_by(@in_case(tap.character()))
@@ -206,7 +210,7 @@ internal spec fn Editor.ends_word(self, button: Button, now: Duration) -> Bool {
     :accept | :switch_mode => true
     :key(key) => not @repeats(key, now) and (@has_separator() or @is_lone_separator(key))
     :next | :previous | :shift => @has_separator()
-    :backspace => @has_separator() and @deadline() is some(deadline) and now >= deadline
+    :backspace => @has_separator() and @is_due(now)
     :spell => @has_separator()
       or (@mode is :predictive
         and @pressed().is_empty()
@@ -215,13 +219,17 @@ internal spec fn Editor.ends_word(self, button: Button, now: Duration) -> Bool {
   }
 }
 
-// True if the key's only character is never part of a word, with or without a capital.
+// True if the key's only character would end the word, with or without a capital.
 spec fn Editor.is_lone_separator(self, key: KeyCode) -> Bool {
-  @dictionary.layout.characters(key) is some([c])
-    and [c, unicode.title_char(c)].all(each => not is_letter_or_digit(each) and not is_joiner(each))
+  before = @committed() + @provisional()
+  @lone_character(key) is some(c)
+    and not continues(before, c)
+    and not continues(before, unicode.title_char(c))
 }
 
-internal spec fn Editor.learns_words(self) -> Bool { @options.learns_words }
+spec fn Editor.lone_character(self, key: KeyCode) -> Char? {
+  if @dictionary.layout.characters(key) is some([c]) { c } else { none }
+}
 
 // True if the dictionary knows the word's spelling. A word with no tapped letter has none.
 internal spec fn Editor.has_learned(self, word: [Entered]) -> Bool {
@@ -288,6 +296,29 @@ pub fn Editor.press(edit self, button: Button, now: Duration) fails NoSuchKey {
       :backspace => @committed() == (old self).committed()
       else => @committed()
         == if (old self).pressed().size > 0 { (old self).committed() } else { entered }
+    }
+  }
+
+  // Another tap of a key changes nothing but the provisional character.
+  claim if succeeds and button is :key(key) and (old self).repeats(key, now) {
+    identical(@draft, old @draft)
+      and identical(@dictionary, old @dictionary)
+      and @mode == old @mode
+      and @is_shifted == old @is_shifted
+  }
+
+  // Spelling turns back into prediction when its word ends, which a timeout may have done already.
+  spec was_predictive = old @mode is :predictive
+    or (old @mode is :spelling and (old self).has_separator() and (old self).is_due(now))
+
+  claim if succeeds {
+    match button {
+      :switch_mode => @mode == if was_predictive { :tapping } else { :predictive }
+      :spell => @mode == if old @mode is :tapping { :tapping } else { :spelling }
+      _ if old @mode is not :spelling => @mode == old @mode
+      _ if (old self).ends_word(button, now) => @mode is :predictive
+      :key(key) if @lone_character(key) is not none => @mode is not :tapping
+      else => @mode is :spelling
     }
   }
 
@@ -403,6 +434,15 @@ fn Editor.switch_mode(edit self) {
 }
 
 fn Editor.commit(edit self) {
+  claim @pending is :nothing
+  claim if (old self).has_separator() {
+    @draft.word().is_empty()
+  } else {
+    @draft.word() == (old self).word()
+      and @mode == old @mode
+      and identical(@dictionary, old @dictionary)
+  }
+
   match replace(edit @pending, :nothing) {
     :nothing => return
     :word(prediction) => @draft.add_predicted(prediction.word())

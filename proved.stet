@@ -1,8 +1,12 @@
 // Rules that take several presses to state. This file is only here for its proofs, and the
 // package's users can't import it.
-import ./numberpad { Editor, KeyCode }
+part proofs/spelling
+
+import unicode
+import ./characters { is_joiner, is_letter, is_letter_or_digit }
+import ./numberpad { Button, Editor, KeyCode, Layout, Mode }
 import ./prediction { in_case }
-import ./spelling { is_spelling }
+import ./spelling { Entered, is_spelling }
 
 // Presses next or previous once for each alternative, and returns the words that were shown. Each
 // alternative is among them exactly once, and the user ends up where they began.
@@ -84,7 +88,7 @@ spec fn is_ready_for(editor: Editor, word: Str, times: [Duration]) -> Bool {
 }
 
 spec fn is_about_to_learn(editor: Editor, word: Str) -> Bool {
-  editor.learns_words()
+  editor.options.learns_words
     and editor.has_separator()
     and is_spelling(word, editor.word())
     and editor.dictionary.layout.keys_of(word).size > 0
@@ -92,4 +96,64 @@ spec fn is_about_to_learn(editor: Editor, word: Str) -> Bool {
 
 spec fn offers(editor: Editor, word: Str) -> Bool {
   editor.alternatives().has(in_case(word, editor.is_capital()))
+}
+
+// At the very last Duration, a tap would time out as it's made.
+pub type Time = Duration where it < 100_000_000h
+
+// Presses spell, taps out a word, ends it, and presses its keys once each. The word is offered.
+pub fn spell_and_predict(edit editor: Editor, word: Str, ending: Button, now: Time) {
+  proved require editor.options.learns_words and is_between_words(editor)
+  proved require can_be_tapped(editor.dictionary.layout, word)
+  proved require is_ending(editor.dictionary.layout, editor.mode, ending)
+
+  claim succeeds and offers(editor, word)
+
+  editor.press(:spell, now)
+  tap_word(edit editor, word, now)
+  end_word(edit editor, word, ending, now)
+  presses = editor.dictionary.layout.keys_of(word).size
+  prove word.char_list().size > 0
+    and editor.dictionary.layout.letter_key(word.char_list()[0]) is not none
+  prove presses > 0
+  press_keys_of(edit editor, word, List.filled(presses, now))
+}
+
+spec fn can_be_tapped(layout: Layout, word: Str) -> Bool {
+  letters = word.char_list()
+  letters.size > 0 and every c in letters { is_small_letter(c) and is_on_a_key(layout, c) }
+}
+
+// The last two hold for any letter, but only the tests can try all of Unicode.
+spec fn is_small_letter(c: Char) -> Bool {
+  is_letter(c) and not unicode.is_upper(c) and not is_joiner(c) and is_letter(unicode.title_char(c))
+}
+
+spec fn is_on_a_key(layout: Layout, c: Char) -> Bool {
+  any key: KeyCode { layout.characters(key) is some(cycle) and cycle.has(c) }
+}
+
+// True if the key has no letters, and a tap of it gives a space or punctuation that ends a word.
+spec fn is_space_key(layout: Layout, key: KeyCode) -> Bool {
+  layout.first_letter(key) is none
+    and layout.characters(key) is some(cycle)
+    and [cycle[0], unicode.title_char(cycle[0])].all(
+      c => not is_letter_or_digit(c) and not is_joiner(c)
+    )
+}
+
+// True if the next letter would begin a word, and shift is off.
+spec fn is_between_words(editor: Editor) -> Bool {
+  not editor.is_shifted
+    and (editor.has_separator() or (editor.deadline() is none and editor.draft.word().is_empty()))
+}
+
+// True if the button ends a word, and prediction follows it.
+spec fn is_ending(layout: Layout, mode: Mode, button: Button) -> Bool {
+  match button {
+    :switch_mode => true
+    :accept => mode is not :tapping
+    :key(key) => mode is not :tapping and is_space_key(layout, key)
+    else => false
+  }
 }

@@ -1,0 +1,25 @@
+// Runs the proved sequences on a phone, to show that they describe presses that can really be made.
+import ./numberpad { Dictionary, Options }
+
+fn phone(mode: Mode = :predictive) -> Editor {
+  Editor.new(Dictionary.new(Layout.phone(), [("good", 9), ("home", 7)]), Options { mode })
+}
+
+test "a spelled word is offered, whichever way it ended" {
+  var editor = phone()
+  spell_and_predict(edit editor, "hoof", each(Button.accept, :switch_mode, :key(0), :key(1)), 0s)
+  expect editor.alternatives() == ["good", "home", "hoof"]
+}
+
+test "a word from tapping mode is offered after the switch" {
+  var editor = phone(:tapping)
+  spell_and_predict(edit editor, "hoof", :switch_mode, 0s)
+  expect editor.alternatives() == ["good", "home", "hoof"]
+}
+
+test "a word is offered while the space before it is still provisional" {
+  var editor = phone()
+  editor.press(:key(0), 0s)
+  press_keys_of(edit editor, "home", [1ms, 2ms, 5s, 0s])
+  expect cycle(edit editor, true, 5s) == ["Good", "Home"]
+}
