@@ -5,6 +5,8 @@
 
 pub module
 
+part terms
+
 // A device has to keep taking input, so no press may trip an index or a sum.
 must only panic explicitly
 
@@ -153,89 +155,6 @@ fn is_capital(options: Options, before: Str, is_shifted: Bool) -> Bool {
 // Returns when to call `tick`, or none if nothing is waiting for a timeout.
 pub fn Editor.deadline(self) -> Duration? {
   if @pending is :tap(tap) { tap.deadline } else { none }
-}
-
-// True if pressing the key now would go on to the tapped character's next one.
-internal spec fn Editor.repeats(self, key: KeyCode, now: Duration) -> Bool {
-  @pending is :tap(tap) and tap.key == key and now < tap.deadline
-}
-
-spec fn Editor.is_due(self, now: Duration) -> Bool {
-  @deadline() is some(deadline) and now >= deadline
-}
-
-// True if what's provisional is a tapped character that ends the word before it, such as a space.
-internal spec fn Editor.has_separator(self) -> Bool {
-  @pending is :tap(tap) and not @draft.is_continued_by(@in_case(tap.character()))
-}
-
-// True if pressing the key now would be for a predicted word, and not a tap.
-internal spec fn Editor.predicts(self, key: KeyCode, now: Duration) -> Bool {
-  @dictionary.layout.first_letter(key) is not none
-    and not @repeats(key, now)
-    and (@mode is :predictive or (@mode is :spelling and @has_separator()))
-}
-
-// True if the key was tapped just once after this text, at this time.
-spec fn Editor.has_tapped(self, key: KeyCode, before: [u8], now: Duration) -> Bool {
-  cycle = @dictionary.layout.characters(key) else return false
-  if cycle.size > 1 {
-    @committed() == before
-      and @pending is :tap(tap)
-      and tap.key == key
-      and tap.chosen == 0
-      and tap.deadline == now + @options.timeout
-  } else {
-    @pending is :nothing
-      and (@committed() == before + "{cycle[0]}"
-        or @committed() == before + "{unicode.title_char(cycle[0])}")
-  }
-}
-
-// The word that's being entered, with what's provisional, unless that's a separator.
-internal spec fn Editor.word(self) -> [Entered] {
-  match @pending {
-    :word(prediction) => @draft.word_with(prediction.word())
-    :tap(tap) if not @has_separator() => {
-      shown = @in_case(tap.character())
-      @draft.word() + [Entered { shown, tapped: if @is_shifted { shown } else { tap.character() } }]
-    }
-    :tap(_) | :nothing => @draft.word()
-  }
-}
-
-// True if the press would end that word.
-internal spec fn Editor.ends_word(self, button: Button, now: Duration) -> Bool {
-  match button {
-    :accept | :switch_mode => true
-    :key(key) => not @repeats(key, now) and (@has_separator() or @is_lone_separator(key))
-    :next | :previous | :shift => @has_separator()
-    :backspace => @has_separator() and @is_due(now)
-    :spell => @has_separator()
-      or (@mode is :predictive
-        and @pressed().is_empty()
-        and last_of(@committed() + @provisional()) is some(last)
-        and not is_letter_or_digit(last))
-  }
-}
-
-// True if the key's only character would end the word, with or without a capital.
-spec fn Editor.is_lone_separator(self, key: KeyCode) -> Bool {
-  before = @committed() + @provisional()
-  @lone_character(key) is some(c)
-    and not continues(before, c)
-    and not continues(before, unicode.title_char(c))
-}
-
-spec fn Editor.lone_character(self, key: KeyCode) -> Char? {
-  if @dictionary.layout.characters(key) is some([c]) { c } else { none }
-}
-
-// True if the dictionary knows the word's spelling. A word with no tapped letter has none.
-internal spec fn Editor.has_learned(self, word: [Entered]) -> Bool {
-  every spelling: Text {
-    if is_spelling(spelling, word) { @dictionary.knows(spelling) }
-  }
 }
 
 // Commits a tapped character whose time is up. `press` does this too, so ticks only keep the
