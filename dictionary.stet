@@ -57,16 +57,7 @@ pub fn Dictionary.new(take layout: Layout, words: [(Str, Int)] = []) -> Dictiona
   }
 
   var dictionary = Dictionary { layout, groups: SortedMap.new() }
-  for done, (word, weight) in words {
-    invariant identical(dictionary.layout, old layout)
-    invariant every (given, _) in words[..done] { is_predictable(dictionary.layout, given) }
-    invariant every other: Text {
-      dictionary.knows(other) == words[..done].any(given => given.0 == other)
-    }
-
-    dictionary.add(word, weight)
-  }
-
+  for (word, weight) in words { dictionary.add(word, weight) }
   dictionary
 }
 

@@ -71,7 +71,6 @@ pub fn Draft.spelled_word(self) -> Text? {
     rest = before
   }
 
-  prove @word() == backward.reversed()
   spelling_of(backward.reversed())
 }
 

@@ -9,8 +9,6 @@ pub fn split_last(text: Str) -> (Str, Char)? {
 
   var before = text
   c = try before.next_back()
-  prove text[before.size..] == "{c}"
-  proof undoes_adding(before, c)
   (before, c)
 }
 
@@ -43,8 +41,4 @@ spec fn last_start(text: [u8]) -> Int {
 // Those two mean just what they say, however many bytes the character takes.
 pub proof fn undoes_adding(before: [u8], c: Char) {
   claim without_last(before + "{c}") == before and last_of(before + "{c}") == c
-
-  unfold without_last(before + "{c}")
-  unfold last_of(before + "{c}")
-  cases Int(c) < 0x80, Int(c) < 0x800, Int(c) < 0x1_0000
 }

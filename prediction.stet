@@ -95,6 +95,7 @@ fn matches_in_case(dictionary: Dictionary, keys: [KeyCode], is_capital: Bool) ->
   matches = dictionary.matches(keys)
   var words = List<Text>()
   for at, word in matches {
+    // These are the three parts of `are_matches`, for the words so far.
     invariant words.all_distinct(each => each)
     invariant every shown in words {
       any each in matches { shown == in_case(each, is_capital) }

@@ -47,7 +47,6 @@ fn text_of(chars: [Char]) -> Text {
   claim every text: Text { (text == result) == (text.char_list() == chars) }
 
   text = Text.from_chars(chars)
-  prove text.char_list() == chars
   prove every other: Text {
     if other.char_list() == chars { other == text }
   } by {

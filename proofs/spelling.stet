@@ -15,10 +15,6 @@ fn tap_word(edit editor: Editor, word: Str, now: Time) {
 
   letters = word.char_list()
   for at, c in letters {
-    invariant editor.mode == old editor.mode and editor.options == old editor.options
-    invariant identical(editor.dictionary.layout, old editor.dictionary.layout)
-    invariant not editor.is_shifted and not editor.has_separator()
-    invariant is_on_letter_key(editor, now)
     invariant were_tapped(editor.word(), letters[..at])
 
     commit_letter(edit editor, now)
@@ -40,7 +36,6 @@ proof fn small_letters_are_their_spelling(word: Str, entered: [Entered]) {
 
   claim is_spelling(word, entered)
 
-  unfold is_spelling(word, entered)
   prove entered.map(each => each.tapped else each.shown) == word.char_list()
   prove entered.size > 0 and is_letter(entered[0].shown)
 }
@@ -128,7 +123,6 @@ fn end_word(edit editor: Editor, word: Str, ending: Button, now: Time) {
     editor.mode is :predictive and editor.pressed().is_empty() and editor.dictionary.knows(word)
   }
 
-  prove ending is :key(_) or editor.ends_word(ending, now)
   prove if ending is :key(key) and editor.dictionary.layout.characters(key) is some(cycle) {
     not editor.predicts(key, now) and editor.ends_word(ending, now) == (cycle.size == 1)
   }
