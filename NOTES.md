@@ -6,6 +6,7 @@ SPEC.md is a short brief, so these were decided without the owner.
 - **What are the keys of a word that has punctuation in it?** Prediction "takes one press per letter", so here punctuation takes none: "don't" is 3668, and 487 offers both "its" and "it's". A key without letters always ends a predicted word.
 - **Where does a learned word rank?** After the words of the list, so that a typo never displaces a common word. Some phones put it first.
 - **What is shown when no word matches?** A stand-in that has one letter for each press, with no alternatives. It's committed as shown if the user carries on, and isn't learned.
+- **Should punctuation end spelling before any letter is tapped?** It does, so a space is a way out of spelling. But to spell a name in quotes, or "'tis", the user has to press spell after the opening mark.
 
 ## Rules that must always hold
 1. Every word that I'm offered matches the keys that I pressed.
@@ -14,6 +15,7 @@ SPEC.md is a short brief, so these were decided without the owner.
 4. A word that I've spelled is offered whenever I press its keys again.
 5. Text that I've committed changes only when I delete it or the program takes it.
 6. My sentences begin with a capital, unless I say otherwise.
+7. With learning off, nothing that I enter gets into the dictionary.
 
 ## Other rules
 - Words of equal weight keep the list's order. A word that's listed twice keeps its greater weight. Use doesn't change the order.
@@ -21,12 +23,14 @@ SPEC.md is a short brief, so these were decided without the owner.
 - A predicted word has no timeout. Adding or taking back a press returns to its first match, and shift keeps the chosen one.
 - A stand-in is the start of the heaviest word that fits the most presses, and then the first letter of each remaining key.
 - A timeout ends exactly at its deadline, and counts from the last tap. A time that's earlier than the last one is accepted, and times nothing out.
+- A press at or after the deadline comes after the timeout, with or without a tick. So if a timed-out space has ended spelling, a change of mode goes from prediction to tapping.
 - A key with a single character commits it at once.
 - A layout is refused if a key is empty or listed twice, a character is repeated, or a letter's two cases are on different keys.
-- A sentence starts the text or a line, or follows `.`, `?` or `!` and a space. Abbreviations aren't recognized, so "e.g. " gives a capital too.
+- A sentence starts the text or a line, or follows `.`, `?` or `!` and a space. Quotes and brackets may come between, but not `,`, `;` or `:`. Abbreviations aren't recognized, so "e.g. " gives a capital too.
 - A word with capitals of its own, such as "iPhone", isn't given another. Capitals are Unicode's default ones, so a Turkish i becomes I.
 - Shift reverses the automatic choice for one tapped character or predicted word.
+- `finish` keeps tapping mode, and ends spelling.
 - A word is learned in tapping mode too, if any of its letters was tapped. That happens when it ends: at a space or punctuation, accept, a change of mode or `finish`.
-- A spelled word can have digits, and single apostrophes or hyphens inside it. A number isn't learned.
+- A spelled word can have digits, and single apostrophes (`'` or `’`) or hyphens inside it. Combining marks count as letters. A number isn't learned.
 - A word is learned without a tapped letter's automatic capital, unless it has other capitals, as "NASA" does.
 - After accept, the next letters are a new word even with no space. Spell straight after a letter carries on that word, so that it can be mended. After an apostrophe or a hyphen, spell ends the word before it, as accept does.

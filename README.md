@@ -39,7 +39,7 @@ Map your device's buttons to these, and pass them to `editor.press(button, now)`
 | `:accept` | Commits the word. | Commits the tapped character, and ends the word. |
 | `:backspace` | Takes back the last press. | Drops the tapped character, or else deletes the last one. |
 | `:shift` | Gives or refuses the word a capital. | Does that for the next letter or word. |
-| `:spell` | Drops the word, and taps until the next word ends. | In predictive mode, taps until the next word ends. |
+| `:spell` | Drops the word, and taps until a space or punctuation ends the next one. | In predictive mode, taps until a space or punctuation ends the word. |
 | `:switch_mode` | Commits the word, and changes to tapping. | Ends the word, and changes between tapping and prediction. |
 
 After each press, draw `committed()` and then `provisional()`. `alternatives()` is what the user can cycle through, and `chosen()` is where they are in it. If `pressed()` has keys but there are no alternatives, no word matches yet, which is the time to offer `:spell`. `mode` and `is_capital()` suit a status line. If `deadline()` returns a time, call `tick` then.
@@ -49,18 +49,37 @@ After each press, draw `committed()` and then `provisional()`. `alternatives()` 
 With half a million words on a phone's keys, loading takes under two seconds on a server's core, and a press takes well under a millisecond on average.
 
 ## What's proved
-- The alternatives for a predicted word are exactly the dictionary's words that have its keys, with or without a capital. None is there twice, and the provisional word is one of them if there are any.
+These hold for any layout and word list.
+
+**Words match their keys.**
+- A layout has just the keys and characters that you gave it. A word's keys are one for each of its characters that's on a key with letters, in order, and each is the key that the character is tapped on.
+- A dictionary starts with just the words of your list, and is refused only if one of them has a space, no letters, or a letter that's on no key.
+- While predicting, a key with letters adds itself to `pressed()`, and backspace takes off the last one.
+- The alternatives are exactly the dictionary's words that have those keys, capitalized if `is_capital()` says so. None is there twice, and the provisional word is one of them if there are any.
 - Pressing next, or previous, once for each of those shows every one exactly once, and ends where it began.
-- A tapped character is committed as it was shown, by its timeout or by any other button but backspace. Another tap of its key in time commits nothing, and restarts the timeout.
-- A word that the dictionary has accepted or learned is never forgotten, and pressing its keys offers it.
-- Apart from backspace, no press or tick changes the text that's already committed. A press fails only for a key that the layout lacks, and then changes nothing.
+
+**What's shown is what's committed.**
+- Taps go through a key's characters in order, and round again. Another tap in time commits nothing, and restarts the timeout. The timeout, or any other button but backspace, commits the character as it was shown.
+- Accept, a change of mode or a key without letters commits a predicted word as it was shown. No other press commits any of it.
+- Backspace deletes the last character if nothing is provisional, and otherwise leaves the committed text alone. No other press or tick changes the text that's already committed.
+- `finish` returns the committed text and then the provisional, and leaves both empty.
+- A press fails only for a key that the layout lacks, and then changes nothing.
+
+**A spelled word is offered.**
+- With learning on, a word that has a tapped letter is known once it ends: at accept, `:switch_mode` or `finish`, or when the space or punctuation after it is committed. A press that ends the word also ends spelling, unless it's `:spell`.
+- A known word is never forgotten, and pressing its keys offers it, at any pace. The keys have to start a prediction: in predictive mode with no word under way, or in spelling mode with the space after the spelled word still provisional. That includes the word that was just spelled. If the space is on the word's own first key, it has to time out first.
+- Those two are also proved as one run of presses: spell, the taps of a word, an ending, and the word's keys. That covers words of small letters, tapped without shift and with next between them.
+- With `learns_words` off, no press, tick or `finish` changes the dictionary.
 
 ## What's only tested
 The editor is compared with a plain model over generated presses. That and the other tests are all that cover:
-- finding the word that was spelled, and when it has ended, so that it's learned
-- that a layout puts every letter on the key that you gave it, and that a capital is on the same key as its small letter
-- the order of the matches, and of a key's characters
-- where capitals go
-- the stand-in that's shown while no word matches
+- which characters are letters, digits and joiners, and that a capital is a letter on the same key as its small one. The proofs above take these as they find them.
+- where capitals go, and how a word takes one
+- that backspace keeps track of which letters were tapped, so that a mended word is learned as it ends up
+- that nothing else is learned, such as a stand-in, and the order of `learned` over a session
+- the mode after a tick or `finish`
+- the order of the matches
+- the stand-in that's shown while no word matches, and that it has the keys that were pressed
+- which layouts are accepted, the phone's keys and the default options
 
-A few of the package's own assumptions, such as that a word made from the keys can be learned, are checked as it runs, and would panic if they broke.
+A few of the package's own assumptions are checked as it runs, and would panic if they broke. The proofs are about calls that return, so they don't rule that out. The main one is that the dictionary accepts every word that can be spelled on its keys.

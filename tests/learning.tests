@@ -75,3 +75,18 @@ test "nothing is learned when learning is off" {
   expect user.enter("s 2 3 0 46") == "Ad [in]"
   expect user.editor.dictionary.learned.is_empty()
 }
+
+test "punctuation ends spelling even before the first letter" {
+  var user = typist()
+  expect user.enter("s 11111_") == "'"
+  expect user.editor.mode == :predictive
+}
+
+test "the mode that's switched from is the one after any timeout" {
+  var user = typist()
+  _ = user.enter("s 2 3 0")
+  is_late = each(false, true)
+  user.editor.press(:switch_mode, if is_late { 1h } else { 1s })
+  expect user.editor.mode == if is_late { :tapping } else { :predictive }
+  expect user.editor.dictionary.learned == ["ad"]
+}
