@@ -56,6 +56,12 @@ test "a word that's mended is learned as it ends up" {
   expect learned("m s 2222 0_ < s 3=") == ["2d"]
 }
 
+test "an accepted word can be mended once the space after it is deleted" {
+  var user = typist()
+  expect user.enter("46 0 4663= 0_ < s 7777 0 46637") == "In goods [goods]"
+  expect user.editor.dictionary.learned == ["goods"]
+}
+
 test "a word that's spelled straight after another is its own word" {
   expect learned("2 3= 4 5=") == ["ad", "gj"]
   expect learned("m 4663= s 2 3=") == ["ad"]
