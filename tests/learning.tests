@@ -1,5 +1,6 @@
 import numberpad { Dictionary, Editor, Layout, Options }
-import ./typing { Typist }
+import random
+import ./typing { Typist, some_presses }
 
 fn typist(options: Options = Options {}) -> Typist {
   Typist.new(Editor.new(Dictionary.new(Layout.phone(), [("good", 9), ("in", 9)]), options))
@@ -60,6 +61,21 @@ test "an accepted word can be mended once the space after it is deleted" {
   var user = typist()
   expect user.enter("46 0 4663= 0_ < s 7777 0 46637") == "In goods [goods]"
   expect user.editor.dictionary.learned == ["goods"]
+}
+
+test "a word that I delete back to is mended whole, whatever came after it" (seed: u64) {
+  var rng = random.new(seed), user = typist(Options { automatic_capitals: false })
+  word = user.enter(some_presses(edit rng, "2346_+ms", 8) + "4 m")
+
+  // Any buttons, a space or punctuation, and then anything at all.
+  _ = user.enter(some_presses(edit rng, "=sm+_", 3) + each("0_", "1_", "11111_", "111111_"))
+  _ = user.enter(some_presses(edit rng, "01246=sm+_", 8) + "=")
+  while user.editor.committed() != word { _ = user.enter("<") }
+
+  mended = user.enter("s 7777=")
+  expect mended == word + "s"
+  dictionary = user.editor.dictionary
+  expect dictionary.matches(dictionary.layout.keys_of(mended)).has(mended)
 }
 
 test "a word that's spelled straight after another is its own word" {

@@ -1,5 +1,6 @@
 // Helpers that let a test write its presses as text.
 import numberpad { Button, Editor }
+import random
 
 pub type Typist { pub editor: Editor, now: Duration = 0s }
 
@@ -15,6 +16,12 @@ pub fn Typist.enter(edit self, presses: Str) -> Text {
 
   provisional = @editor.provisional()
   @editor.committed() + if provisional.is_empty() { "" } else { "[{provisional}]" }
+}
+
+// Returns up to `most` presses, each one of these symbols.
+pub fn some_presses(edit rng: random.Rng, symbols: Str, most: Size) -> Text {
+  choices = symbols.char_list()
+  Text.from_chars(List.filled_by(rng.below(most + 1), _ => choices[rng.below(choices.size)]))
 }
 
 fn button_for(symbol: Char) -> Button {
