@@ -47,9 +47,12 @@ pub fn Draft.delete_last(edit self) {
   claim @text == without_last(old @text)
 
   @breaks.swap_remove(@text.size)
-  (before, _) = split_last(@text) else return
+  (before, deleted) = split_last(@text) else return
   @text.truncate(before.size)
   @tapped.swap_remove(@text.size)
+
+  // Deleting a space or punctuation goes back into the word before it, even if that was accepted.
+  if not is_letter_or_digit(deleted) { @breaks.swap_remove(@text.size) }
 }
 
 pub fn Draft.ends_with_letter_or_digit(self) -> Bool { ends_with_letter_or_digit(@text) }

@@ -80,6 +80,7 @@ test "a word that I delete back to is mended whole, whatever came after it" (see
 
 test "a word that's spelled straight after another is its own word" {
   expect learned("2 3= 4 5=") == ["ad", "gj"]
+  expect learned("2 3= 6_ < 4 5=") == ["ad", "gj"]
   expect learned("m 4663= s 2 3=") == ["ad"]
   expect learned("m 4663 111111 s 2 3=") == ["ad"]
 }

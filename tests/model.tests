@@ -104,8 +104,11 @@ fn Model.press_key(edit self, key: Int, stand_in: Str) {
 }
 
 fn Model.backspace(edit self) {
-  if @tapping is none and @pressed.is_empty() { @cells.pop() }
-  @breaks = @breaks.filter(at => at <= @cells.size)
+  if @tapping is none and @pressed.is_empty() and @cells.pop() is some(deleted) {
+    is_punctuation = deleted.shown is " " | "." | "'"
+    @breaks = @breaks.filter(at => at < @cells.size or (at == @cells.size and not is_punctuation))
+  }
+
   @pressed.pop()
   (@tapping, @turns) = (none, 0)
 }
