@@ -42,6 +42,13 @@ test "words that look the same with a capital are offered once" {
   expect user.editor.alternatives() == ["polish", "Polish"]
 }
 
+test "shift refuses the capital of a word that's also a more common name" {
+  var user = Typist.new(Editor.new(Dictionary.new(Layout.phone(), [("May", 9), ("may", 5)])))
+  expect user.enter("629") == "[May]"
+  expect user.enter("^") == "[may]"
+  expect user.enter("0 629+ ^^") == "may [may]"
+}
+
 test "the next text starts afresh" {
   var user = typist()
   _ = user.enter("46= ^")
