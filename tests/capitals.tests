@@ -49,6 +49,38 @@ test "shift refuses the capital of a word that's also a more common name" {
   expect user.enter("0 629+ ^^") == "may [may]"
 }
 
+type Weight = Int where 0 <= it <= 3
+type Presses = Int where 0 <= it <= 5
+
+test "shift changes a word's capital if the list allows, and changes nothing else" (
+  weights: [Weight; 6],
+  turns: Presses,
+) {
+  // These share their keys, and a weight of 0 leaves one out.
+  var dictionary = Dictionary.new(Layout.phone())
+  for at, word in ["May", "may", "Max", "max", "MAX", "mAy"] {
+    if weights[at] > 0 { dictionary.add(word, weights[at]) }
+  }
+
+  var user = Typist.new(Editor.new(dictionary))
+  _ = user.enter(each("", "2 0") + "629" + "+".repeat(turns))
+  chosen = user.editor.provisional()
+  small = chosen[..1].lower_ascii() + chosen[1..]
+  for _ in 0..3 {
+    _ = user.enter("^")
+    expect user.editor.provisional()
+      == if chosen[1..] != chosen[1..].lower_ascii() {
+        chosen
+      } else if user.editor.is_capital() {
+        chosen[..1].upper_ascii() + chosen[1..]
+      } else if user.editor.alternatives().is_empty() or dictionary.matches([6, 2, 9]).has(small) {
+        small
+      } else {
+        chosen
+      }
+  }
+}
+
 test "the next text starts afresh" {
   var user = typist()
   _ = user.enter("46= ^")
