@@ -19,7 +19,7 @@ SPEC.md is a short brief, so these were decided without the owner.
 
 ## Other rules
 - Words of equal weight keep the list's order. A word that's listed twice keeps its greater weight. Use doesn't change the order.
-- Spellings that differ in case are different words, but are offered once where a capital makes them look the same.
+- Spellings that differ in case are different words, but are offered once where a capital makes them look the same. If both "May" and "may" are known, taking the capital away with shift gives "may".
 - A predicted word has no timeout. Adding or taking back a press returns to its first match, and shift keeps the chosen one.
 - A stand-in is the start of the heaviest word that fits the most presses, and then the first letter of each remaining key.
 - A timeout ends exactly at its deadline, and counts from the last tap. A time that's earlier than the last one is accepted, and times nothing out.

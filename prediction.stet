@@ -83,7 +83,9 @@ pub fn Prediction.set_capital(edit self, dictionary: Dictionary, is_capital: Boo
   wanted = capitalized(@word())
   self = Prediction.new(dictionary, @keys, is_capital)
   if edit @proposal is :choice(choice) {
-    found = choice.words.find_where(word => capitalized(word) == wanted)
+    // If both "May" and "may" are known, taking the capital away has to give the second.
+    small = choice.words.find_where(word => word != wanted and capitalized(word) == wanted)
+    found = small else choice.words.find(wanted)
     choice.chosen = found else panic("the same words match in either case")
   }
 }

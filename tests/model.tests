@@ -5,7 +5,7 @@ import random
 const keys: List<Text> = [" ", ".'", "ab", "cde"]
 
 const words: List<Text> = [
-  "a", "b", "B", "ad", "be", "b'd", "bC", "cab", "dab", "ebb", "Dab", "bead",
+  "a", "b", "B", "ad", "be", "b'd", "bC", "Cab", "cab", "dab", "ebb", "Dab", "bead",
 ]
 
 type Key = Int where 0 <= it <= 3
@@ -117,7 +117,10 @@ fn Model.shift(edit self, stand_in: Str) {
   if @tapping is not none { @commit(stand_in) }
   before = @provisional(stand_in)
   @is_shifted = not @is_shifted
-  @turns = @alternatives().find_where(word => with_capital(word) == with_capital(before)) else 0
+  same = @alternatives().filter(word => with_capital(word) == with_capital(before))
+
+  // Small letters sort after capitals.
+  @turns = if same.max() is some(word) { @alternatives().find(word) else 0 } else { 0 }
 }
 
 fn Model.take_step(edit self, step: Step, stand_in: Str) {
