@@ -40,6 +40,12 @@ test "shift's capitals are learned, and a sentence's isn't" {
   expect learned("2 ^3 ^4=") == ["ADG"]
 }
 
+test "a predicted word that's mended isn't learned with its sentence's capital" {
+  var user = typist()
+  expect user.enter("4663 0_ < s 7777 0 46637") == "Goods [goods]"
+  expect learned("m 466 m 33 999=") == ["gooey"]
+}
+
 test "apostrophes, hyphens and digits can be inside a word" {
   expect learned("6 11111 2=") == ["m'a"]
   expect learned("6 111111 2=") == ["m-a"]
@@ -51,7 +57,7 @@ test "apostrophes, hyphens and digits can be inside a word" {
 test "a word that's mended is learned as it ends up" {
   expect learned("2 3 4_ < 5=") == ["adj"]
   expect learned("2 3 4 0_ << 0_") == ["adg", "ad"]
-  expect learned("m 4663 m 7777=") == ["Goods"]
+  expect learned("m 4663 m 7777=") == ["goods"]
   expect learned("m s 2 3 4 0_ << s 5=") == ["adg", "adj"]
   expect learned("m s 6 7 3333 0_ < s 7777=") == ["mp3", "mp3s"]
   expect learned("m s 2222 0_ < s 3=") == ["2d"]
