@@ -46,6 +46,14 @@ test "a predicted word that's mended isn't learned with its sentence's capital" 
   expect learned("m 466 m 33 999=") == ["gooey"]
 }
 
+test "automatic capitals make no difference to which words are learned" (seed: u64) {
+  var rng = random.new(seed)
+  presses = List.filled_by(8, _ => some_presses(edit rng, "23466_+-=<sm", 10)).join("1 0") + "="
+  var with_capitals = typist(), without = typist(Options { automatic_capitals: false })
+  expect with_capitals.enter(presses).lower_ascii() == without.enter(presses)
+  expect with_capitals.editor.dictionary.learned == without.editor.dictionary.learned
+}
+
 test "apostrophes, hyphens and digits can be inside a word" {
   expect learned("6 11111 2=") == ["m'a"]
   expect learned("6 111111 2=") == ["m-a"]
