@@ -21,7 +21,7 @@ SPEC.md is a short brief, so these were decided without the owner.
 - Words of equal weight keep the list's order. A word that's listed twice keeps its greater weight. Use doesn't change the order.
 - Spellings that differ in case are different words, but are offered once where a capital makes them look the same. If both "May" and "may" are known, taking the capital away with shift gives "may".
 - A predicted word has no timeout. Adding or taking back a press returns to its first match, and shift keeps the chosen one.
-- A stand-in is the start of the heaviest word that fits the most presses, and then the first letter of each remaining key.
+- A stand-in is the start of the heaviest word that fits the most presses, and then the first letter of each remaining key. Among equally heavy words, it follows the one with the lowest key codes.
 - A timeout ends exactly at its deadline, and counts from the last tap. A time that's earlier than the last one is accepted, and times nothing out.
 - A press at or after the deadline comes after the timeout, with or without a tick. So if a timed-out space has ended spelling, a change of mode goes from prediction to tapping.
 - A key with a single character commits it at once.

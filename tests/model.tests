@@ -55,11 +55,27 @@ fn Model.alternatives(self) -> List<Text> {
   Set.of(all.map(word => if @is_capital() { with_capital(word) } else { word })).keys()
 }
 
-// The model has no opinion on a stand-in, so it's given the editor's.
-fn Model.provisional(self, stand_in: Str) -> Text {
+// Returns the stand-in without any automatic capital. Learned words all weigh the same.
+fn Model.stand_in(self) -> Text {
+  heaviest_first = words + @learned.sorted_by(word => keys_of(word))
+  var start = "", covered = 0
+  for count in 1..=@pressed.size {
+    word = heaviest_first.first_where(each => keys_of(each).first_items(count) == @pressed[..count])
+      else break
+
+    start = ""
+    while keys_of(start).size < count { start = word[..start.size + 1] }
+    covered = count
+  }
+
+  start + @pressed[covered..].map(key => keys[key][..1]).join("")
+}
+
+fn Model.provisional(self) -> Text {
   if @tapping is none and @pressed.is_empty() { return "" }
   alternatives = @alternatives()
-  if alternatives.is_empty() { stand_in } else { alternatives[@turns.floor_mod(alternatives.size)] }
+  if alternatives.size > 0 { return alternatives[@turns.floor_mod(alternatives.size)] }
+  if @is_capital() { with_capital(@stand_in()) } else { @stand_in() }
 }
 
 fn Model.end_word(edit self) {
@@ -74,8 +90,8 @@ fn Model.end_word(edit self) {
   if not words.has(word) { @learned.push_unique(word) }
 }
 
-fn Model.commit(edit self, stand_in: Str) {
-  shown = @provisional(stand_in)
+fn Model.commit(edit self) {
+  shown = @provisional()
   if shown.is_empty() { return }
   if @tapping is none {
     for c in shown.chars { @cells.push(Cell { shown: "{c}" }) }
@@ -91,16 +107,16 @@ fn Model.commit(edit self, stand_in: Str) {
 
 fn Model.drop_provisional(edit self) { (@pressed, @tapping, @turns) = ([], none, 0) }
 
-fn Model.press_key(edit self, key: Int, stand_in: Str) {
+fn Model.press_key(edit self, key: Int) {
   if @tapping == key {
     @turns += 1
     return
   }
 
-  if key < 2 or @tapping is not none { @commit(stand_in) }
+  if key < 2 or @tapping is not none { @commit() }
   @turns = 0
   if key >= 2 and @mode is :predictive { @pressed.push(key) } else { @tapping = key }
-  if key == 0 { @commit(stand_in) }
+  if key == 0 { @commit() }
 }
 
 fn Model.backspace(edit self) {
@@ -113,9 +129,9 @@ fn Model.backspace(edit self) {
   (@tapping, @turns) = (none, 0)
 }
 
-fn Model.shift(edit self, stand_in: Str) {
-  if @tapping is not none { @commit(stand_in) }
-  before = @provisional(stand_in)
+fn Model.shift(edit self) {
+  if @tapping is not none { @commit() }
+  before = @provisional()
   @is_shifted = not @is_shifted
   same = @alternatives().filter(word => with_capital(word) == with_capital(before))
 
@@ -123,21 +139,21 @@ fn Model.shift(edit self, stand_in: Str) {
   @turns = if same.max() is some(word) { @alternatives().find(word) else 0 } else { 0 }
 }
 
-fn Model.take_step(edit self, step: Step, stand_in: Str) {
+fn Model.take_step(edit self, step: Step) {
   match step {
-    :key(key) => @press_key(key, stand_in)
+    :key(key) => @press_key(key)
     :next if @pressed.size > 0 => @turns += 1
     :previous if @pressed.size > 0 => @turns -= 1
-    :next | :previous | :wait => if @tapping is not none { @commit(stand_in) }
+    :next | :previous | :wait => if @tapping is not none { @commit() }
     :backspace => @backspace()
-    :shift => @shift(stand_in)
+    :shift => @shift()
     :accept => {
-      @commit(stand_in)
+      @commit()
       @end_word()
       @breaks.push(@cells.size)
     }
     :spell => {
-      if @tapping is not none { @commit(stand_in) } else { @drop_provisional() }
+      if @tapping is not none { @commit() } else { @drop_provisional() }
       if @mode is :predictive {
         if @text().ends_with("'") {
           @end_word()
@@ -149,7 +165,7 @@ fn Model.take_step(edit self, step: Step, stand_in: Str) {
     }
     :switch_mode => {
       was_predictive = @mode is :predictive
-      @commit(stand_in)
+      @commit()
       @end_word()
       @mode = if was_predictive { :tapping } else { :predictive }
     }
@@ -176,13 +192,13 @@ fn compare(steps: [Step]) {
   for rank, word in reverse words { dictionary.add(word, -rank) }
   var editor = Editor.new(dictionary), model = Model {}, now = 0s
   for step in steps {
-    model.take_step(step, editor.provisional())
+    model.take_step(step)
     now += if step is :wait { 1s } else { 1ms }
     if button_for(step) is some(button) { editor.press(button, now) } else { editor.tick(now) }
 
     expect editor.committed() == model.text()
     expect editor.alternatives() == model.alternatives()
-    expect editor.provisional() == model.provisional(editor.provisional())
+    expect editor.provisional() == model.provisional()
     expect editor.pressed() == model.pressed
     expect editor.chosen() == model.alternatives().find_where(each => each == editor.provisional())
     expect editor.mode == model.mode and editor.is_capital() == model.is_capital()
