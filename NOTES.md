@@ -32,6 +32,6 @@ SPEC.md is a short brief, so these were decided without the owner.
 - `finish` keeps tapping mode, and ends spelling.
 - A word is learned in tapping mode too, if any of its letters was tapped. That happens when it ends: at a space or punctuation, accept, a change of mode or `finish`.
 - A spelled word can have digits, and single apostrophes (`'` or `’`) or hyphens inside it. Combining marks count as letters. A number isn't learned.
-- A word is learned without a tapped letter's automatic capital, unless it has other capitals, as "NASA" does.
+- A word is learned without its automatic capital, whether that letter was tapped or predicted, unless it has other capitals, as "NASA" does.
 - After accept, the next letters are a new word even with no space. Otherwise, spell straight after a letter or a digit carries on that word, so that it can be mended. In predictive mode, spell after an apostrophe or a hyphen ends the word before it, as accept does.
 - Deleting the space or punctuation after a word goes back into that word, even if it was accepted.

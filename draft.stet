@@ -5,9 +5,11 @@ import ./spelling { Entered, is_spelling, spelling_of }
 
 pub type Draft {
   pub readonly text: Text = "",
-  // Each tapped character by its byte offset, as it was before any automatic capital. It's kept for
-  // the whole text, since the user can delete back into an earlier word and mend it.
-  tapped: Map<Int, Char> = Map(),
+  // The same text, character for character, without its automatic capitals. It's kept whole, since
+  // the user can delete back into an earlier word and mend it.
+  meant: Text = "",
+  // The byte offsets in `text` of the characters that were tapped.
+  tapped: Set<Int> = Set(),
   // The offsets where a new word starts even if nothing separates it from the one before.
   breaks: Set<Int> = Set(),
 }
@@ -15,26 +17,29 @@ pub type Draft {
 
 pub fn Draft.new() -> Draft { Draft {} }
 
-pub fn Draft.add_predicted(edit self, word: Str) {
-  claim @text == old @text + word and @word() == (old self).word_with(word)
+pub fn Draft.add_predicted(edit self, shown: Str, meant: Str) {
+  claim @text == old @text + shown and @word() == (old self).word_with(shown, meant)
 
-  @text.add(word)
+  @text.add(shown)
+  @meant.add(meant)
 }
 
 pub fn Draft.add_tapped(edit self, shown: Char, meant: Char) {
   claim @text == old @text + "{shown}"
   claim @word()
     == if continues(old @text, shown) {
-      (old self).word() + [Entered { shown, tapped: meant }]
+      (old self).word() + [Entered { shown, meant, is_tapped: true }]
     } else {
       []
     }
 
   spec before = self
   proof undoes_adding(@text, shown)
-  @tapped[@text.size] = meant
+  proof undoes_adding(@meant, meant)
+  @tapped.add(@text.size)
   @text.push_char(shown)
-  proof later_taps_are_ignored(before.text, before.tapped, @tapped, @breaks)
+  @meant.push_char(meant)
+  proof later_taps_are_ignored(before.text, before.meant, before.tapped, @tapped, @breaks)
 }
 
 pub fn Draft.break_word(edit self) {
@@ -49,6 +54,7 @@ pub fn Draft.delete_last(edit self) {
   @breaks.swap_remove(@text.size)
   (before, deleted) = split_last(@text) else return
   @text.truncate(before.size)
+  _ = @meant.pop()
   @tapped.swap_remove(@text.size)
 
   // Deleting a space or punctuation goes back into the word before it, even if that was accepted.
@@ -64,28 +70,30 @@ pub fn Draft.is_continued_by(self, c: Char) -> Bool { is_in_word(@text, c) }
 pub fn Draft.spelled_word(self) -> Text? {
   claim every spelling: Text { (result == spelling) == is_spelling(spelling, @word()) }
 
-  var rest: Str = @text, backward = List<Entered>()
+  var rest: Str = @text, meant_rest: Str = @meant, backward = List<Entered>()
   while not @breaks.has(rest.size) {
-    invariant @word() == last_word(rest, @tapped, @breaks) + backward.reversed()
+    invariant @word() == last_word(rest, meant_rest, @tapped, @breaks) + backward.reversed()
 
     (before, c) = split_last(rest) else break
     if not is_in_word(before, c) { break }
-    backward.push(Entered { shown: c, tapped: @tapped.get(before.size) })
+    (meant_before, meant) = split_last(meant_rest) else panic("a capital replaces one character")
+    backward.push(Entered { shown: c, meant, is_tapped: @tapped.has(before.size) })
     rest = before
+    meant_rest = meant_before
   }
 
   spelling_of(backward.reversed())
 }
 
 // The word that the text ends with. It's empty after a space, other punctuation or a break.
-pub spec fn Draft.word(self) -> [Entered] { last_word(@text, @tapped, @breaks) }
+pub spec fn Draft.word(self) -> [Entered] { last_word(@text, @meant, @tapped, @breaks) }
 
 // What that word would be after these predicted letters.
-pub spec fn Draft.word_with(self, letters: Str) -> [Entered] {
-  last_word(@text + letters, @tapped, @breaks)
+pub spec fn Draft.word_with(self, shown: Str, meant: Str) -> [Entered] {
+  last_word(@text + shown, @meant + meant, @tapped, @breaks)
 }
 
-spec fn last_word(text: [u8], tapped: Map<Int, Char>, breaks: Set<Int>) -> [Entered] {
+spec fn last_word(text: [u8], meant: [u8], tapped: Set<Int>, breaks: Set<Int>) -> [Entered] {
   opaque
 
   decreases text.size
@@ -93,21 +101,25 @@ spec fn last_word(text: [u8], tapped: Map<Int, Char>, breaks: Set<Int>) -> [Ente
   c = last_of(text) else return []
   before = without_last(text)
   if breaks.has(text.size) or not continues(before, c) { return [] }
-  last_word(before, tapped, breaks) + [Entered { shown: c, tapped: tapped.get(before.size) }]
+  last = Entered { shown: c, meant: last_of(meant) else c, is_tapped: tapped.has(before.size) }
+  last_word(before, without_last(meant), tapped, breaks) + [last]
 }
 
 proof fn later_taps_are_ignored(
   text: [u8],
-  a: Map<Int, Char>,
-  b: Map<Int, Char>,
+  meant: [u8],
+  a: Set<Int>,
+  b: Set<Int>,
   breaks: Set<Int>,
 ) {
-  require every at in 0..text.size { a.get(at) == b.get(at) }
+  require every at in 0..text.size { a.has(at) == b.has(at) }
   decreases text.size
 
-  claim last_word(text, a, breaks) == last_word(text, b, breaks)
+  claim last_word(text, meant, a, breaks) == last_word(text, meant, b, breaks)
 
-  if text.size > 0 { later_taps_are_ignored(without_last(text), a, b, breaks) }
+  if text.size > 0 {
+    later_taps_are_ignored(without_last(text), without_last(meant), a, b, breaks)
+  }
 }
 
 // A joiner is only part of a word if it follows a letter or a digit.

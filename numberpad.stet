@@ -277,6 +277,16 @@ pub fn Editor.finish(edit self) -> Text {
 }
 
 fn Editor.press_key(edit self, key: KeyCode, now: Duration) {
+  proved require not @is_due(now)
+
+  claim if @options.learns_words and (old self).ends_word(:key(key), now) {
+    @has_learned((old self).word())
+  }
+
+  claim every word: Text {
+    if (old self).dictionary.knows(word) { @dictionary.knows(word) }
+  }
+
   deadline = now + @options.timeout
   if edit @pending is :tap(tap) and tap.key == key {
     tap.repeat(deadline)
@@ -330,6 +340,12 @@ fn Editor.in_case(self, c: Char) -> Char {
   if @is_capital() { unicode.title_char(c) } else { c }
 }
 
+// Returns the predicted word without any automatic capital. One that came from shift stays.
+fn Editor.meant_word(self, prediction: Prediction) -> Text {
+  is_automatic = @is_capital() and not @is_shifted
+  if is_automatic { prediction.word_without_capital(@dictionary) } else { prediction.word() }
+}
+
 fn Editor.accept(edit self) {
   @commit()
   @end_word()
@@ -353,9 +369,17 @@ fn Editor.switch_mode(edit self) {
 }
 
 fn Editor.commit(edit self) {
-  claim @pending is :nothing
+  claim @pending is :nothing and @committed() == (old self).committed() + (old self).provisional()
+  claim every word: Text {
+    if (old self).dictionary.knows(word) { @dictionary.knows(word) }
+  }
+
+  claim identical(@dictionary.layout, old @dictionary.layout)
+  claim @options.learns_words or identical(@dictionary, old @dictionary)
   claim if (old self).has_separator() {
     @draft.word().is_empty()
+      and @mode == (if old @mode is :spelling { :predictive } else { old @mode })
+      and (not @options.learns_words or @has_learned((old self).word()))
   } else {
     @draft.word() == (old self).word()
       and @mode == old @mode
@@ -364,7 +388,7 @@ fn Editor.commit(edit self) {
 
   match replace(edit @pending, :nothing) {
     :nothing => return
-    :word(prediction) => @draft.add_predicted(prediction.word())
+    :word(prediction) => @draft.add_predicted(prediction.word(), @meant_word(prediction))
     :tap(tap) => {
       shown = @in_case(tap.character())
       if not @draft.is_continued_by(shown) { @end_word() }

@@ -90,6 +90,13 @@ pub fn Prediction.set_capital(edit self, dictionary: Dictionary, is_capital: Boo
   }
 }
 
+// Returns the word as it would be in the middle of a sentence. A name keeps its own capital.
+pub fn Prediction.word_without_capital(self, dictionary: Dictionary) -> Text {
+  var small = copy self
+  small.set_capital(dictionary, false)
+  small.word()
+}
+
 fn matches_in_case(dictionary: Dictionary, keys: [KeyCode], is_capital: Bool) -> List<Text> {
   claim are_matches(result, dictionary, keys, is_capital)
 

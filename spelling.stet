@@ -2,17 +2,16 @@
 import unicode
 import ./characters { is_joiner, is_letter }
 
-// One character of the text. If it was tapped, `tapped` is what it was before any automatic
-// capital.
-pub data Entered { shown: Char, tapped: Char? }
+// One character of the text. `meant` is what it was before any automatic capital.
+pub data Entered { shown: Char, meant: Char, is_tapped: Bool }
 
 // True if this is the spelling to learn from the word.
 pub spec fn is_spelling(spelling: Str, word: [Entered]) -> Bool {
   opaque
 
   shown = word.map(each => each.shown)
-  meant = word.map(each => each.tapped else each.shown)
-  word.any(each => each.tapped is not none and is_letter(each.shown))
+  meant = word.map(each => each.meant)
+  word.any(each => each.is_tapped and is_letter(each.shown))
     and spelling.char_list()
       == without_outer_joiners(if meant.any(unicode.is_upper) { shown } else { meant })
 }
@@ -27,10 +26,10 @@ spec fn without_outer_joiners(chars: [Char]) -> [Char] {
 pub fn spelling_of(word: [Entered]) -> Text? {
   claim every spelling: Text { (result == spelling) == is_spelling(spelling, word) }
 
-  if not word.any(each => each.tapped is not none and is_letter(each.shown)) { return none }
+  if not word.any(each => each.is_tapped and is_letter(each.shown)) { return none }
 
   // An automatic capital isn't part of a spelling, unless the user added others, as in "NASA".
-  meant = word.map(each => each.tapped else each.shown)
+  meant = word.map(each => each.meant)
   chars = if meant.any(unicode.is_upper) { word.map(each => each.shown) } else { meant }
   text_of(trimmed(chars))
 }

@@ -41,10 +41,11 @@ spec fn Editor.has_tapped(self, key: KeyCode, before: [u8], now: Duration) -> Bo
 // The word that's being entered, with what's provisional, unless that's a separator.
 internal spec fn Editor.word(self) -> [Entered] {
   match @pending {
-    :word(prediction) => @draft.word_with(prediction.word())
+    :word(prediction) => @draft.word_with(prediction.word(), @meant_word(prediction))
     :tap(tap) if not @has_separator() => {
       shown = @in_case(tap.character())
-      @draft.word() + [Entered { shown, tapped: if @is_shifted { shown } else { tap.character() } }]
+      meant = if @is_shifted { shown } else { tap.character() }
+      @draft.word() + [Entered { shown, meant, is_tapped: true }]
     }
     :tap(_) | :nothing => @draft.word()
   }

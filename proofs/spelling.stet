@@ -25,8 +25,9 @@ fn tap_word(edit editor: Editor, word: Str, now: Time) {
 }
 
 spec fn were_tapped(entered: [Entered], letters: [Char]) -> Bool {
-  entered.size == letters.size
-    and every at, each in entered { each.tapped == letters[at] and is_letter(each.shown) }
+  entered.size == letters.size and every at, each in entered {
+    each.is_tapped and each.meant == letters[at] and is_letter(each.shown)
+  }
 }
 
 proof fn small_letters_are_their_spelling(word: Str, entered: [Entered]) {
@@ -36,7 +37,7 @@ proof fn small_letters_are_their_spelling(word: Str, entered: [Entered]) {
 
   claim is_spelling(word, entered)
 
-  prove entered.map(each => each.tapped else each.shown) == word.char_list()
+  prove entered.map(each => each.meant) == word.char_list()
   prove entered.size > 0 and is_letter(entered[0].shown)
 }
 
@@ -100,6 +101,9 @@ fn tap_letter(edit editor: Editor, c: Char, now: Time) {
   }
 
   prove editor.repeats(key, now) and editor.chosen() == position
+  prove not editor.has_separator()
+  spec shown = if editor.is_capital() { unicode.title_char(c) } else { c }
+  prove editor.word() == editor.draft.word() + [Entered { shown, meant: c, is_tapped: true }]
 }
 
 // Presses the ending. The word is then known, unless a space after it is still provisional.

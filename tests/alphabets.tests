@@ -42,6 +42,13 @@ test "accept separates words whose letters take several bytes" {
   expect user.editor.dictionary.learned == ["กσ", "σß"]
 }
 
+test "a word is mended after a capital that takes fewer bytes than its small letter" {
+  dictionary = Dictionary.new(Layout.new([(1, "ı"), (2, "sş"), (0, " ")]), [("ıs", 1)])
+  var user = Typist.new(Editor.new(dictionary))
+  expect user.enter("12 0 << s 22 1 0") == "Işı "
+  expect user.editor.dictionary.learned == ["ışı"]
+}
+
 test "a proposal has the keys that were pressed, after any presses at any times" (
   presses: List<(Key, Button, Duration)>,
   options: Options,

@@ -46,6 +46,22 @@ test "a predicted word that's mended isn't learned with its sentence's capital" 
   expect learned("m 466 m 33 999=") == ["gooey"]
 }
 
+test "a mended word keeps a capital that's its own, or that came from shift" {
+  words = [("London", 9), ("May", 9), ("may", 5), ("good", 9)]
+  (presses, spelling) = each(
+    ("566366 m 33 777=", "Londoner"),
+    ("5663 m 9=", "Londw"),
+    ("629 m 22 33=", "maybe"),
+    ("2 0 629 m 2=", "Maya"),
+    ("2 0 ^4663 m 999=", "Goody"),
+    ("4663 m ^99=", "GoodX"),
+  )
+
+  var user = Typist.new(Editor.new(Dictionary.new(Layout.phone(), words)))
+  _ = user.enter(presses)
+  expect user.editor.dictionary.learned == [spelling]
+}
+
 test "automatic capitals make no difference to which words are learned" (seed: u64) {
   var rng = random.new(seed)
   presses = List.filled_by(8, _ => some_presses(edit rng, "23466_+-=<sm", 10)).join("1 0") + "="

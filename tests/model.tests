@@ -11,8 +11,8 @@ const words: List<Text> = [
 type Key = Int where 0 <= it <= 3
 type Step = key(Key) | next | previous | accept | backspace | shift | spell | switch_mode | wait
 
-// One committed character. `tapped` is the letter that the user meant, if it was tapped.
-data Cell { shown: Text, tapped: Text? = none }
+// One committed character. `meant` is what it would be with no automatic capital.
+data Cell { shown: Text, meant: Text, is_tapped: Bool }
 
 data Model {
   cells: List<Cell> = [],
@@ -78,13 +78,19 @@ fn Model.provisional(self) -> Text {
   if @is_capital() { with_capital(@stand_in()) } else { @stand_in() }
 }
 
+fn Model.without_capital(self, shown: Str) -> Text {
+  if @alternatives().is_empty() { return @stand_in() }
+  small = shown.lower_ascii()
+  if (words + @learned).has(small) and with_capital(small) == shown { small } else { shown }
+}
+
 fn Model.end_word(edit self) {
   if @mode is :spelling { @mode = :predictive }
   run = @text()[@breaks.max() else 0..].replace(".", " ").replace("''", " ")
   start = @cells.size - (run.split(' ').last() else "").size
   cells = @cells[start..]
-  if not cells.any(cell => cell.tapped is some(letter) and letter != "'") { return }
-  meant = cells.map(cell => cell.tapped else cell.shown).join("")
+  if not cells.any(cell => cell.is_tapped and cell.shown != "'") { return }
+  meant = cells.map(cell => cell.meant).join("")
   spelling: Text = if meant == meant.lower_ascii() { meant } else { @text()[start..] }
   word: Text = spelling.trim_chars("'")
   if not words.has(word) { @learned.push_unique(word) }
@@ -94,11 +100,15 @@ fn Model.commit(edit self) {
   shown = @provisional()
   if shown.is_empty() { return }
   if @tapping is none {
-    for c in shown.chars { @cells.push(Cell { shown: "{c}" }) }
+    meant = if @is_capital() and not @is_shifted { @without_capital(shown) } else { shown }
+    for at in 0..shown.size {
+      @cells.push(Cell { shown: shown[at..at + 1], meant: meant[at..at + 1], is_tapped: false })
+    }
   } else {
     follows_letter = @text().bytes.last() is some(c) and c.is_letter()
     if shown is " " | "." or (shown == "'" and not follows_letter) { @end_word() }
-    @cells.push(Cell { shown, tapped: if @is_shifted { shown } else { shown.lower_ascii() } })
+    meant = if @is_shifted { shown } else { shown.lower_ascii() }
+    @cells.push(Cell { shown, meant, is_tapped: true })
   }
 
   @drop_provisional()
