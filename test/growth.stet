@@ -11,10 +11,44 @@ const allowed_factor = 50
 // Shorter times than this are mostly noise.
 const shortest = 20us
 
-// Something has been leaning on a key.
-fn long_prediction(size: Size) -> Editor {
-  var editor = Editor.new(Dictionary.new(Layout.phone(), [("cab", 1)]))
-  for _ in 0..size { editor.press(:key(2), 0s) }
+// Each thing in an editor that can grow.
+type Load = prediction | prediction_past_a_word | tapped_word | spaces | text | matches
+
+const buttons: List<Button> = [
+  :key(0),
+  :key(1),
+  :key(2),
+  :next,
+  :previous,
+  :accept,
+  :backspace,
+  :shift,
+  :spell,
+  :switch_mode,
+]
+
+fn loaded(load: Load, size: Size) -> Editor {
+  var dictionary = Dictionary.new(Layout.new([(0, " "), (1, "a"), (2, "bcdefghijk")]), [("ab", 1)])
+  if load is :prediction_past_a_word { dictionary.learn("c".repeat(size / 2)) }
+  if load is :matches {
+    // Half of these have four presses of key 2, and half have five.
+    for number in 0..size {
+      digits = (number / 2).zero_pad(4 + number % 2)
+      dictionary.add(Text.from_chars(digits.char_list().map(c => Char(u8(Int(c) + 50)))), 0)
+    }
+  }
+
+  keys: List<Int> = match load {
+    :prediction | :prediction_past_a_word => List.filled(size, 2)
+    :tapped_word => List.filled(size, 1)
+    :spaces => List.filled(size, 0)
+    :text => List.filled_by(size, at => at % 3)
+    :matches => [2, 2, 2, 2]
+  }
+
+  var editor = Editor.new(dictionary)
+  if load is :tapped_word { editor.press(:spell, 0s) }
+  for key in keys { editor.press(:key(key), 0s) }
   editor
 }
 
@@ -32,8 +66,19 @@ fn time_for(editor: Editor, button: Button) -> Duration {
 }
 
 fn main() -> u8 {
-  before = time_for(long_prediction(small), :key(2))
-  after = time_for(long_prediction(small * factor), :key(2))
-  Console.print("a press took {before}, and {after} at {factor} times the size")
-  if after > before * allowed_factor { 1 } else { 0 }
+  var status: u8 = 0
+  for load in Load.all {
+    light = loaded(load, small)
+    heavy = loaded(load, small * factor)
+    for button in buttons {
+      before = time_for(light, button)
+      after = time_for(heavy, button)
+      if after > before * allowed_factor {
+        Console.print("{load}, {button}: {before}, but {after} at {factor} times the size")
+        status = 1
+      }
+    }
+  }
+
+  status
 }
