@@ -108,6 +108,24 @@ pub fn Dictionary.completion(self, keys: [KeyCode]) -> Text? {
   best?.word
 }
 
+// Returns the most of these keys, from the first on, that any word begins with.
+internal fn Dictionary.longest_fit(self, keys: [KeyCode]) -> Size {
+  claim result <= keys.size
+
+  // In sorted order, the words that share the most with them are the nearest on either side.
+  var above = @groups.iter().at_least(keys), below = @groups.iter().less_than(keys).descending()
+  max(
+    if above.next() is some(group) { shared_start(keys, group.key) } else { 0 },
+    if below.next() is some(group) { shared_start(keys, group.key) } else { 0 },
+  )
+}
+
+fn shared_start(a: [KeyCode], b: [KeyCode]) -> Size {
+  var count = 0
+  while count < a.size and count < b.size and a[count] == b[count] { count += 1 }
+  count
+}
+
 spec fn is_predictable(layout: Layout, word: Str) -> Bool {
   chars = word.char_list()
   chars.any(is_letter) and every c in chars {

@@ -101,21 +101,7 @@ fn matches_in_case(dictionary: Dictionary, keys: [KeyCode], is_capital: Bool) ->
   claim are_matches(result, dictionary, keys, is_capital)
 
   // With a capital, "polish" and "Polish" look the same, and cycling mustn't show that twice.
-  matches = dictionary.matches(keys)
-  var words = List<Text>()
-  for at, word in matches {
-    // These are the three parts of `are_matches`, for the words so far.
-    invariant words.all_distinct(each => each)
-    invariant every shown in words {
-      any each in matches { shown == in_case(each, is_capital) }
-    }
-
-    invariant every each in matches[..at] { words.has(in_case(each, is_capital)) }
-
-    words.push_unique(in_case(word, is_capital))
-  }
-
-  words
+  Set.of(dictionary.matches(keys).map(word => in_case(word, is_capital))).keys()
 }
 
 pub fn in_case(word: Str, is_capital: Bool) -> Text {
@@ -125,12 +111,11 @@ pub fn in_case(word: Str, is_capital: Bool) -> Text {
 // Follows the likeliest longer word for as many keys as any word fits, and then takes the first
 // letter of each key.
 fn stand_in(dictionary: Dictionary, keys: [KeyCode]) -> Text {
-  var letters = "", covered = 0
-  for count in reverse 1..=keys.size {
-    word = dictionary.completion(keys[..count]) else continue
-    letters = start_of(dictionary.layout, word, count)
-    covered = count
-    break
+  covered = dictionary.longest_fit(keys)
+  var letters = ""
+  if covered > 0 {
+    word = dictionary.completion(keys[..covered]) else panic("a word begins with these keys")
+    letters = start_of(dictionary.layout, word, covered)
   }
 
   for key in keys[covered..] {
