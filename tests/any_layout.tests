@@ -1,0 +1,64 @@
+// Draws layouts and word lists from awkward characters, to try the assumptions that would panic.
+import numberpad { Button, Dictionary, Editor, Layout, Options }
+import random
+
+// These have odd capitals or none, are marks, or have cases but aren't letters.
+const awkward =
+  "aAßẞǆǅǄiıİIσςΣµμΜ\u{212a}kſs\u{345}\u{301}\u{fe0f}ᾳᾼⓐⒶⅰⅠაᲐŉǰ'’-.!, \n07٣😀\u{200c}中ª"
+
+const other_buttons: List<Button> = [
+  :next,
+  :previous,
+  :accept,
+  :backspace,
+  :shift,
+  :spell,
+  :switch_mode,
+]
+
+const key_count = 4
+
+fn some_text(edit rng: random.Rng, size: Size) -> Text {
+  chars = awkward.char_list()
+  Text.from_chars(List.filled_by(size, _ => chars[rng.below(chars.size)]))
+}
+
+fn some_layout(edit rng: random.Rng) -> Layout {
+  loop {
+    keys = List.filled_by(key_count, _ => some_text(edit rng, 1 + rng.below(4)))
+    var assigned = List<(Int, Str)>()
+    for key, characters in keys { assigned.push((key, characters)) }
+    return Layout.new(assigned) catch :repeated_character(_) { continue }
+  }
+}
+
+test "on any layout, proposals have their keys, and learned words survive a restart" (
+  seed: u64,
+  options: Options,
+) {
+  var rng = random.new(seed)
+  var dictionary = Dictionary.new(some_layout(edit rng))
+
+  // Most of these have a letter that's on no key, and are refused.
+  for at in 0..200 {
+    dictionary.add(some_text(edit rng, 1 + at % 3), rng.below(3)) catch _ {}
+  }
+
+  var editor = Editor.new(dictionary, options), now = 0s
+  for _ in 0..200 {
+    now += if rng.below(8) == 0 { 2s } else { 1ms }
+    other = other_buttons[rng.below(other_buttons.size)]
+    editor.press(if rng.below(3) > 0 { :key(rng.below(key_count)) } else { other }, now)
+    if rng.below(40) == 0 { _ = editor.finish() }
+    if editor.pressed().is_empty() { continue }
+    for word in editor.alternatives() + [editor.provisional()] {
+      expect dictionary.layout.keys_of(word) == editor.pressed()
+    }
+  }
+
+  for word in editor.dictionary.learned { dictionary.learn(word) }
+  for word in editor.dictionary.learned {
+    keys = dictionary.layout.keys_of(word)
+    expect dictionary.matches(keys) == editor.dictionary.matches(keys)
+  }
+}
