@@ -3,10 +3,15 @@
 ## Open questions
 SPEC.md is a short brief, so these were decided without the owner.
 
-- **What are the keys of a word that has punctuation in it?** Prediction "takes one press per letter", so here punctuation takes none: "don't" is 3668, and 487 offers both "its" and "it's". A key without letters always ends a predicted word.
+- **What are the keys of a word that has punctuation in it?** Prediction "takes one press per letter", so here punctuation takes none: "don't" is 3668, and 487 offers both "its" and "it's". A key without letters always ends a predicted word. A phone's 0 and 1 have no letters either, so a spelled "b10" is offered for 2, and not for 210.
 - **Where does a learned word rank?** After the words of the list, so that a typo never displaces a common word. Some phones put it first.
-- **What is shown when no word matches?** A stand-in that has one letter for each press, with no alternatives. It's committed as shown if the user carries on, and isn't learned.
-- **Should punctuation end spelling before any letter is tapped?** It does, so a space is a way out of spelling. But to spell a name in quotes, or "'tis", the user has to press spell after the opening mark.
+- **What is shown when no word matches?** A stand-in that has one letter for each press, with no alternatives. It's committed as shown if the user carries on. It's only learned as part of a word that has a tapped letter, as when "comp" is tapped out to "compile". That also lets in a stand-in that follows a tapped letter with no space.
+- **Should punctuation end spelling before any letter is tapped?** It does, so a space is a way out of spelling. But to spell a name in quotes, or "'tis", the user has to press spell after the opening mark. The alternative is to keep spelling through punctuation until there's a letter.
+- **Is an apostrophe at either end part of a spelled word?** It's taken for a quote, so "goin'" is learned as "goin". Keeping it would also learn the last word of a quotation with its closing mark.
+- **Which word is learned when spell follows other text with no space?** After accept it's just the new letters, so "good", accept, spell, "s" learns "s" and not "goods". After a number it's the whole, so "10", spell, "kg" learns "10kg" and not "kg", which may not suit a meter. Either could go the other way, or learn both.
+- **Should shift wait for a letter?** A space or an opening quote uses it up, so it has to be pressed after them. It could last until the next letter.
+- **Should taps skip a letter that a capital makes look the same?** They don't, so that a letter always takes the same number of taps. At the start of a sentence, a key with "abAB" shows A, B, A, B, and one with "σς" shows Σ twice.
+- **Do capitals need to know the language?** They're Unicode's default ones. So a Turkish i becomes I, a layout with i and ı on different keys is refused, and a µ that starts a sentence becomes a Greek Μ. The caller could supply the capitals instead.
 
 ## Rules that must always hold
 1. Every word that I'm offered matches the keys that I pressed.
@@ -27,7 +32,7 @@ SPEC.md is a short brief, so these were decided without the owner.
 - A key with a single character commits it at once.
 - A layout is refused if a key is empty or listed twice, a character is repeated, or a letter's two cases are on different keys.
 - A sentence starts the text or a line, or follows `.`, `?` or `!` and a space. Quotes and brackets may come between, but not `,`, `;` or `:`. Abbreviations aren't recognized, so "e.g. " gives a capital too.
-- A word with capitals of its own, such as "iPhone", isn't given another. Capitals are Unicode's default ones, so a Turkish i becomes I.
+- A word with capitals of its own, such as "iPhone", isn't given another.
 - Shift reverses the automatic choice for one tapped character or predicted word.
 - `finish` keeps tapping mode, and ends spelling.
 - A word is learned in tapping mode too, if any of its letters was tapped. That happens when it ends: at a space or punctuation, accept, a change of mode or `finish`.

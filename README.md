@@ -38,9 +38,9 @@ Map your device's buttons to these, and pass them to `editor.press(button, now)`
 | `:next`, `:previous` | Cycles through the matches. | Commits the tapped character without waiting. |
 | `:accept` | Commits the word. | Commits the tapped character, and ends the word. |
 | `:backspace` | Takes back the last press. | Drops the tapped character, or else deletes the last one. |
-| `:shift` | Gives or refuses the word a capital. | Does that for the next letter or word. |
+| `:shift` | Gives or refuses the word a capital. | Does that for the next predicted word or tapped character, even if that's a space or punctuation. |
 | `:spell` | Drops the word, and taps until a space or punctuation ends the next one. | In predictive mode, taps until a space or punctuation ends the word. |
-| `:switch_mode` | Commits the word, and changes to tapping. | Ends the word, and changes between tapping and prediction. |
+| `:switch_mode` | Commits the word, and changes to tapping. | Ends the word, and changes between tapping and prediction. Letters that follow with no space still add to it. |
 
 After each press, draw `committed()` and then `provisional()`. `alternatives()` is what the user can cycle through, and `chosen()` is where they are in it. If `pressed()` has keys but there are no alternatives, no word matches yet, which is the time to offer `:spell`. `mode` and `is_capital()` suit a status line. If `deadline()` returns a time, call `tick` then.
 
@@ -68,18 +68,20 @@ These hold for any layout and word list.
 **A spelled word is offered.**
 - With learning on, a word that has a tapped letter is known once it ends: at accept, `:switch_mode` or `finish`, or when the space or punctuation after it is committed. A press that ends the word also ends spelling, unless it's `:spell`.
 - A known word is never forgotten, and pressing its keys offers it, at any pace. The keys have to start a prediction: in predictive mode with no word under way, or in spelling mode with the space after the spelled word still provisional. That includes the word that was just spelled. If the space is on the word's own first key, it has to time out first.
-- Those two are also proved as one run of presses: spell, the taps of a word, an ending, and the word's keys. That covers words of small letters, tapped without shift and with next between them.
+- Those two are also proved as one run of presses: spell, the taps of a word, an ending, and the word's keys. That covers words of small letters, tapped without shift and with next between them, with every press at the same time.
 - With `learns_words` off, no press, tick or `finish` changes the dictionary.
 
 ## What's only tested
 The editor is compared with a plain model over generated presses. That and the other tests are all that cover:
 - which characters are letters, digits and joiners, and that a capital is a letter on the same key as its small one. The proofs above take these as they find them.
 - where capitals go, and how a word takes one
-- that backspace keeps track of which letters were tapped, so that a mended word is learned as it ends up
-- that nothing else is learned, such as a stand-in, and the order of `learned` over a session
+- that backspace keeps track of which letters were tapped and where words start, so that a mended word is learned as it ends up
+- that a mended word is learned without the automatic capital of its predicted start
+- that no word without a tapped letter is learned, and the order of `learned` over a session
 - the mode after a tick or `finish`
-- the order of the matches
+- the order of the matches, and which one is shown after shift
 - the stand-in that's shown while no word matches, and that it has the keys that were pressed
 - which layouts are accepted, the phone's keys and the default options
+- that a press's time grows no faster than the word, the text or the number of matches
 
 A few of the package's own assumptions are checked as it runs, and would panic if they broke. The proofs are about calls that return, so they don't rule that out. The main one is that the dictionary accepts every word that can be spelled on its keys.
