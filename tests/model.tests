@@ -2,17 +2,17 @@
 import numberpad { Button, Dictionary, Editor, Layout, Mode }
 import random
 
-const keys: List<Text> = [" ", ".'", "ab", "cde"]
+const keys: List<Text> = [" ", ".'", "ab", "cde", "12"]
 
 const words: List<Text> = [
   "a", "b", "B", "ad", "be", "b'd", "bC", "Cab", "cab", "dab", "ebb", "Dab", "bead",
 ]
 
-type Key = Int where 0 <= it <= 3
+type Key = Int where 0 <= it <= 4
 type Step = key(Key) | next | previous | accept | backspace | shift | spell | switch_mode | wait
 
 // One committed character. `meant` is what it would be with no automatic capital.
-data Cell { shown: Text, meant: Text, is_tapped: Bool }
+data Cell { shown: Text, meant: Text, is_tapped: Bool, is_before_spell: Bool = false }
 
 data Model {
   cells: List<Cell> = [],
@@ -33,6 +33,10 @@ fn keys_of(word: Str) -> List<Int> {
   })
 }
 
+fn is_letter_or_digit(c: u8) -> Bool { c.is_letter() or c.is_digit() }
+
+fn Cell.is_letter(self) -> Bool { @shown.bytes.all(c => c.is_letter()) }
+
 fn with_capital(word: Str) -> Text {
   if word != word.lower_ascii() { word } else { word[..1].upper_ascii() + word[1..] }
 }
@@ -41,8 +45,8 @@ fn Model.text(self) -> Text { @cells.map(cell => cell.shown).join("") }
 
 fn Model.is_capital(self) -> Bool {
   text = @text()
-  last_letter = text.bytes.find_last_where(c => c.is_letter()) else return not @is_shifted
-  text[last_letter..].replace("'", "").contains(". ") != @is_shifted
+  last = text.bytes.find_last_where(is_letter_or_digit) else return not @is_shifted
+  text[last..].replace("'", "").contains(". ") != @is_shifted
 }
 
 fn Model.alternatives(self) -> List<Text> {
@@ -84,14 +88,18 @@ fn Model.without_capital(self, shown: Str) -> Text {
   if (words + @learned).has(small) and with_capital(small) == shown { small } else { shown }
 }
 
+// Returns the word that the text ends with.
+fn Model.word(self) -> List<Cell> {
+  run = @text()[@breaks.max() else 0..].replace(".", " ").replace("''", " ")
+  @cells.last_items((run.split(' ').last() else "").size)
+}
+
 fn Model.end_word(edit self) {
   if @mode is :spelling { @mode = :predictive }
-  run = @text()[@breaks.max() else 0..].replace(".", " ").replace("''", " ")
-  start = @cells.size - (run.split(' ').last() else "").size
-  cells = @cells[start..]
-  if not cells.any(cell => cell.is_tapped and cell.shown != "'") { return }
+  cells = @word()
+  if not cells.any(cell => cell.is_tapped and cell.is_letter()) { return }
   meant = cells.map(cell => cell.meant).join("")
-  spelling: Text = if meant == meant.lower_ascii() { meant } else { @text()[start..] }
+  spelling: Text = if meant == meant.lower_ascii() { meant } else { @text().last_bytes(cells.size) }
   word: Text = spelling.trim_chars("'")
   if not words.has(word) { @learned.push_unique(word) }
 }
@@ -105,8 +113,8 @@ fn Model.commit(edit self) {
       @cells.push(Cell { shown: shown[at..at + 1], meant: meant[at..at + 1], is_tapped: false })
     }
   } else {
-    follows_letter = @text().bytes.last() is some(c) and c.is_letter()
-    if shown is " " | "." or (shown == "'" and not follows_letter) { @end_word() }
+    is_after_word = @text().bytes.last() is some(c) and is_letter_or_digit(c)
+    if shown is " " | "." or (shown == "'" and not is_after_word) { @end_word() }
     meant = if @is_shifted { shown } else { shown.lower_ascii() }
     @cells.push(Cell { shown, meant, is_tapped: true })
   }
@@ -123,9 +131,10 @@ fn Model.press_key(edit self, key: Int) {
     return
   }
 
-  if key < 2 or @tapping is not none { @commit() }
+  has_letters = key is 2 | 3
+  if not has_letters or @tapping is not none { @commit() }
   @turns = 0
-  if key >= 2 and @mode is :predictive { @pressed.push(key) } else { @tapping = key }
+  if has_letters and @mode is :predictive { @pressed.push(key) } else { @tapping = key }
   if key == 0 { @commit() }
 }
 
@@ -170,6 +179,7 @@ fn Model.take_step(edit self, step: Step) {
           @breaks.push(@cells.size)
         }
 
+        for edit cell in @cells { cell.is_before_spell = true }
         @mode = :spelling
       }
     }
@@ -179,6 +189,11 @@ fn Model.take_step(edit self, step: Step) {
       @end_word()
       @mode = if was_predictive { :tapping } else { :predictive }
     }
+  }
+
+  // A number from before spell is no part of the word that's being spelled.
+  if @mode is :spelling and @word().all(cell => cell.is_before_spell and not cell.is_letter()) {
+    if @word().size > 0 { @breaks.push(@cells.size) }
   }
 }
 
@@ -197,8 +212,9 @@ fn button_for(step: Step) -> Button? {
 }
 
 fn compare(steps: [Step]) {
-  var dictionary =
-    Dictionary.new(Layout.new([(0, keys[0]), (1, keys[1]), (2, keys[2]), (3, keys[3])]))
+  var assigned = List<(Int, Str)>()
+  for key, characters in keys { assigned.push((key, characters)) }
+  var dictionary = Dictionary.new(Layout.new(assigned))
   for rank, word in reverse words { dictionary.add(word, -rank) }
   var editor = Editor.new(dictionary), model = Model {}, now = 0s
   for step in steps {
@@ -217,14 +233,24 @@ fn compare(steps: [Step]) {
   }
 }
 
+fn long_run(seed: Int, common: [Step], rare: [Step]) -> List<Step> {
+  var rng = random.new(seed)
+  List.filled_by(300, _ => {
+    if rng.below(4) > 0 { common[rng.below(common.size)] } else { rare[rng.below(rare.size)] }
+  })
+}
+
 test "the editor agrees with the model" (steps: List<Step>) { compare(steps) }
 
 // Generated lists are short, and seldom spell a word and then press its keys.
 test "they agree over long runs that are mostly letters" {
   common: List<Step> = [:key(2), :key(3), :key(2), :key(3), :key(0), :key(1), :next, :backspace]
   rare: List<Step> = [:previous, :accept, :shift, :spell, :switch_mode, :wait]
-  var rng = random.new(each(0..40))
-  compare(List.filled_by(300, _ => {
-    if rng.below(4) > 0 { common[rng.below(common.size)] } else { rare[rng.below(rare.size)] }
-  }))
+  compare(long_run(each(0..40), common, rare))
+}
+
+test "they agree over long runs that are mostly numbers, marks, spelling and deleting" {
+  common: List<Step> = [:key(4), :key(4), :key(1), :key(1), :key(2), :spell, :backspace, :wait]
+  rare: List<Step> = [:key(0), :key(3), :backspace, :accept, :shift, :switch_mode]
+  compare(long_run(each(0..40), common, rare))
 }

@@ -1,5 +1,6 @@
 // Where a spelled word starts, and what ends spelling.
 import numberpad { Dictionary, Editor, Layout }
+import random
 import ./typing { Typist }
 
 fn typist() -> Typist {
@@ -24,4 +25,23 @@ test "spell carries on a word that has a letter, even after a digit" {
   var user = typist()
   expect user.enter("4663 1111111_ s 2 0_") == "Good1a "
   expect user.editor.dictionary.learned == ["good1a"]
+}
+
+// Each of these adds to a number, and ends in predictive mode.
+const number_parts: List<Text> = ["1111111_", "00_", "00_ 111111_", "m 2222 m", "s 3333 m"]
+
+test "a number from before spell is never part of my word, however I get back to it" (seed: u64) {
+  var rng = random.new(seed), user = typist()
+  start = user.enter(each("", "4663 0_", "4663=")).size
+  for _ in 0..=rng.below(3) { _ = user.enter(number_parts[rng.below(number_parts.size)]) }
+  end = user.editor.committed().size
+
+  // Something may follow the number, before spell and after it. It's deleted again, and so may
+  // some of the number be.
+  _ = user.enter(each("", "54", "0_", "1_", "=", "m 2 m") + "s" + each("", "2_", "2222_ 111111_"))
+  kept = end - rng.below(end - start)
+  while user.editor.committed().size > kept { _ = user.enter("<") }
+
+  _ = user.enter("55 4 0_ 54")
+  expect user.editor.alternatives() == ["kg"]
 }
