@@ -8,7 +8,7 @@ SPEC.md is a short brief, so these were decided without the owner.
 - **What is shown when no word matches?** A stand-in that has one letter for each press, with no alternatives. It's committed as shown if the user carries on. It's only learned as part of a word that has a tapped letter, as when "comp" is tapped out to "compile". That also lets in a stand-in that follows a tapped letter with no space.
 - **Should punctuation end spelling before any letter is tapped?** It does, so a space is a way out of spelling. But to spell a name in quotes, or "'tis", the user has to press spell after the opening mark. The alternative is to keep spelling through punctuation until there's a letter.
 - **Is an apostrophe at either end part of a spelled word?** It's taken for a quote, so "goin'" is learned as "goin". Keeping it would also learn the last word of a quotation with its closing mark.
-- **Which word is learned when spell follows other text with no space?** After accept it's just the new letters, so "good", accept, spell, "s" learns "s" and not "goods". After a number it's the whole, so "10", spell, "kg" learns "10kg" and not "kg", which may not suit a meter. Either could go the other way, or learn both.
+- **Which word is learned when spell follows other text with no space?** After accept it's just the new letters, so "good", accept, spell, "s" learns "s" and not "goods".
 - **Should shift wait for a letter?** A space or an opening quote uses it up, so it has to be pressed after them. It could last until the next letter.
 - **Should taps skip a letter that a capital makes look the same?** They don't, so that a letter always takes the same number of taps. At the start of a sentence, a key with "abAB" shows A, B, A, B, and one with "σς" shows Σ twice.
 - **Do capitals need to know the language?** They're Unicode's default ones. So a Turkish i becomes I, a layout with i and ı on different keys is refused, and a µ that starts a sentence becomes a Greek Μ. The caller could supply the capitals instead.
@@ -17,7 +17,7 @@ SPEC.md is a short brief, so these were decided without the owner.
 1. Every word that I'm offered matches the keys that I pressed.
 2. Cycling shows me every match once before any comes round again.
 3. A letter that I'm tapping is committed by a timeout or a different key, and it's the letter that I saw.
-4. A word that I've spelled is offered whenever I press its keys again.
+4. A word that I've spelled is offered whenever I press its keys again. A number that I entered before spell took me out of prediction is no part of it.
 5. Text that I've committed changes only when I delete it or the program takes it.
 6. My sentences begin with a capital, unless I say otherwise.
 7. With learning off, nothing that I enter gets into the dictionary.
@@ -38,5 +38,6 @@ SPEC.md is a short brief, so these were decided without the owner.
 - A word is learned in tapping mode too, if any of its letters was tapped. That happens when it ends: at a space or punctuation, accept, a change of mode or `finish`.
 - A spelled word can have digits, and single apostrophes (`'` or `’`) or hyphens inside it. Combining marks count as letters. A number isn't learned.
 - A word is learned without its automatic capital, whether that letter was tapped or predicted, unless it has other capitals, as "NASA" does.
-- After accept, the next letters are a new word even with no space. Otherwise, spell straight after a letter or a digit carries on that word, so that it can be mended. In predictive mode, spell after an apostrophe or a hyphen ends the word before it, as accept does.
-- Deleting the space or punctuation after a word goes back into that word, even if it was accepted.
+- After accept, the next letters are a new word even with no space. Otherwise, spell straight after a word that has a letter, such as "good1", carries on that word, so that it can be mended. In predictive mode, spell after an apostrophe or a hyphen ends the word before it, as accept does.
+- In predictive mode, spell straight after a number starts a new word, so "10", spell, "kg" learns "kg". A number is a word that has no letter so far. Digits and letters that are tapped in one go, after spell or in tapping mode, are one word, such as "3D".
+- Deleting the space or punctuation after a word goes back into that word, even if it was accepted. But while spelling, deleting back to a number from before spell, or into one, starts a new word there.

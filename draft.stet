@@ -66,6 +66,19 @@ pub fn Draft.ends_with_letter_or_digit(self) -> Bool { ends_with_letter_or_digit
 // Says whether adding this character would leave the last word unfinished.
 pub fn Draft.is_continued_by(self, c: Char) -> Bool { is_in_word(@text, c) }
 
+// Says whether the word that the text ends with has a character of this kind.
+pub fn Draft.word_has(self, is_wanted: fn(Char) -> Bool) -> Bool {
+  var rest: Str = @text
+  while not @breaks.has(rest.size) {
+    (before, c) = split_last(rest) else break
+    if not is_in_word(before, c) { break }
+    if is_wanted(c) { return true }
+    rest = before
+  }
+
+  false
+}
+
 // Returns the word that the text ends with, if any of its letters were tapped.
 pub fn Draft.spelled_word(self) -> Text? {
   claim every spelling: Text { (result == spelling) == is_spelling(spelling, @word()) }

@@ -72,6 +72,8 @@ pub type Editor {
   internal readonly draft: Draft = Draft.new(),
   pending: Pending = :nothing,
   internal readonly is_shifted: Bool = false,
+  // While spelling, how many bytes of the text are left from before spell was pressed.
+  spelling_start: Size = 0,
 }
   claim if @pending is :word(prediction) {
     prediction.offers_matches(@dictionary, is_capital(@options, @draft.text, @is_shifted))
@@ -321,7 +323,12 @@ fn Editor.predict(edit self, take keys: List<KeyCode>) {
 
 fn Editor.backspace(edit self) {
   match @pending {
-    :nothing => @draft.delete_last()
+    :nothing => {
+      @draft.delete_last()
+
+      // Deleting can uncover a number that was entered before spell.
+      if @mode is :spelling and @draft.text.size <= @spelling_start { @start_spelling() }
+    }
     :word(prediction) if prediction.keys.size > 1 => {
       @predict(prediction.keys[..prediction.keys.size - 1])
     }
@@ -355,10 +362,18 @@ fn Editor.accept(edit self) {
 fn Editor.spell(edit self) {
   if @pending is :word(_) { @pending = :nothing } else { @commit() }
   if @mode is :predictive {
-    // Straight after a letter, the user is mending that word. After "l'", this is a new one.
+    // Straight after a word, the user is mending it. After "l'", this is a new one.
     if not @draft.ends_with_letter_or_digit() { @accept() }
-    @mode = :spelling
+    @start_spelling()
   }
+}
+
+// Spells from the end of the text. A number there isn't carried on, or "kg" would be learned with
+// the reading in front of it.
+fn Editor.start_spelling(edit self) {
+  if not @draft.word_has(is_letter) { @draft.break_word() }
+  @spelling_start = @draft.text.size
+  @mode = :spelling
 }
 
 fn Editor.switch_mode(edit self) {

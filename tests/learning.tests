@@ -84,7 +84,8 @@ test "a word that's mended is learned as it ends up" {
   expect learned("m 4663 m 7777=") == ["goods"]
   expect learned("m s 2 3 4 0_ << s 5=") == ["adg", "adj"]
   expect learned("m s 6 7 3333 0_ < s 7777=") == ["mp3", "mp3s"]
-  expect learned("m s 2222 0_ < s 3=") == ["2d"]
+  expect learned("m s 2222 0_ < s 3=") == ["d"]
+  expect learned("2222 0_ < 3=") == ["2d"]
 }
 
 test "an accepted word can be mended once the space after it is deleted" {
@@ -93,17 +94,33 @@ test "an accepted word can be mended once the space after it is deleted" {
   expect user.editor.dictionary.learned == ["goods"]
 }
 
+// Makes presses that have no space or punctuation, and returns where the word then starts. That
+// only moves when spell follows a number in predictive mode.
+fn word_start_after(edit user: Typist, presses: Str, start_before: Size) -> Size {
+  var start = start_before
+  for symbol in presses.chars {
+    starts_spelling = symbol == 's' and user.editor.mode == :predictive
+    _ = user.enter("{symbol}")
+    text = user.editor.committed()
+    if starts_spelling and text[start..].bytes.all(c => c.is_digit()) { start = text.size }
+  }
+
+  start
+}
+
 test "a word that I delete back to is mended whole, whatever came after it" (seed: u64) {
   var rng = random.new(seed), user = typist(Options { automatic_capitals: false })
-  word = user.enter(some_presses(edit rng, "2346_+ms", 8) + "4 m")
+  var start = word_start_after(edit user, some_presses(edit rng, "2346_+ms", 8) + "4 m", 0)
+  word = user.editor.committed()
 
   // Any buttons, a space or punctuation, and then anything at all.
   _ = user.enter(some_presses(edit rng, "=sm+_", 3) + each("0_", "1_", "11111_", "111111_"))
   _ = user.enter(some_presses(edit rng, "01246=sm+_", 8) + "=")
   while user.editor.committed() != word { _ = user.enter("<") }
 
-  mended = user.enter("s 7777=")
-  expect mended == word + "s"
+  start = word_start_after(edit user, "s 7777=", start)
+  expect user.editor.committed() == word + "s"
+  mended = word[start..] + "s"
   dictionary = user.editor.dictionary
   expect dictionary.matches(dictionary.layout.keys_of(mended)).has(mended)
 }

@@ -45,3 +45,9 @@ test "a number from before spell is never part of my word, however I get back to
   _ = user.enter("55 4 0_ 54")
   expect user.editor.alternatives() == ["kg"]
 }
+
+test "digits that I tap after spell stay in my word when I mend it" {
+  var user = typist()
+  expect user.enter("1111111 00_ s" + each("", "< ") + "3333 2_ < ^3=").ends_with("3D")
+  expect user.editor.dictionary.learned == ["3D"]
+}
