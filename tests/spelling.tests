@@ -51,3 +51,34 @@ test "digits that I tap after spell stay in my word when I mend it" {
   expect user.enter("1111111 00_ s" + each("", "< ") + "3333 2_ < ^3=").ends_with("3D")
   expect user.editor.dictionary.learned == ["3D"]
 }
+
+test "a word is spelled after an opening apostrophe, and learned without it" {
+  var user = typist()
+  expect user.enter("s 11111 8 444 7777 0_") == "'Tis "
+  expect user.editor.mode == :predictive and user.editor.dictionary.learned == ["tis"]
+  _ = user.enter("847")
+  expect user.editor.alternatives() == ["tis"]
+}
+
+test "a name is spelled in quotes, and the punctuation after it ends spelling" {
+  var user = typist()
+  expect user.enter("843 0 s 11111_") == "The '"
+  expect user.editor.mode == :spelling
+  expect user.enter("^9999 666 33 1_") == "The 'Zoe."
+  expect user.editor.mode == :predictive and user.editor.dictionary.learned == ["Zoe"]
+}
+
+test "spelling goes on through several marks, and a space is a way out" {
+  var user = typist()
+  expect user.enter("s 111111_ 11111_") == "-'"
+  expect user.editor.mode == :spelling
+  _ = user.enter("0_")
+  expect user.editor.mode == :predictive and user.editor.dictionary.learned.is_empty()
+  expect user.enter("4663") == "-' [Good]"
+}
+
+test "punctuation ends spelling at once if I'm mending a word" {
+  var user = typist()
+  expect user.enter("4663 0_ < s 1_") == "Good."
+  expect user.editor.mode == :predictive and user.editor.dictionary.learned.is_empty()
+}
