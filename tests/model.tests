@@ -114,7 +114,9 @@ fn Model.commit(edit self) {
     }
   } else {
     is_after_word = @text().bytes.last() is some(c) and is_letter_or_digit(c)
-    if shown is " " | "." or (shown == "'" and not is_after_word) { @end_word() }
+    is_mark = shown == "." or (shown == "'" and not is_after_word)
+    has_begun = @word().any(cell => cell.shown != "'")
+    if shown == " " or (is_mark and has_begun) { @end_word() }
     meant = if @is_shifted { shown } else { shown.lower_ascii() }
     @cells.push(Cell { shown, meant, is_tapped: true })
   }
