@@ -6,7 +6,6 @@ SPEC.md is a short brief, so these were decided without the owner.
 - **What are the keys of a word that has punctuation in it?** Prediction "takes one press per letter", so here punctuation takes none: "don't" is 3668, and 487 offers both "its" and "it's". A key without letters always ends a predicted word. A phone's 0 and 1 have no letters either, so a spelled "b10" is offered for 2, and not for 210.
 - **Where does a learned word rank?** After the words of the list, so that a typo never displaces a common word. Some phones put it first.
 - **What is shown when no word matches?** A stand-in that has one letter for each press, with no alternatives. It's committed as shown if the user carries on. It's only learned as part of a word that has a tapped letter, as when "comp" is tapped out to "compile". That also lets in a stand-in that follows a tapped letter with no space.
-- **Should punctuation end spelling before any letter is tapped?** It does, so a space is a way out of spelling. But to spell a name in quotes, or "'tis", the user has to press spell after the opening mark. The alternative is to keep spelling through punctuation until there's a letter.
 - **Is an apostrophe at either end part of a spelled word?** It's taken for a quote, so "goin'" is learned as "goin". Keeping it would also learn the last word of a quotation with its closing mark.
 - **Which word is learned when spell follows other text with no space?** After accept it's just the new letters, so "good", accept, spell, "s" learns "s" and not "goods".
 - **Should shift wait for a letter?** A space or an opening quote uses it up, so it has to be pressed after them. It could last until the next letter.
@@ -17,10 +16,11 @@ SPEC.md is a short brief, so these were decided without the owner.
 1. Every word that I'm offered matches the keys that I pressed.
 2. Cycling shows me every match once before any comes round again.
 3. A letter that I'm tapping is committed by a timeout or a different key, and it's the letter that I saw.
-4. A word that I've spelled is offered whenever I press its keys again. A number that I entered before spell took me out of prediction is no part of it.
+4. A word that I've spelled is offered whenever I press its keys again. An opening mark is no part of it, and nor is a number that I entered before spell took me out of prediction.
 5. Text that I've committed changes only when I delete it or the program takes it.
 6. My sentences begin with a capital, unless I say otherwise.
 7. With learning off, nothing that I enter gets into the dictionary.
+8. Punctuation never ends spelling before my word has a letter or a digit, and white space always ends it.
 
 ## Other rules
 - Words of equal weight keep the list's order. A word that's listed twice keeps its greater weight. Use doesn't change the order.
@@ -34,7 +34,8 @@ SPEC.md is a short brief, so these were decided without the owner.
 - A sentence starts the text or a line, or follows `.`, `?` or `!` and a space. Quotes and brackets may come between, but not `,`, `;` or `:`. Abbreviations aren't recognized, so "e.g. " gives a capital too.
 - A word with capitals of its own, such as "iPhone", isn't given another.
 - Shift reverses the automatic choice for one tapped character or predicted word.
-- `finish` keeps tapping mode, and ends spelling.
+- Punctuation is any character that isn't a letter, a digit or white space. Until the word that's being spelled has a letter or a digit, any amount of it is committed as usual, and spelling goes on. Accept, a change of mode and `finish` end spelling at any point.
+- `finish` keeps tapping mode.
 - A word is learned in tapping mode too, if any of its letters was tapped. That happens when it ends: at a space or punctuation, accept, a change of mode or `finish`.
 - A spelled word can have digits, and single apostrophes (`'` or `’`) or hyphens inside it. Combining marks count as letters. A number isn't learned.
 - A word is learned without its automatic capital, whether that letter was tapped or predicted, unless it has other capitals, as "NASA" does.

@@ -66,6 +66,12 @@ pub fn Draft.ends_with_letter_or_digit(self) -> Bool { ends_with_letter_or_digit
 // Says whether adding this character would leave the last word unfinished.
 pub fn Draft.is_continued_by(self, c: Char) -> Bool { is_in_word(@text, c) }
 
+// Says whether adding this character would end the last word. White space always does, but other
+// marks only once the word has a letter or a digit, since until then they may be opening it.
+pub fn Draft.is_ended_by(self, c: Char) -> Bool {
+  not @is_continued_by(c) and (c.is_space() or @word_has(is_letter_or_digit))
+}
+
 // Says whether the word that the text ends with has a character of this kind.
 pub fn Draft.word_has(self, is_wanted: fn(Char) -> Bool) -> Bool {
   var rest: Str = @text

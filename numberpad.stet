@@ -406,7 +406,7 @@ fn Editor.commit(edit self) {
     :word(prediction) => @draft.add_predicted(prediction.word(), @meant_word(prediction))
     :tap(tap) => {
       shown = @in_case(tap.character())
-      if not @draft.is_continued_by(shown) { @end_word() }
+      if @draft.is_ended_by(shown) { @end_word() }
       @draft.add_tapped(shown, if @is_shifted { shown } else { tap.character() })
     }
   }

@@ -146,10 +146,10 @@ test "nothing is learned when learning is off" {
   expect user.editor.dictionary.learned.is_empty()
 }
 
-test "punctuation ends spelling even before the first letter" {
+test "punctuation doesn't end spelling before the first letter" {
   var user = typist()
   expect user.enter("s 11111_") == "'"
-  expect user.editor.mode == :predictive
+  expect user.editor.mode == :spelling
 }
 
 test "the mode that's switched from is the one after any timeout" {

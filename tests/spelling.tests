@@ -82,3 +82,9 @@ test "punctuation ends spelling at once if I'm mending a word" {
   expect user.enter("4663 0_ < s 1_") == "Good."
   expect user.editor.mode == :predictive and user.editor.dictionary.learned.is_empty()
 }
+
+test "a mark between a number and its unit doesn't join them, even if it's deleted" {
+  var user = typist()
+  _ = user.enter("1111111 00_ s" + each("1_", "11111_", "111111_") + each("", "<") + "55 4 0_")
+  expect user.editor.dictionary.learned == ["kg"]
+}
