@@ -15,6 +15,13 @@ test "spaces, punctuation and symbols are neither" {
   expect not is_letter_or_digit(each(' ', '\n', '\u{a0}', '.', '\'', '’', '-', '_', '²', '€', '😀'))
 }
 
+test "white space is never part of a word, with or without a capital" {
+  all = List.filled_by(0x1_0000, code => code).filter_map(code => Char.of(u32(code)))
+  for c in all.filter(c => c.is_space()) {
+    expect not is_letter_or_digit(c) and not is_joiner(c) and unicode.title_char(c) == c
+  }
+}
+
 test "only the two apostrophes and the hyphen join the parts of a word" {
   all = List.filled_by(0x1_0000, code => code).filter_map(code => Char.of(u32(code)))
   expect all.filter(is_joiner) == ['\'', '-', '’']

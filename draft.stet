@@ -1,7 +1,7 @@
 // The committed text, and enough of how it was entered to tell which words were spelled out.
 import ./characters { is_joiner, is_letter_or_digit }
 import ./last_character { last_of, split_last, undoes_adding, without_last }
-import ./spelling { Entered, is_spelling, spelling_of }
+import ./spelling { Entered, has_begun, is_spelling, spelling_of }
 
 pub type Draft {
   pub readonly text: Text = "",
@@ -69,17 +69,26 @@ pub fn Draft.is_continued_by(self, c: Char) -> Bool { is_in_word(@text, c) }
 // Says whether adding this character would end the last word. White space always does, but other
 // marks only once the word has a letter or a digit, since until then they may be opening it.
 pub fn Draft.is_ended_by(self, c: Char) -> Bool {
+  claim result == (not continues(@text, c) and (c.is_space() or has_begun(@word())))
+
   not @is_continued_by(c) and (c.is_space() or @word_has(is_letter_or_digit))
 }
 
 // Says whether the word that the text ends with has a character of this kind.
 pub fn Draft.word_has(self, is_wanted: fn(Char) -> Bool) -> Bool {
+  claim result == @word().any(each => is_wanted(each.shown))
+
   var rest: Str = @text
+  spec var meant_rest: [u8] = @meant
   while not @breaks.has(rest.size) {
+    invariant @word().any(each => is_wanted(each.shown))
+      == last_word(rest, meant_rest, @tapped, @breaks).any(each => is_wanted(each.shown))
+
     (before, c) = split_last(rest) else break
     if not is_in_word(before, c) { break }
     if is_wanted(c) { return true }
     rest = before
+    spec meant_rest = without_last(meant_rest)
   }
 
   false

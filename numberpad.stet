@@ -18,7 +18,7 @@ import ./draft { Draft, continues }
 import ./last_character { last_of, undoes_adding, without_last }
 import ./layout
 import ./prediction { Prediction, are_matches }
-import ./spelling { Entered, is_spelling }
+import ./spelling { Entered, has_begun, has_letter, is_spelling }
 import ./tap { Tap }
 
 pub type KeyCode = layout.KeyCode
@@ -172,6 +172,13 @@ pub fn Editor.tick(edit self, now: Duration) {
     @has_learned((old self).word())
   }
 
+  claim @mode
+    == if old @mode is :spelling and (old self).has_ending() and (old self).is_due(now) {
+      :predictive
+    } else {
+      old @mode
+    }
+
   if @deadline() is some(deadline) and now >= deadline { @commit() }
 }
 
@@ -230,15 +237,15 @@ pub fn Editor.press(edit self, button: Button, now: Duration) fails NoSuchKey {
 
   // Spelling turns back into prediction when its word ends, which a timeout may have done already.
   spec was_predictive = old @mode is :predictive
-    or (old @mode is :spelling and (old self).has_separator() and (old self).is_due(now))
+    or (old @mode is :spelling and (old self).has_ending() and (old self).is_due(now))
 
   claim if succeeds {
     match button {
       :switch_mode => @mode == if was_predictive { :tapping } else { :predictive }
       :spell => @mode == if old @mode is :tapping { :tapping } else { :spelling }
       _ if old @mode is not :spelling => @mode == old @mode
-      _ if (old self).ends_word(button, now) => @mode is :predictive
-      :key(key) if @lone_character(key) is not none => @mode is not :tapping
+      _ if (old self).ends_spelling(button, now) => @mode is :predictive
+      :key(key) if (old self).may_be_lone_ending(key) => @mode is not :tapping
       else => @mode is :spelling
     }
   }
@@ -371,6 +378,8 @@ fn Editor.spell(edit self) {
 // Spells from the end of the text. A number there isn't carried on, or "kg" would be learned with
 // the reading in front of it.
 fn Editor.start_spelling(edit self) {
+  proved require @pending is :nothing
+
   if not @draft.word_has(is_letter) { @draft.break_word() }
   @spelling_start = @draft.text.size
   @mode = :spelling
@@ -393,7 +402,12 @@ fn Editor.commit(edit self) {
   claim @options.learns_words or identical(@dictionary, old @dictionary)
   claim if (old self).has_separator() {
     @draft.word().is_empty()
-      and @mode == (if old @mode is :spelling { :predictive } else { old @mode })
+      and @mode
+        == (if old @mode is :spelling and (old self).has_ending() {
+          :predictive
+        } else {
+          old @mode
+        })
       and (not @options.learns_words or @has_learned((old self).word()))
   } else {
     @draft.word() == (old self).word()

@@ -79,7 +79,7 @@ pub fn press_keys_of(edit editor: Editor, word: Str, times: [Duration]) {
 spec fn is_ready_for(editor: Editor, word: Str, times: [Duration]) -> Bool {
   match editor.mode {
     :predictive => editor.pressed().is_empty()
-    :spelling => editor.has_separator()
+    :spelling => editor.has_ending()
       and editor.dictionary.layout.keys_of(word).first() is some(key)
       and times.first() is some(now)
       and not editor.repeats(key, now)

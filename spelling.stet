@@ -1,9 +1,14 @@
 // Which word the user spelled, given how each of its characters was entered.
 import unicode
-import ./characters { is_joiner, is_letter }
+import ./characters { is_joiner, is_letter, is_letter_or_digit }
 
 // One character of the text. `meant` is what it was before any automatic capital.
 pub data Entered { shown: Char, meant: Char, is_tapped: Bool }
+
+pub spec fn has_letter(word: [Entered]) -> Bool { word.any(each => is_letter(each.shown)) }
+
+// A word that has neither a letter nor a digit is empty, or just a joiner.
+pub spec fn has_begun(word: [Entered]) -> Bool { word.any(each => is_letter_or_digit(each.shown)) }
 
 // True if this is the spelling to learn from the word.
 pub spec fn is_spelling(spelling: Str, word: [Entered]) -> Bool {

@@ -15,11 +15,18 @@ internal spec fn Editor.has_separator(self) -> Bool {
   @pending is :tap(tap) and not @draft.is_continued_by(@in_case(tap.character()))
 }
 
+// True if that separator also ends spelling. An opening mark doesn't.
+internal spec fn Editor.has_ending(self) -> Bool {
+  @pending is :tap(tap)
+    and @has_separator()
+    and (@in_case(tap.character()).is_space() or has_begun(@draft.word()))
+}
+
 // True if pressing the key now would be for a predicted word, and not a tap.
 internal spec fn Editor.predicts(self, key: KeyCode, now: Duration) -> Bool {
   @dictionary.layout.first_letter(key) is not none
     and not @repeats(key, now)
-    and (@mode is :predictive or (@mode is :spelling and @has_separator()))
+    and (@mode is :predictive or (@mode is :spelling and @has_ending()))
 }
 
 // True if the key was tapped just once after this text, at this time.
@@ -64,6 +71,29 @@ internal spec fn Editor.ends_word(self, button: Button, now: Duration) -> Bool {
         and last_of(@committed() + @provisional()) is some(last)
         and not is_letter_or_digit(last))
   }
+}
+
+// True if the press would end spelling, whether or not it starts again.
+internal spec fn Editor.ends_spelling(self, button: Button, now: Duration) -> Bool {
+  match button {
+    :accept | :switch_mode => true
+    :key(key) => not @repeats(key, now) and (@has_ending() or @is_lone_ending(key))
+    :next | :previous | :shift | :spell => @has_ending()
+    :backspace => @has_ending() and @is_due(now)
+  }
+}
+
+// True if the key's only character would end spelling, with or without a capital.
+spec fn Editor.is_lone_ending(self, key: KeyCode) -> Bool {
+  @is_lone_separator(key)
+    and @lone_character(key) is some(c)
+    and (has_begun(@word()) or (c.is_space() and unicode.title_char(c).is_space()))
+}
+
+// True unless the key waits for more taps, or its character is sure to leave spelling going.
+spec fn Editor.may_be_lone_ending(self, key: KeyCode) -> Bool {
+  @lone_character(key) is some(c)
+    and (has_begun(@word()) or c.is_space() or unicode.title_char(c).is_space())
 }
 
 // True if the key's only character would end the word, with or without a capital.

@@ -89,7 +89,14 @@ fn tap_letter(edit editor: Editor, c: Char, now: Time) {
   prove editor.mode == old editor.mode
   prove not editor.is_shifted
   prove if cycle.size > 1 { identical(editor.draft, old editor.draft) }
-  if position == 0 { return }
+  spec shown = if (old editor).is_capital() { unicode.title_char(c) } else { c }
+  spec entered = Entered { shown, meant: c, is_tapped: true }
+  prove were_tapped([entered], [c])
+  if position == 0 {
+    prove editor.word() == (old editor).word() + [entered]
+    return
+  }
+
   for taps in 0..position {
     invariant editor.repeats(key, now) and editor.chosen() == taps
     invariant identical(editor.draft, old editor.draft) and not editor.is_shifted
@@ -102,8 +109,7 @@ fn tap_letter(edit editor: Editor, c: Char, now: Time) {
 
   prove editor.repeats(key, now) and editor.chosen() == position
   prove not editor.has_separator()
-  spec shown = if editor.is_capital() { unicode.title_char(c) } else { c }
-  prove editor.word() == editor.draft.word() + [Entered { shown, meant: c, is_tapped: true }]
+  prove editor.word() == editor.draft.word() + [entered]
 }
 
 // Presses the ending. The word is then known, unless a space after it is still provisional.
