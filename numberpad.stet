@@ -250,6 +250,11 @@ pub fn Editor.press(edit self, button: Button, now: Duration) fails NoSuchKey {
     }
   }
 
+  // Spell carries on a word that has a letter. After a number or anything else, it starts anew.
+  claim if succeeds and button is :spell and was_predictive {
+    @draft.word() == mended((old self).word_before_spell(), @committed())
+  }
+
   // A word that was spelled is learned as it ends.
   claim if succeeds and @options.learns_words and (old self).ends_word(button, now) {
     @has_learned((old self).word())

@@ -6,7 +6,7 @@ import unicode
 import ./characters { is_joiner, is_letter, is_letter_or_digit }
 import ./numberpad { Button, Editor, KeyCode, Layout, Mode }
 import ./prediction { in_case }
-import ./spelling { Entered, is_spelling }
+import ./spelling { Entered, has_letter, is_spelling }
 
 // Presses next or previous once for each alternative, and returns the words that were shown. Each
 // alternative is among them exactly once, and the user ends up where they began.
@@ -103,7 +103,8 @@ pub type Time = Duration where it < 100_000_000h
 
 // Presses spell, taps out a word, ends it, and presses its keys once each. The word is offered.
 pub fn spell_and_predict(edit editor: Editor, word: Str, ending: Button, now: Time) {
-  proved require editor.options.learns_words and is_between_words(editor)
+  proved require editor.options.learns_words
+    and (is_between_words(editor) or is_after_number(editor))
   proved require can_be_tapped(editor.dictionary.layout, word)
   proved require is_ending(editor.dictionary.layout, editor.mode, ending)
 
@@ -146,6 +147,14 @@ spec fn is_space_key(layout: Layout, key: KeyCode) -> Bool {
 spec fn is_between_words(editor: Editor) -> Bool {
   not editor.is_shifted
     and (editor.has_separator() or (editor.deadline() is none and editor.draft.word().is_empty()))
+}
+
+// True if prediction is on, what's been entered of the word has no letter, and shift is off.
+spec fn is_after_number(editor: Editor) -> Bool {
+  editor.mode is :predictive
+    and editor.pressed().is_empty()
+    and not has_letter(editor.word())
+    and not editor.is_shifted
 }
 
 // True if the button ends a word, and prediction follows it.

@@ -11,6 +11,13 @@ test "a spelled word is offered, whichever way it ended" {
   expect editor.alternatives() == ["good", "home", "hoof"]
 }
 
+test "a word that's spelled after a number is offered by itself" {
+  var editor = phone()
+  for _ in 0..2 { editor.press(:key(0), 0s) }
+  spell_and_predict(edit editor, "hoof", :key(0), 0s)
+  expect editor.committed() == "0hoof " and editor.alternatives() == ["good", "home", "hoof"]
+}
+
 test "a word from tapping mode is offered after the switch" {
   var editor = phone(:tapping)
   spell_and_predict(edit editor, "hoof", :switch_mode, 0s)

@@ -58,7 +58,21 @@ internal spec fn Editor.word(self) -> [Entered] {
   }
 }
 
-// True if the press would end that word.
+// What's left of that word once spell has dropped any prediction, or committed any tap.
+spec fn Editor.word_before_spell(self) -> [Entered] {
+  if @has_separator() { [] } else if @pending is :word(_) { @draft.word() } else { @word() }
+}
+
+// As much of the text's last word as spell carries on, which is all of it or none.
+spec fn mended(word: [Entered], text: [u8]) -> [Entered] {
+  if has_letter(word) and last_of(text) is some(last) and is_letter_or_digit(last) {
+    word
+  } else {
+    []
+  }
+}
+
+// True if the press would end the word.
 internal spec fn Editor.ends_word(self, button: Button, now: Duration) -> Bool {
   match button {
     :accept | :switch_mode => true
