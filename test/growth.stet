@@ -12,12 +12,22 @@ const allowed_factor = 50
 const shortest = 20us
 
 // Each thing in an editor that can grow.
-type Load = prediction | prediction_past_a_word | tapped_word | spaces | text | matches
+type Load =
+  | prediction
+  | prediction_past_a_word
+  | tapped_word
+  | number
+  | spelling_after_number
+  | marks
+  | spaces
+  | text
+  | matches
 
 const buttons: List<Button> = [
   :key(0),
   :key(1),
   :key(2),
+  :key(4),
   :next,
   :previous,
   :accept,
@@ -28,7 +38,8 @@ const buttons: List<Button> = [
 ]
 
 fn loaded(load: Load, size: Size) -> Editor {
-  var dictionary = Dictionary.new(Layout.new([(0, " "), (1, "a"), (2, "bcdefghijk")]), [("ab", 1)])
+  layout = Layout.new([(0, " "), (1, "a"), (2, "bcdefghijk"), (3, "7"), (4, "(")])
+  var dictionary = Dictionary.new(layout, [("ab", 1)])
   if load is :prediction_past_a_word { dictionary.learn("c".repeat(size / 2)) }
   if load is :matches {
     // Half of these have four presses of key 2, and half have five.
@@ -41,14 +52,17 @@ fn loaded(load: Load, size: Size) -> Editor {
   keys: List<Int> = match load {
     :prediction | :prediction_past_a_word => List.filled(size, 2)
     :tapped_word => List.filled(size, 1)
+    :number | :spelling_after_number => List.filled(size, 3)
+    :marks => List.filled(size, 4)
     :spaces => List.filled(size, 0)
     :text => List.filled_by(size, at => at % 3)
     :matches => [2, 2, 2, 2]
   }
 
   var editor = Editor.new(dictionary)
-  if load is :tapped_word { editor.press(:spell, 0s) }
+  if load is :tapped_word | :marks { editor.press(:spell, 0s) }
   for key in keys { editor.press(:key(key), 0s) }
+  if load is :spelling_after_number { editor.press(:spell, 0s) }
   editor
 }
 
