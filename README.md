@@ -39,14 +39,22 @@ Map your device's buttons to these, and pass them to `editor.press(button, now)`
 | `:accept` | Commits the word. | Commits the tapped character, and ends the word. |
 | `:backspace` | Takes back the last press. | Drops the tapped character, or else deletes the last one. |
 | `:shift` | Gives or refuses the word a capital. | Does that for the next predicted word or tapped character, even if that's a space or punctuation. |
-| `:spell` | Drops the word, and taps until a space or punctuation ends the next one. | In predictive mode, taps until a space or punctuation ends the word. |
+| `:spell` | Drops the word, and starts spelling. | In predictive mode, starts spelling. |
 | `:switch_mode` | Commits the word, and changes to tapping. | Ends the word, and changes between tapping and prediction. Letters that follow with no space still add to it. |
+
+Spelling is tapping until the word ends, and then prediction comes back. White space always ends it. Punctuation does once the word has a letter or a digit, so a word can follow an opening quote or bracket, and is learned without it. Spell straight after a word that has a letter carries on that word. After a number it starts a new one, so "10", spell, "kg" learns "kg". To teach it "3D", press spell before the 3.
 
 After each press, draw `committed()` and then `provisional()`. `alternatives()` is what the user can cycle through, and `chosen()` is where they are in it. If `pressed()` has keys but there are no alternatives, no word matches yet, which is the time to offer `:spell`. `mode` and `is_capital()` suit a status line. If `deadline()` returns a time, call `tick` then.
 
 `finish()` returns the text and empties the editor. To keep the learned words over a restart, save `editor.dictionary.learned`, and pass each to `dictionary.learn`.
 
 With half a million words on a phone's keys, loading takes under two seconds on a server's core, and a press takes well under a millisecond on average.
+
+## Limits
+- A character on a key without letters takes no press in prediction. A phone's 0 and 1 have no letters, so "b10" is offered for 2, and not for 210.
+- An apostrophe at either end of a word isn't learned, so "goin'" comes back as "goin".
+- Taps never skip a character, even if a capital makes two look the same. At the start of a sentence, a key with "abAB" shows A, B, A, B.
+- Capitals are Unicode's default ones, whatever the language, so a Turkish i becomes I. **If your fields begin with units, such as µA or mV, turn `automatic_capitals` off.**
 
 ## What's proved
 These hold for any layout and word list.
@@ -66,19 +74,22 @@ These hold for any layout and word list.
 - A press fails only for a key that the layout lacks, and then changes nothing.
 
 **A spelled word is offered.**
-- With learning on, a word that has a tapped letter is known once it ends: at accept, `:switch_mode` or `finish`, or when the space or punctuation after it is committed. A press that ends the word also ends spelling, unless it's `:spell`.
+- With learning on, a word that has a tapped letter is known once it ends: at accept, `:switch_mode` or `finish`, or when the space or punctuation after it is committed.
+- In predictive mode, spell carries on the last word only if that has a letter, and ends with a letter or a digit. Otherwise it starts a new word, as it does after a number.
+- Committing white space ends spelling, and so do accept and `:switch_mode`. Committing punctuation that isn't part of the word ends it just when the word has a letter or a digit. If `:spell` commits either, spelling starts again. No other press or tick ends it, though once the word has begun that's only tested for a key with just one character.
 - A known word is never forgotten, and pressing its keys offers it, at any pace. The keys have to start a prediction: in predictive mode with no word under way, or in spelling mode with the space after the spelled word still provisional. That includes the word that was just spelled. If the space is on the word's own first key, it has to time out first.
-- Those two are also proved as one run of presses: spell, the taps of a word, an ending, and the word's keys. That covers words of small letters, tapped without shift and with next between them, with every press at the same time.
+- Learning a word and offering it are also proved as one run of presses: spell, the taps of a word, an ending, and the word's keys. It can start between words or straight after a number, and has no opening marks. It covers words of small letters, tapped without shift and with next between them, with every press at the same time.
 - With `learns_words` off, no press, tick or `finish` changes the dictionary.
 
 ## What's only tested
 The editor is compared with a plain model over generated presses. That and the other tests are all that cover:
-- which characters are letters, digits and joiners, and that a capital is a letter on the same key as its small one. The proofs above take these as they find them.
+- which characters are letters, digits and joiners, that white space is none of those, and that a capital is a letter on the same key as its small one. The proofs above take these as they find them.
 - where capitals go, and how a word takes one
-- that backspace keeps track of which letters were tapped and where words start, so that a mended word is learned as it ends up
+- that backspace keeps track of which letters were tapped and where words start, so that a mended word is learned as it ends up, and a number from before spell stays out of it
+- that a letter, a digit or a joiner on a key of its own leaves spelling going in the middle of a word
 - that a mended word is learned without the automatic capital of its predicted start
 - that no word without a tapped letter is learned, and the order of `learned` over a session
-- the mode after a tick or `finish`
+- the mode after `finish`
 - the order of the matches, and which one is shown after shift
 - the stand-in that's shown while no word matches, and that it has the keys that were pressed
 - which layouts are accepted, the phone's keys and the default options

@@ -39,7 +39,7 @@ pub type Button =
   | switch_mode   // Commits what's provisional, and changes between prediction and tapping.
 
 // A key without letters is tapped in any mode. Spelling is tapping until the word ends, and then
-// turns back into prediction.
+// turns back into prediction. A mark that comes before any letter or digit doesn't end it.
 pub type Mode = predictive | tapping | spelling
 
 pub type Timeout = Duration where it > 0s
