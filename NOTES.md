@@ -1,17 +1,19 @@
 # Notes
 
 ## Open questions
-- **Should a number be left out of a word in two more cases?** Only spell starts a new word after a number. So "10", a change to tapping mode, "kg" learns "10kg". And "1" with a predicted "kg" is a word that has a letter, so mending it with "s" learns "1kgs". Either is then offered after the next reading.
+- **Should a predicted word keep a digit of its own when it's mended?** A digit in front of a word is left out if it was entered in predictive mode, and that takes in one that came with a predicted word. So once "3D" is known, predicting it and adding "s" learns "Ds".
 
 ## Rules that must always hold
 1. Every word that I'm offered matches the keys that I pressed.
 2. Cycling shows me every match once before any comes round again.
 3. A letter that I'm tapping is committed by a timeout or a different key, and it's the letter that I saw.
-4. A word that I've spelled is offered whenever I press its keys again. An opening mark is no part of it, and nor is a number that I entered before spell took me out of prediction.
-5. Text that I've committed changes only when I delete it or the program takes it.
-6. My sentences begin with a capital, unless I say otherwise.
+4. A word that I've spelled is offered whenever I press its keys again, unless it has a letter that's on no key. An opening mark is no part of it, and nor is a number that I entered before spell took me out of prediction.
+5. Text that I've committed changes only when I delete it, or the program takes it or opens another. Moving the cursor never changes it, beyond committing what I saw. What I enter or delete changes it only at the cursor.
+6. My sentences begin with a capital, unless I say otherwise. But text that's already there never gains or loses one.
 7. With learning off, nothing that I enter gets into the dictionary.
-8. Punctuation never ends spelling before my word has a letter or a digit, and white space always ends it.
+8. Punctuation never ends spelling before my word has a letter or a digit, and white space always ends it. Only the part before the cursor counts.
+9. A word that I've spelled or mended is learned whole, wherever in it the cursor is when it ends.
+10. A word of an opened text is never learned unless it has a letter that I tapped.
 
 ## Other rules
 - A character on a key without letters takes no press in prediction, so "b10" is offered for 2. Otherwise a learned "a1" would get in the way of "a.". Such a key always ends a predicted word.
@@ -29,12 +31,19 @@
 - A sentence starts the text or a line, or follows `.`, `?` or `!` and a space. Quotes and brackets may come between, but not `,`, `;` or `:`. Abbreviations aren't recognized, so "e.g. " gives a capital too.
 - A word with capitals of its own, such as "iPhone", isn't given another.
 - Capitals are Unicode's default ones, whatever the language.
-- Shift reverses the automatic choice for the very next character or predicted word, even a space or a quote.
+- Shift reverses the automatic choice for the very next character or predicted word, even a space or a quote, and even after a move.
 - Punctuation is any character that isn't a letter, a digit or white space. Until the word that's being spelled has a letter or a digit, any amount of it is committed as usual, and spelling goes on. Accept, a change of mode and `finish` end spelling at any point.
-- `finish` keeps tapping mode.
-- A word is learned in tapping mode too, if any of its letters was tapped. That happens when it ends: at a space or punctuation, accept, a change of mode or `finish`.
+- `finish` and `open` keep tapping mode, and turn shift off.
+- A word is learned in tapping mode too, if any of its letters was tapped. That happens when it ends: at a space or punctuation, accept, a change of mode, a move out of it, `finish` or `open`.
 - A spelled word can have digits, and single apostrophes (`'` or `’`) or hyphens inside it. One at either end isn't learned, so "goin'" comes back as "goin". Combining marks count as letters. A number isn't learned.
-- A word is learned without its automatic capital, whether that letter was tapped or predicted, unless it has other capitals, as "NASA" does.
-- After accept, the next letters are a new word even with no space. Otherwise, spell straight after a word that has a letter, such as "good1", carries on that word, so that it can be mended. In predictive mode, spell after an apostrophe or a hyphen ends the word before it, as accept does.
+- A word is learned without its automatic capital, whether that letter was tapped or predicted, unless it has other capitals, as "NASA" does. The capitals of an opened text count as mine.
+- After accept, the next letters are a new word even with no space. Otherwise, spell straight after a word that has a letter, such as "good1", carries on that word, so that it can be mended. In predictive mode, spell after an apostrophe or a hyphen ends the word before it, and starts a new one, which takes in any letters after the cursor.
 - In predictive mode, spell straight after a number starts a new word, so "10", spell, "kg" learns "kg". A number is a word that has no letter so far. Digits and letters that are tapped in one go, after spell or in tapping mode, are one word, such as "3D".
-- Deleting the space or punctuation after a word goes back into that word, even if it was accepted. But while spelling, deleting back to a number from before spell, or into one, starts a new word there.
+- Deleting the space or punctuation after a word goes back into that word, even if it was accepted. But while spelling, deleting back to a number from before spell, or into one, starts a new word there. So does moving past tapped digits from before spell, in a word that has no letter.
+- If a digit comes before a word's first letter, and was entered in predictive mode or came with an opened text, what's learned starts after it.
+- Automatic capitals, where spell starts a new word, and whether punctuation ends spelling depend only on the text before the cursor.
+- A move inside the word, or to either end of it, learns nothing, and spelling goes on. Any other move ends both, even if the word is still empty. A move that has nowhere to go only commits what's provisional.
+- A space or punctuation inside a word ends only the part before it. I'm then in the rest, even if that starts with an apostrophe or a hyphen.
+- Between two of those, as in "ab-|-cd", I'm in both words. They end together, at any move too, and are learned separately.
+- Accept doesn't divide a word that has a letter or a digit after the cursor. Moving back to the end of an accepted word goes back into it. If a hyphen or an apostrophe and another word follow, that stays a word of its own.
+- Two words that touch stay two as I move through them, and when I delete letters where they meet. There I'm in the second. Deleting the space or punctuation between two words makes them one.
