@@ -1,19 +1,16 @@
 // The committed text, and enough of how it was entered to tell which words were spelled out.
 import ./characters { is_joiner, is_letter_or_digit }
 import ./last_character { last_of, split_last, undoes_adding, without_last }
-import ./spelling { Entered, has_begun, is_spelling, spelling_of }
+import ./spelling { Entered, has_begun, untapped }
 
 pub type Draft {
   pub readonly text: Text = "",
-  // The same text, character for character, without its automatic capitals. It's kept whole, since
-  // the user can delete back into an earlier word and mend it.
-  meant: Text = "",
-  // The byte offsets in `text` of the characters that were tapped.
-  tapped: Set<Int> = Set(),
-  // The offsets where a new word starts even if nothing separates it from the one before.
+  // The same text, character for character. It's kept whole, since the user can delete back into an
+  // earlier word and mend it.
+  behind: List<Entered> = [],
+  // A new word starts after this many characters, even if nothing separates it from the one before.
   breaks: Set<Int> = Set(),
 }
-  claim every at in @breaks { @text.is_boundary(at) }
 
 pub fn Draft.new() -> Draft { Draft {} }
 
@@ -21,147 +18,105 @@ pub fn Draft.add_predicted(edit self, shown: Str, meant: Str) {
   claim @text == old @text + shown and @word() == (old self).word_with(shown, meant)
 
   @text.add(shown)
-  @meant.add(meant)
+  @behind.append(untapped(shown, meant, :predictive))
 }
 
-pub fn Draft.add_tapped(edit self, shown: Char, meant: Char) {
-  claim @text == old @text + "{shown}"
-  claim @word()
-    == if continues(old @text, shown) {
-      (old self).word() + [Entered { shown, meant, is_tapped: true }]
-    } else {
-      []
-    }
+pub fn Draft.add(edit self, added: Entered) {
+  claim @text == old @text + "{added.shown}"
+  claim @word() == if continues(old @text, added.shown) { (old self).word() + [added] } else { [] }
 
-  spec before = self
-  proof undoes_adding(@text, shown)
-  proof undoes_adding(@meant, meant)
-  @tapped.add(@text.size)
-  @text.push_char(shown)
-  @meant.push_char(meant)
-  proof later_taps_are_ignored(before.text, before.meant, before.tapped, @tapped, @breaks)
+  @text.push_char(added.shown)
+  @behind.push(added)
 }
 
 pub fn Draft.break_word(edit self) {
   claim @text == old @text and @word().is_empty()
 
-  @breaks.add(@text.size)
+  @breaks.add(@behind.size)
 }
 
 pub fn Draft.delete_last(edit self) {
   claim @text == without_last(old @text)
 
-  @breaks.swap_remove(@text.size)
-  (before, deleted) = split_last(@text) else return
-  @text.truncate(before.size)
-  _ = @meant.pop()
-  @tapped.swap_remove(@text.size)
+  @breaks.swap_remove(@behind.size)
+  deleted = @pop() else return
 
   // Deleting a space or punctuation goes back into the word before it, even if that was accepted.
-  if not is_letter_or_digit(deleted) { @breaks.swap_remove(@text.size) }
+  if not is_letter_or_digit(deleted.shown) { @breaks.swap_remove(@behind.size) }
 }
 
-pub fn Draft.ends_with_letter_or_digit(self) -> Bool { ends_with_letter_or_digit(@text) }
+fn Draft.pop(edit self) -> Entered? {
+  (rest, _) = try split_last(@text)
+  @text.truncate(rest.size)
+  @behind.pop()
+}
+
+pub fn Draft.ends_with_letter_or_digit(self) -> Bool { ends_with_letter_or_digit(@behind) }
 
 // Says whether adding this character would leave the last word unfinished.
-pub fn Draft.is_continued_by(self, c: Char) -> Bool { is_in_word(@text, c) }
+pub fn Draft.is_continued_by(self, c: Char) -> Bool { is_in_word(@behind, c) }
 
 // Says whether adding this character would end the last word. White space always does, but other
 // marks only once the word has a letter or a digit, since until then they may be opening it.
 pub fn Draft.is_ended_by(self, c: Char) -> Bool {
   claim result == (not continues(@text, c) and (c.is_space() or has_begun(@word())))
 
-  not @is_continued_by(c) and (c.is_space() or @word_has(is_letter_or_digit))
+  not @is_continued_by(c) and (c.is_space() or @word_has(each => is_letter_or_digit(each.shown)))
 }
 
 // Says whether the word that the text ends with has a character of this kind.
-pub fn Draft.word_has(self, is_wanted: fn(Char) -> Bool) -> Bool {
-  claim result == @word().any(each => is_wanted(each.shown))
+pub fn Draft.word_has(self, is_wanted: fn(Entered) -> Bool) -> Bool {
+  claim result == @word().any(each => is_wanted(each))
 
-  var rest: Str = @text
-  spec var meant_rest: [u8] = @meant
-  while not @breaks.has(rest.size) {
-    invariant @word().any(each => is_wanted(each.shown))
-      == last_word(rest, meant_rest, @tapped, @breaks).any(each => is_wanted(each.shown))
-
-    (before, c) = split_last(rest) else break
-    if not is_in_word(before, c) { break }
-    if is_wanted(c) { return true }
-    rest = before
-    spec meant_rest = without_last(meant_rest)
+  for at, each in reverse @behind {
+    if @breaks.has(at + 1) or not is_in_word(@behind[..at], each.shown) { break }
+    if is_wanted(each) { return true }
   }
 
   false
 }
 
-// Returns the word that the text ends with, if any of its letters were tapped.
-pub fn Draft.spelled_word(self) -> Text? {
-  claim every spelling: Text { (result == spelling) == is_spelling(spelling, @word()) }
+// Returns the word that the text ends with.
+pub fn Draft.word_before(self) -> [Entered] {
+  claim result == @word()
 
-  var rest: Str = @text, meant_rest: Str = @meant, backward = List<Entered>()
-  while not @breaks.has(rest.size) {
-    invariant @word() == last_word(rest, meant_rest, @tapped, @breaks) + backward.reversed()
-
-    (before, c) = split_last(rest) else break
-    if not is_in_word(before, c) { break }
-    (meant_before, meant) = split_last(meant_rest) else panic("a capital replaces one character")
-    backward.push(Entered { shown: c, meant, is_tapped: @tapped.has(before.size) })
-    rest = before
-    meant_rest = meant_before
+  for at, each in reverse @behind {
+    if @breaks.has(at + 1) or not is_in_word(@behind[..at], each.shown) { return @behind[at + 1..] }
   }
 
-  spelling_of(backward.reversed())
+  @behind
 }
 
 // The word that the text ends with. It's empty after a space, other punctuation or a break.
-pub spec fn Draft.word(self) -> [Entered] { last_word(@text, @meant, @tapped, @breaks) }
+pub spec fn Draft.word(self) -> [Entered] { last_word(@behind, @breaks) }
 
 // What that word would be after these predicted letters.
 pub spec fn Draft.word_with(self, shown: Str, meant: Str) -> [Entered] {
-  last_word(@text + shown, @meant + meant, @tapped, @breaks)
+  last_word(@behind + untapped(shown, meant, :predictive), @breaks)
 }
 
-spec fn last_word(text: [u8], meant: [u8], tapped: Set<Int>, breaks: Set<Int>) -> [Entered] {
+spec fn last_word(entered: [Entered], breaks: Set<Int>) -> [Entered] {
   opaque
 
-  decreases text.size
-
-  c = last_of(text) else return []
-  before = without_last(text)
-  if breaks.has(text.size) or not continues(before, c) { return [] }
-  last = Entered { shown: c, meant: last_of(meant) else c, is_tapped: tapped.has(before.size) }
-  last_word(before, without_last(meant), tapped, breaks) + [last]
+  last = entered.last() else return []
+  before = entered[..entered.size - 1]
+  if breaks.has(entered.size) or not follows(before.last()?.shown, last.shown) { return [] }
+  last_word(before, breaks) + [last]
 }
 
-proof fn later_taps_are_ignored(
-  text: [u8],
-  meant: [u8],
-  a: Set<Int>,
-  b: Set<Int>,
-  breaks: Set<Int>,
-) {
-  require every at in 0..text.size { a.has(at) == b.has(at) }
-  decreases text.size
-
-  claim last_word(text, meant, a, breaks) == last_word(text, meant, b, breaks)
-
-  if text.size > 0 {
-    later_taps_are_ignored(without_last(text), without_last(meant), a, b, breaks)
-  }
-}
+pub spec fn continues(before: [u8], c: Char) -> Bool { follows(last_of(before), c) }
 
 // A joiner is only part of a word if it follows a letter or a digit.
-pub spec fn continues(before: [u8], c: Char) -> Bool {
-  is_letter_or_digit(c)
-    or (is_joiner(c) and last_of(before) is some(last) and is_letter_or_digit(last))
+spec fn follows(previous: Char?, c: Char) -> Bool {
+  is_letter_or_digit(c) or (is_joiner(c) and previous is some(last) and is_letter_or_digit(last))
 }
 
-fn is_in_word(before: Str, c: Char) -> Bool {
-  claim result == continues(before, c)
+fn is_in_word(before: [Entered], c: Char) -> Bool {
+  claim result == follows(before.last()?.shown, c)
 
   is_letter_or_digit(c) or (is_joiner(c) and ends_with_letter_or_digit(before))
 }
 
-fn ends_with_letter_or_digit(text: Str) -> Bool {
-  split_last(text) is some((_, last)) and is_letter_or_digit(last)
+fn ends_with_letter_or_digit(entered: [Entered]) -> Bool {
+  entered.last() is some(last) and is_letter_or_digit(last.shown)
 }

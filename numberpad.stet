@@ -18,7 +18,7 @@ import ./draft { Draft, continues }
 import ./last_character { last_of, undoes_adding, without_last }
 import ./layout
 import ./prediction { Prediction, are_matches }
-import ./spelling { Entered, has_begun, has_letter, is_spelling }
+import ./spelling { Entered, Source, has_begun, has_letter, is_spelling, spelling_of }
 import ./tap { Tap }
 
 pub type KeyCode = layout.KeyCode
@@ -72,8 +72,8 @@ pub type Editor {
   internal readonly draft: Draft = Draft.new(),
   pending: Pending = :nothing,
   internal readonly is_shifted: Bool = false,
-  // While spelling, how many bytes of the text are left from before spell was pressed.
-  spelling_start: Size = 0,
+  // How often spelling has started, which tells what was entered before the latest spell.
+  spell_count: Size = 0,
 }
   claim if @pending is :word(prediction) {
     prediction.offers_matches(@dictionary, is_capital(@options, @draft.text, @is_shifted))
@@ -339,7 +339,7 @@ fn Editor.backspace(edit self) {
       @draft.delete_last()
 
       // Deleting can uncover a number that was entered before spell.
-      if @mode is :spelling and @draft.text.size <= @spelling_start { @start_spelling() }
+      if @mode is :spelling { @leave_out_number() }
     }
     :word(prediction) if prediction.keys.size > 1 => {
       @predict(prediction.keys[..prediction.keys.size - 1])
@@ -359,6 +359,19 @@ fn Editor.in_case(self, c: Char) -> Char {
   if @is_capital() { unicode.title_char(c) } else { c }
 }
 
+fn Editor.source(self) -> Source {
+  match @mode {
+    :predictive => :predictive
+    :tapping => :tapping
+    :spelling => :spelling(@spell_count)
+  }
+}
+
+internal fn Editor.entered(self, c: Char) -> Entered {
+  shown = @in_case(c)
+  Entered { shown, meant: if @is_shifted { shown } else { c }, source: @source() }
+}
+
 // Returns the predicted word without any automatic capital. One that came from shift stays.
 fn Editor.meant_word(self, prediction: Prediction) -> Text {
   is_automatic = @is_capital() and not @is_shifted
@@ -376,18 +389,21 @@ fn Editor.spell(edit self) {
   if @mode is :predictive {
     // Straight after a word, the user is mending it. After "l'", this is a new one.
     if not @draft.ends_with_letter_or_digit() { @accept() }
-    @start_spelling()
+    @spell_count += 1
+    @mode = :spelling
+    @leave_out_number()
   }
 }
 
-// Spells from the end of the text. A number there isn't carried on, or "kg" would be learned with
-// the reading in front of it.
-fn Editor.start_spelling(edit self) {
+// A number from before spell isn't carried on, or "kg" would be learned with the reading in front
+// of it.
+fn Editor.leave_out_number(edit self) {
   proved require @pending is :nothing
 
-  if not @draft.word_has(is_letter) { @draft.break_word() }
-  @spelling_start = @draft.text.size
-  @mode = :spelling
+  source = @source()
+  if not @draft.word_has(each => is_letter(each.shown) or each.source == source) {
+    @draft.break_word()
+  }
 }
 
 fn Editor.switch_mode(edit self) {
@@ -424,9 +440,9 @@ fn Editor.commit(edit self) {
     :nothing => return
     :word(prediction) => @draft.add_predicted(prediction.word(), @meant_word(prediction))
     :tap(tap) => {
-      shown = @in_case(tap.character())
-      if @draft.is_ended_by(shown) { @end_word() }
-      @draft.add_tapped(shown, if @is_shifted { shown } else { tap.character() })
+      tapped = @entered(tap.character())
+      if @draft.is_ended_by(tapped.shown) { @end_word() }
+      @draft.add(tapped)
     }
   }
 
@@ -439,7 +455,7 @@ fn Editor.end_word(edit self) {
 
   claim if @options.learns_words { @has_learned(@draft.word()) }
 
-  if @options.learns_words and @draft.spelled_word() is some(word) {
+  if @options.learns_words and spelling_of(@draft.word_before()) is some(word) {
     @dictionary.learn(word) catch e { panic("a word from the keys can be predicted, but {e}") }
   }
 

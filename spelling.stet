@@ -2,8 +2,25 @@
 import unicode
 import ./characters { is_joiner, is_letter, is_letter_or_digit }
 
+// The mode that a character was entered in. Spelling says how often it had started by then.
+pub type Source = predictive | tapping | spelling(Size)
+
 // One character of the text. `meant` is what it was before any automatic capital.
-pub data Entered { shown: Char, meant: Char, is_tapped: Bool }
+pub data Entered { shown: Char, meant: Char, source: Source }
+
+// In predictive mode, only the keys without letters are tapped, and those don't count.
+pub fn Entered.is_tapped(self) -> Bool { @source is :tapping | :spelling(_) }
+
+// Takes a text as it's shown, and without its automatic capital.
+pub fn untapped(shown: Str, meant: Str, source: Source) -> List<Entered> {
+  var entered = List<Entered>(), meant_rest = meant
+  for c in shown.chars {
+    small = meant_rest.next_char() else panic("a capital replaces one character")
+    entered.push(Entered { shown: c, meant: small, source })
+  }
+
+  entered
+}
 
 pub spec fn has_letter(word: [Entered]) -> Bool { word.any(each => is_letter(each.shown)) }
 
@@ -16,7 +33,7 @@ pub spec fn is_spelling(spelling: Str, word: [Entered]) -> Bool {
 
   shown = word.map(each => each.shown)
   meant = word.map(each => each.meant)
-  word.any(each => each.is_tapped and is_letter(each.shown))
+  word.any(each => each.is_tapped() and is_letter(each.shown))
     and spelling.char_list()
       == without_outer_joiners(if meant.any(unicode.is_upper) { shown } else { meant })
 }
@@ -31,7 +48,7 @@ spec fn without_outer_joiners(chars: [Char]) -> [Char] {
 pub fn spelling_of(word: [Entered]) -> Text? {
   claim every spelling: Text { (result == spelling) == is_spelling(spelling, word) }
 
-  if not word.any(each => each.is_tapped and is_letter(each.shown)) { return none }
+  if not word.any(each => each.is_tapped() and is_letter(each.shown)) { return none }
 
   // An automatic capital isn't part of a spelling, unless the user added others, as in "NASA".
   meant = word.map(each => each.meant)

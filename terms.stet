@@ -49,11 +49,7 @@ spec fn Editor.has_tapped(self, key: KeyCode, before: [u8], now: Duration) -> Bo
 internal spec fn Editor.word(self) -> [Entered] {
   match @pending {
     :word(prediction) => @draft.word_with(prediction.word(), @meant_word(prediction))
-    :tap(tap) if not @has_separator() => {
-      shown = @in_case(tap.character())
-      meant = if @is_shifted { shown } else { tap.character() }
-      @draft.word() + [Entered { shown, meant, is_tapped: true }]
-    }
+    :tap(tap) if not @has_separator() => @draft.word() + [@entered(tap.character())]
     :tap(_) | :nothing => @draft.word()
   }
 }

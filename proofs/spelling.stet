@@ -26,7 +26,7 @@ fn tap_word(edit editor: Editor, word: Str, now: Time) {
 
 spec fn were_tapped(entered: [Entered], letters: [Char]) -> Bool {
   entered.size == letters.size and every at, each in entered {
-    each.is_tapped and each.meant == letters[at] and is_letter(each.shown)
+    each.is_tapped() and each.meant == letters[at] and is_letter(each.shown)
   }
 }
 
@@ -89,8 +89,7 @@ fn tap_letter(edit editor: Editor, c: Char, now: Time) {
   prove editor.mode == old editor.mode
   prove not editor.is_shifted
   prove if cycle.size > 1 { identical(editor.draft, old editor.draft) }
-  spec shown = if (old editor).is_capital() { unicode.title_char(c) } else { c }
-  spec entered = Entered { shown, meant: c, is_tapped: true }
+  spec entered = (old editor).entered(c)
   prove were_tapped([entered], [c])
   if position == 0 {
     prove editor.word() == (old editor).word() + [entered]
