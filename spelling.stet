@@ -31,11 +31,20 @@ pub spec fn has_begun(word: [Entered]) -> Bool { word.any(each => is_letter_or_d
 pub spec fn is_spelling(spelling: Str, word: [Entered]) -> Bool {
   opaque
 
-  shown = word.map(each => each.shown)
-  meant = word.map(each => each.meant)
+  kept = without_number(word)
+  shown = kept.map(each => each.shown)
+  meant = kept.map(each => each.meant)
   word.any(each => each.is_tapped() and is_letter(each.shown))
     and spelling.char_list()
       == without_outer_joiners(if meant.any(unicode.is_upper) { shown } else { meant })
+}
+
+// The word from after the last digit that's in front of its first letter, and wasn't tapped.
+spec fn without_number(word: [Entered]) -> [Entered] {
+  front = word[..word.find_where(each => is_letter(each.shown)) else word.size]
+  last = front.find_last_where(each => unicode.is_digit(each.shown) and not each.is_tapped())
+    else return word
+  word[last + 1..]
 }
 
 spec fn without_outer_joiners(chars: [Char]) -> [Char] {
@@ -51,9 +60,23 @@ pub fn spelling_of(word: [Entered]) -> Text? {
   if not word.any(each => each.is_tapped() and is_letter(each.shown)) { return none }
 
   // An automatic capital isn't part of a spelling, unless the user added others, as in "NASA".
-  meant = word.map(each => each.meant)
-  chars = if meant.any(unicode.is_upper) { word.map(each => each.shown) } else { meant }
+  kept = after_number(word)
+  meant = kept.map(each => each.meant)
+  chars = if meant.any(unicode.is_upper) { kept.map(each => each.shown) } else { meant }
   text_of(trimmed(chars))
+}
+
+// A unit isn't learned with the reading in front of it, but "3D" is if the 3 was tapped too.
+fn after_number(word: [Entered]) -> [Entered] {
+  claim result == without_number(word)
+
+  var start = 0
+  for at, each in word {
+    if is_letter(each.shown) { break }
+    if unicode.is_digit(each.shown) and not each.is_tapped() { start = at + 1 }
+  }
+
+  word[start..]
 }
 
 fn trimmed(chars: [Char]) -> [Char] {

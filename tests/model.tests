@@ -12,7 +12,13 @@ type Key = Int where 0 <= it <= 4
 type Step = key(Key) | next | previous | accept | backspace | shift | spell | switch_mode | wait
 
 // One committed character. `meant` is what it would be with no automatic capital.
-data Cell { shown: Text, meant: Text, is_tapped: Bool, is_before_spell: Bool = false }
+data Cell {
+  shown: Text,
+  meant: Text,
+  is_tapped: Bool,
+  is_before_spell: Bool = false,
+  is_reading: Bool = false,  // It's left out if it's a digit in front of a word.
+}
 
 data Model {
   cells: List<Cell> = [],
@@ -41,7 +47,18 @@ fn with_capital(word: Str) -> Text {
   if word != word.lower_ascii() { word } else { word[..1].upper_ascii() + word[1..] }
 }
 
-fn Model.text(self) -> Text { @cells.map(cell => cell.shown).join("") }
+fn text_of(cells: [Cell]) -> Text { cells.map(cell => cell.shown).join("") }
+
+fn has_reading_in_front(cells: [Cell]) -> Bool {
+  for cell in cells {
+    if cell.is_letter() { break }
+    if cell.is_reading and cell.shown is "1" | "2" { return true }
+  }
+
+  false
+}
+
+fn Model.text(self) -> Text { text_of(@cells) }
 
 fn Model.is_capital(self) -> Bool {
   text = @text()
@@ -96,10 +113,11 @@ fn Model.word(self) -> List<Cell> {
 
 fn Model.end_word(edit self) {
   if @mode is :spelling { @mode = :predictive }
-  cells = @word()
+  var cells = @word()
   if not cells.any(cell => cell.is_tapped and cell.is_letter()) { return }
+  while has_reading_in_front(cells) { cells.remove(0) }
   meant = cells.map(cell => cell.meant).join("")
-  spelling: Text = if meant == meant.lower_ascii() { meant } else { @text().last_bytes(cells.size) }
+  spelling = if meant == meant.lower_ascii() { meant } else { text_of(cells) }
   word: Text = spelling.trim_chars("'")
   if not words.has(word) { @learned.push_unique(word) }
 }
@@ -110,7 +128,12 @@ fn Model.commit(edit self) {
   if @tapping is none {
     meant = if @is_capital() and not @is_shifted { @without_capital(shown) } else { shown }
     for at in 0..shown.size {
-      @cells.push(Cell { shown: shown[at..at + 1], meant: meant[at..at + 1], is_tapped: false })
+      @cells.push(Cell {
+        shown: shown[at..at + 1],
+        meant: meant[at..at + 1],
+        is_tapped: false,
+        is_reading: true,
+      })
     }
   } else {
     is_after_word = @text().bytes.last() is some(c) and is_letter_or_digit(c)
@@ -118,7 +141,7 @@ fn Model.commit(edit self) {
     has_begun = @word().any(cell => cell.shown != "'")
     if shown == " " or (is_mark and has_begun) { @end_word() }
     meant = if @is_shifted { shown } else { shown.lower_ascii() }
-    @cells.push(Cell { shown, meant, is_tapped: true })
+    @cells.push(Cell { shown, meant, is_tapped: true, is_reading: @mode is :predictive })
   }
 
   @drop_provisional()
