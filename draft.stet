@@ -12,7 +12,11 @@ pub type Draft {
   breaks: Set<Int> = Set(),
 }
 
-pub fn Draft.new() -> Draft { Draft {} }
+pub fn Draft.new(text: Str = "") -> Draft {
+  claim result.text == text
+
+  Draft { text, behind: untapped(text, text, :opened) }
+}
 
 pub fn Draft.add_predicted(edit self, shown: Str, meant: Str) {
   claim @text == old @text + shown and @word() == (old self).word_with(shown, meant)

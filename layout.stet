@@ -135,6 +135,13 @@ pub fn Layout.letter_key(self, c: Char) -> KeyCode? {
   try @letter_keys.get(caseless(c))
 }
 
+// Says whether each letter of a word is on a key, in either case.
+internal fn Layout.has_letters_of(self, word: Str) -> Bool {
+  claim result == every c in word.char_list() { not is_letter(c) or @letter_key(c) is not none }
+
+  word.char_list().all(c => not is_letter(c) or @letter_key(c) is not none)
+}
+
 // Returns the presses that predict a word. A character that isn't on a key with letters takes no
 // press, so on a phone "don't" is 3668.
 pub fn Layout.keys_of(self, word: Str) -> List<KeyCode> {

@@ -290,6 +290,15 @@ pub fn Editor.finish(edit self) -> Text {
   replace(edit @draft, Draft.new()).text
 }
 
+// Ends the old text as `finish` does, and puts this one in the field exactly as it's given.
+pub fn Editor.open(edit self, text: Str) {
+  claim @committed() == text and @provisional() == ""
+  claim if @options.learns_words { @has_learned((old self).word()) }
+
+  _ = @finish()
+  @draft = Draft.new(text)
+}
+
 fn Editor.press_key(edit self, key: KeyCode, now: Duration) {
   proved require not @is_due(now)
 
@@ -455,7 +464,10 @@ fn Editor.end_word(edit self) {
 
   claim if @options.learns_words { @has_learned(@draft.word()) }
 
-  if @options.learns_words and spelling_of(@draft.word_before()) is some(word) {
+  // An opened text can have letters that are on no key, and such a word could never be predicted.
+  if @options.learns_words
+      and spelling_of(@draft.word_before()) is some(word)
+      and @dictionary.layout.has_letters_of(word) {
     @dictionary.learn(word) catch e { panic("a word from the keys can be predicted, but {e}") }
   }
 

@@ -2,8 +2,9 @@
 import unicode
 import ./characters { is_joiner, is_letter, is_letter_or_digit }
 
-// The mode that a character was entered in. Spelling says how often it had started by then.
-pub type Source = predictive | tapping | spelling(Size)
+// A character came with an opened text, or was entered in one of the modes. Spelling says how often
+// it had started by then.
+pub type Source = opened | predictive | tapping | spelling(Size)
 
 // One character of the text. `meant` is what it was before any automatic capital.
 pub data Entered { shown: Char, meant: Char, source: Source }

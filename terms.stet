@@ -118,9 +118,12 @@ spec fn Editor.lone_character(self, key: KeyCode) -> Char? {
   if @dictionary.layout.characters(key) is some([c]) { c } else { none }
 }
 
-// True if the dictionary knows the word's spelling. A word with no tapped letter has none.
+// True if the dictionary knows the word's spelling. A word with no tapped letter has none, and one
+// with a letter that's on no key can't be known.
 internal spec fn Editor.has_learned(self, word: [Entered]) -> Bool {
   every spelling: Text {
-    if is_spelling(spelling, word) { @dictionary.knows(spelling) }
+    if is_spelling(spelling, word) and @dictionary.layout.has_letters_of(spelling) {
+      @dictionary.knows(spelling)
+    }
   }
 }

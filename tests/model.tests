@@ -8,8 +8,23 @@ const words: List<Text> = [
   "a", "b", "B", "ad", "be", "b'd", "bC", "Cab", "cab", "dab", "ebb", "Dab", "bead",
 ]
 
+// The texts that can be opened. No key has a z.
+const saved: List<Text> = ["", "Ab 12cd", "b'd. 'za 21", "a''b dE", "1 bad'"]
+
 type Key = Int where 0 <= it <= 4
-type Step = key(Key) | next | previous | accept | backspace | shift | spell | switch_mode | wait
+type Saved = Int where 0 <= it <= 4
+
+type Step =
+  | key(Key)
+  | next
+  | previous
+  | accept
+  | backspace
+  | shift
+  | spell
+  | switch_mode
+  | wait
+  | open(Saved)
 
 // One committed character. `meant` is what it would be with no automatic capital.
 data Cell {
@@ -119,7 +134,7 @@ fn Model.end_word(edit self) {
   meant = cells.map(cell => cell.meant).join("")
   spelling = if meant == meant.lower_ascii() { meant } else { text_of(cells) }
   word: Text = spelling.trim_chars("'")
-  if not words.has(word) { @learned.push_unique(word) }
+  if not words.has(word) and not word.contains("z") { @learned.push_unique(word) }
 }
 
 fn Model.commit(edit self) {
@@ -214,6 +229,19 @@ fn Model.take_step(edit self, step: Step) {
       @end_word()
       @mode = if was_predictive { :tapping } else { :predictive }
     }
+    :open(which) => {
+      @commit()
+      @end_word()
+      @cells = saved[which].char_list().map(c => Cell {
+        shown: "{c}",
+        meant: "{c}",
+        is_tapped: false,
+        is_before_spell: true,
+        is_reading: true,
+      })
+
+      (@breaks, @is_shifted) = ([], false)
+    }
   }
 
   // A number from before spell is no part of the word that's being spelled.
@@ -232,7 +260,7 @@ fn button_for(step: Step) -> Button? {
     :shift => :shift
     :spell => :spell
     :switch_mode => :switch_mode
-    :wait => none
+    :wait | :open(_) => none
   }
 }
 
@@ -246,6 +274,7 @@ fn compare(steps: [Step]) {
     model.take_step(step)
     now += if step is :wait { 1s } else { 1ms }
     if button_for(step) is some(button) { editor.press(button, now) } else { editor.tick(now) }
+    if step is :open(which) { editor.open(saved[which]) }
 
     expect editor.committed() == model.text()
     expect editor.alternatives() == model.alternatives()
@@ -278,4 +307,10 @@ test "they agree over long runs that are mostly numbers, marks, spelling and del
   common: List<Step> = [:key(4), :key(4), :key(1), :key(1), :key(2), :spell, :backspace, :wait]
   rare: List<Step> = [:key(0), :key(3), :backspace, :accept, :shift, :switch_mode]
   compare(long_run(each(0..40), common, rare))
+}
+
+test "they agree over long runs that often open a text" {
+  common: List<Step> = [:key(2), :key(3), :key(4), :key(1), :spell, :backspace, :backspace]
+  rare: List<Step> = [:key(0), :accept, :shift, :switch_mode, :wait]
+  compare(long_run(each(0..40), common, rare + List.filled_by(saved.size, at => Step.open(at))))
 }
