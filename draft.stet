@@ -1,46 +1,63 @@
-// The committed text, and enough of how it was entered to tell which words were spelled out.
+// The committed text and its cursor, and enough of how the text was entered to tell which words
+// were spelled out.
 import ./characters { is_joiner, is_letter_or_digit }
 import ./last_character { last_of, split_last, undoes_adding, without_last }
 import ./spelling { Entered, has_begun, untapped }
 
+pub type Motion = left | right | start | end
+
 pub type Draft {
-  pub readonly text: Text = "",
+  // The text before the cursor.
+  pub readonly before: Text = "",
   // The same text, character for character. It's kept whole, since the user can delete back into an
   // earlier word and mend it.
   behind: List<Entered> = [],
+  // The characters after the cursor, last first, so that each step of the cursor is a pop and a
+  // push.
+  ahead: List<Entered> = [],
   // A new word starts after this many characters, even if nothing separates it from the one before.
   breaks: Set<Int> = Set(),
+  // The same after the cursor, counted from the end of the text so that an edit doesn't shift them.
+  breaks_ahead: Set<Int> = Set(),
 }
 
 pub fn Draft.new(text: Str = "") -> Draft {
-  claim result.text == text
+  claim result.before == text and result.after() == ""
 
-  Draft { text, behind: untapped(text, text, :opened) }
+  Draft { before: text, behind: untapped(text, text, :opened) }
+}
+
+// Returns the text after the cursor.
+pub fn Draft.after(self) -> Text {
+  var text = ""
+  for each in reverse @ahead { text.push_char(each.shown) }
+  text
 }
 
 pub fn Draft.add_predicted(edit self, shown: Str, meant: Str) {
-  claim @text == old @text + shown and @word() == (old self).word_with(shown, meant)
+  claim @before == old @before + shown and @word() == (old self).word_with(shown, meant)
 
-  @text.add(shown)
+  @before.add(shown)
   @behind.append(untapped(shown, meant, :predictive))
 }
 
 pub fn Draft.add(edit self, added: Entered) {
-  claim @text == old @text + "{added.shown}"
-  claim @word() == if continues(old @text, added.shown) { (old self).word() + [added] } else { [] }
+  claim @before == old @before + "{added.shown}"
+  claim @word()
+    == if continues(old @before, added.shown) { (old self).word() + [added] } else { [] }
 
-  @text.push_char(added.shown)
+  @before.push_char(added.shown)
   @behind.push(added)
 }
 
 pub fn Draft.break_word(edit self) {
-  claim @text == old @text and @word().is_empty()
+  claim @before == old @before and @word().is_empty()
 
   @breaks.add(@behind.size)
 }
 
 pub fn Draft.delete_last(edit self) {
-  claim @text == without_last(old @text)
+  claim @before == without_last(old @before)
 
   @breaks.swap_remove(@behind.size)
   deleted = @pop() else return
@@ -49,26 +66,53 @@ pub fn Draft.delete_last(edit self) {
   if not is_letter_or_digit(deleted.shown) { @breaks.swap_remove(@behind.size) }
 }
 
+pub fn Draft.move(edit self, motion: Motion) {
+  steps = @steps(motion)
+  for _ in 0..steps.abs() {
+    if steps < 0 { @step_left() } else { @step_right() }
+  }
+}
+
+// Returns how many characters a motion passes, which is negative for one to the left.
+pub fn Draft.steps(self, motion: Motion) -> Int {
+  match motion {
+    :left => -min(1, @behind.size)
+    :right => min(1, @ahead.size)
+    :start => -@behind.size
+    :end => @ahead.size
+  }
+}
+
+fn Draft.step_left(edit self) {
+  if @breaks.swap_remove(@behind.size) { @breaks_ahead.add(@ahead.size) }
+  @ahead.push(@pop() else panic("a motion stops at the start"))
+}
+
+fn Draft.step_right(edit self) {
+  if @breaks_ahead.swap_remove(@ahead.size) { @breaks.add(@behind.size) }
+  @add(@ahead.pop() else panic("a motion stops at the end"))
+}
+
 fn Draft.pop(edit self) -> Entered? {
-  (rest, _) = try split_last(@text)
-  @text.truncate(rest.size)
+  (rest, _) = try split_last(@before)
+  @before.truncate(rest.size)
   @behind.pop()
 }
 
 pub fn Draft.ends_with_letter_or_digit(self) -> Bool { ends_with_letter_or_digit(@behind) }
 
-// Says whether adding this character would leave the last word unfinished.
+// Says whether adding this character would leave the word unfinished.
 pub fn Draft.is_continued_by(self, c: Char) -> Bool { is_in_word(@behind, c) }
 
-// Says whether adding this character would end the last word. White space always does, but other
+// Says whether adding this character would end the word. White space always does, but other
 // marks only once the word has a letter or a digit, since until then they may be opening it.
 pub fn Draft.is_ended_by(self, c: Char) -> Bool {
-  claim result == (not continues(@text, c) and (c.is_space() or has_begun(@word())))
+  claim result == (not continues(@before, c) and (c.is_space() or has_begun(@word())))
 
   not @is_continued_by(c) and (c.is_space() or @word_has(each => is_letter_or_digit(each.shown)))
 }
 
-// Says whether the word that the text ends with has a character of this kind.
+// Says whether the word before the cursor has a character of this kind.
 pub fn Draft.word_has(self, is_wanted: fn(Entered) -> Bool) -> Bool {
   claim result == @word().any(each => is_wanted(each))
 
@@ -80,7 +124,7 @@ pub fn Draft.word_has(self, is_wanted: fn(Entered) -> Bool) -> Bool {
   false
 }
 
-// Returns the word that the text ends with.
+// Returns the part of the word that's before the cursor.
 pub fn Draft.word_before(self) -> [Entered] {
   claim result == @word()
 
@@ -91,7 +135,7 @@ pub fn Draft.word_before(self) -> [Entered] {
   @behind
 }
 
-// The word that the text ends with. It's empty after a space, other punctuation or a break.
+// The word up to the cursor. It's empty after a space, other punctuation or a break.
 pub spec fn Draft.word(self) -> [Entered] { last_word(@behind, @breaks) }
 
 // What that word would be after these predicted letters.

@@ -14,7 +14,7 @@ import unicode
 import ./capitals { starts_sentence }
 import ./characters { is_letter, is_letter_or_digit }
 import ./dictionary
-import ./draft { Draft, continues }
+import ./draft { Draft, Motion, continues }
 import ./last_character { last_of, undoes_adding, without_last }
 import ./layout
 import ./prediction { Prediction, are_matches }
@@ -33,10 +33,14 @@ pub type Button =
   | next          // Shows the next word that matches. After a tap, it commits the character.
   | previous      // The same, in the other direction.
   | accept        // Commits what's provisional, and ends the word.
-  | backspace     // Takes back a provisional letter, or else deletes the last character.
+  | backspace     // Takes back a provisional letter, or else deletes one before the cursor.
   | shift         // Gives or refuses a capital to the predicted word, or else to what comes next.
   | spell         // Drops the predicted word, so that it can be tapped instead.
   | switch_mode   // Commits what's provisional, and changes between prediction and tapping.
+  | left          // Commits what's provisional, and moves the cursor back by one character.
+  | right         // The same, forward by one.
+  | start         // The same, to the start of the text.
+  | end           // The same, to its end.
 
 // A key without letters is tapped in any mode. Spelling is tapping until the word ends, and then
 // turns back into prediction. A mark that comes before any letter or digit doesn't end it.
@@ -64,7 +68,7 @@ NoSuchKey is Shown {
 // What has been entered but not yet committed.
 type Pending = nothing | tap(Tap) | word(Prediction)
 
-// One text field, with its cursor at the end.
+// One text field, with its cursor.
 pub type Editor {
   pub readonly dictionary: Dictionary,
   pub readonly mode: Mode,
@@ -76,7 +80,7 @@ pub type Editor {
   spell_count: Size = 0,
 }
   claim if @pending is :word(prediction) {
-    prediction.offers_matches(@dictionary, is_capital(@options, @draft.text, @is_shifted))
+    prediction.offers_matches(@dictionary, is_capital(@options, @draft.before, @is_shifted))
   }
   claim if @pending is :word(prediction) { @mode is :predictive and prediction.keys.size > 0 }
   claim if @pending is :tap(tap) {
@@ -104,9 +108,14 @@ pub fn Editor.new(take dictionary: Dictionary, options: Options = Options {}) ->
   Editor { dictionary, mode: options.mode, options }
 }
 
-pub fn Editor.committed(self) -> Text { @draft.text }
+// Returns the whole text, on both sides of the cursor.
+pub fn Editor.committed(self) -> Text { @before_cursor() + @after_cursor() }
 
-// Returns the word or character that would be committed now, to be shown after the committed text.
+pub fn Editor.before_cursor(self) -> Text { @draft.before }
+
+pub fn Editor.after_cursor(self) -> Text { @draft.after() }
+
+// Returns the word or character that would be committed now, to be shown at the cursor.
 pub fn Editor.provisional(self) -> Text {
   match @pending {
     :nothing => ""
@@ -147,7 +156,7 @@ pub fn Editor.pressed(self) -> List<KeyCode> {
 }
 
 // Says whether what's provisional gets a capital, or with nothing provisional, what comes next.
-pub fn Editor.is_capital(self) -> Bool { is_capital(@options, @draft.text, @is_shifted) }
+pub fn Editor.is_capital(self) -> Bool { is_capital(@options, @draft.before, @is_shifted) }
 
 fn is_capital(options: Options, before: Str, is_shifted: Bool) -> Bool {
   is_automatic = options.automatic_capitals and starts_sentence(before)
@@ -162,8 +171,10 @@ pub fn Editor.deadline(self) -> Duration? {
 // Commits a tapped character whose time is up. `press` does this too, so ticks only keep the
 // display up to date.
 pub fn Editor.tick(edit self, now: Duration) {
+  claim @after_cursor() == (old self).after_cursor()
   claim if (old self).deadline() is some(deadline) and now >= deadline {
-    @committed() == (old self).committed() + (old self).provisional() and @provisional() == ""
+    @before_cursor() == (old self).before_cursor() + (old self).provisional()
+      and @provisional() == ""
   } else {
     identical(self, old self)
   }
@@ -186,18 +197,24 @@ pub fn Editor.tick(edit self, now: Duration) {
 pub fn Editor.press(edit self, button: Button, now: Duration) fails NoSuchKey {
   claim fails == (button is :key(key) and @dictionary.layout.characters(key) is none)
   claim if fails { identical(self, old self) }
-  claim button is :backspace or @committed().starts_with((old self).committed())
+
+  // What's entered or deleted changes the text only at the cursor.
+  claim if not is_move(button) {
+    @after_cursor() == (old self).after_cursor()
+      and (button is :backspace or @before_cursor().starts_with((old self).before_cursor()))
+  }
 
   // A tapped character is committed as it was shown, by the timeout or by a different key.
   claim if succeeds and button is not :backspace and old @pending is :tap(tap) {
     if button == :key(tap.key) and now < tap.deadline {
-      @committed() == (old self).committed()
+      @before_cursor() == (old self).before_cursor()
         and @deadline() == now + @options.timeout
         and @pending is :tap(next)
         and next.key == tap.key
         and next.chosen == (tap.chosen + 1) % tap.cycle.size
     } else {
-      @committed().starts_with((old self).committed() + (old self).provisional())
+      is_move(button)
+        or @before_cursor().starts_with((old self).before_cursor() + (old self).provisional())
     }
   }
 
@@ -207,24 +224,34 @@ pub fn Editor.press(edit self, button: Button, now: Duration) fails NoSuchKey {
       :key(key) if (old self).predicts(key, now) => (old self).pressed() + [key]
       :backspace => (old self).pressed()[..max((old self).pressed().size - 1, 0)]
       :next | :previous | :shift => (old self).pressed()
-      :key(_) | :accept | :spell | :switch_mode => []
+      :key(_) | :accept | :spell | :switch_mode | :left | :right | :start | :end => []
     }
   }
 
   // What's provisional is committed whole and as it was shown, or not at all, and nothing else is.
   // Backspace deletes one character, and only if there's nothing provisional to take back.
-  spec entered = (old self).committed() + (old self).provisional()
+  spec entered = (old self).before_cursor() + (old self).provisional()
 
   claim if succeeds {
     match button {
-      :accept | :switch_mode => @committed() == entered and @provisional() == ""
-      :key(key) if (old self).repeats(key, now) => @committed() == (old self).committed()
+      :accept | :switch_mode => @before_cursor() == entered and @provisional() == ""
+      :key(key) if (old self).repeats(key, now) => @before_cursor() == (old self).before_cursor()
       :key(key) if not (old self).predicts(key, now) => @has_tapped(key, entered, now)
-      :backspace if old @pending is :nothing => @committed() == without_last((old self).committed())
-      :backspace => @committed() == (old self).committed()
-      else => @committed()
-        == if (old self).pressed().size > 0 { (old self).committed() } else { entered }
+      :backspace if old @pending is :nothing =>
+        @before_cursor() == without_last((old self).before_cursor())
+      :backspace => @before_cursor() == (old self).before_cursor()
+      :left => @before_cursor() == without_last(entered)
+      :right => without_last(@before_cursor()) == entered or (old self).after_cursor() == ""
+      :start => @before_cursor() == ""
+      :end => @after_cursor() == ""
+      else => @before_cursor()
+        == if (old self).pressed().size > 0 { (old self).before_cursor() } else { entered }
     }
+  }
+
+  // A move never changes the text, beyond committing what was shown.
+  claim if is_move(button) {
+    @committed() == entered + (old self).after_cursor() and @provisional() == ""
   }
 
   // Another tap of a key changes nothing but the provisional character.
@@ -252,7 +279,7 @@ pub fn Editor.press(edit self, button: Button, now: Duration) fails NoSuchKey {
 
   // Spell carries on a word that has a letter. After a number or anything else, it starts anew.
   claim if succeeds and button is :spell and was_predictive {
-    @draft.word() == mended((old self).word_before_spell(), @committed())
+    @draft.word() == mended((old self).word_before_spell(), @before_cursor())
   }
 
   // A word that was spelled is learned as it ends.
@@ -263,7 +290,7 @@ pub fn Editor.press(edit self, button: Button, now: Duration) fails NoSuchKey {
   if button is :key(key) and @dictionary.layout.characters(key) is none { fail NoSuchKey { key } }
 
   // A late backspace finds the tapped character committed, and deletes just that.
-  proof if @pending is :tap(tap) { undoes_adding(@committed(), @in_case(tap.character())) }
+  proof if @pending is :tap(tap) { undoes_adding(@before_cursor(), @in_case(tap.character())) }
 
   @tick(now)
   match button {
@@ -275,24 +302,31 @@ pub fn Editor.press(edit self, button: Button, now: Duration) fails NoSuchKey {
     :shift => @shift()
     :spell => @spell()
     :switch_mode => @switch_mode()
+    :left => @move(:left)
+    :right => @move(:right)
+    :start => @move(:start)
+    :end => @move(:end)
   }
 }
 
 // Accepts what's provisional, and returns the whole text. The editor is then empty, and keeps the
 // words that it has learned.
 pub fn Editor.finish(edit self) -> Text {
-  claim result == (old self).committed() + (old self).provisional()
+  claim result == (old self).before_cursor() + (old self).provisional() + (old self).after_cursor()
   claim @committed() == "" and @provisional() == ""
   claim if @options.learns_words { @has_learned((old self).word()) }
 
   @accept()
   @is_shifted = false
-  replace(edit @draft, Draft.new()).text
+  text = @committed()
+  @draft = Draft.new()
+  text
 }
 
-// Ends the old text as `finish` does, and puts this one in the field exactly as it's given.
+// Ends the old text as `finish` does, and puts this one in the field exactly as it's given, with
+// the cursor at its end.
 pub fn Editor.open(edit self, text: Str) {
-  claim @committed() == text and @provisional() == ""
+  claim @before_cursor() == text and @after_cursor() == "" and @provisional() == ""
   claim if @options.learns_words { @has_learned((old self).word()) }
 
   _ = @finish()
@@ -422,8 +456,15 @@ fn Editor.switch_mode(edit self) {
   @mode = mode
 }
 
+fn Editor.move(edit self, motion: Motion) {
+  @commit()
+  if @draft.steps(motion) != 0 { @end_word() }
+  @draft.move(motion)
+}
+
 fn Editor.commit(edit self) {
-  claim @pending is :nothing and @committed() == (old self).committed() + (old self).provisional()
+  claim @pending is :nothing
+    and @before_cursor() == (old self).before_cursor() + (old self).provisional()
   claim every word: Text {
     if (old self).dictionary.knows(word) { @dictionary.knows(word) }
   }

@@ -6,6 +6,8 @@ internal spec fn Editor.repeats(self, key: KeyCode, now: Duration) -> Bool {
   @pending is :tap(tap) and tap.key == key and now < tap.deadline
 }
 
+spec fn is_move(button: Button) -> Bool { button is :left | :right | :start | :end }
+
 spec fn Editor.is_due(self, now: Duration) -> Bool {
   @deadline() is some(deadline) and now >= deadline
 }
@@ -33,15 +35,15 @@ internal spec fn Editor.predicts(self, key: KeyCode, now: Duration) -> Bool {
 spec fn Editor.has_tapped(self, key: KeyCode, before: [u8], now: Duration) -> Bool {
   cycle = @dictionary.layout.characters(key) else return false
   if cycle.size > 1 {
-    @committed() == before
+    @before_cursor() == before
       and @pending is :tap(tap)
       and tap.key == key
       and tap.chosen == 0
       and tap.deadline == now + @options.timeout
   } else {
     @pending is :nothing
-      and (@committed() == before + "{cycle[0]}"
-        or @committed() == before + "{unicode.title_char(cycle[0])}")
+      and (@before_cursor() == before + "{cycle[0]}"
+        or @before_cursor() == before + "{unicode.title_char(cycle[0])}")
   }
 }
 
@@ -73,12 +75,12 @@ internal spec fn Editor.ends_word(self, button: Button, now: Duration) -> Bool {
   match button {
     :accept | :switch_mode => true
     :key(key) => not @repeats(key, now) and (@has_separator() or @is_lone_separator(key))
-    :next | :previous | :shift => @has_separator()
+    :next | :previous | :shift | :left | :right | :start | :end => @has_separator()
     :backspace => @has_separator() and @is_due(now)
     :spell => @has_separator()
       or (@mode is :predictive
         and @pressed().is_empty()
-        and last_of(@committed() + @provisional()) is some(last)
+        and last_of(@before_cursor() + @provisional()) is some(last)
         and not is_letter_or_digit(last))
   }
 }
@@ -88,7 +90,7 @@ internal spec fn Editor.ends_spelling(self, button: Button, now: Duration) -> Bo
   match button {
     :accept | :switch_mode => true
     :key(key) => not @repeats(key, now) and (@has_ending() or @is_lone_ending(key))
-    :next | :previous | :shift | :spell => @has_ending()
+    :next | :previous | :shift | :spell | :left | :right | :start | :end => @has_ending()
     :backspace => @has_ending() and @is_due(now)
   }
 }
@@ -108,7 +110,7 @@ spec fn Editor.may_be_lone_ending(self, key: KeyCode) -> Bool {
 
 // True if the key's only character would end the word, with or without a capital.
 spec fn Editor.is_lone_separator(self, key: KeyCode) -> Bool {
-  before = @committed() + @provisional()
+  before = @before_cursor() + @provisional()
   @lone_character(key) is some(c)
     and not continues(before, c)
     and not continues(before, unicode.title_char(c))

@@ -14,6 +14,10 @@ const other_buttons: List<Button> = [
   :shift,
   :spell,
   :switch_mode,
+  :left,
+  :right,
+  :start,
+  :end,
 ]
 
 const key_count = 4
@@ -50,6 +54,7 @@ test "on any layout, proposals have their keys, and learned words survive a rest
     other = other_buttons[rng.below(other_buttons.size)]
     editor.press(if rng.below(3) > 0 { :key(rng.below(key_count)) } else { other }, now)
     if rng.below(40) == 0 { _ = editor.finish() }
+    if rng.below(40) == 0 { editor.open(some_text(edit rng, rng.below(8))) }
     if editor.pressed().is_empty() { continue }
     for word in editor.alternatives() + [editor.provisional()] {
       expect dictionary.layout.keys_of(word) == editor.pressed()
