@@ -2,7 +2,7 @@
 // were spelled out.
 import ./characters { is_joiner, is_letter_or_digit }
 import ./last_character { last_of, split_last, undoes_adding, without_last }
-import ./spelling { Entered, has_begun, untapped }
+import ./spelling { Entered, are_joined, has_begun, untapped }
 
 pub type Motion = left | right | start | end
 
@@ -73,8 +73,16 @@ pub fn Draft.move(edit self, motion: Motion) {
   }
 }
 
+// Says whether a motion would take the cursor past either end of its word.
+pub fn Draft.is_left_by(self, motion: Motion) -> Bool {
+  steps = @steps(motion)
+  before = @word_before()
+  after = @word_after()
+  steps != 0 and not (are_joined(before, after) and -before.size <= steps <= after.size)
+}
+
 // Returns how many characters a motion passes, which is negative for one to the left.
-pub fn Draft.steps(self, motion: Motion) -> Int {
+fn Draft.steps(self, motion: Motion) -> Int {
   match motion {
     :left => -min(1, @behind.size)
     :right => min(1, @ahead.size)
@@ -125,7 +133,7 @@ pub fn Draft.word_has(self, is_wanted: fn(Entered) -> Bool) -> Bool {
 }
 
 // Returns the part of the word that's before the cursor.
-pub fn Draft.word_before(self) -> [Entered] {
+pub fn Draft.word_before(self) -> List<Entered> {
   claim result == @word()
 
   for at, each in reverse @behind {
@@ -135,12 +143,43 @@ pub fn Draft.word_before(self) -> [Entered] {
   @behind
 }
 
+// Returns the part of the word that's after the cursor. That can start with a joiner whatever comes
+// before it, or a space that's put in front of the "'t" of "don't" would leave that in no word.
+pub fn Draft.word_after(self) -> List<Entered> {
+  claim result == @rest_of_word()
+
+  var word = List<Entered>(), takes_joiner = true
+  for at, each in reverse @ahead {
+    if @breaks_ahead.has(at + 1) { break }
+    if not (is_letter_or_digit(each.shown) or (takes_joiner and is_joiner(each.shown))) { break }
+    word.push(each)
+    takes_joiner = is_letter_or_digit(each.shown)
+  }
+
+  word
+}
+
 // The word up to the cursor. It's empty after a space, other punctuation or a break.
 pub spec fn Draft.word(self) -> [Entered] { last_word(@behind, @breaks) }
 
 // What that word would be after these predicted letters.
 pub spec fn Draft.word_with(self, shown: Str, meant: Str) -> [Entered] {
   last_word(@behind + untapped(shown, meant, :predictive), @breaks)
+}
+
+// The word from the cursor on.
+pub spec fn Draft.rest_of_word(self) -> [Entered] { first_word(@ahead, @breaks_ahead, true) }
+
+spec fn first_word(ahead: [Entered], breaks: Set<Int>, takes_joiner: Bool) -> [Entered] {
+  opaque
+
+  first = ahead.last() else return []
+  if breaks.has(ahead.size) { return [] }
+  if not (is_letter_or_digit(first.shown) or (takes_joiner and is_joiner(first.shown))) {
+    return []
+  }
+
+  [first] + first_word(ahead[..ahead.size - 1], breaks, is_letter_or_digit(first.shown))
 }
 
 spec fn last_word(entered: [Entered], breaks: Set<Int>) -> [Entered] {

@@ -18,7 +18,7 @@ import ./draft { Draft, Motion, continues }
 import ./last_character { last_of, undoes_adding, without_last }
 import ./layout
 import ./prediction { Prediction, are_matches }
-import ./spelling { Entered, Source, has_begun, has_letter, is_spelling, spelling_of }
+import ./spelling { Entered, Source, are_joined, has_begun, has_letter, is_spelling, spelling_of }
 import ./tap { Tap }
 
 pub type KeyCode = layout.KeyCode
@@ -287,6 +287,10 @@ pub fn Editor.press(edit self, button: Button, now: Duration) fails NoSuchKey {
     @has_learned((old self).word())
   }
 
+  claim if @options.learns_words and button is :accept | :switch_mode {
+    @has_learned_word_of(old self)
+  }
+
   if button is :key(key) and @dictionary.layout.characters(key) is none { fail NoSuchKey { key } }
 
   // A late backspace finds the tapped character committed, and deletes just that.
@@ -314,7 +318,7 @@ pub fn Editor.press(edit self, button: Button, now: Duration) fails NoSuchKey {
 pub fn Editor.finish(edit self) -> Text {
   claim result == (old self).before_cursor() + (old self).provisional() + (old self).after_cursor()
   claim @committed() == "" and @provisional() == ""
-  claim if @options.learns_words { @has_learned((old self).word()) }
+  claim if @options.learns_words { @has_learned_word_of(old self) }
 
   @accept()
   @is_shifted = false
@@ -327,7 +331,7 @@ pub fn Editor.finish(edit self) -> Text {
 // the cursor at its end.
 pub fn Editor.open(edit self, text: Str) {
   claim @before_cursor() == text and @after_cursor() == "" and @provisional() == ""
-  claim if @options.learns_words { @has_learned((old self).word()) }
+  claim if @options.learns_words { @has_learned_word_of(old self) }
 
   _ = @finish()
   @draft = Draft.new(text)
@@ -424,14 +428,18 @@ fn Editor.meant_word(self, prediction: Prediction) -> Text {
 fn Editor.accept(edit self) {
   @commit()
   @end_word()
-  @draft.break_word()
+  if not @draft.word_after().any(each => is_letter_or_digit(each.shown)) { @draft.break_word() }
 }
 
 fn Editor.spell(edit self) {
   if @pending is :word(_) { @pending = :nothing } else { @commit() }
   if @mode is :predictive {
     // Straight after a word, the user is mending it. After "l'", this is a new one.
-    if not @draft.ends_with_letter_or_digit() { @accept() }
+    if not @draft.ends_with_letter_or_digit() {
+      @end_word_at_cursor()
+      @draft.break_word()
+    }
+
     @spell_count += 1
     @mode = :spelling
     @leave_out_number()
@@ -458,7 +466,7 @@ fn Editor.switch_mode(edit self) {
 
 fn Editor.move(edit self, motion: Motion) {
   @commit()
-  if @draft.steps(motion) != 0 { @end_word() }
+  if @draft.is_left_by(motion) { @end_word() }
   @draft.move(motion)
 }
 
@@ -491,7 +499,7 @@ fn Editor.commit(edit self) {
     :word(prediction) => @draft.add_predicted(prediction.word(), @meant_word(prediction))
     :tap(tap) => {
       tapped = @entered(tap.character())
-      if @draft.is_ended_by(tapped.shown) { @end_word() }
+      if @draft.is_ended_by(tapped.shown) { @end_word_at_cursor() }
       @draft.add(tapped)
     }
   }
@@ -499,17 +507,43 @@ fn Editor.commit(edit self) {
   @is_shifted = false
 }
 
+// Ends the word on both sides of the cursor.
 fn Editor.end_word(edit self) {
-  // A word that's learned during a prediction could be missing from its alternatives.
+  proved require @pending is :nothing
+
+  claim if @options.learns_words { @has_learned_whole(@draft.word(), @draft.rest_of_word()) }
+
+  before = @draft.word_before()
+  after = @draft.word_after()
+  if are_joined(before, after) {
+    @end_with(before + after)
+  } else {
+    @end_with(before)
+    @end_with(after)
+  }
+}
+
+// Ends only the part before the cursor, which leaves the user in the rest.
+fn Editor.end_word_at_cursor(edit self) {
   proved require @pending is :nothing
 
   claim if @options.learns_words { @has_learned(@draft.word()) }
 
+  @end_with(@draft.word_before())
+}
+
+// Learns a word if it was spelled, and ends spelling.
+fn Editor.end_with(edit self, word: [Entered]) {
+  // A word that's learned during a prediction could be missing from its alternatives.
+  proved require @pending is :nothing
+
+  claim if @options.learns_words { @has_learned(word) }
+
   // An opened text can have letters that are on no key, and such a word could never be predicted.
   if @options.learns_words
-      and spelling_of(@draft.word_before()) is some(word)
-      and @dictionary.layout.has_letters_of(word) {
-    @dictionary.learn(word) catch e { panic("a word from the keys can be predicted, but {e}") }
+      and spelling_of(word) is some(spelling)
+      and @dictionary.layout.has_letters_of(spelling) {
+    @dictionary.learn(spelling) catch e { panic("a word from the keys can be predicted, but {e}") }
   }
 
   if @mode is :spelling { @mode = :predictive }

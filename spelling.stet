@@ -28,6 +28,15 @@ pub spec fn has_letter(word: [Entered]) -> Bool { word.any(each => is_letter(eac
 // A word that has neither a letter nor a digit is empty, or just a joiner.
 pub spec fn has_begun(word: [Entered]) -> Bool { word.any(each => is_letter_or_digit(each.shown)) }
 
+// Says whether the parts on either side of the cursor make one word. Two joiners in a row divide
+// it.
+pub fn are_joined(before: [Entered], after: [Entered]) -> Bool {
+  not (before.last() is some(last)
+    and is_joiner(last.shown)
+    and after.first() is some(first)
+    and is_joiner(first.shown))
+}
+
 // True if this is the spelling to learn from the word.
 pub spec fn is_spelling(spelling: Str, word: [Entered]) -> Bool {
   opaque

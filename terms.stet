@@ -47,7 +47,7 @@ spec fn Editor.has_tapped(self, key: KeyCode, before: [u8], now: Duration) -> Bo
   }
 }
 
-// The word that's being entered, with what's provisional, unless that's a separator.
+// The word up to the cursor, with what's provisional, unless that's a separator.
 internal spec fn Editor.word(self) -> [Entered] {
   match @pending {
     :word(prediction) => @draft.word_with(prediction.word(), @meant_word(prediction))
@@ -70,10 +70,10 @@ spec fn mended(word: [Entered], text: [u8]) -> [Entered] {
   }
 }
 
-// True if the press would end the word.
+// True if the press would end the part of the word that's before the cursor, and leave any more.
 internal spec fn Editor.ends_word(self, button: Button, now: Duration) -> Bool {
   match button {
-    :accept | :switch_mode => true
+    :accept | :switch_mode => @has_separator()
     :key(key) => not @repeats(key, now) and (@has_separator() or @is_lone_separator(key))
     :next | :previous | :shift | :left | :right | :start | :end => @has_separator()
     :backspace => @has_separator() and @is_due(now)
@@ -127,5 +127,23 @@ internal spec fn Editor.has_learned(self, word: [Entered]) -> Bool {
     if is_spelling(spelling, word) and @dictionary.layout.has_letters_of(spelling) {
       @dictionary.knows(spelling)
     }
+  }
+}
+
+// The same for a word that has a part on either side of the cursor.
+spec fn Editor.has_learned_whole(self, before: [Entered], after: [Entered]) -> Bool {
+  if are_joined(before, after) {
+    @has_learned(before + after)
+  } else {
+    @has_learned(before) and @has_learned(after)
+  }
+}
+
+// The same for all of the word that the user was in. A provisional separator divides it.
+spec fn Editor.has_learned_word_of(self, earlier: Editor) -> Bool {
+  if earlier.has_separator() {
+    @has_learned(earlier.word()) and @has_learned(earlier.draft.rest_of_word())
+  } else {
+    @has_learned_whole(earlier.word(), earlier.draft.rest_of_word())
   }
 }
