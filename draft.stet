@@ -50,20 +50,26 @@ pub fn Draft.add(edit self, added: Entered) {
   @behind.push(added)
 }
 
+// Starts a new word at the cursor.
 pub fn Draft.break_word(edit self) {
   claim @before == old @before and @word().is_empty()
 
-  @breaks.add(@behind.size)
+  // A break that isn't needed could divide a word that's later entered around it.
+  if @word_has(_ => true) { @breaks.add(@behind.size) }
 }
 
 pub fn Draft.delete_last(edit self) {
   claim @before == without_last(old @before)
 
-  @breaks.swap_remove(@behind.size)
+  was_broken = @breaks.swap_remove(@behind.size)
   deleted = @pop() else return
-
-  // Deleting a space or punctuation goes back into the word before it, even if that was accepted.
-  if not is_letter_or_digit(deleted.shown) { @breaks.swap_remove(@behind.size) }
+  if not is_letter_or_digit(deleted.shown) {
+    // Deleting a space or punctuation goes back into the word before it, even if that was accepted.
+    @breaks.swap_remove(@behind.size)
+  } else if was_broken and @has_word_after() {
+    // What's left of two words that touched is still two.
+    @break_word()
+  }
 }
 
 pub fn Draft.move(edit self, motion: Motion) {
@@ -73,12 +79,21 @@ pub fn Draft.move(edit self, motion: Motion) {
   }
 }
 
-// Says whether a motion would take the cursor past either end of its word.
+// Says whether a motion would take the cursor out of its word.
 pub fn Draft.is_left_by(self, motion: Motion) -> Bool {
   steps = @steps(motion)
+  if steps == 0 { return false }
   before = @word_before()
   after = @word_after()
-  steps != 0 and not (are_joined(before, after) and -before.size <= steps <= after.size)
+  if not are_joined(before, after) { return true }
+
+  // Where two words touch, the cursor is in the second, unless that starts with a joiner.
+  if steps == -before.size { return is_joiner(before[0].shown) }
+  if steps == after.size {
+    return starts_with_letter_or_digit(@ahead[..@ahead.size - steps])
+  }
+
+  not (-before.size < steps < after.size)
 }
 
 // Returns how many characters a motion passes, which is negative for one to the left.
@@ -91,14 +106,23 @@ fn Draft.steps(self, motion: Motion) -> Int {
   }
 }
 
+// A break at the cursor is in `breaks` if the cursor is in the word after it, and in `breaks_ahead`
+// if it's back in the word before it.
 fn Draft.step_left(edit self) {
   if @breaks.swap_remove(@behind.size) { @breaks_ahead.add(@ahead.size) }
-  @ahead.push(@pop() else panic("a motion stops at the start"))
+  passed = @pop() else panic("a motion stops at the start")
+  @ahead.push(passed)
+  if not is_letter_or_digit(passed.shown) and @breaks.swap_remove(@behind.size) {
+    @breaks_ahead.add(@ahead.size)
+  }
 }
 
 fn Draft.step_right(edit self) {
   if @breaks_ahead.swap_remove(@ahead.size) { @breaks.add(@behind.size) }
   @add(@ahead.pop() else panic("a motion stops at the end"))
+  if starts_with_letter_or_digit(@ahead) and @breaks_ahead.swap_remove(@ahead.size) {
+    @breaks.add(@behind.size)
+  }
 }
 
 fn Draft.pop(edit self) -> Entered? {
@@ -130,6 +154,11 @@ pub fn Draft.word_has(self, is_wanted: fn(Entered) -> Bool) -> Bool {
   }
 
   false
+}
+
+// Says whether the word has a letter or a digit after the cursor.
+pub fn Draft.has_word_after(self) -> Bool {
+  @word_after().any(each => is_letter_or_digit(each.shown))
 }
 
 // Returns the part of the word that's before the cursor.
@@ -207,3 +236,6 @@ fn is_in_word(before: [Entered], c: Char) -> Bool {
 fn ends_with_letter_or_digit(entered: [Entered]) -> Bool {
   entered.last() is some(last) and is_letter_or_digit(last.shown)
 }
+
+// What's ahead is kept last first, so it starts at the end of its list.
+fn starts_with_letter_or_digit(ahead: [Entered]) -> Bool { ends_with_letter_or_digit(ahead) }

@@ -428,7 +428,7 @@ fn Editor.meant_word(self, prediction: Prediction) -> Text {
 fn Editor.accept(edit self) {
   @commit()
   @end_word()
-  if not @draft.word_after().any(each => is_letter_or_digit(each.shown)) { @draft.break_word() }
+  if not @draft.has_word_after() { @draft.break_word() }
 }
 
 fn Editor.spell(edit self) {
@@ -468,6 +468,14 @@ fn Editor.move(edit self, motion: Motion) {
   @commit()
   if @draft.is_left_by(motion) { @end_word() }
   @draft.move(motion)
+
+  // A move can pass a number from before spell too. One that wasn't tapped needs no break, since
+  // it's left out as the word is learned.
+  if @mode is :spelling
+      and @draft.word_has(each => each.is_tapped())
+      and not @draft.word_after().any(each => is_letter(each.shown)) {
+    @leave_out_number()
+  }
 }
 
 fn Editor.commit(edit self) {

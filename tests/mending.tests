@@ -90,6 +90,52 @@ test "accept doesn't divide a word" {
   expect learned_in_all("e-mail", "S R s 2= s 2=") == ["ea-mail", "eaa-mail"]
 }
 
+test "two words that touch stay two as I move through them" {
+  var user = opened("")
+  expect user.enter("s 99= s 999 LL E") == "Xy"
+  expect user.editor.finish() == "Xy" and learned(user) == ["x", "y"]
+  expect learned_in_all("", "s 99= 111111 s 999 LLL RRR S E") == ["x", "y"]
+}
+
+test "where two words meet, I'm in the second, from either side" {
+  var user = opened("")
+  expect user.enter("s 99= s 999 L") == "X|y" and user.editor.mode == :spelling
+  expect learned(user) == ["x"]
+  expect user.enter("L s R") == "X|y" and user.editor.mode == :predictive
+  expect learned_in_all("", "s 99= s 999= L" + each("", "LR") + "s 2") == ["x", "y", "ay"]
+}
+
+test "deleting letters where two words meet leaves them two, and deleting a space joins them" {
+  expect learned_in_all("", "s 99 2= s 999 L < S") == ["xa", "y", "x"]
+  expect learned_in_all("", "s 99= 0 s 999 L <") == ["x", "xy"]
+}
+
+test "moving back to the end of an accepted word goes back into it" {
+  var user = opened("")
+  _ = user.enter("s 99= 0_ L s 999")
+  expect user.editor.finish() == "Xy " and learned(user) == ["x", "xy"]
+  expect learned_in_all("", "s 99=" + each("LR", "SE", "111111 L") + "s 999") == ["x", "xy"]
+  expect learned_in_all("", "s 99= 111111 s 22= LL s 999 E") == ["x", "b", "xy"]
+}
+
+test "a move that has nowhere to go leaves the word as it is" {
+  expect learned_in_all("", "s 99=" + each("R", "E") + "s 999") == ["x", "y"]
+  expect learned_in_all("", "s 99" + each("R", "E") + "999") == ["xy"]
+}
+
+test "an opening mark can become part of a word that I put in front of it" {
+  expect learned_in_all("'tis", "SR s L s 99") == ["x'tis"]
+}
+
+test "a number from before spell stays out of my word if I move past it" {
+  expect learned_in_all("", each("m 3333 4444 m", "1111111 00") + "S s E 55 4") == ["kg"]
+  expect learned_in_all("", "m 3333 4444 3 m S s E < 55 4") == ["34d", "kg"]
+  expect learned_in_all("", "s 3333 4444 S E 55 4") == ["34kg"]
+
+  var user = opened("10")
+  expect user.enter("S s RRLL") == "|10" and user.editor.mode == :spelling
+}
+
 test "an apostrophe or a hyphen joins the parts of a word, and a second one doesn't" {
   expect learned_in_all("", "s 2 3 4 L 111111") == ["ad-g"]
   expect learned_in_all("", "s 2 3 4 L 111111_ 111111") == ["ad", "g"]
