@@ -23,6 +23,10 @@ type Step =
   | shift
   | spell
   | switch_mode
+  | left
+  | right
+  | start
+  | end
   | wait
   | open(Saved)
 
@@ -35,9 +39,12 @@ data Cell {
   is_reading: Bool = false,  // It's left out if it's a digit in front of a word.
 }
 
+// This isn't shown, and keeps two words apart where nothing else does.
+const divider = Cell { shown: "/", meant: "/", is_tapped: false }
+
 data Model {
   cells: List<Cell> = [],
-  breaks: List<Int> = [],
+  cursor: Int = 0,  // A position in `cells`, so it can be on either side of a divider.
   learned: List<Text> = [],
   mode: Mode = :predictive,
   is_shifted: Bool = false,
@@ -58,6 +65,10 @@ fn is_letter_or_digit(c: u8) -> Bool { c.is_letter() or c.is_digit() }
 
 fn Cell.is_letter(self) -> Bool { @shown.bytes.all(c => c.is_letter()) }
 
+fn Cell.is_letter_or_digit(self) -> Bool { @shown.bytes.all(is_letter_or_digit) }
+
+fn Cell.is_divider(self) -> Bool { @shown == divider.shown }
+
 fn with_capital(word: Str) -> Text {
   if word != word.lower_ascii() { word } else { word[..1].upper_ascii() + word[1..] }
 }
@@ -73,10 +84,12 @@ fn has_reading_in_front(cells: [Cell]) -> Bool {
   false
 }
 
-fn Model.text(self) -> Text { text_of(@cells) }
+fn Model.before(self) -> Text { text_of(@cells[..@cursor]).replace("/", "") }
+
+fn Model.after(self) -> Text { text_of(@cells[@cursor..]).replace("/", "") }
 
 fn Model.is_capital(self) -> Bool {
-  text = @text()
+  text = @before()
   last = text.bytes.find_last_where(is_letter_or_digit) else return not @is_shifted
   text[last..].replace("'", "").contains(". ") != @is_shifted
 }
@@ -120,15 +133,44 @@ fn Model.without_capital(self, shown: Str) -> Text {
   if (words + @learned).has(small) and with_capital(small) == shown { small } else { shown }
 }
 
-// Returns the word that the text ends with.
+// Returns the part of the word that's before the cursor.
 fn Model.word(self) -> List<Cell> {
-  run = @text()[@breaks.max() else 0..].replace(".", " ").replace("''", " ")
-  @cells.last_items((run.split(' ').last() else "").size)
+  run = text_of(@cells[..@cursor]).replace(".", " ").replace("/", " ").replace("''", " ")
+  word = run.split(' ').last() else ""
+
+  // An apostrophe is only in a word if a letter or a digit comes before it.
+  is_after_word = @before().trim_suffix(word).bytes.last() is some(c) and is_letter_or_digit(c)
+  opening = if word.starts_with("'") and not is_after_word { 1 } else { 0 }
+  @cells[@cursor - word.size + opening..@cursor]
+}
+
+// Returns the part that's after it.
+fn Model.rest(self) -> List<Cell> {
+  run = text_of(@cells[@cursor..]).replace(".", " ").replace("/", " ").replace("''", "' ")
+  @cells[@cursor..].first_items(run.cut(' ').0.size)
+}
+
+fn Model.is_between_apostrophes(self) -> Bool {
+  text_of(@word()).ends_with("'") and text_of(@rest()).starts_with("'")
+}
+
+fn Model.insert(edit self, take cell: Cell) {
+  @cells.insert(@cursor, cell)
+  @cursor += 1
+}
+
+fn Model.divide(edit self) {
+  if @word().size > 0 { @insert(divider) }
 }
 
 fn Model.end_word(edit self) {
+  parts = if @is_between_apostrophes() { [@word(), @rest()] } else { [@word() + @rest(), []] }
+  for part in parts { @end_part(part) }
+}
+
+fn Model.end_part(edit self, part: [Cell]) {
   if @mode is :spelling { @mode = :predictive }
-  var cells = @word()
+  var cells = copy part
   if not cells.any(cell => cell.is_tapped and cell.is_letter()) { return }
   while has_reading_in_front(cells) { cells.remove(0) }
   meant = cells.map(cell => cell.meant).join("")
@@ -143,7 +185,7 @@ fn Model.commit(edit self) {
   if @tapping is none {
     meant = if @is_capital() and not @is_shifted { @without_capital(shown) } else { shown }
     for at in 0..shown.size {
-      @cells.push(Cell {
+      @insert(Cell {
         shown: shown[at..at + 1],
         meant: meant[at..at + 1],
         is_tapped: false,
@@ -151,12 +193,12 @@ fn Model.commit(edit self) {
       })
     }
   } else {
-    is_after_word = @text().bytes.last() is some(c) and is_letter_or_digit(c)
+    is_after_word = @before().bytes.last() is some(c) and is_letter_or_digit(c)
     is_mark = shown == "." or (shown == "'" and not is_after_word)
     has_begun = @word().any(cell => cell.shown != "'")
-    if shown == " " or (is_mark and has_begun) { @end_word() }
+    if shown == " " or (is_mark and has_begun) { @end_part(@word()) }
     meant = if @is_shifted { shown } else { shown.lower_ascii() }
-    @cells.push(Cell { shown, meant, is_tapped: true, is_reading: @mode is :predictive })
+    @insert(Cell { shown, meant, is_tapped: true, is_reading: @mode is :predictive })
   }
 
   @drop_provisional()
@@ -178,12 +220,71 @@ fn Model.press_key(edit self, key: Int) {
   if key == 0 { @commit() }
 }
 
-fn Model.backspace(edit self) {
-  if @tapping is none and @pressed.is_empty() and @cells.pop() is some(deleted) {
-    is_punctuation = deleted.shown is " " | "." | "'"
-    @breaks = @breaks.filter(at => at < @cells.size or (at == @cells.size and not is_punctuation))
+fn Model.remove_dividers(edit self) -> Bool {
+  cursor = @cursor
+  while @cursor > 0 and @cells[@cursor - 1].is_divider() {
+    @cursor -= 1
+    @cells.remove(@cursor)
   }
 
+  @cursor < cursor
+}
+
+fn Model.delete(edit self) {
+  was_divided = @remove_dividers()
+  @cursor -= 1
+  if not @cells.remove(@cursor).is_letter_or_digit() {
+    _ = @remove_dividers()
+  } else if was_divided and @rest().any(cell => cell.is_letter_or_digit()) {
+    @divide()
+  }
+
+  @leave_out_number()
+}
+
+// A number from before spell is no part of the word that's being spelled.
+fn Model.leave_out_number(edit self) {
+  if @mode is :spelling and @word().all(cell => cell.is_before_spell and not cell.is_letter()) {
+    @divide()
+  }
+}
+
+// Puts the cursor after this many of the characters that are shown.
+fn Model.move_to(edit self, count: Int) {
+  if count == @before().size { return }
+
+  // With dividers there, it goes into the second word if there is one, and else into the first.
+  places = List
+    .filled_by(@cells.size + 1, at => at)
+    .filter(at => @cells[..at].count(cell => not cell.is_divider()) == count)
+  last = places[places.size - 1]
+  place = if @cells.get(last) is some(next) and next.is_letter_or_digit() {
+    last
+  } else {
+    places[0]
+  }
+
+  is_inside = @cursor - @word().size <= place <= @cursor + @rest().size
+  if not is_inside or @is_between_apostrophes() { @end_word() }
+  @cursor = place
+  if @word().any(cell => not cell.is_reading) and not @rest().any(cell => cell.is_letter()) {
+    @leave_out_number()
+  }
+}
+
+fn Model.move(edit self, step: Step) {
+  @commit()
+  (at, size) = (@before().size, @before().size + @after().size)
+  @move_to(match step {
+    :left => max(at - 1, 0)
+    :right => min(at + 1, size)
+    :start => 0
+    else => size
+  })
+}
+
+fn Model.backspace(edit self) {
+  if @tapping is none and @pressed.is_empty() and @before() != "" { @delete() }
   @pressed.pop()
   (@tapping, @turns) = (none, 0)
 }
@@ -209,18 +310,20 @@ fn Model.take_step(edit self, step: Step) {
     :accept => {
       @commit()
       @end_word()
-      @breaks.push(@cells.size)
+      if not @rest().any(cell => cell.is_letter_or_digit()) { @divide() }
     }
+    :left | :right | :start | :end => @move(step)
     :spell => {
       if @tapping is not none { @commit() } else { @drop_provisional() }
       if @mode is :predictive {
-        if @text().ends_with("'") {
-          @end_word()
-          @breaks.push(@cells.size)
+        if @before().ends_with("'") {
+          @end_part(@word())
+          @divide()
         }
 
         for edit cell in @cells { cell.is_before_spell = true }
         @mode = :spelling
+        @leave_out_number()
       }
     }
     :switch_mode => {
@@ -240,13 +343,8 @@ fn Model.take_step(edit self, step: Step) {
         is_reading: true,
       })
 
-      (@breaks, @is_shifted) = ([], false)
+      (@cursor, @is_shifted) = (@cells.size, false)
     }
-  }
-
-  // A number from before spell is no part of the word that's being spelled.
-  if @mode is :spelling and @word().all(cell => cell.is_before_spell and not cell.is_letter()) {
-    if @word().size > 0 { @breaks.push(@cells.size) }
   }
 }
 
@@ -260,6 +358,10 @@ fn button_for(step: Step) -> Button? {
     :shift => :shift
     :spell => :spell
     :switch_mode => :switch_mode
+    :left => :left
+    :right => :right
+    :start => :start
+    :end => :end
     :wait | :open(_) => none
   }
 }
@@ -276,7 +378,8 @@ fn compare(steps: [Step]) {
     if button_for(step) is some(button) { editor.press(button, now) } else { editor.tick(now) }
     if step is :open(which) { editor.open(saved[which]) }
 
-    expect editor.committed() == model.text()
+    expect editor.before_cursor() == model.before() and editor.after_cursor() == model.after()
+    expect editor.committed() == model.before() + model.after()
     expect editor.alternatives() == model.alternatives()
     expect editor.provisional() == model.provisional()
     expect editor.pressed() == model.pressed
@@ -313,4 +416,29 @@ test "they agree over long runs that often open a text" {
   common: List<Step> = [:key(2), :key(3), :key(4), :key(1), :spell, :backspace, :backspace]
   rare: List<Step> = [:key(0), :accept, :shift, :switch_mode, :wait]
   compare(long_run(each(0..40), common, rare + List.filled_by(saved.size, at => Step.open(at))))
+}
+
+test "they agree over long runs that keep moving the cursor" {
+  entering = each(
+    [Step.key(2), :key(3), :key(0), :accept],
+    [Step.key(2), :key(1), :key(1), :accept],
+    [Step.key(4), :key(4), :key(2), :switch_mode],
+  )
+
+  common: List<Step> = [:left, :left, :right, :backspace, :spell]
+  rare: List<Step> = [
+    :start,
+    :end,
+    :key(0),
+    :key(1),
+    :key(3),
+    :key(4),
+    :next,
+    :accept,
+    :shift,
+    :switch_mode,
+    :wait,
+  ]
+  seed = each(0..40)
+  compare(long_run(seed, common + entering, rare + [Step.open(seed % saved.size)]))
 }
