@@ -77,6 +77,23 @@ test "a word is learned whole and nothing else is, wherever the cursor is when i
   expect learned(user) == ["outlet-3b"] and user.editor.mode != :spelling
 }
 
+test "however I edit a text by tapping, each word that it ends up with is known if it's mine" (
+  seed: u64,
+) {
+  // Each key has one character, and the text has none of those letters, except as capitals.
+  layout = Layout.new([(0, " "), (1, "-"), (2, "a"), (3, "b"), (4, "c"), (5, ".")])
+  options = Options { mode: :tapping, automatic_capitals: false }
+  var rng = random.new(seed), user = Typist.new(Editor.new(Dictionary.new(layout), options))
+  user.editor.open("AB-C --BA. C-")
+  _ = user.enter(some_presses(edit rng, "01112345LLLLLRRSE<<", 100))
+
+  text = user.editor.finish()
+  for part in text.replace(".", " ").replace("--", " ").words() {
+    word: Text = part.trim_chars("-")
+    expect learned(user).has(word) == (word != word.upper_ascii())
+  }
+}
+
 test "no word of an opened text is learned unless I tap a letter of it" (seed: u64) {
   var rng = random.new(seed)
 
