@@ -1,12 +1,34 @@
-// Enters text on a telephone's keys. Each argument is a run of presses, and the screen is printed
-// after it. With no arguments, it plays an example.
+// Enters text on a telephone's keys. Each argument is a run of presses, or "open:" and a text to
+// open, and the screen is printed after it. With no arguments, it plays an example.
 import numberpad { Button, Dictionary, Editor, Layout }
 
-const help = "0-9 keys, + next, - previous, = accept, b backspace, c shift, s spell, m mode, _ wait"
+const help =
+  "0-9 keys, + next, - previous, = accept, b backspace, c shift, s spell, m mode, _ wait, "
+    + "l left, r right, h start, e end, and open:TEXT as an argument of its own"
 
 const example: List<Text> = [
-  "4663", "0 6676", "464", "1 0", "4", "0 26", "0 4663", "+", "11 0", "963", "s", "c9999 666 33",
-  "1111 0", "963", "=",
+  "4663",
+  "0 6676",
+  "464",
+  "1 0",
+  "4",
+  "0 26",
+  "0 4663",
+  "+",
+  "11 0",
+  "963",
+  "s",
+  "c9999 666 33",
+  "1111 0",
+  "963",
+  "=",
+  "open:An outlat here",
+  "llllll",
+  "b s33",
+  "=",
+  "h",
+  "open:",
+  "688538",
 ]
 
 const words: List<(Text, Int)> = [
@@ -38,16 +60,22 @@ fn button_for(symbol: Char) -> Button? {
     'c' => :shift
     's' => :spell
     'm' => :switch_mode
+    'l' => :left
+    'r' => :right
+    'h' => :start
+    'e' => :end
     else => :key(try symbol.to_digit(10))
   }
 }
 
+// A bar shows the cursor, and what's provisional is in brackets before it.
 fn screen(editor: Editor) -> Text {
-  provisional = editor.provisional()
-  if provisional.is_empty() { return editor.committed() }
+  (before, provisional, after) =
+    (editor.before_cursor(), editor.provisional(), editor.after_cursor())
+  if provisional.is_empty() { return "{before}|{after}" }
   alternatives = editor.alternatives()
   hint = if alternatives.is_empty() { "no match yet" } else { alternatives.join("|") }
-  "{editor.committed()}[{provisional}]  ({hint})"
+  "{before}[{provisional}]|{after}  ({hint})"
 }
 
 fn main() -> u8 {
@@ -58,6 +86,12 @@ fn main() -> u8 {
   args = Env.args().map(arg => "{arg}")
   runs = if args.is_empty() { example } else { args }
   for presses in runs {
+    if presses.strip_prefix("open:") is some(text) {
+      editor.open(text)
+      Console.print("{"open".pad_end(14)} {screen(editor)}")
+      continue
+    }
+
     for symbol in presses.replace(" ", "").chars {
       now += if symbol == '_' { 2s } else { 200ms }
       if symbol == '_' {

@@ -1,8 +1,24 @@
 import system { FakeEnv, FakeLog, FakeStdout }
 
-test "the example spells a name, and then predicts it" {
+fn printed(take arguments: List<Text>) -> Text {
   var stdout = FakeStdout.new()
-  code = with Console = edit stdout, Log = FakeLog.new(), Env = FakeEnv.new() { main() }
+  code = with Console = edit stdout, Log = FakeLog.new(), Env = FakeEnv { arguments } { main() }
   expect code == 0
-  expect stdout.out.ends_with("Good morning. I am home, Zoe! Zoe\nlearned: Zoe\n")
+  stdout.out.utf8_lossy()
+}
+
+test "the example spells a name and mends a word, and then predicts each" {
+  out = printed([])
+  expect out.contains("Good morning. I am home, Zoe! Zoe|\nopen ")
+  expect out.ends_with("[Outlet]|  (Outlet)\nlearned: Zoe, outlet\n")
+}
+
+test "a text can be opened, and edited anywhere" {
+  expect printed(["open:Café 3 inlet", "llllll b s4444", "_ hr", "e"]).lines() == [
+    "open           Café 3 inlet|",
+    "llllll b s4444 Café [4]| inlet  (g|h|i|4)",
+    "_ hr           C|afé 4 inlet",
+    "e              Café 4 inlet|",
+    "learned: ",
+  ]
 }
