@@ -22,6 +22,8 @@ type Load =
   | spaces
   | text
   | matches
+  | opened_word
+  | touching_words
 
 const buttons: List<Button> = [
   :key(0),
@@ -35,9 +37,13 @@ const buttons: List<Button> = [
   :shift,
   :spell,
   :switch_mode,
+  :left,
+  :right,
+  :start,
+  :end,
 ]
 
-fn loaded(load: Load, size: Size) -> Editor {
+fn loaded(load: Load, size: Size, is_at_start: Bool) -> Editor {
   layout = Layout.new([(0, " "), (1, "a"), (2, "bcdefghijk"), (3, "7"), (4, "(")])
   var dictionary = Dictionary.new(layout, [("ab", 1)])
   if load is :prediction_past_a_word { dictionary.learn("c".repeat(size / 2)) }
@@ -57,12 +63,21 @@ fn loaded(load: Load, size: Size) -> Editor {
     :spaces => List.filled(size, 0)
     :text => List.filled_by(size, at => at % 3)
     :matches => [2, 2, 2, 2]
+    :opened_word | :touching_words => []
   }
 
   var editor = Editor.new(dictionary)
+  if load is :opened_word { editor.open("c".repeat(size)) }
+  if load is :touching_words {
+    for _ in 0..size {
+      for button in [Button.spell, :key(1), :accept] { editor.press(button, 0s) }
+    }
+  }
+
   if load is :tapped_word | :marks { editor.press(:spell, 0s) }
   for key in keys { editor.press(:key(key), 0s) }
   if load is :spelling_after_number { editor.press(:spell, 0s) }
+  if is_at_start { editor.press(:start, 0s) }
   editor
 }
 
@@ -82,14 +97,19 @@ fn time_for(editor: Editor, button: Button) -> Duration {
 fn main() -> u8 {
   var status: u8 = 0
   for load in Load.all {
-    light = loaded(load, small)
-    heavy = loaded(load, small * factor)
-    for button in buttons {
-      before = time_for(light, button)
-      after = time_for(heavy, button)
-      if after > before * allowed_factor {
-        Console.print("{load}, {button}: {before}, but {after} at {factor} times the size")
-        status = 1
+    for is_at_start in [false, true] {
+      light = loaded(load, small, is_at_start)
+      heavy = loaded(load, small * factor, is_at_start)
+      place = if is_at_start { "start" } else { "end" }
+      for button in buttons {
+        before = time_for(light, button)
+        after = time_for(heavy, button)
+        if after > before * allowed_factor {
+          Console.print(
+            "{load}, {button} at the {place}: {before}, but {after} at {factor} times the size"
+          )
+          status = 1
+        }
       }
     }
   }

@@ -1,5 +1,6 @@
-// Loads half a million words, enters a long text from them, and prints how long each part took.
-import numberpad { Dictionary, Editor, Layout, Options }
+// Loads half a million words, enters a long text from them, edits a far longer one, and prints how
+// long each part took.
+import numberpad { Button, Dictionary, Editor, Layout, Options }
 import random
 
 fn made_up_words(count: Size) -> List<Text> {
@@ -37,9 +38,32 @@ fn exercise(name: Str, take layout: Layout, words: [Text]) {
   Console.print("  a word of 1000 presses in {Clock.monotonic() - entered}")
 }
 
+// Opens the words as one text, walks through all of it, and mends the first word.
+fn edit_all(words: [Text]) {
+  text = words.join(" ")
+  start = Clock.monotonic()
+  var editor = Editor.new(Dictionary.new(Layout.phone()))
+  editor.open(text)
+  opened = Clock.monotonic()
+
+  for _ in 0..text.size - 1 { editor.press(:left, 0s) }
+  walked = Clock.monotonic()
+
+  for button in [Button.spell, :key(2), :end, :start] { editor.press(button, 0s) }
+  if editor.finish() != "{text[..1]}a{text[1..]}" { panic("the edit came out wrong") }
+  if editor.dictionary.learned != ["{text[..1]}a{words[0][1..]}"] {
+    panic("the wrong words were learned")
+  }
+
+  Console.print("a text of {text.size} characters opened in {opened - start}")
+  Console.print("  walked through in {walked - opened}")
+  Console.print("  mended, crossed twice and finished in {Clock.monotonic() - walked}")
+}
+
 fn main() {
   words = made_up_words(500_000)
   exercise("a phone", Layout.phone(), words)
   three_keys = Layout.new([(0, " "), (1, "abcdefghi"), (2, "jklmnopqr"), (3, "stuvwxyz")])
   exercise("three keys", three_keys, words[..100_000])
+  edit_all(words)
 }
