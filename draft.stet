@@ -1,8 +1,10 @@
 // The committed text and its cursor, and enough of how the text was entered to tell which words
 // were spelled out.
+part proofs/draft
+
 import ./characters { is_joiner, is_letter_or_digit }
 import ./last_character { last_of, split_last, undoes_adding, without_last }
-import ./spelling { Entered, are_joined, has_begun, untapped }
+import ./spelling { Entered, are_joined, has_begun, text_of, untapped }
 
 pub type Motion = left | right | start | end
 
@@ -20,25 +22,36 @@ pub type Draft {
   // The same after the cursor, counted from the end of the text so that an edit doesn't shift them.
   breaks_ahead: Set<Int> = Set(),
 }
+  claim @before == text_of(@behind)
+  claim every at in @breaks { at <= @behind.size }
 
 pub fn Draft.new(text: Str = "") -> Draft {
-  claim result.before == text and result.after() == ""
+  claim result.before == text and result.text_after() == "" and result.rest_of_word().is_empty()
 
   Draft { before: text, behind: untapped(text, text, :opened) }
 }
 
 // Returns the text after the cursor.
 pub fn Draft.after(self) -> Text {
+  claim result == @text_after()
+
   var text = ""
-  for each in reverse @ahead { text.push_char(each.shown) }
+  for at, each in reverse @ahead {
+    invariant text + text_from_end(@ahead[..at]) == @text_after()
+
+    text.push_char(each.shown)
+  }
+
   text
 }
 
 pub fn Draft.add_predicted(edit self, shown: Str, meant: Str) {
   claim @before == old @before + shown and @word() == (old self).word_with(shown, meant)
 
+  added = untapped(shown, meant, :predictive)
+  proof texts_join(@behind, added)
   @before.add(shown)
-  @behind.append(untapped(shown, meant, :predictive))
+  @behind.append(added)
 }
 
 pub fn Draft.add(edit self, added: Entered) {
@@ -46,6 +59,7 @@ pub fn Draft.add(edit self, added: Entered) {
   claim @word()
     == if continues(old @before, added.shown) { (old self).word() + [added] } else { [] }
 
+  proof ends_alike(@behind)
   @before.push_char(added.shown)
   @behind.push(added)
 }
@@ -73,8 +87,19 @@ pub fn Draft.delete_last(edit self) {
 }
 
 pub fn Draft.move(edit self, motion: Motion) {
+  claim @has_moved(motion, old @before, (old self).text_after())
+
   steps = @steps(motion)
-  for _ in 0..steps.abs() {
+  for done in 0..steps.abs() {
+    invariant @before + @text_after() == old @before + (old self).text_after()
+    invariant @behind.size == old @behind.size + (if steps < 0 { -done } else { done })
+    invariant @behind.size + @ahead.size == old @behind.size + old @ahead.size
+    invariant if done == 0 { @before == old @before }
+    invariant if done == 1 and steps < 0 { @before == without_last(old @before) }
+    invariant if done == 1 and steps > 0 {
+      @before != old @before and without_last(@before) == old @before
+    }
+
     if steps < 0 { @step_left() } else { @step_right() }
   }
 }
@@ -109,6 +134,10 @@ fn Draft.steps(self, motion: Motion) -> Int {
 // A break at the cursor is in `breaks` if the cursor is in the word after it, and in `breaks_ahead`
 // if it's back in the word before it.
 fn Draft.step_left(edit self) {
+  claim @before + @text_after() == old @before + (old self).text_after()
+  claim @before == without_last(old @before)
+  claim @behind.size == old @behind.size - 1 and @ahead.size == old @ahead.size + 1
+
   if @breaks.swap_remove(@behind.size) { @breaks_ahead.add(@ahead.size) }
   passed = @pop() else panic("a motion stops at the start")
   @ahead.push(passed)
@@ -118,6 +147,11 @@ fn Draft.step_left(edit self) {
 }
 
 fn Draft.step_right(edit self) {
+  claim @before + @text_after() == old @before + (old self).text_after()
+  claim @before != old @before and without_last(@before) == old @before
+  claim @behind.size == old @behind.size + 1 and @ahead.size == old @ahead.size - 1
+
+  proof if @ahead.last() is some(next) { undoes_adding(@before, next.shown) }
   if @breaks_ahead.swap_remove(@ahead.size) { @breaks.add(@behind.size) }
   @add(@ahead.pop() else panic("a motion stops at the end"))
   if starts_with_letter_or_digit(@ahead) and @breaks_ahead.swap_remove(@ahead.size) {
@@ -126,15 +160,33 @@ fn Draft.step_right(edit self) {
 }
 
 fn Draft.pop(edit self) -> Entered? {
+  proved require not @breaks.has(@behind.size)
+
+  claim @before == without_last(old @before) and result == (old @behind).last()
+  claim if result is some(last) {
+    old @before == @before + "{last.shown}" and old @behind == @behind + [last]
+  }
+
+  proof ends_alike(@behind)
   (rest, _) = try split_last(@before)
   @before.truncate(rest.size)
   @behind.pop()
 }
 
-pub fn Draft.ends_with_letter_or_digit(self) -> Bool { ends_with_letter_or_digit(@behind) }
+pub fn Draft.ends_with_letter_or_digit(self) -> Bool {
+  claim result == (last_of(@before) is some(last) and is_letter_or_digit(last))
+
+  proof ends_alike(@behind)
+  ends_with_letter_or_digit(@behind)
+}
 
 // Says whether adding this character would leave the word unfinished.
-pub fn Draft.is_continued_by(self, c: Char) -> Bool { is_in_word(@behind, c) }
+pub fn Draft.is_continued_by(self, c: Char) -> Bool {
+  claim result == continues(@before, c)
+
+  proof ends_alike(@behind)
+  is_in_word(@behind, c)
+}
 
 // Says whether adding this character would end the word. White space always does, but other
 // marks only once the word has a letter or a digit, since until then they may be opening it.
@@ -149,6 +201,9 @@ pub fn Draft.word_has(self, is_wanted: fn(Entered) -> Bool) -> Bool {
   claim result == @word().any(each => is_wanted(each))
 
   for at, each in reverse @behind {
+    invariant @word().any(one => is_wanted(one))
+      == last_word(@behind[..at], @breaks).any(one => is_wanted(one))
+
     if @breaks.has(at + 1) or not is_in_word(@behind[..at], each.shown) { break }
     if is_wanted(each) { return true }
   }
@@ -166,6 +221,8 @@ pub fn Draft.word_before(self) -> List<Entered> {
   claim result == @word()
 
   for at, each in reverse @behind {
+    invariant @word() == last_word(@behind[..at], @breaks) + @behind[at..]
+
     if @breaks.has(at + 1) or not is_in_word(@behind[..at], each.shown) { return @behind[at + 1..] }
   }
 
@@ -179,6 +236,8 @@ pub fn Draft.word_after(self) -> List<Entered> {
 
   var word = List<Entered>(), takes_joiner = true
   for at, each in reverse @ahead {
+    invariant @rest_of_word() == word + first_word(@ahead[..at], @breaks_ahead, takes_joiner)
+
     if @breaks_ahead.has(at + 1) { break }
     if not (is_letter_or_digit(each.shown) or (takes_joiner and is_joiner(each.shown))) { break }
     word.push(each)
@@ -186,6 +245,28 @@ pub fn Draft.word_after(self) -> List<Entered> {
   }
 
   word
+}
+
+// True if the text is still these two parts, and the cursor has made this motion from between them.
+pub spec fn Draft.has_moved(self, motion: Motion, before: [u8], after: [u8]) -> Bool {
+  @before + @text_after() == before + after and match motion {
+    :left => @before == without_last(before)
+    :right if after.is_empty() => @before == before
+    :right => @before != before and without_last(@before) == before
+    :start => @before == ""
+    :end => @text_after() == ""
+  }
+}
+
+pub spec fn Draft.text_after(self) -> [u8] { text_from_end(@ahead) }
+
+spec fn text_from_end(ahead: [Entered]) -> [u8] {
+  opaque
+
+  claim result.is_empty() == ahead.is_empty()
+
+  first = ahead.last() else return []
+  "{first.shown}" + text_from_end(ahead[..ahead.size - 1])
 }
 
 // The word up to the cursor. It's empty after a space, other punctuation or a break.

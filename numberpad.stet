@@ -18,7 +18,10 @@ import ./draft { Draft, Motion, continues }
 import ./last_character { last_of, undoes_adding, without_last }
 import ./layout
 import ./prediction { Prediction, are_matches }
-import ./spelling { Entered, Source, are_joined, has_begun, has_letter, is_spelling, spelling_of }
+import ./spelling {
+  Entered, Source, are_joined, has_begun, has_letter, has_tapped_letter, is_one_word, is_spelling,
+  spelling_of,
+}
 import ./tap { Tap }
 
 pub type KeyCode = layout.KeyCode
@@ -183,6 +186,8 @@ pub fn Editor.tick(edit self, now: Duration) {
     @has_learned((old self).word())
   }
 
+  claim (old self).is_in_tapped_word() or identical(@dictionary, old @dictionary)
+
   claim @mode
     == if old @mode is :spelling and (old self).has_ending() and (old self).is_due(now) {
       :predictive
@@ -201,6 +206,7 @@ pub fn Editor.press(edit self, button: Button, now: Duration) fails NoSuchKey {
   // What's entered or deleted changes the text only at the cursor.
   claim if not is_move(button) {
     @after_cursor() == (old self).after_cursor()
+      and @draft.rest_of_word() == (old self).draft.rest_of_word()
       and (button is :backspace or @before_cursor().starts_with((old self).before_cursor()))
   }
 
@@ -241,7 +247,8 @@ pub fn Editor.press(edit self, button: Button, now: Duration) fails NoSuchKey {
         @before_cursor() == without_last((old self).before_cursor())
       :backspace => @before_cursor() == (old self).before_cursor()
       :left => @before_cursor() == without_last(entered)
-      :right => without_last(@before_cursor()) == entered or (old self).after_cursor() == ""
+      :right if (old self).after_cursor() == "" => @before_cursor() == entered
+      :right => @before_cursor() != entered and without_last(@before_cursor()) == entered
       :start => @before_cursor() == ""
       :end => @after_cursor() == ""
       else => @before_cursor()
@@ -262,6 +269,14 @@ pub fn Editor.press(edit self, button: Button, now: Duration) fails NoSuchKey {
       and @is_shifted == old @is_shifted
   }
 
+  // The first tap of a key adds to the word if it can, and learns nothing.
+  claim if button is :key(key) and (old self).taps_into_word(key) is some(c) {
+    @word() == (old self).word() + [(old self).entered(c)]
+      and not @has_separator()
+      and identical(@dictionary, old @dictionary)
+      and @mode == old @mode
+  }
+
   // Spelling turns back into prediction when its word ends, which a timeout may have done already.
   spec was_predictive = old @mode is :predictive
     or (old @mode is :spelling and (old self).has_ending() and (old self).is_due(now))
@@ -272,6 +287,7 @@ pub fn Editor.press(edit self, button: Button, now: Duration) fails NoSuchKey {
       :spell => @mode == if old @mode is :tapping { :tapping } else { :spelling }
       _ if old @mode is not :spelling => @mode == old @mode
       _ if (old self).ends_spelling(button, now) => @mode is :predictive
+      :left | :right | :start | :end => @mode is not :tapping
       :key(key) if (old self).may_be_lone_ending(key) => @mode is not :tapping
       else => @mode is :spelling
     }
@@ -291,12 +307,25 @@ pub fn Editor.press(edit self, button: Button, now: Duration) fails NoSuchKey {
     @has_learned_word_of(old self)
   }
 
+  // A move either leaves the word going, or ends it and learns all of it.
+  claim if is_move(button) and not (old self).has_separator() {
+    (@mode == old @mode and identical(@dictionary, old @dictionary))
+      or (@mode is not :spelling and (not @options.learns_words or @has_learned_word_of(old self)))
+  }
+
+  // Nothing is learned from a word that has no tapped letter.
+  claim (old self).is_in_tapped_word() or identical(@dictionary, old @dictionary)
+
   if button is :key(key) and @dictionary.layout.characters(key) is none { fail NoSuchKey { key } }
 
   // A late backspace finds the tapped character committed, and deletes just that.
   proof if @pending is :tap(tap) { undoes_adding(@before_cursor(), @in_case(tap.character())) }
 
   @tick(now)
+  prove if @options.learns_words and (old self).ends_word(button, now) {
+    @has_learned((old self).word()) or (@ends_word(button, now) and @word() == (old self).word())
+  }
+
   match button {
     :key(key) => @press_key(key, now)
     :next => if edit @pending is :word(prediction) { prediction.next() } else { @commit() }
@@ -319,6 +348,7 @@ pub fn Editor.finish(edit self) -> Text {
   claim result == (old self).before_cursor() + (old self).provisional() + (old self).after_cursor()
   claim @committed() == "" and @provisional() == ""
   claim if @options.learns_words { @has_learned_word_of(old self) }
+  claim (old self).is_in_tapped_word() or identical(@dictionary, old @dictionary)
 
   @accept()
   @is_shifted = false
@@ -332,6 +362,7 @@ pub fn Editor.finish(edit self) -> Text {
 pub fn Editor.open(edit self, text: Str) {
   claim @before_cursor() == text and @after_cursor() == "" and @provisional() == ""
   claim if @options.learns_words { @has_learned_word_of(old self) }
+  claim (old self).is_in_tapped_word() or identical(@dictionary, old @dictionary)
 
   _ = @finish()
   @draft = Draft.new(text)
@@ -344,9 +375,8 @@ fn Editor.press_key(edit self, key: KeyCode, now: Duration) {
     @has_learned((old self).word())
   }
 
-  claim every word: Text {
-    if (old self).dictionary.knows(word) { @dictionary.knows(word) }
-  }
+  claim @keeps_words_of(old self)
+  claim (old self).is_in_tapped_word() or identical(@dictionary, old @dictionary)
 
   deadline = now + @options.timeout
   if edit @pending is :tap(tap) and tap.key == key {
@@ -426,28 +456,48 @@ fn Editor.meant_word(self, prediction: Prediction) -> Text {
 }
 
 fn Editor.accept(edit self) {
-  @commit()
-  @end_word()
+  @commit_word()
   if not @draft.has_word_after() { @draft.break_word() }
 }
 
 fn Editor.spell(edit self) {
+  claim @keeps_words_of(old self)
+  claim if @options.learns_words and (old self).is_ended_by_spell() {
+    @has_learned((old self).word())
+  }
+
+  claim (old self).is_in_tapped_word() or identical(@dictionary, old @dictionary)
+  claim if old @mode is :predictive {
+    @draft.word() == mended((old self).word_before_spell(), @before_cursor())
+  }
+
   if @pending is :word(_) { @pending = :nothing } else { @commit() }
+  prove if @options.learns_words and (old self).has_separator() { @has_learned((old self).word()) }
+  prove if (old self).is_ended_by_spell() and not (old self).has_separator() {
+    @mode is :predictive
+      and not @draft.ends_with_letter_or_digit()
+      and @draft.word() == (old self).word()
+  }
+
   if @mode is :predictive {
     // Straight after a word, the user is mending it. After "l'", this is a new one.
     if not @draft.ends_with_letter_or_digit() {
       @end_word_at_cursor()
+      prove if @options.learns_words and (old self).is_ended_by_spell() {
+        @has_learned((old self).word())
+      }
+
       @draft.break_word()
     }
 
+    // A number isn't carried on, or "kg" would be learned with the reading in front of it.
+    if not @draft.word_has(each => is_letter(each.shown)) { @draft.break_word() }
     @spell_count += 1
     @mode = :spelling
-    @leave_out_number()
   }
 }
 
-// A number from before spell isn't carried on, or "kg" would be learned with the reading in front
-// of it.
+// Starts a new word if all of this one before the cursor is a number from before spell.
 fn Editor.leave_out_number(edit self) {
   proved require @pending is :nothing
 
@@ -459,12 +509,25 @@ fn Editor.leave_out_number(edit self) {
 
 fn Editor.switch_mode(edit self) {
   mode: Mode = if @mode is :predictive { :tapping } else { :predictive }
-  @commit()
-  @end_word()
+  @commit_word()
   @mode = mode
 }
 
 fn Editor.move(edit self, motion: Motion) {
+  spec entered = (old self).before_cursor() + (old self).provisional()
+
+  claim @pending is :nothing and @keeps_words_of(old self)
+  claim @draft.has_moved(motion, entered, (old self).draft.text_after())
+  claim (old self).is_in_tapped_word() or identical(@dictionary, old @dictionary)
+  claim @mode == (old self).mode_after_word()
+    or (@mode == old @mode and not (old self).has_ending())
+  claim if (old self).has_separator() {
+    not @options.learns_words or @has_learned((old self).word())
+  } else {
+    (@mode == old @mode and identical(@dictionary, old @dictionary))
+      or (@mode is not :spelling and (not @options.learns_words or @has_learned_word_of(old self)))
+  }
+
   @commit()
   if @draft.is_left_by(motion) { @end_word() }
   @draft.move(motion)
@@ -481,20 +544,13 @@ fn Editor.move(edit self, motion: Motion) {
 fn Editor.commit(edit self) {
   claim @pending is :nothing
     and @before_cursor() == (old self).before_cursor() + (old self).provisional()
-  claim every word: Text {
-    if (old self).dictionary.knows(word) { @dictionary.knows(word) }
-  }
-
-  claim identical(@dictionary.layout, old @dictionary.layout)
-  claim @options.learns_words or identical(@dictionary, old @dictionary)
+  claim @keeps_words_of(old self)
+  claim @draft.rest_of_word() == (old self).draft.rest_of_word()
+    and @draft.text_after() == (old self).draft.text_after()
+  claim has_tapped_letter((old self).word()) or identical(@dictionary, old @dictionary)
   claim if (old self).has_separator() {
     @draft.word().is_empty()
-      and @mode
-        == (if old @mode is :spelling and (old self).has_ending() {
-          :predictive
-        } else {
-          old @mode
-        })
+      and @mode == (if (old self).has_ending() { (old self).mode_after_word() } else { old @mode })
       and (not @options.learns_words or @has_learned((old self).word()))
   } else {
     @draft.word() == (old self).word()
@@ -515,11 +571,27 @@ fn Editor.commit(edit self) {
   @is_shifted = false
 }
 
+// Commits what's provisional, and ends the word.
+fn Editor.commit_word(edit self) {
+  claim @pending is :nothing
+    and @before_cursor() == (old self).before_cursor() + (old self).provisional()
+  claim @draft.text_after() == (old self).draft.text_after()
+    and @draft.rest_of_word() == (old self).draft.rest_of_word()
+  claim @keeps_words_of(old self) and @mode == (old self).mode_after_word()
+  claim if @options.learns_words { @has_learned_word_of(old self) }
+  claim (old self).is_in_tapped_word() or identical(@dictionary, old @dictionary)
+
+  @commit()
+  @end_word()
+}
+
 // Ends the word on both sides of the cursor.
 fn Editor.end_word(edit self) {
   proved require @pending is :nothing
 
+  claim @keeps_words_of(old self) and @mode == (old self).mode_after_word()
   claim if @options.learns_words { @has_learned_whole(@draft.word(), @draft.rest_of_word()) }
+  claim (old self).is_in_tapped_word() or identical(@dictionary, old @dictionary)
 
   before = @draft.word_before()
   after = @draft.word_after()
@@ -535,6 +607,7 @@ fn Editor.end_word(edit self) {
 fn Editor.end_word_at_cursor(edit self) {
   proved require @pending is :nothing
 
+  claim @keeps_words_of(old self)
   claim if @options.learns_words { @has_learned(@draft.word()) }
 
   @end_with(@draft.word_before())
@@ -545,7 +618,9 @@ fn Editor.end_with(edit self, word: [Entered]) {
   // A word that's learned during a prediction could be missing from its alternatives.
   proved require @pending is :nothing
 
+  claim @keeps_words_of(old self) and @mode == (old self).mode_after_word()
   claim if @options.learns_words { @has_learned(word) }
+  claim has_tapped_letter(word) or identical(@dictionary, old @dictionary)
 
   // An opened text can have letters that are on no key, and such a word could never be predicted.
   if @options.learns_words

@@ -91,6 +91,7 @@ spec fn is_about_to_learn(editor: Editor, word: Str) -> Bool {
   editor.options.learns_words
     and editor.has_separator()
     and is_spelling(word, editor.word())
+    and editor.dictionary.layout.has_letters_of(word)
     and editor.dictionary.layout.keys_of(word).size > 0
 }
 
@@ -105,11 +106,13 @@ pub type Time = Duration where it < 100_000_000h
 pub fn spell_and_predict(edit editor: Editor, word: Str, ending: Button, now: Time) {
   proved require editor.options.learns_words
     and (is_between_words(editor) or is_after_number(editor))
+    and editor.draft.rest_of_word().is_empty()
   proved require can_be_tapped(editor.dictionary.layout, word)
   proved require is_ending(editor.dictionary.layout, editor.mode, ending)
 
   claim succeeds and offers(editor, word)
 
+  prove editor.dictionary.layout.has_letters_of(word)
   editor.press(:spell, now)
   tap_word(edit editor, word, now)
   end_word(edit editor, word, ending, now)

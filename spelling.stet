@@ -14,13 +14,28 @@ pub fn Entered.is_tapped(self) -> Bool { @source is :tapping | :spelling(_) }
 
 // Takes a text as it's shown, and without its automatic capital.
 pub fn untapped(shown: Str, meant: Str, source: Source) -> List<Entered> {
+  claim text_of(result) == shown and every each in result { each.source == source }
+
   var entered = List<Entered>(), meant_rest = meant
   for c in shown.chars {
+    invariant text_of(entered) + _rest == shown
+
     small = meant_rest.next_char() else panic("a capital replaces one character")
     entered.push(Entered { shown: c, meant: small, source })
   }
 
   entered
+}
+
+pub spec fn text_of(entered: [Entered]) -> [u8] {
+  opaque
+
+  last = entered.last() else return []
+  text_of(entered[..entered.size - 1]) + "{last.shown}"
+}
+
+pub spec fn has_tapped_letter(word: [Entered]) -> Bool {
+  word.any(each => each.is_tapped() and is_letter(each.shown))
 }
 
 pub spec fn has_letter(word: [Entered]) -> Bool { word.any(each => is_letter(each.shown)) }
@@ -31,10 +46,19 @@ pub spec fn has_begun(word: [Entered]) -> Bool { word.any(each => is_letter_or_d
 // Says whether the parts on either side of the cursor make one word. Two joiners in a row divide
 // it.
 pub fn are_joined(before: [Entered], after: [Entered]) -> Bool {
+  claim result == is_one_word(before, after)
+
   not (before.last() is some(last)
     and is_joiner(last.shown)
     and after.first() is some(first)
     and is_joiner(first.shown))
+}
+
+pub spec fn is_one_word(before: [Entered], after: [Entered]) -> Bool {
+  before.is_empty()
+    or after.is_empty()
+    or not is_joiner(before[before.size - 1].shown)
+    or not is_joiner(after[0].shown)
 }
 
 // True if this is the spelling to learn from the word.
@@ -44,7 +68,7 @@ pub spec fn is_spelling(spelling: Str, word: [Entered]) -> Bool {
   kept = without_number(word)
   shown = kept.map(each => each.shown)
   meant = kept.map(each => each.meant)
-  word.any(each => each.is_tapped() and is_letter(each.shown))
+  has_tapped_letter(word)
     and spelling.char_list()
       == without_outer_joiners(if meant.any(unicode.is_upper) { shown } else { meant })
 }
@@ -66,6 +90,7 @@ spec fn without_outer_joiners(chars: [Char]) -> [Char] {
 // Returns the spelling to learn, or none if no letter of the word was tapped.
 pub fn spelling_of(word: [Entered]) -> Text? {
   claim every spelling: Text { (result == spelling) == is_spelling(spelling, word) }
+  claim (result is not none) == has_tapped_letter(word)
 
   if not word.any(each => each.is_tapped() and is_letter(each.shown)) { return none }
 
@@ -73,7 +98,7 @@ pub fn spelling_of(word: [Entered]) -> Text? {
   kept = after_number(word)
   meant = kept.map(each => each.meant)
   chars = if meant.any(unicode.is_upper) { kept.map(each => each.shown) } else { meant }
-  text_of(trimmed(chars))
+  from_chars(trimmed(chars))
 }
 
 // A unit isn't learned with the reading in front of it, but "3D" is if the 3 was tapped too.
@@ -97,7 +122,7 @@ fn trimmed(chars: [Char]) -> [Char] {
   chars[first..last + 1]
 }
 
-fn text_of(chars: [Char]) -> Text {
+fn from_chars(chars: [Char]) -> Text {
   claim every text: Text { (text == result) == (text.char_list() == chars) }
 
   text = Text.from_chars(chars)

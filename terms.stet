@@ -31,6 +31,18 @@ internal spec fn Editor.predicts(self, key: KeyCode, now: Duration) -> Bool {
     and (@mode is :predictive or (@mode is :spelling and @has_ending()))
 }
 
+// The key's first character, if nothing is provisional and tapping it would add to the word.
+spec fn Editor.taps_into_word(self, key: KeyCode) -> Char? {
+  cycle = @dictionary.layout.characters(key) else return none
+  if @pending is :nothing
+      and @mode is not :predictive
+      and @draft.is_continued_by(@in_case(cycle[0])) {
+    cycle[0]
+  } else {
+    none
+  }
+}
+
 // True if the key was tapped just once after this text, at this time.
 spec fn Editor.has_tapped(self, key: KeyCode, before: [u8], now: Duration) -> Bool {
   cycle = @dictionary.layout.characters(key) else return false
@@ -77,12 +89,16 @@ internal spec fn Editor.ends_word(self, button: Button, now: Duration) -> Bool {
     :key(key) => not @repeats(key, now) and (@has_separator() or @is_lone_separator(key))
     :next | :previous | :shift | :left | :right | :start | :end => @has_separator()
     :backspace => @has_separator() and @is_due(now)
-    :spell => @has_separator()
-      or (@mode is :predictive
-        and @pressed().is_empty()
-        and last_of(@before_cursor() + @provisional()) is some(last)
-        and not is_letter_or_digit(last))
+    :spell => @is_ended_by_spell()
   }
+}
+
+spec fn Editor.is_ended_by_spell(self) -> Bool {
+  @has_separator()
+    or (@mode is :predictive
+      and @pressed().is_empty()
+      and last_of(@before_cursor() + @provisional()) is some(last)
+      and not is_letter_or_digit(last))
 }
 
 // True if the press would end spelling, whether or not it starts again.
@@ -120,6 +136,28 @@ spec fn Editor.lone_character(self, key: KeyCode) -> Char? {
   if @dictionary.layout.characters(key) is some([c]) { c } else { none }
 }
 
+// True if the word that the user is in has a tapped letter, with or without what's provisional.
+spec fn Editor.is_in_tapped_word(self) -> Bool {
+  has_tapped_letter(@word())
+    or has_tapped_letter(@draft.word())
+    or has_tapped_letter(@draft.rest_of_word())
+}
+
+// True if no word has been forgotten since then, the keys are the same, and with learning off so is
+// the whole dictionary.
+spec fn Editor.keeps_words_of(self, earlier: Editor) -> Bool {
+  (every word: Text {
+    if earlier.dictionary.knows(word) { @dictionary.knows(word) }
+  })
+    and identical(@dictionary.layout, earlier.dictionary.layout)
+    and (@options.learns_words or identical(@dictionary, earlier.dictionary))
+}
+
+// The mode once the word has ended.
+spec fn Editor.mode_after_word(self) -> Mode {
+  if @mode is :spelling { :predictive } else { @mode }
+}
+
 // True if the dictionary knows the word's spelling. A word with no tapped letter has none, and one
 // with a letter that's on no key can't be known.
 internal spec fn Editor.has_learned(self, word: [Entered]) -> Bool {
@@ -132,7 +170,7 @@ internal spec fn Editor.has_learned(self, word: [Entered]) -> Bool {
 
 // The same for a word that has a part on either side of the cursor.
 spec fn Editor.has_learned_whole(self, before: [Entered], after: [Entered]) -> Bool {
-  if are_joined(before, after) {
+  if is_one_word(before, after) {
     @has_learned(before + after)
   } else {
     @has_learned(before) and @has_learned(after)

@@ -11,6 +11,7 @@ fn tap_word(edit editor: Editor, word: Str, now: Time) {
   claim succeeds and is_spelling(word, editor.word()) and not editor.has_separator()
   claim is_on_letter_key(editor, now)
   claim editor.mode == old editor.mode and editor.options == old editor.options
+  claim editor.draft.rest_of_word() == (old editor).draft.rest_of_word()
   claim identical(editor.dictionary.layout, old editor.dictionary.layout)
 
   letters = word.char_list()
@@ -37,6 +38,7 @@ proof fn small_letters_are_their_spelling(word: Str, entered: [Entered]) {
 
   claim is_spelling(word, entered)
 
+  prove entered.find_where(each => is_letter(each.shown)) == 0
   prove entered.map(each => each.meant) == word.char_list()
   prove entered.size > 0 and is_letter(entered[0].shown)
 }
@@ -49,6 +51,7 @@ fn commit_letter(edit editor: Editor, now: Time) {
 
   claim succeeds and editor.deadline() is none and not editor.is_shifted
   claim editor.word() == (old editor).word() and editor.mode == old editor.mode
+  claim editor.draft.rest_of_word() == (old editor).draft.rest_of_word()
   claim editor.options == old editor.options
     and identical(editor.dictionary.layout, old editor.dictionary.layout)
 
@@ -65,6 +68,7 @@ fn tap_letter(edit editor: Editor, c: Char, now: Time) {
   claim succeeds and not editor.is_shifted and not editor.has_separator()
   claim is_on_letter_key(editor, now)
   claim editor.mode == old editor.mode and editor.options == old editor.options
+  claim editor.draft.rest_of_word() == (old editor).draft.rest_of_word()
   claim identical(editor.dictionary.layout, old editor.dictionary.layout)
   claim editor.word().last() is some(last)
     and editor.word() == (old editor).word() + [last]
@@ -88,6 +92,7 @@ fn tap_letter(edit editor: Editor, c: Char, now: Time) {
   editor.press(:key(key), now)
   prove editor.mode == old editor.mode
   prove not editor.is_shifted
+  prove editor.draft.rest_of_word() == (old editor).draft.rest_of_word()
   prove if cycle.size > 1 { identical(editor.draft, old editor.draft) }
   spec entered = (old editor).entered(c)
   prove were_tapped([entered], [c])
@@ -108,7 +113,8 @@ fn tap_letter(edit editor: Editor, c: Char, now: Time) {
 
   prove editor.repeats(key, now) and editor.chosen() == position
   prove not editor.has_separator()
-  prove editor.word() == editor.draft.word() + [entered]
+  prove editor.word() == editor.draft.word() + [editor.entered(c)]
+  prove were_tapped([editor.entered(c)], [c])
 }
 
 // Presses the ending. The word is then known, unless a space after it is still provisional.
@@ -117,6 +123,8 @@ fn end_word(edit editor: Editor, word: Str, ending: Button, now: Time) {
     and editor.options.learns_words
     and not editor.has_separator()
   proved require is_spelling(word, editor.word())
+    and editor.draft.rest_of_word().is_empty()
+    and editor.dictionary.layout.has_letters_of(word)
     and is_ending(editor.dictionary.layout, editor.mode, ending)
   proved require not (ending is :key(key) and editor.repeats(key, now))
 
