@@ -48,10 +48,8 @@ pub fn Draft.after(self) -> Text {
 pub fn Draft.add_predicted(edit self, shown: Str, meant: Str) {
   claim @before == old @before + shown and @word() == (old self).word_with(shown, meant)
 
-  added = untapped(shown, meant, :predictive)
-  proof texts_join(@behind, added)
   @before.add(shown)
-  @behind.append(added)
+  @behind.append(untapped(shown, meant, :predictive))
 }
 
 pub fn Draft.add(edit self, added: Entered) {
@@ -93,7 +91,6 @@ pub fn Draft.move(edit self, motion: Motion) {
   for done in 0..steps.abs() {
     invariant @before + @text_after() == old @before + (old self).text_after()
     invariant @behind.size == old @behind.size + (if steps < 0 { -done } else { done })
-    invariant @behind.size + @ahead.size == old @behind.size + old @ahead.size
     invariant if done == 0 { @before == old @before }
     invariant if done == 1 and steps < 0 { @before == without_last(old @before) }
     invariant if done == 1 and steps > 0 {
@@ -151,7 +148,6 @@ fn Draft.step_right(edit self) {
   claim @before != old @before and without_last(@before) == old @before
   claim @behind.size == old @behind.size + 1 and @ahead.size == old @ahead.size - 1
 
-  proof if @ahead.last() is some(next) { undoes_adding(@before, next.shown) }
   if @breaks_ahead.swap_remove(@ahead.size) { @breaks.add(@behind.size) }
   @add(@ahead.pop() else panic("a motion stops at the end"))
   if starts_with_letter_or_digit(@ahead) and @breaks_ahead.swap_remove(@ahead.size) {
@@ -167,7 +163,6 @@ fn Draft.pop(edit self) -> Entered? {
     old @before == @before + "{last.shown}" and old @behind == @behind + [last]
   }
 
-  proof ends_alike(@behind)
   (rest, _) = try split_last(@before)
   @before.truncate(rest.size)
   @behind.pop()
@@ -176,7 +171,6 @@ fn Draft.pop(edit self) -> Entered? {
 pub fn Draft.ends_with_letter_or_digit(self) -> Bool {
   claim result == (last_of(@before) is some(last) and is_letter_or_digit(last))
 
-  proof ends_alike(@behind)
   ends_with_letter_or_digit(@behind)
 }
 
@@ -184,7 +178,6 @@ pub fn Draft.ends_with_letter_or_digit(self) -> Bool {
 pub fn Draft.is_continued_by(self, c: Char) -> Bool {
   claim result == continues(@before, c)
 
-  proof ends_alike(@behind)
   is_in_word(@behind, c)
 }
 

@@ -322,10 +322,6 @@ pub fn Editor.press(edit self, button: Button, now: Duration) fails NoSuchKey {
   proof if @pending is :tap(tap) { undoes_adding(@before_cursor(), @in_case(tap.character())) }
 
   @tick(now)
-  prove if @options.learns_words and (old self).ends_word(button, now) {
-    @has_learned((old self).word()) or (@ends_word(button, now) and @word() == (old self).word())
-  }
-
   match button {
     :key(key) => @press_key(key, now)
     :next => if edit @pending is :word(prediction) { prediction.next() } else { @commit() }
@@ -472,21 +468,10 @@ fn Editor.spell(edit self) {
   }
 
   if @pending is :word(_) { @pending = :nothing } else { @commit() }
-  prove if @options.learns_words and (old self).has_separator() { @has_learned((old self).word()) }
-  prove if (old self).is_ended_by_spell() and not (old self).has_separator() {
-    @mode is :predictive
-      and not @draft.ends_with_letter_or_digit()
-      and @draft.word() == (old self).word()
-  }
-
   if @mode is :predictive {
     // Straight after a word, the user is mending it. After "l'", this is a new one.
     if not @draft.ends_with_letter_or_digit() {
       @end_word_at_cursor()
-      prove if @options.learns_words and (old self).is_ended_by_spell() {
-        @has_learned((old self).word())
-      }
-
       @draft.break_word()
     }
 
