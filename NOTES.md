@@ -7,7 +7,7 @@
 1. Every word that I'm offered matches the keys that I pressed.
 2. Cycling shows me every match once before any comes round again.
 3. A letter that I'm tapping is committed by a timeout or a different key, and it's the letter that I saw.
-4. A word that I've spelled is offered whenever I press its keys again, unless it has a letter that's on no key. An opening mark is no part of it, and nor is a number that I entered before spell took me out of prediction.
+4. A word that I've spelled is offered whenever I press its keys again, unless it has a letter that's on no key. An opening mark is no part of it, and nor is a number in front of it that I entered before spell took me out of prediction.
 5. Text that I've committed changes only when I delete it, or the program takes it or opens another. Moving the cursor never changes it, beyond committing what I saw. What I enter or delete changes it only at the cursor.
 6. My sentences begin with a capital, unless I say otherwise. But text that's already there never gains or loses one.
 7. With learning off, nothing that I enter gets into the dictionary.

@@ -1,5 +1,5 @@
 # numberpad
-Text entry for a device with a few keys, such as a remote control or a handheld meter. You assign letters to keys, supply a weighted word list and send timed presses. The user either taps a key until its letter comes up, or presses once for each letter and picks from the words that match. Sentences get capitals, and a word that's spelled out is predicted from then on.
+Text entry for a device with a few keys, such as a remote control or a handheld meter. You assign letters to keys, supply a weighted word list and send timed presses. The user either taps a key until its letter comes up, or presses once for each letter and picks from the words that match. Sentences get capitals, and a word that's spelled out is predicted from then on. You can open a saved text, and the user can edit it anywhere with a cursor.
 
 Add it to your project with `stet add PATH/TO/THIS/FOLDER local/numberpad`.
 
@@ -22,7 +22,7 @@ fn main() {
 }
 ```
 
-demo/main.stet lets you try it. `stet run demo/main.stet` plays an example, and `stet run demo/main.stet -- 4663 + 0 s 99996663 0 963` takes your own presses.
+demo/main.stet lets you try it. `stet run demo/main.stet` plays an example, and `stet run demo/main.stet -- 4663 + 0 s 99996663 0 963` takes your own presses. An argument such as `"open:Pump 3 inlet"` opens a text, and `l`, `r`, `h` and `e` are left, right, start and end.
 
 ## Setting up
 - **Keys.** `Layout.phone()` has letters on 2 to 9, punctuation on 1 and the space on 0. For your own, use any codes and any alphabet: `Layout.new([(10, "abcdefghijklm"), (11, "nopqrstuvwxyz"), (12, " .")])`. Each Unicode code point is one tap, and nothing is normalized, so write the layout and the words in the same form.
@@ -37,22 +37,26 @@ Map your device's buttons to these, and pass them to `editor.press(button, now)`
 | `:key(code)` | Adds a letter. A key without letters commits the word, and is tapped. | Taps the key, or in predictive mode starts a word if the key has letters. |
 | `:next`, `:previous` | Cycles through the matches. | Commits the tapped character without waiting. |
 | `:accept` | Commits the word. | Commits the tapped character, and ends the word. |
-| `:backspace` | Takes back the last press. | Drops the tapped character, or else deletes the last one. |
+| `:backspace` | Takes back the last press. | Drops the tapped character, or else deletes the one before the cursor. |
 | `:shift` | Gives or refuses the word a capital. | Does that for the next predicted word or tapped character, even if that's a space or punctuation. |
 | `:spell` | Drops the word, and starts spelling. | In predictive mode, starts spelling. |
 | `:switch_mode` | Commits the word, and changes to tapping. | Ends the word, and changes between tapping and prediction. Letters that follow with no space still add to it. |
+| `:left`, `:right`, `:start`, `:end` | Commits the word, and moves the cursor. | Commits the tapped character, and moves the cursor. Left and right pass one code point, as backspace does. |
 
-Spelling is tapping until the word ends, and then prediction comes back. White space always ends it. Punctuation does once the word has a letter or a digit, so a word can follow an opening quote or bracket, and is learned without it. Spell straight after a word that has a letter carries on that word. After a number it starts a new one, so "10", spell, "kg" learns "kg". To teach it "3D", press spell before the 3.
+Spelling is tapping until the word ends, and then prediction comes back. White space always ends it. Punctuation does once the word has a letter or a digit, so a word can follow an opening quote or bracket, and is learned without it. Spell straight after a word that has a letter carries on that word. After a number it starts a new one, so "10", spell, "kg" learns "kg". To teach it "3D", press spell before the 3. A digit in front of a word is never learned with it if it was entered in predictive mode, or came with an opened text.
 
-After each press, draw `committed()` and then `provisional()`. `alternatives()` is what the user can cycle through, and `chosen()` is where they are in it. If `pressed()` has keys but there are no alternatives, no word matches yet, which is the time to offer `:spell`. `mode` and `is_capital()` suit a status line. If `deadline()` returns a time, call `tick` then.
+What's entered goes in at the cursor. A word reaches to both sides of it, and is learned whole when it ends, if any of its letters was tapped. A move out of the word ends it, and a move inside it doesn't. A space or punctuation in the middle ends only the part before it.
 
-`finish()` returns the text and empties the editor. To keep the learned words over a restart, save `editor.dictionary.learned`, and pass each to `dictionary.learn`.
+After each press, draw `before_cursor()`, `provisional()` and `after_cursor()`, in that order. `committed()` is the first and the last of those together. `alternatives()` is what the user can cycle through, and `chosen()` is where they are in it. If `pressed()` has keys but there are no alternatives, no word matches yet, which is the time to offer `:spell`. `mode` and `is_capital()` suit a status line. If `deadline()` returns a time, call `tick` then.
+
+`finish()` returns the text and empties the editor. `open(text)` ends the old text in the same way, and puts any text in its place, with the cursor at its end. If you want the old one, call `finish()` first. To keep the learned words over a restart, save `editor.dictionary.learned`, and pass each to `dictionary.learn`.
 
 With half a million words on a phone's keys, loading takes under two seconds on a server's core, and a press takes well under a millisecond on average.
 
 ## Limits
 - A character on a key without letters takes no press in prediction. A phone's 0 and 1 have no letters, so "b10" is offered for 2, and not for 210.
 - An apostrophe at either end of a word isn't learned, so "goin'" comes back as "goin".
+- An opened text can have letters that are on no key. A word that has one can be edited, but isn't learned.
 - Taps never skip a character, even if a capital makes two look the same. At the start of a sentence, a key with "abAB" shows A, B, A, B.
 - Capitals are Unicode's default ones, whatever the language, so a Turkish i becomes I. **If your fields begin with units, such as µA or mV, turn `automatic_capitals` off.**
 
@@ -68,28 +72,34 @@ These hold for any layout and word list.
 
 **What's shown is what's committed.**
 - Taps go through a key's characters in order, and round again. Another tap in time commits nothing, and restarts the timeout. The timeout, or any other button but backspace, commits the character as it was shown.
-- Accept, a change of mode or a key without letters commits a predicted word as it was shown. No other press commits any of it.
-- Backspace deletes the last character if nothing is provisional, and otherwise leaves the committed text alone. No other press or tick changes the text that's already committed.
-- `finish` returns the committed text and then the provisional, and leaves both empty.
+- Accept, a change of mode, a move or a key without letters commits a predicted word as it was shown. No other press commits any of it.
+- Backspace deletes the character before the cursor if nothing is provisional, and otherwise leaves the committed text alone. No other press or tick changes the text that's already committed, and what they add goes in at the cursor.
+- A move never changes the text, beyond committing what was shown. Left and right pass the one character that backspace would count, if there is one, and start and end go all the way.
+- `finish` returns the text before the cursor, the provisional and the text after it, and leaves all three empty. `open` leaves exactly your text, with the cursor at its end and nothing provisional.
 - A press fails only for a key that the layout lacks, and then changes nothing.
 
 **A spelled word is offered.**
-- With learning on, a word that has a tapped letter is known once it ends: at accept, `:switch_mode` or `finish`, or when the space or punctuation after it is committed.
-- In predictive mode, spell carries on the last word only if that has a letter, and ends with a letter or a digit. Otherwise it starts a new word, as it does after a number.
-- Committing white space ends spelling, and so do accept and `:switch_mode`. Committing punctuation that isn't part of the word ends it just when the word has a letter or a digit. If `:spell` commits either, spelling starts again. No other press or tick ends it, though once the word has begun that's only tested for a key with just one character.
+- With learning on, a word that has a tapped letter is known once it ends, unless it has a letter that's on no key. At accept, `:switch_mode`, `finish` or `open`, that's all of it, on both sides of the cursor. When a space or punctuation is committed, it's the part before that.
+- The word is known from after any digit in front of its first letter that wasn't tapped while spelling or in tapping mode.
+- A move that commits no space or punctuation either learns nothing and keeps the mode, or ends spelling and learns the whole word. Which moves do which is only tested.
+- Nothing is learned unless the word at the cursor has a tapped letter. That an opened text's letters never count as tapped is only tested.
+- In predictive mode, spell carries on the word before the cursor only if that has a letter, and ends with a letter or a digit. Otherwise it starts a new word, as it does after a number.
+- Committing white space ends spelling, and so do accept and `:switch_mode`. Committing punctuation that isn't part of the word ends it just when the word has a letter or a digit before the cursor. If `:spell` commits either, spelling starts again. Apart from a move, no other press or tick ends it, though once the word has begun that's only tested for a key with just one character.
 - A known word is never forgotten, and pressing its keys offers it, at any pace. The keys have to start a prediction: in predictive mode with no word under way, or in spelling mode with the space after the spelled word still provisional. That includes the word that was just spelled. If the space is on the word's own first key, it has to time out first.
-- Learning a word and offering it are also proved as one run of presses: spell, the taps of a word, an ending, and the word's keys. It can start between words or straight after a number, and has no opening marks. It covers words of small letters, tapped without shift and with next between them, with every press at the same time.
-- With `learns_words` off, no press, tick or `finish` changes the dictionary.
+- Learning a word and offering it are also proved as one run of presses: spell, the taps of a word, an ending, and the word's keys. It can start between words or straight after a number, with no word straight after the cursor, and has no opening marks. It covers words of small letters, tapped without shift and with next between them, with every press at the same time.
+- With `learns_words` off, no press, tick, `finish` or `open` changes the dictionary.
 
 ## What's only tested
 The editor is compared with a plain model over generated presses. That and the other tests are all that cover:
 - which characters are letters, digits and joiners, that white space is none of those, and that a capital is a letter on the same key as its small one. The proofs above take these as they find them.
 - where capitals go, and how a word takes one
-- that backspace keeps track of which letters were tapped and where words start, so that a mended word is learned as it ends up, and a number from before spell stays out of it
+- that backspace and the moves keep track of how each character was entered and where words start, so that a mended word is learned as it ends up, words that touch stay two, and a number from before spell stays out
+- which moves leave a word, that accept doesn't divide one, and that moving back to an accepted word goes back into it
 - that a letter, a digit or a joiner on a key of its own leaves spelling going in the middle of a word
 - that a mended word is learned without the automatic capital of its predicted start
-- that no word without a tapped letter is learned, and the order of `learned` over a session
-- the mode after `finish`
+- that an opened text's characters aren't tapped, and its capitals are the user's own
+- that nothing but the word that has ended is learned, and the order of `learned` over a session
+- the mode after `finish` or `open`
 - the order of the matches, and which one is shown after shift
 - the stand-in that's shown while no word matches, and that it has the keys that were pressed
 - which layouts are accepted, the phone's keys and the default options
