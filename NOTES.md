@@ -1,7 +1,7 @@
 # Notes
 
 ## Open questions
-- **Should a predicted word keep a digit of its own when it's mended?** A digit in front of a word is left out if it was entered in predictive mode, and that takes in one that came with a predicted word. So once "3D" is known, predicting it and adding "s" learns "Ds".
+- **Should a hold replace a character that has already timed out?** The digit is meant to take the place of what its press entered, however long the hold takes. But by rule 3 the timeout commits a tapped character, and by rule 5 that then stays. Those rules are kept, so the digit follows it. In tapping mode, a hold of 2 that outlasts the timeout gives "A2" and not "2", and after 22 it gives "C2" and not "B2". To replace it, rule 5 would need an exception, and a timed-out space may already have taught a word.
 
 ## Rules that must always hold
 1. Every word that I'm offered matches the keys that I pressed.
@@ -14,6 +14,8 @@
 8. Punctuation never ends spelling before my word has a letter or a digit, and white space always ends it. Only the part before the cursor counts.
 9. A word that I've spelled or mended is learned whole, wherever in it the cursor is when it ends.
 10. A word of an opened text is never learned unless it has a letter that I tapped.
+11. A held key gives its digit once, and never a second time.
+12. Holding a key keeps what I'd entered before it went down, just as I saw it. Only rules 3 and 5 outrank this: if the press was another tap of the same key, and times out before the hold, the character that it moved on to stays.
 
 ## Other rules
 - A character on a key without letters takes no press in prediction, so "b10" is offered for 2. Otherwise a learned "a1" would get in the way of "a.". Such a key always ends a predicted word.
@@ -26,6 +28,9 @@
 - A timeout ends exactly at its deadline, and counts from the last tap. A time that's earlier than the last one is accepted, and times nothing out.
 - A press at or after the deadline comes after the timeout, with or without a tick. So if a timed-out space has ended spelling, a change of mode goes from prediction to tapping.
 - A key with a single character commits it at once.
+- A hold at or after the deadline comes after the timeout too. If its press has been committed by then, that character stays and the digit follows it. But if that character is the digit, as on a key that has nothing else, the hold adds nothing.
+- A key's digit can be a decimal digit of any script, such as "٣", but not "²".
+- A hold that's no more than a tick counts as one between another key's press and its hold. A press or a hold that fails doesn't come between them either, but `finish` and `open` do.
 - Taps never skip a character, even if a capital makes two look the same.
 - A layout is refused if a key is empty or listed twice, a character is repeated, or a letter's two cases are on different keys.
 - A sentence starts the text or a line, or follows `.`, `?` or `!` and a space. Quotes and brackets may come between, but not `,`, `;` or `:`. Abbreviations aren't recognized, so "e.g. " gives a capital too.

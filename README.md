@@ -55,6 +55,7 @@ With half a million words on a phone's keys, loading takes under two seconds on 
 
 ## Limits
 - A character on a key without letters takes no press in prediction. A phone's 0 and 1 have no letters, so "b10" is offered for 2, and not for 210.
+- A digit that came with a predicted word was entered in predictive mode. So a predicted "3D" mended with "s" teaches "Ds", just as "4G" mended with "B" teaches "GB".
 - An apostrophe at either end of a word isn't learned, so "goin'" comes back as "goin".
 - An opened text can have letters that are on no key. A word that has one can be edited, but isn't learned.
 - Taps never skip a character, even if a capital makes two look the same. At the start of a sentence, a key with "abAB" shows A, B, A, B.
