@@ -1,4 +1,5 @@
 // Which characters are on which key.
+import unicode
 import ./characters { caseless, is_letter }
 
 // The caller's own number for a key, such as the digit on it or a remote control's code.
@@ -126,6 +127,12 @@ pub fn Layout.first_letter(self, key: KeyCode) -> Char? {
 
   cycle = try @cycles.get(key)
   try cycle.first_where(is_letter)
+}
+
+// Returns the first digit among a key's characters, or none if it has no digit.
+internal fn Layout.digit(self, key: KeyCode) -> Char? {
+  cycle = try @cycles.get(key)
+  try cycle.first_where(unicode.is_digit)
 }
 
 // Returns the key that predicts a character in either case, or none if no key with letters has it.

@@ -6,6 +6,17 @@ test "a phone has the usual keys" {
   }
 }
 
+test "each of a phone's keys has its own digit" {
+  key = each(0..=9)
+  expect Layout.phone().digit(key) is some(digit) and "{digit}" == "{key}"
+}
+
+test "a key's digit is the first among its characters, in any script" {
+  layout = Layout.new([(1, "ab"), (2, "c87"), (3, "²٣3")])
+  expect layout.digit(2) == '8' and layout.digit(3) == '٣'
+  expect layout.digit(each(1, 77)) is none
+}
+
 test "a word takes one press for each letter, whatever its case" {
   phone = Layout.phone()
   expect phone.keys_of("hello") == [4, 3, 5, 5, 6]
