@@ -81,6 +81,10 @@ pub type Editor {
   internal readonly is_shifted: Bool = false,
   // How often spelling has started, which tells what was entered before the latest spell.
   spell_count: Size = 0,
+  // The key of the latest press, until it's held or anything but a tick follows.
+  key_down: KeyCode? = none,
+  // What was provisional until that press changed it, for a hold to go back to.
+  displaced: Pending = :nothing,
 }
   claim if @pending is :word(prediction) {
     prediction.offers_matches(@dictionary, is_capital(@options, @draft.before, @is_shifted))
@@ -171,8 +175,8 @@ pub fn Editor.deadline(self) -> Duration? {
   if @pending is :tap(tap) { tap.deadline } else { none }
 }
 
-// Commits a tapped character whose time is up. `press` does this too, so ticks only keep the
-// display up to date.
+// Commits a tapped character whose time is up. `press` and `hold` do this too, so ticks only keep
+// the display up to date.
 pub fn Editor.tick(edit self, now: Duration) {
   claim @after_cursor() == (old self).after_cursor()
   claim if (old self).deadline() is some(deadline) and now >= deadline {
@@ -322,6 +326,7 @@ pub fn Editor.press(edit self, button: Button, now: Duration) fails NoSuchKey {
   proof if @pending is :tap(tap) { undoes_adding(@before_cursor(), @in_case(tap.character())) }
 
   @tick(now)
+  @forget_key()
   match button {
     :key(key) => @press_key(key, now)
     :next => if edit @pending is :word(prediction) { prediction.next() } else { @commit() }
@@ -338,6 +343,16 @@ pub fn Editor.press(edit self, button: Button, now: Duration) fails NoSuchKey {
   }
 }
 
+// Handles a key that has stayed down since its press, by committing its digit in place of what the
+// press entered. Send it before the timeout, since a character that's been committed stays. It's
+// only a tick if the key has no digit, or if anything but ticks has followed its press.
+pub fn Editor.hold(edit self, key: KeyCode, now: Duration) fails NoSuchKey {
+  if @dictionary.layout.characters(key) is none { fail NoSuchKey { key } }
+
+  @tick(now)
+  if @key_down == key and @dictionary.layout.digit(key) is some(digit) { @give_digit(digit) }
+}
+
 // Accepts what's provisional, and returns the whole text. The editor is then empty, and keeps the
 // words that it has learned.
 pub fn Editor.finish(edit self) -> Text {
@@ -346,6 +361,7 @@ pub fn Editor.finish(edit self) -> Text {
   claim if @options.learns_words { @has_learned_word_of(old self) }
   claim (old self).is_in_tapped_word() or identical(@dictionary, old @dictionary)
 
+  @forget_key()
   @accept()
   @is_shifted = false
   text = @committed()
@@ -374,15 +390,19 @@ fn Editor.press_key(edit self, key: KeyCode, now: Duration) {
   claim @keeps_words_of(old self)
   claim (old self).is_in_tapped_word() or identical(@dictionary, old @dictionary)
 
+  @key_down = key
   deadline = now + @options.timeout
   if edit @pending is :tap(tap) and tap.key == key {
+    @displaced = :tap(tap)
     tap.repeat(deadline)
     return
   }
 
   has_letters = @dictionary.layout.first_letter(key) is not none
   if has_letters and @pending is :word(prediction) {
-    @predict(prediction.keys + [key])
+    keys = prediction.keys + [key]
+    @displaced = replace(edit @pending, :nothing)
+    @predict(keys)
     return
   }
 
@@ -404,6 +424,21 @@ fn Editor.predict(edit self, take keys: List<KeyCode>) {
   proved require @mode is :predictive and keys.size > 0
 
   @pending = :word(Prediction.new(@dictionary, keys, @is_capital()))
+}
+
+fn Editor.forget_key(edit self) { (@key_down, @displaced) = (none, :nothing) }
+
+fn Editor.give_digit(edit self, digit: Char) {
+  @key_down = none
+
+  // A press always enters something, so with nothing provisional, that's the last character. It's
+  // too late to take it back, and it may be the digit itself.
+  if @pending is :nothing and @draft.ends_with(digit) { return }
+
+  @pending = replace(edit @displaced, :nothing)
+  @commit()
+  @draft.add(Entered { shown: digit, meant: digit, source: @source() })
+  @is_shifted = false
 }
 
 fn Editor.backspace(edit self) {
@@ -543,6 +578,7 @@ fn Editor.commit(edit self) {
       and identical(@dictionary, old @dictionary)
   }
 
+  @displaced = :nothing
   match replace(edit @pending, :nothing) {
     :nothing => return
     :word(prediction) => @draft.add_predicted(prediction.word(), @meant_word(prediction))

@@ -1,25 +1,46 @@
 // Helpers that let a test write its presses as text.
-import numberpad { Button, Editor }
+import numberpad { Button, Editor, KeyCode }
 import random
 
-pub type Typist { pub editor: Editor, now: Duration = 0s }
+pub type Typist {
+  pub editor: Editor,
+  pub readonly now: Duration = 0s,
+  pace: Duration,
+  last_key: KeyCode? = none,
+}
 
-pub fn Typist.new(take editor: Editor) -> Typist { Typist { editor } }
+pub fn Typist.new(take editor: Editor, pace: Duration = 100ms) -> Typist { Typist { editor, pace } }
 
-// Makes the presses 100 ms apart, and returns the screen, with what's provisional in brackets. A
-// digit is a key, `_` waits for two seconds, and spaces are only there for the reader. A bar
-// shows the cursor, unless it's at the end.
+// Makes the presses, and returns the screen, with what's provisional in brackets. A digit is a key,
+// `H` sends a hold of the last key after 500 ms, `_` waits for two seconds, and spaces are only
+// there for the reader. A bar shows the cursor, unless it's at the end.
 pub fn Typist.enter(edit self, presses: Str) -> Text {
-  for symbol in presses.replace(" ", "").chars {
-    @now += if symbol == '_' { 2s } else { 100ms }
-    if symbol == '_' { @editor.tick(@now) } else { @editor.press(button_for(symbol), @now) }
-  }
+  for symbol in presses.replace(" ", "").chars { @send(symbol) }
 
   provisional = @editor.provisional()
   after = @editor.after_cursor()
   @editor.before_cursor()
     + (if provisional.is_empty() { "" } else { "[{provisional}]" })
     + (if after.is_empty() { "" } else { "|{after}" })
+}
+
+fn Typist.send(edit self, symbol: Char) {
+  match symbol {
+    '_' => {
+      @now += 2s
+      @editor.tick(@now)
+    }
+    'H' => {
+      @now += 500ms
+      @editor.hold(@last_key else panic("no key has been pressed"), @now)
+    }
+    else => {
+      @now += @pace
+      button = button_for(symbol)
+      if button is :key(key) { @last_key = key }
+      @editor.press(button, @now)
+    }
+  }
 }
 
 // Returns up to `most` presses, each one of these symbols.
