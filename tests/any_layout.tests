@@ -53,6 +53,7 @@ test "on any layout, proposals have their keys, and learned words survive a rest
     now += if rng.below(8) == 0 { 2s } else { 1ms }
     other = other_buttons[rng.below(other_buttons.size)]
     editor.press(if rng.below(3) > 0 { :key(rng.below(key_count)) } else { other }, now)
+    if rng.below(2) == 0 { editor.hold(rng.below(key_count), now) }
     if rng.below(40) == 0 { _ = editor.finish() }
     if rng.below(40) == 0 { editor.open(some_text(edit rng, rng.below(8))) }
     if editor.pressed().is_empty() { continue }

@@ -1,6 +1,7 @@
 // Holding a key for its digit.
 import numberpad { Dictionary, Editor, Layout, NoSuchKey, Options }
-import ./typing { Typist }
+import random
+import ./typing { Typist, some_presses }
 
 fn typist() -> Typist {
   words = [("the", 5), ("a", 4), ("good", 3), ("home", 2), ("pump", 1)]
@@ -170,4 +171,30 @@ test "a digit that has timed out isn't given again" {
 
 test "a predicted letter is replaced however long the hold takes" {
   expect screen("4663+ 2__H") == "Home2"
+}
+
+test "whatever came before, a held key keeps what I saw and adds one digit" (seed: u64) {
+  var rng = random.new(seed), user = typist()
+  for _ in 0..20 {
+    _ = user.enter(some_presses(edit rng, "00112246634+-=<^smLRSE_", 6))
+    seen = user.editor.before_cursor() + user.editor.provisional()
+    after = user.editor.after_cursor()
+    key = rng.below(5)
+
+    _ = user.enter("{key}H" + some_presses(edit rng, "H_", 2))
+    expect user.editor.before_cursor() == "{seen}{key}" and user.editor.after_cursor() == after
+    expect user.editor.provisional() == "" and user.editor.deadline() is none
+  }
+}
+
+test "no hold changes committed text, whatever the timeout" (seed: u64) {
+  options = Options { timeout: each(1ms, 300ms, 500ms, 1s) }
+  var user = Typist.new(Editor.new(Dictionary.new(Layout.phone()), options)), rng = random.new(seed)
+  for symbol in ("2" + some_presses(edit rng, "01222HHHH<^smL_", 60)).chars {
+    (before, after) = (user.editor.before_cursor(), user.editor.after_cursor())
+    _ = user.enter("{symbol}")
+    if symbol == 'H' {
+      expect user.editor.before_cursor().starts_with(before) and user.editor.after_cursor() == after
+    }
+  }
 }

@@ -2,20 +2,21 @@
 import numberpad { Button, Dictionary, Editor, Layout, Mode }
 import random
 
-const keys: List<Text> = [" ", ".'", "ab", "cde", "12"]
+const keys: List<Text> = [" ", ".'", "ab", "cde", "12", "f34"]
 
 const words: List<Text> = [
-  "a", "b", "B", "ad", "be", "b'd", "bC", "Cab", "cab", "dab", "ebb", "Dab", "bead",
+  "a", "b", "B", "ad", "be", "b'd", "bC", "Cab", "cab", "dab", "ebb", "Dab", "bead", "af", "bf",
 ]
 
 // The texts that can be opened. No key has a z.
 const saved: List<Text> = ["", "Ab 12cd", "b'd. 'za 21", "a''b dE", "1 bad'"]
 
-type Key = Int where 0 <= it <= 4
+type Key = Int where 0 <= it <= 5
 type Saved = Int where 0 <= it <= 4
 
 type Step =
   | key(Key)
+  | hold(Key)
   | next
   | previous
   | accept
@@ -53,10 +54,14 @@ data Model {
   turns: Int = 0,
 }
 
+// A press that can still be held, and all that there was before it.
+data Press { key: Int, before: Model }
+
 fn keys_of(word: Str) -> List<Int> {
   word.lower_ascii().char_list().filter_map(c => match c {
     'a' | 'b' => some(2)
     'c' | 'd' | 'e' => some(3)
+    'f' | '3' | '4' => some(5)
     else => none
   })
 }
@@ -78,7 +83,7 @@ fn text_of(cells: [Cell]) -> Text { cells.map(cell => cell.shown).join("") }
 fn has_reading_in_front(cells: [Cell]) -> Bool {
   for cell in cells {
     if cell.is_letter() { break }
-    if cell.is_reading and cell.shown is "1" | "2" { return true }
+    if cell.is_reading and cell.shown is "1" | "2" | "3" | "4" { return true }
   }
 
   false
@@ -213,7 +218,7 @@ fn Model.press_key(edit self, key: Int) {
     return
   }
 
-  has_letters = key is 2 | 3
+  has_letters = key is 2 | 3 | 5
   if not has_letters or @tapping is not none { @commit() }
   @turns = 0
   if has_letters and @mode is :predictive { @pressed.push(key) } else { @tapping = key }
@@ -299,9 +304,33 @@ fn Model.shift(edit self) {
   @turns = if same.max() is some(word) { @alternatives().find(word) else 0 } else { 0 }
 }
 
-fn Model.take_step(edit self, step: Step) {
+// Goes back to before the press and taps the digit instead, unless the press has been committed.
+fn Model.hold(edit self, key: Int, before_press: Model) {
+  digit_at = keys[key].bytes.find_where(c => c.is_digit()) else return
+  if @provisional() != "" {
+    self = before_press
+  } else if @before().ends_with(keys[key][digit_at..digit_at + 1]) {
+    return
+  }
+
+  @commit()
+  (@tapping, @turns) = (key, digit_at)
+  @commit()
+}
+
+fn Model.take_step(edit self, step: Step, edit last_press: Press?) {
+  match step {
+    :key(key) => last_press = Press { key, before: self }
+    :wait | :hold(_) => {}
+    else => last_press = none
+  }
+
   match step {
     :key(key) => @press_key(key)
+    :hold(key) => if last_press is some(press) and press.key == key {
+      @hold(key, press.before)
+      last_press = none
+    }
     :next if @pressed.size > 0 => @turns += 1
     :previous if @pressed.size > 0 => @turns -= 1
     :next | :previous | :wait => if @tapping is not none { @commit() }
@@ -362,7 +391,7 @@ fn button_for(step: Step) -> Button? {
     :right => :right
     :start => :start
     :end => :end
-    :wait | :open(_) => none
+    :hold(_) | :wait | :open(_) => none
   }
 }
 
@@ -372,10 +401,13 @@ fn compare(steps: [Step]) {
   var dictionary = Dictionary.new(Layout.new(assigned))
   for rank, word in reverse words { dictionary.add(word, -rank) }
   var editor = Editor.new(dictionary), model = Model {}, now = 0s
+  var last_press: Press? = none
   for step in steps {
-    model.take_step(step)
+    model.take_step(step, edit last_press)
     now += if step is :wait { 1s } else { 1ms }
-    if button_for(step) is some(button) { editor.press(button, now) } else { editor.tick(now) }
+    if button_for(step) is some(button) { editor.press(button, now) }
+    if step is :hold(key) { editor.hold(key, now) }
+    if step is :wait | :open(_) { editor.tick(now) }
     if step is :open(which) { editor.open(saved[which]) }
 
     expect editor.before_cursor() == model.before() and editor.after_cursor() == model.after()
@@ -441,4 +473,18 @@ test "they agree over long runs that keep moving the cursor" {
   ]
   seed = each(0..40)
   compare(long_run(seed, common + entering, rare + [Step.open(seed % saved.size)]))
+}
+
+test "they agree over long runs that often hold a key, in time or late" {
+  common: List<Step> = [:key(5), :key(5), :key(4), :key(2), :key(1), :next, :spell]
+  rare: List<Step> = [:key(0), :accept, :backspace, :shift, :switch_mode, :left, :hold(5), :open(1)]
+  seed = each(0..40)
+  var rng = random.new(-seed), steps = List<Step>()
+  for step in long_run(seed, common, rare) {
+    steps.push(step)
+    if rng.below(8) == 0 { steps.push(:wait) }
+    if step is :key(key) and rng.below(3) == 0 { steps.push(:hold(key)) }
+  }
+
+  compare(steps)
 }
