@@ -1,10 +1,11 @@
 // Enters text on a telephone's keys. Each argument is a run of presses, or "open:" and a text to
 // open, and the screen is printed after it. With no arguments, it plays an example.
-import numberpad { Button, Dictionary, Editor, Layout }
+import numberpad { Button, Dictionary, Editor, KeyCode, Layout }
 
 const help =
   "0-9 keys, + next, - previous, = accept, b backspace, c shift, s spell, m mode, _ wait, "
-    + "l left, r right, h start, e end, and open:TEXT as an argument of its own"
+    + "l left, r right, h start, e end, d hold the last key for its digit, "
+    + "and open:TEXT as an argument of its own"
 
 const example: List<Text> = [
   "4663",
@@ -22,6 +23,7 @@ const example: List<Text> = [
   "1111 0",
   "963",
   "=",
+  "0 1d 0d 1 5d",
   "open:An outlat here",
   "llllll",
   "b s33",
@@ -82,6 +84,7 @@ fn main() -> u8 {
   var dictionary = Dictionary.new(Layout.phone())
   for (word, weight) in words { dictionary.add(word, weight) }
   var editor = Editor.new(dictionary), now = 0s
+  var last_key: KeyCode? = none
 
   args = Env.args().map(arg => "{arg}")
   runs = if args.is_empty() { example } else { args }
@@ -96,7 +99,15 @@ fn main() -> u8 {
       now += if symbol == '_' { 2s } else { 200ms }
       if symbol == '_' {
         editor.tick(now)
+      } else if symbol == 'd' {
+        key = last_key else {
+          Log.line("d holds the last key, so press one first, as in 2d")
+          return 2
+        }
+
+        editor.hold(key, now)
       } else if button_for(symbol) is some(button) {
+        if button is :key(key) { last_key = key }
         editor.press(button, now)
       } else {
         Log.line("{symbol} isn't a press. They are: {help}")
