@@ -1,5 +1,5 @@
-// Checks that the time for a press grows no faster than what the editor holds. It compares two
-// sizes, so the speed of the machine doesn't matter.
+// Checks that the time for a press or a hold grows no faster than what the editor has in it. It
+// compares two sizes, so the speed of the machine doesn't matter.
 import numberpad { Button, Dictionary, Editor, Layout }
 
 const small = 500
@@ -25,6 +25,9 @@ type Load =
   | opened_word
   | touching_words
 
+// A hold is timed together with its press.
+type Action = press(Button) | hold(Int)
+
 const buttons: List<Button> = [
   :key(0),
   :key(1),
@@ -44,7 +47,7 @@ const buttons: List<Button> = [
 ]
 
 fn loaded(load: Load, size: Size, is_at_start: Bool) -> Editor {
-  layout = Layout.new([(0, " "), (1, "a"), (2, "bcdefghijk"), (3, "7"), (4, "(")])
+  layout = Layout.new([(0, " "), (1, "a"), (2, "bcdefghijk2"), (3, "7"), (4, "(")])
   var dictionary = Dictionary.new(layout, [("ab", 1)])
   if load is :prediction_past_a_word { dictionary.learn("c".repeat(size / 2)) }
   if load is :matches {
@@ -82,12 +85,19 @@ fn loaded(load: Load, size: Size, is_at_start: Bool) -> Editor {
 }
 
 // Takes the best of several tries, since the machine may be busy.
-fn time_for(editor: Editor, button: Button) -> Duration {
+fn time_for(editor: Editor, action: Action) -> Duration {
   var best = 1h
   for _ in 0..15 {
     var pressed = copy editor
     start = Clock.monotonic()
-    pressed.press(button, 0s)
+    match action {
+      :press(button) => pressed.press(button, 0s)
+      :hold(key) => {
+        pressed.press(:key(key), 0s)
+        pressed.hold(key, 0s)
+      }
+    }
+
     best = min(best, Clock.monotonic() - start)
   }
 
@@ -95,18 +105,19 @@ fn time_for(editor: Editor, button: Button) -> Duration {
 }
 
 fn main() -> u8 {
+  actions = buttons.map(button => Action.press(button)) + [Action.hold(2), :hold(3)]
   var status: u8 = 0
   for load in Load.all {
     for is_at_start in [false, true] {
       light = loaded(load, small, is_at_start)
       heavy = loaded(load, small * factor, is_at_start)
       place = if is_at_start { "start" } else { "end" }
-      for button in buttons {
-        before = time_for(light, button)
-        after = time_for(heavy, button)
+      for action in actions {
+        before = time_for(light, action)
+        after = time_for(heavy, action)
         if after > before * allowed_factor {
           Console.print(
-            "{load}, {button} at the {place}: {before}, but {after} at {factor} times the size"
+            "{load}, {action} at the {place}: {before}, but {after} at {factor} times the size"
           )
           status = 1
         }

@@ -1,5 +1,5 @@
-// Loads half a million words, enters a long text from them, edits a far longer one, and prints how
-// long each part took.
+// Loads half a million words, enters a long text from them, edits a far longer one, holds keys for
+// a million digits, and prints how long each part took.
 import numberpad { Button, Dictionary, Editor, Layout, Options }
 import random
 
@@ -60,10 +60,24 @@ fn edit_all(words: [Text]) {
   Console.print("  mended, crossed twice and finished in {Clock.monotonic() - walked}")
 }
 
+fn hold_digits(count: Size) {
+  start = Clock.monotonic()
+  var editor = Editor.new(Dictionary.new(Layout.phone()))
+  editor.press(:spell, 0s)
+  for at in 0..count {
+    editor.press(:key(at % 10), 0s)
+    editor.hold(at % 10, 0s)
+  }
+
+  if editor.finish() != "0123456789".repeat(count / 10) { panic("the number came out wrong") }
+  Console.print("{count} digits held in {Clock.monotonic() - start}")
+}
+
 fn main() {
   words = made_up_words(500_000)
   exercise("a phone", Layout.phone(), words)
   three_keys = Layout.new([(0, " "), (1, "abcdefghi"), (2, "jklmnopqr"), (3, "stuvwxyz")])
   exercise("three keys", three_keys, words[..100_000])
   edit_all(words)
+  hold_digits(1_000_000)
 }
