@@ -11,6 +11,11 @@ test "a digit of any script can be in a word, but isn't a letter" {
   expect is_letter_or_digit(c) and not is_letter(c)
 }
 
+test "no digit has a capital" {
+  all = List.filled_by(0x11_0000, code => code).filter_map(code => Char.of(u32(code)))
+  for c in all.filter(unicode.is_digit) { expect unicode.title_char(c) == c }
+}
+
 test "spaces, punctuation and symbols are neither" {
   expect not is_letter_or_digit(each(' ', '\n', '\u{a0}', '.', '\'', '’', '-', '_', '²', '€', '😀'))
 }

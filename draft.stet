@@ -168,7 +168,12 @@ fn Draft.pop(edit self) -> Entered? {
   @behind.pop()
 }
 
-pub fn Draft.ends_with(self, c: Char) -> Bool { @behind.last()?.shown == c }
+pub fn Draft.ends_with(self, c: Char) -> Bool {
+  claim result == (last_of(@before) == c)
+
+  proof ends_alike(@behind)
+  @behind.last()?.shown == c
+}
 
 pub fn Draft.ends_with_letter_or_digit(self) -> Bool {
   claim result == (last_of(@before) is some(last) and is_letter_or_digit(last))

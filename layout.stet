@@ -131,6 +131,13 @@ pub fn Layout.first_letter(self, key: KeyCode) -> Char? {
 
 // Returns the first digit among a key's characters, or none if it has no digit.
 internal fn Layout.digit(self, key: KeyCode) -> Char? {
+  claim (result is not none) == (@characters(key) is some(cycle) and cycle.any(unicode.is_digit))
+  claim if @characters(key) is some(cycle) {
+    every at, c in cycle {
+      if unicode.is_digit(c) and not cycle[..at].any(unicode.is_digit) { result == c }
+    }
+  }
+
   cycle = try @cycles.get(key)
   try cycle.first_where(unicode.is_digit)
 }

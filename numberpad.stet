@@ -95,6 +95,15 @@ pub type Editor {
       and cycle == tap.cycle
       and not (@mode is :predictive and cycle.any(is_letter))
   }
+  // What a hold would go back to can still be provisional.
+  claim if @displaced is :word(prediction) {
+    @pending is :word(_)
+      and prediction.keys.size > 0
+      and prediction.offers_matches(@dictionary, is_capital(@options, @draft.before, @is_shifted))
+  }
+  claim if @displaced is :tap(earlier) {
+    @pending is :tap(tap) and tap.key == earlier.key and tap.cycle == earlier.cycle
+  }
   // No word is ever forgotten.
   claim every pub method {
     every word: Text {
@@ -178,6 +187,7 @@ pub fn Editor.deadline(self) -> Duration? {
 // Commits a tapped character whose time is up. `press` and `hold` do this too, so ticks only keep
 // the display up to date.
 pub fn Editor.tick(edit self, now: Duration) {
+  claim @key_down == old @key_down
   claim @after_cursor() == (old self).after_cursor()
   claim if (old self).deadline() is some(deadline) and now >= deadline {
     @before_cursor() == (old self).before_cursor() + (old self).provisional()
@@ -320,6 +330,15 @@ pub fn Editor.press(edit self, button: Button, now: Duration) fails NoSuchKey {
   // Nothing is learned from a word that has no tapped letter.
   claim (old self).is_in_tapped_word() or identical(@dictionary, old @dictionary)
 
+  // Only a key that's just been pressed can be held, and that goes back to what was shown.
+  claim if succeeds {
+    @key_down == if button is :key(key) { some(key) } else { none }
+  }
+
+  claim if succeeds and button is :key(_) and @pending is not :nothing {
+    @without_press().shown_before_cursor() == entered
+  }
+
   if button is :key(key) and @dictionary.layout.characters(key) is none { fail NoSuchKey { key } }
 
   // A late backspace finds the tapped character committed, and deletes just that.
@@ -347,6 +366,56 @@ pub fn Editor.press(edit self, button: Button, now: Duration) fails NoSuchKey {
 // press entered. Send it before the timeout, since a character that's been committed stays. It's
 // only a tick if the key has no digit, or if anything but ticks has followed its press.
 pub fn Editor.hold(edit self, key: KeyCode, now: Duration) fails NoSuchKey {
+  claim fails == (@dictionary.layout.characters(key) is none)
+  claim if fails { identical(self, old self) }
+
+  // However late it comes, a hold never changes text that's already committed.
+  claim @after_cursor() == (old self).after_cursor()
+    and @before_cursor().starts_with((old self).before_cursor())
+
+  // With no digit to give, it's a tick.
+  spec digit = (old self).digit_to_give(key)
+  spec commits = digit is not none or (old self).is_due(now)
+
+  claim commits or identical(self, old self)
+
+  // The digit follows what's kept, unless the press has committed that very digit.
+  spec replaces = digit is not none and (old self).is_provisional_at(now)
+  spec kept = if replaces { (old self).without_press() } else { old self }
+  spec added = if replaces or last_of(kept.shown_before_cursor()) != digit { digit } else { none }
+
+  claim if succeeds and commits {
+    @pending is :nothing
+      and if added is some(c) {
+        @before_cursor() == kept.shown_before_cursor() + "{c}"
+      } else {
+        @before_cursor() == kept.shown_before_cursor()
+      }
+  }
+
+  // It's never given a second time.
+  claim @key_down == if digit is none { old @key_down } else { none }
+
+  // It counts as tapped in the mode that the user is in, and uses up shift.
+  claim if succeeds and added is some(c) {
+    not @is_shifted
+      and @word()
+        == (if kept.has_separator() { [] } else { kept.word() })
+          + [Entered { shown: c, meant: c, source: @source() }]
+  }
+
+  // Only a space or punctuation that's kept can end spelling, or teach a word.
+  claim if succeeds and commits {
+    @mode == if kept.has_ending() { kept.mode_after_word() } else { old @mode }
+  }
+
+  claim if succeeds and commits and @options.learns_words and kept.has_separator() {
+    @has_learned(kept.word())
+  }
+
+  claim (kept.has_separator() and has_tapped_letter(kept.word()))
+    or identical(@dictionary, old @dictionary)
+
   if @dictionary.layout.characters(key) is none { fail NoSuchKey { key } }
 
   @tick(now)
@@ -358,6 +427,7 @@ pub fn Editor.hold(edit self, key: KeyCode, now: Duration) fails NoSuchKey {
 pub fn Editor.finish(edit self) -> Text {
   claim result == (old self).before_cursor() + (old self).provisional() + (old self).after_cursor()
   claim @committed() == "" and @provisional() == ""
+  claim @key_down is none
   claim if @options.learns_words { @has_learned_word_of(old self) }
   claim (old self).is_in_tapped_word() or identical(@dictionary, old @dictionary)
 
@@ -373,6 +443,7 @@ pub fn Editor.finish(edit self) -> Text {
 // the cursor at its end.
 pub fn Editor.open(edit self, text: Str) {
   claim @before_cursor() == text and @after_cursor() == "" and @provisional() == ""
+  claim @key_down is none
   claim if @options.learns_words { @has_learned_word_of(old self) }
   claim (old self).is_in_tapped_word() or identical(@dictionary, old @dictionary)
 
@@ -381,7 +452,7 @@ pub fn Editor.open(edit self, text: Str) {
 }
 
 fn Editor.press_key(edit self, key: KeyCode, now: Duration) {
-  proved require not @is_due(now)
+  proved require not @is_due(now) and @displaced is :nothing
 
   claim if @options.learns_words and (old self).ends_word(:key(key), now) {
     @has_learned((old self).word())
@@ -401,8 +472,9 @@ fn Editor.press_key(edit self, key: KeyCode, now: Duration) {
   has_letters = @dictionary.layout.first_letter(key) is not none
   if has_letters and @pending is :word(prediction) {
     keys = prediction.keys + [key]
-    @displaced = replace(edit @pending, :nothing)
+    earlier = replace(edit @pending, :nothing)
     @predict(keys)
+    @displaced = earlier
     return
   }
 
@@ -411,6 +483,7 @@ fn Editor.press_key(edit self, key: KeyCode, now: Duration) {
 }
 
 fn Editor.start_tap(edit self, key: KeyCode, deadline: Duration) {
+  proved require @displaced is :nothing
   proved require @mode is not :predictive or @dictionary.layout.first_letter(key) is none
 
   cycle = @dictionary.layout.characters(key) else panic("press has checked the key")
@@ -421,7 +494,7 @@ fn Editor.start_tap(edit self, key: KeyCode, deadline: Duration) {
 }
 
 fn Editor.predict(edit self, take keys: List<KeyCode>) {
-  proved require @mode is :predictive and keys.size > 0
+  proved require @mode is :predictive and keys.size > 0 and @displaced is :nothing
 
   @pending = :word(Prediction.new(@dictionary, keys, @is_capital()))
 }
@@ -442,6 +515,8 @@ fn Editor.give_digit(edit self, digit: Char) {
 }
 
 fn Editor.backspace(edit self) {
+  proved require @displaced is :nothing
+
   match @pending {
     :nothing => {
       @draft.delete_last()
@@ -457,6 +532,8 @@ fn Editor.backspace(edit self) {
 }
 
 fn Editor.shift(edit self) {
+  proved require @displaced is :nothing
+
   if @pending is :tap(_) { @commit() }
   gets_capital = not @is_capital()
   @is_shifted = not @is_shifted
@@ -492,6 +569,8 @@ fn Editor.accept(edit self) {
 }
 
 fn Editor.spell(edit self) {
+  proved require @displaced is :nothing
+
   claim @keeps_words_of(old self)
   claim if @options.learns_words and (old self).is_ended_by_spell() {
     @has_learned((old self).word())

@@ -4,6 +4,7 @@ part proofs/spelling
 
 import unicode
 import ./characters { is_joiner, is_letter, is_letter_or_digit }
+import ./last_character { undoes_adding }
 import ./numberpad { Button, Editor, KeyCode, Layout, Mode }
 import ./prediction { in_case }
 import ./spelling { Entered, has_letter, is_spelling }
@@ -168,4 +169,49 @@ spec fn is_ending(layout: Layout, mode: Mode, button: Button) -> Bool {
     :key(key) => mode is not :tapping and is_space_key(layout, key)
     else => false
   }
+}
+
+// Presses a key, ticks any number of times, and holds the key. What the user saw before it went
+// down is then committed, with the digit after it, and a second hold changes nothing.
+pub fn press_and_hold(
+  edit editor: Editor,
+  key: KeyCode,
+  pressed_at: Time,
+  ticks: [Duration],
+  held_at: Duration,
+  held_again_at: Duration?,
+) {
+  // No digit has a capital, but only the tests can try all of Unicode.
+  proved require editor.dictionary.layout.digit(key) is some(c) and unicode.title_char(c) == c
+  proved require editor.predicts(key, pressed_at)
+    or (held_at < pressed_at + editor.options.timeout
+      and every now in ticks { now < pressed_at + editor.options.timeout })
+
+  claim succeeds and editor.provisional() == "" and editor.deadline() is none
+  claim editor.dictionary.layout.digit(key) is some(digit)
+    and editor.before_cursor()
+      == (old editor).before_cursor() + (old editor).provisional() + "{digit}"
+  claim editor.after_cursor() == (old editor).after_cursor()
+
+  editor.press(:key(key), pressed_at)
+  spec pressed = editor
+  for now in ticks {
+    invariant identical(editor, pressed)
+
+    editor.tick(now)
+  }
+
+  // A key that has only its digit has committed it already.
+  spec seen = (old editor).shown_before_cursor()
+  spec digit = editor.dictionary.layout.digit(key) else '0'
+  proof undoes_adding(seen, digit)
+  prove editor.digit_to_give(key) == digit and not editor.is_due(held_at)
+  prove if editor.is_provisional_at(held_at) {
+    editor.without_press().shown_before_cursor() == seen
+  } else {
+    editor.shown_before_cursor() == seen + "{digit}"
+  }
+
+  editor.hold(key, held_at)
+  if held_again_at is some(now) { editor.hold(key, now) }
 }

@@ -30,3 +30,11 @@ test "a word is offered while the space before it is still provisional" {
   press_keys_of(edit editor, "home", [1ms, 2ms, 5s, 0s])
   expect cycle(edit editor, true, 5s) == ["Good", "Home"]
 }
+
+test "a held key keeps what was shown, and gives its digit once" {
+  (mode, text) = each((Mode.predictive, "Good3"), (:tapping, "Gnd3"))
+  var editor = phone(mode)
+  for key in [4, 6, 6, 3] { editor.press(:key(key), 0s) }
+  press_and_hold(edit editor, 3, 0s, [100ms, 250ms], 500ms, 1h)
+  expect editor.committed() == text
+}

@@ -8,8 +8,26 @@ internal spec fn Editor.repeats(self, key: KeyCode, now: Duration) -> Bool {
 
 spec fn is_move(button: Button) -> Bool { button is :left | :right | :start | :end }
 
-spec fn Editor.is_due(self, now: Duration) -> Bool {
+internal spec fn Editor.is_due(self, now: Duration) -> Bool {
   @deadline() is some(deadline) and now >= deadline
+}
+
+// True if something is provisional, and wouldn't have timed out by then.
+internal spec fn Editor.is_provisional_at(self, now: Duration) -> Bool {
+  @pending is not :nothing and not @is_due(now)
+}
+
+// All that the user sees before the cursor.
+internal spec fn Editor.shown_before_cursor(self) -> [u8] { @before_cursor() + @provisional() }
+
+// The key's digit, if nothing but ticks has followed its press.
+internal spec fn Editor.digit_to_give(self, key: KeyCode) -> Char? {
+  if @key_down == key { @dictionary.layout.digit(key) } else { none }
+}
+
+// The editor without what the latest press has made provisional.
+internal spec fn Editor.without_press(self) -> Editor {
+  Editor { ..self, pending: @displaced, displaced: :nothing }
 }
 
 // True if what's provisional is a tapped character that ends the word before it, such as a space.
