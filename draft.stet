@@ -171,7 +171,6 @@ fn Draft.pop(edit self) -> Entered? {
 pub fn Draft.ends_with(self, c: Char) -> Bool {
   claim result == (last_of(@before) == c)
 
-  proof ends_alike(@behind)
   @behind.last()?.shown == c
 }
 
