@@ -27,8 +27,8 @@
 - A stand-in is committed as shown, and is learned only as part of a word that has a tapped letter.
 - A timeout ends exactly at its deadline, and counts from the last tap. A time that's earlier than the last one is accepted, and times nothing out.
 - A press at or after the deadline comes after the timeout, with or without a tick. So if a timed-out space has ended spelling, a change of mode goes from prediction to tapping.
-- A key with a single character commits it at once.
-- A hold at or after the deadline comes after the timeout too. If its press has been committed by then, that character stays and the digit follows it. But if that character is the digit, as on a key that has nothing else, the hold adds nothing.
+- A key with a single character commits it at once. If that's a digit, holding the key adds nothing.
+- A hold at or after the deadline comes after the timeout too, with or without a tick.
 - A key's digit can be a decimal digit of any script, such as "٣", but not "²".
 - A hold that's no more than a tick counts as one between another key's press and its hold. A press or a hold that fails doesn't come between them either, but `finish` and `open` do.
 - Taps never skip a character, even if a capital makes two look the same.

@@ -1,5 +1,5 @@
 # numberpad
-Text entry for a device with a few keys, such as a remote control or a handheld meter. You assign letters to keys, supply a weighted word list and send timed presses. The user either taps a key until its letter comes up, or presses once for each letter and picks from the words that match. Sentences get capitals, and a word that's spelled out is predicted from then on. You can open a saved text, and the user can edit it anywhere with a cursor.
+Text entry for a device with a few keys, such as a remote control or a handheld meter. You assign letters to keys, supply a weighted word list and send timed presses. The user either taps a key until its letter comes up, or presses once for each letter and picks from the words that match. Sentences get capitals, and a word that's spelled out is predicted from then on. Holding a key enters its digit. You can open a saved text, and the user can edit it anywhere with a cursor.
 
 Add it to your project with `stet add PATH/TO/THIS/FOLDER local/numberpad`.
 
@@ -22,7 +22,7 @@ fn main() {
 }
 ```
 
-demo/main.stet lets you try it. `stet run demo/main.stet` plays an example, and `stet run demo/main.stet -- 4663 + 0 s 99996663 0 963` takes your own presses. An argument such as `"open:Pump 3 inlet"` opens a text, and `l`, `r`, `h` and `e` are left, right, start and end.
+demo/main.stet lets you try it. `stet run demo/main.stet` plays an example, and `stet run demo/main.stet -- 4663 + 0 s 99996663 0 963` takes your own presses. An argument such as `"open:Pump 3 inlet"` opens a text, and `l`, `r`, `h` and `e` are left, right, start and end. A `d` holds the last key for its digit, so `1d 0d 1 5d` is "10.5".
 
 ## Setting up
 - **Keys.** `Layout.phone()` has letters on 2 to 9, punctuation on 1 and the space on 0. For your own, use any codes and any alphabet: `Layout.new([(10, "abcdefghijklm"), (11, "nopqrstuvwxyz"), (12, " .")])`. Each Unicode code point is one tap, and nothing is normalized, so write the layout and the words in the same form.
@@ -53,7 +53,15 @@ After each press, draw `before_cursor()`, `provisional()` and `after_cursor()`, 
 
 With half a million words on a phone's keys, loading takes under two seconds on a server's core, and a press takes well under a millisecond on average.
 
+## Holding a key
+Send a key's press as it goes down. If it stays down, call `editor.hold(key, now)`. You decide how long that takes, and can tick in between, but **make it shorter than the `timeout`** (see Limits).
+
+In any mode, the first digit among the key's characters then takes the place of what that one press entered. What was provisional before the press is committed as the user saw it, the digit is committed after it, and nothing is left provisional. For shift, spelling and learning, it counts as a digit that was tapped in the current mode.
+
+A hold is no more than a tick if its key has no digit, or if it doesn't follow a press of that key with only ticks between. So it's safe to send one each time that a key repeats.
+
 ## Limits
+- A hold never takes back committed text. If a tapped character times out before its hold, it stays, and the digit follows it unless it's that very digit. So in tapping mode a late hold of 2 gives "A2", and after 22 it gives "C2". A predicted letter has no timeout.
 - A character on a key without letters takes no press in prediction. A phone's 0 and 1 have no letters, so "b10" is offered for 2, and not for 210.
 - A digit that came with a predicted word was entered in predictive mode. So a predicted "3D" mended with "s" teaches "Ds", just as "4G" mended with "B" teaches "GB".
 - An apostrophe at either end of a word isn't learned, so "goin'" comes back as "goin".
@@ -77,7 +85,14 @@ These hold for any layout and word list.
 - Backspace deletes the character before the cursor if nothing is provisional, and otherwise leaves the committed text alone. No other press or tick changes the text that's already committed, and what they add goes in at the cursor.
 - A move never changes the text, beyond committing what was shown. Left and right pass the one character that backspace would count, if there is one, and start and end go all the way.
 - `finish` returns the text before the cursor, the provisional and the text after it, and leaves all three empty. `open` leaves exactly your text, with the cursor at its end and nothing provisional.
-- A press fails only for a key that the layout lacks, and then changes nothing.
+- A press or a hold fails only for a key that the layout lacks, and then changes nothing.
+
+**A held key gives its digit once.**
+- A key's digit is the first digit among its characters.
+- Whatever came before, pressing a key that has a digit and then holding it commits what was shown before the press, and the digit once after that, at the cursor. Nothing is left provisional, and a second hold adds nothing. There can be any ticks between. Those and the hold have to come before the timeout, unless the press was for a predicted word.
+- However late it comes, a hold never changes text that's already committed. Once the press has been committed, the hold adds the digit unless that's the character before the cursor.
+- If its key has no digit, or another press, `finish`, `open` or its own hold has followed the key's press, a hold commits a character whose time is up, and otherwise changes nothing.
+- A digit that a hold adds is part of the word, counts as entered in the current mode, and turns shift off. A hold only ends spelling or learns a word by committing a space or punctuation, under the rules below.
 
 **A spelled word is offered.**
 - With learning on, a word that has a tapped letter is known once it ends, unless it has a letter that's on no key. At accept, `:switch_mode`, `finish` or `open`, that's all of it, on both sides of the cursor. When a space or punctuation is committed, it's the part before that.
@@ -88,11 +103,11 @@ These hold for any layout and word list.
 - Committing white space ends spelling, and so do accept and `:switch_mode`. Committing punctuation that isn't part of the word ends it just when the word has a letter or a digit before the cursor. If `:spell` commits either, spelling starts again. Apart from a move, no other press or tick ends it, though once the word has begun that's only tested for a key with just one character.
 - A known word is never forgotten, and pressing its keys offers it, at any pace. The keys have to start a prediction: in predictive mode with no word under way, or in spelling mode with the space after the spelled word still provisional. That includes the word that was just spelled. If the space is on the word's own first key, it has to time out first.
 - Learning a word and offering it are also proved as one run of presses: spell, the taps of a word, an ending, and the word's keys. It can start between words or straight after a number, with no word straight after the cursor, and has no opening marks. It covers words of small letters, tapped without shift and with next between them, with every press at the same time.
-- With `learns_words` off, no press, tick, `finish` or `open` changes the dictionary.
+- With `learns_words` off, no press, hold, tick, `finish` or `open` changes the dictionary.
 
 ## What's only tested
 The editor is compared with a plain model over generated presses. That and the other tests are all that cover:
-- which characters are letters, digits and joiners, that white space is none of those, and that a capital is a letter on the same key as its small one. The proofs above take these as they find them.
+- which characters are letters, digits and joiners, that white space is none of those, that no digit has a capital, and that a capital is a letter on the same key as its small one. The proofs above take these as they find them.
 - where capitals go, and how a word takes one
 - that backspace and the moves keep track of how each character was entered and where words start, so that a mended word is learned as it ends up, words that touch stay two, and a number from before spell stays out
 - which moves leave a word, that accept doesn't divide one, and that moving back to an accepted word goes back into it
@@ -104,6 +119,6 @@ The editor is compared with a plain model over generated presses. That and the o
 - the order of the matches, and which one is shown after shift
 - the stand-in that's shown while no word matches, and that it has the keys that were pressed
 - which layouts are accepted, the phone's keys and the default options
-- that a press's time grows no faster than the word, the text or the number of matches
+- that the time for a press or a hold grows no faster than the word, the text or the number of matches
 
 A few of the package's own assumptions are checked as it runs, and would panic if they broke. The proofs are about calls that return, so they don't rule that out. The main one is that the dictionary accepts every word that can be spelled on its keys.
