@@ -76,44 +76,51 @@ These hold for any layout and word list.
 - A layout has just the keys and characters that you gave it. A word's keys are one for each of its characters that's on a key with letters, in order, and each is the key that the character is tapped on.
 - A dictionary starts with just the words of your list, and is refused only if one of them has a space, no letters, or a letter that's on no key.
 - While predicting, a key with letters adds itself to `pressed()`, and backspace takes off the last one.
-- The alternatives are exactly the dictionary's words that have those keys, capitalized if `is_capital()` says so. None is there twice, and the provisional word is one of them if there are any.
-- Pressing next, or previous, once for each of those shows every one exactly once, and ends where it began.
+- The alternatives are exactly the dictionary's words that have those keys, apart from a capital. None is there twice, and the provisional word is one of them if there are any.
+- Pressing next, or previous, once for each alternative shows every one exactly once, and ends where it began.
 
 **What's shown is what's committed.**
 - Taps go through a key's characters in order, and round again. Another tap in time commits nothing, and restarts the timeout. The timeout, or any other button but backspace, commits the character as it was shown.
 - Accept, a change of mode, a move or a key without letters commits a predicted word as it was shown. No other press commits any of it.
 - Backspace deletes the character before the cursor if nothing is provisional, and otherwise leaves the committed text alone. No other press or tick changes the text that's already committed, and what they add goes in at the cursor.
-- A move never changes the text, beyond committing what was shown. Left and right pass the one character that backspace would count, if there is one, and start and end go all the way.
+- A move never changes the text, beyond committing what was shown. Left and right pass one character, if there is one, and start and end go all the way.
 - `finish` returns the text before the cursor, the provisional and the text after it, and leaves all three empty. `open` leaves exactly your text, with the cursor at its end and nothing provisional.
 - A press or a hold fails only for a key that the layout lacks, and then changes nothing.
 
 **A held key gives its digit once.**
 - A key's digit is the first digit among its characters.
-- Whatever came before, pressing a key that has a digit and then holding it commits what was shown before the press, and the digit once after that, at the cursor. Nothing is left provisional, and a second hold adds nothing. There can be any ticks between. Those and the hold have to come before the timeout, unless the press was for a predicted word.
-- However late it comes, a hold never changes text that's already committed. Once the press has been committed, the hold adds the digit unless that's the character before the cursor.
-- If its key has no digit, or another press, `finish`, `open` or its own hold has followed the key's press, a hold commits a character whose time is up, and otherwise changes nothing.
-- A digit that a hold adds is part of the word, counts as entered in the current mode, and turns shift off. A hold only ends spelling or learns a word by committing a space or punctuation, under the rules below.
+- Pressing a key that has a digit and holding it in time commits what was shown before the press, and then the digit, at the cursor. Nothing is left provisional, and a second hold adds nothing. In time means that the hold and any ticks come before the timeout. A predicted letter has no timeout.
+- A late hold never changes committed text. It adds the digit, unless the press has already left that digit before the cursor.
+- A hold is no more than a tick if its key has no digit, or if another press, `finish`, `open` or a hold of that key has come since the key's press.
+- A held digit becomes part of the word, and turns shift off. A hold ends spelling or teaches a word only by committing a space or punctuation, under the rules below.
 
 **A spelled word is offered.**
-- With learning on, a word that has a tapped letter is known once it ends, unless it has a letter that's on no key. At accept, `:switch_mode`, `finish` or `open`, that's all of it, on both sides of the cursor. When a space or punctuation is committed, it's the part before that.
-- The word is known from after any digit in front of its first letter that wasn't tapped while spelling or in tapping mode.
-- A move that commits no space or punctuation either learns nothing and keeps the mode, or ends spelling and learns the whole word. Which moves do which is only tested.
-- Nothing is learned unless the word at the cursor has a tapped letter. That an opened text's letters never count as tapped is only tested.
-- In predictive mode, spell carries on the word before the cursor only if that has a letter, and ends with a letter or a digit. Otherwise it starts a new word, as it does after a number.
-- Committing white space ends spelling, and so do accept and `:switch_mode`. Committing punctuation that isn't part of the word ends it just when the word has a letter or a digit before the cursor. If `:spell` commits either, spelling starts again. Apart from a move, no other press or tick ends it, though once the word has begun that's only tested for a key with just one character.
-- A known word is never forgotten, and pressing its keys offers it, at any pace. The keys have to start a prediction: in predictive mode with no word under way, or in spelling mode with the space after the spelled word still provisional. That includes the word that was just spelled. If the space is on the word's own first key, it has to time out first.
-- Learning a word and offering it are also proved as one run of presses: spell, the taps of a word, an ending, and the word's keys. It can start between words or straight after a number, with no word straight after the cursor, and has no opening marks. It covers words of small letters, tapped without shift and with next between them, with every press at the same time.
+
+The editor keeps a record of where each word starts, and of how each character was entered: tapped in which mode, predicted or opened, and with shift or without. The rules about learning and spelling are proved for the word as it's recorded. **That the record is right is only tested,** except in the one run of presses below.
+- With learning on, a word that has a tapped letter is known once it ends, unless it has a letter that's on no key. Accept, `:switch_mode`, `finish` and `open` teach all of it, on both sides of the cursor. A tapped space or punctuation teaches the part before it.
+- A number in front of the word is left out, unless it was tapped while spelling or in tapping mode.
+- A move either learns nothing and keeps the mode, or ends spelling and learns the whole word. If it commits a space or punctuation, the rules for those apply instead.
+- Nothing is learned unless the word at the cursor has a tapped letter.
+- In predictive mode, spell carries on the word before the cursor if that has a letter, and ends with a letter or a digit. Otherwise it starts a new word, as it does after a number.
+- Accept and `:switch_mode` end spelling, and so does white space when it's committed. Punctuation that isn't part of the word does too, but only once the word has a letter or a digit before the cursor. If `:spell` commits the space or punctuation, spelling starts again.
+- Apart from a move, no other press or tick ends spelling. For a key with just one character in the middle of a word, that's only tested.
+- A known word is never forgotten, and pressing its keys offers it, at any pace, when they start a new prediction.
+- A word that was just spelled is offered even while the space after it is still provisional. If the space is on the word's own first key, it has to time out first.
+- One run of presses is proved from start to finish: press spell, tap a word, end it and press its keys, and the word is offered. That covers words of small letters, with no shift or opening mark, with next between the letters, and with every press at the same time. The run starts between words or straight after a number, with no word straight after the cursor.
 - With `learns_words` off, no press, hold, tick, `finish` or `open` changes the dictionary.
 
 ## What's only tested
 The editor is compared with a plain model over generated presses. That and the other tests are all that cover:
 - which characters are letters, digits and joiners, that white space is none of those, that no digit has a capital, and that a capital is a letter on the same key as its small one. The proofs above take these as they find them.
 - where capitals go, and how a word takes one
-- that backspace and the moves keep track of how each character was entered and where words start, so that a mended word is learned as it ends up, words that touch stay two, and a number from before spell stays out
+- the record of where words start and how each character was entered. It's what makes sure that:
+  - a word stays whole as it's tapped, and a mended word is learned as it ends up
+  - words that touch stay two
+  - a tapped or held digit counts as entered in the current mode, and a number from before spell stays out
+  - a capital from shift is learned, and an automatic one isn't unless the word has others
+  - an opened text's characters aren't tapped, and its capitals are the user's own
 - which moves leave a word, that accept doesn't divide one, and that moving back to an accepted word goes back into it
 - that a letter, a digit or a joiner on a key of its own leaves spelling going in the middle of a word
-- that a mended word is learned without the automatic capital of its predicted start
-- that an opened text's characters aren't tapped, and its capitals are the user's own
 - that nothing but the word that has ended is learned, and the order of `learned` over a session
 - the mode after `finish` or `open`
 - the order of the matches, and which one is shown after shift
