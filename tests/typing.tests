@@ -1,5 +1,5 @@
 // Helpers that let a test write its presses as text.
-import numberpad { Button, Editor, KeyCode }
+import numberpad { Button, Dictionary, Editor, KeyCode, Layout }
 import random
 
 pub type Typist {
@@ -10,6 +10,16 @@ pub type Typist {
 }
 
 pub fn Typist.new(take editor: Editor, pace: Duration = 100ms) -> Typist { Typist { editor, pace } }
+
+// Starts with a phone's keys, five common words, and this text in the field.
+pub fn Typist.on_phone(text: Str = "") -> Typist {
+  words = [("the", 5), ("a", 4), ("good", 3), ("home", 2), ("pump", 1)]
+  var editor = Editor.new(Dictionary.new(Layout.phone(), words))
+  editor.open(text)
+  Typist.new(editor, 200ms)
+}
+
+pub fn Typist.learned(self) -> List<Text> { @editor.dictionary.learned }
 
 // Makes the presses, and returns the screen, with what's provisional in brackets. A digit is a key,
 // `H` sends a hold of the last key after 500 ms, `_` waits for two seconds, and spaces are only

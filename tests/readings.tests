@@ -1,0 +1,44 @@
+// A reading never gains a digit that the user didn't enter.
+import numberpad { Dictionary, Editor, Layout }
+import ./typing { Typist }
+
+fn with_only(word: Str) -> Typist {
+  Typist.new(Editor.new(Dictionary.new(Layout.phone(), [(word, 1)])), 200ms)
+}
+
+test "a unit doesn't come back with the end of an old reading" {
+  var user = Typist.on_phone()
+  expect user.enter("m 1H 1 0H 55 4 0_") == "1.0kg " and user.learned() == ["kg"]
+  expect user.enter("m 1H 54=") == "1.0kg 1kg"
+}
+
+test "one digit that takes no press keeps the whole number out of a word" {
+  var user = Typist.on_phone()
+  expect user.enter("s 1H 5H 55 4 0_ s 3H ^3=") == "15kg 3D"
+  expect user.learned() == ["kg", "3D"]
+}
+
+test "a stand-in shows a digit that takes a press as its key's first letter" {
+  var user = Typist.on_phone()
+  expect user.enter("m 2H 1 5H 55 4 0_ m 1H 54") == "2.5kg 1[jg]"
+  expect user.learned() == ["5kg"] and user.editor.alternatives().is_empty()
+}
+
+test "a stand-in leaves out a digit that takes no press" {
+  var user = with_only("10kg")
+  expect user.enter("1H 5") == "1[k]"
+}
+
+test "that holds anywhere in a stand-in, which then takes a capital as usual" {
+  (word, presses, shown) = each(("b10s2x", "272", "[Bsa]"), ("2nd", "26", "[An]"))
+  var user = with_only(word)
+  expect user.enter(presses) == shown
+}
+
+test "a word that the program lists or teaches is offered as given" {
+  var dictionary = Dictionary.new(Layout.phone(), [("10kg", 1)])
+  dictionary.learn("0kg")
+  var user = Typist.new(Editor.new(dictionary))
+  _ = user.enter("54")
+  expect user.editor.alternatives() == ["10kg", "0kg"]
+}
