@@ -1,6 +1,7 @@
 // Draws layouts and word lists from awkward characters, to try the assumptions that would panic.
 import numberpad { Button, Dictionary, Editor, Layout, Options }
 import random
+import unicode
 
 // These have odd capitals or none, are marks, or have cases but aren't letters.
 const awkward =
@@ -36,11 +37,7 @@ fn some_layout(edit rng: random.Rng) -> Layout {
   }
 }
 
-test "on any layout, proposals have their keys, and learned words survive a restart" (
-  seed: u64,
-  options: Options,
-) {
-  var rng = random.new(seed)
+fn some_dictionary(edit rng: random.Rng) -> Dictionary {
   var dictionary = Dictionary.new(some_layout(edit rng))
 
   // Most of these have a letter that's on no key, and are refused.
@@ -48,14 +45,26 @@ test "on any layout, proposals have their keys, and learned words survive a rest
     dictionary.add(some_text(edit rng, 1 + at % 3), rng.below(3)) catch _ {}
   }
 
+  dictionary
+}
+
+fn take_some_step(edit rng: random.Rng, edit editor: Editor, edit now: Duration) {
+  now += if rng.below(8) == 0 { 2s } else { 1ms }
+  other = other_buttons[rng.below(other_buttons.size)]
+  editor.press(if rng.below(3) > 0 { :key(rng.below(key_count)) } else { other }, now)
+  if rng.below(2) == 0 { editor.hold(rng.below(key_count), now) }
+  if rng.below(40) == 0 { _ = editor.finish() }
+  if rng.below(40) == 0 { editor.open(some_text(edit rng, rng.below(8))) }
+}
+
+test "on any layout, proposals have their keys, and learned words survive a restart" (
+  seed: u64,
+  options: Options,
+) {
+  var rng = random.new(seed), dictionary = some_dictionary(edit rng)
   var editor = Editor.new(dictionary, options), now = 0s
   for _ in 0..200 {
-    now += if rng.below(8) == 0 { 2s } else { 1ms }
-    other = other_buttons[rng.below(other_buttons.size)]
-    editor.press(if rng.below(3) > 0 { :key(rng.below(key_count)) } else { other }, now)
-    if rng.below(2) == 0 { editor.hold(rng.below(key_count), now) }
-    if rng.below(40) == 0 { _ = editor.finish() }
-    if rng.below(40) == 0 { editor.open(some_text(edit rng, rng.below(8))) }
+    take_some_step(edit rng, edit editor, edit now)
     if editor.pressed().is_empty() { continue }
     for word in editor.alternatives() + [editor.provisional()] {
       expect dictionary.layout.keys_of(word) == editor.pressed()
@@ -66,5 +75,15 @@ test "on any layout, proposals have their keys, and learned words survive a rest
   for word in editor.dictionary.learned {
     keys = dictionary.layout.keys_of(word)
     expect dictionary.matches(keys) == editor.dictionary.matches(keys)
+  }
+}
+
+test "on any layout, a stand-in never shows a digit" (seed: u64) {
+  var rng = random.new(seed), editor = Editor.new(some_dictionary(edit rng)), now = 0s
+  for _ in 0..200 {
+    take_some_step(edit rng, edit editor, edit now)
+    if editor.alternatives().is_empty() {
+      expect not editor.provisional().char_list().any(unicode.is_digit)
+    }
   }
 }

@@ -6,6 +6,7 @@ const keys: List<Text> = [" ", ".'", "ab", "cde", "12", "f34"]
 
 const words: List<Text> = [
   "a", "b", "B", "ad", "be", "b'd", "bC", "Cab", "cab", "dab", "ebb", "Dab", "bead", "af", "bf",
+  "1c4a", "3e2b",
 ]
 
 // The texts that can be opened. No key has a z.
@@ -122,7 +123,8 @@ fn Model.stand_in(self) -> Text {
     covered = count
   }
 
-  start + @pressed[covered..].map(key => keys[key][..1]).join("")
+  letters = start.replace("1", "").replace("2", "").replace("3", "f").replace("4", "f")
+  letters + @pressed[covered..].map(key => keys[key][..1]).join("")
 }
 
 fn Model.provisional(self) -> Text {
@@ -178,6 +180,11 @@ fn Model.end_part(edit self, part: [Cell]) {
   var cells = copy part
   if not cells.any(cell => cell.is_tapped and cell.is_letter()) { return }
   while has_reading_in_front(cells) { cells.remove(0) }
+  first_letter = cells.find_where(cell => cell.is_letter()) else panic("a letter was tapped")
+  if cells[..first_letter].any(cell => cell.shown is "1" | "2") {
+    cells.remove_range(0, first_letter)
+  }
+
   meant = cells.map(cell => cell.meant).join("")
   spelling = if meant == meant.lower_ascii() { meant } else { text_of(cells) }
   word: Text = spelling.trim_chars("'")

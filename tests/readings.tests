@@ -1,6 +1,8 @@
 // A reading never gains a digit that the user didn't enter.
 import numberpad { Dictionary, Editor, Layout }
-import ./typing { Typist }
+import random
+import unicode
+import ./typing { Typist, some_presses }
 
 fn with_only(word: Str) -> Typist {
   Typist.new(Editor.new(Dictionary.new(Layout.phone(), [(word, 1)])), 200ms)
@@ -41,4 +43,27 @@ test "a word that the program lists or teaches is offered as given" {
   var user = Typist.new(Editor.new(dictionary))
   _ = user.enter("54")
   expect user.editor.alternatives() == ["10kg", "0kg"]
+}
+
+test "whatever I've spelled, each digit in front of a proposal is one that I pressed" (seed: u64) {
+  // Only the digits of keys 2 and 3 take a press.
+  layout = Layout.new([(0, " 0"), (1, "١-."), (2, "a2"), (3, "٣d")])
+  var rng = random.new(seed), user = Typist.new(Editor.new(Dictionary.new(layout)))
+  readings = List.filled_by(10, _ => {
+    number = List.filled_by(1 + rng.below(3), _ => "{rng.below(4)}H").join("")
+    "0_s" + number + some_presses(edit rng, "122233H_+=<smLR", 8)
+  })
+
+  for symbol in readings.join("=23=32=").chars {
+    _ = user.enter("{symbol}")
+    pressed = user.editor.pressed()
+    if pressed.is_empty() { continue }
+    for word in user.editor.alternatives() + [user.editor.provisional()] {
+      chars = word.char_list()
+      front = chars[..chars.find_where(unicode.is_letter) else chars.size]
+      for at, digit in front.filter(unicode.is_digit) {
+        expect pressed.get(at) is some(key) and (key, digit) is (2, '2') | (3, '٣')
+      }
+    }
+  }
 }
