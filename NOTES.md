@@ -16,6 +16,7 @@
 10. A word of an opened text is never learned unless it has a letter that I tapped.
 11. A held key gives its digit once, and never a second time.
 12. Holding a key keeps what I'd entered before it went down, just as I saw it. Only rules 3 and 5 outrank this: if the press was another tap of the same key, and times out before the hold, the character that it moved on to stays.
+13. A stand-in never shows a digit, and a word that I've spelled never comes back with a digit in front that took no press.
 
 ## Other rules
 - A character on a key without letters takes no press in prediction, so "b10" is offered for 2. Otherwise a learned "a1" would get in the way of "a.". Such a key always ends a predicted word.
@@ -23,7 +24,7 @@
 - Words of equal weight keep the list's order. A word that's listed twice keeps its greater weight. Use doesn't change the order.
 - Spellings that differ in case are different words, but are offered once where a capital makes them look the same. If both "May" and "may" are known, taking the capital away with shift gives "may".
 - A predicted word has no timeout. Adding or taking back a press returns to its first match, and shift keeps the chosen one.
-- A stand-in is the start of the heaviest word that fits the most presses, and then the first letter of each remaining key. Among equally heavy words, it follows the one with the lowest key codes.
+- A stand-in is the start of the heaviest word that fits the most presses, and then the first letter of each remaining key. Among equally heavy words, it follows the one with the lowest key codes. A digit that takes no press is left out of it, and any other shows as its key's first letter.
 - A stand-in is committed as shown, and is learned only as part of a word that has a tapped letter.
 - A timeout ends exactly at its deadline, and counts from the last tap. A time that's earlier than the last one is accepted, and times nothing out.
 - A press at or after the deadline comes after the timeout, with or without a tick. So if a timed-out space has ended spelling, a change of mode goes from prediction to tapping.
@@ -46,6 +47,7 @@
 - In predictive mode, spell straight after a number starts a new word, so "10", spell, "kg" learns "kg". A number is a word that has no letter so far. Digits and letters that are tapped in one go, after spell or in tapping mode, are one word, such as "3D".
 - Deleting the space or punctuation after a word goes back into that word, even if it was accepted. But while spelling, deleting back to a number from before spell, or into one, starts a new word there. So does moving past tapped digits from before spell, in a word that has no letter.
 - If a digit comes before a word's first letter, and was entered in predictive mode or came with an opened text, what's learned starts after it.
+- If what's left still has a digit that takes no press before its first letter, it starts at that letter. Words that the program lists or teaches are offered as given.
 - Automatic capitals, where spell starts a new word, and whether punctuation ends spelling depend only on the text before the cursor.
 - A move inside the word, or to either end of it, learns nothing, and spelling goes on. Any other move ends both, even if the word is still empty. A move that has nowhere to go only commits what's provisional.
 - A space or punctuation inside a word ends only the part before it. I'm then in the rest, even if that starts with an apostrophe or a hyphen.

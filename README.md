@@ -43,11 +43,11 @@ Map your device's buttons to these, and pass them to `editor.press(button, now)`
 | `:switch_mode` | Commits the word, and changes to tapping. | Ends the word, and changes between tapping and prediction. Letters that follow with no space still add to it. |
 | `:left`, `:right`, `:start`, `:end` | Commits the word, and moves the cursor. | Commits the tapped character, and moves the cursor. Left and right pass one code point, as backspace does. |
 
-Spelling is tapping until the word ends, and then prediction comes back. White space always ends it. Punctuation does once the word has a letter or a digit, so a word can follow an opening quote or bracket, and is learned without it. Spell straight after a word that has a letter carries on that word. After a number it starts a new one, so "10", spell, "kg" learns "kg". To teach it "3D", press spell before the 3. A digit in front of a word is never learned with it if it was entered in predictive mode, or came with an opened text.
+Spelling is tapping until the word ends, and then prediction comes back. White space always ends it. Punctuation does once the word has a letter or a digit, so a word can follow an opening quote or bracket, and is learned without it. Spell straight after a word that has a letter carries on that word. After a number it starts a new one, so "10", spell, "kg" learns "kg". To teach it "3D", press spell before the 3. A digit in front of a word is never learned with it if it was entered in predictive mode, or came with an opened text. If one takes no press, as a phone's 0 and 1 don't, the word is learned from its first letter, so "15kg" teaches "kg".
 
 What's entered goes in at the cursor. A word reaches to both sides of it, and is learned whole when it ends, if any of its letters was tapped. A move out of the word ends it, and a move inside it doesn't. A space or punctuation in the middle ends only the part before it.
 
-After each press, draw `before_cursor()`, `provisional()` and `after_cursor()`, in that order. `committed()` is the first and the last of those together. `alternatives()` is what the user can cycle through, and `chosen()` is where they are in it. If `pressed()` has keys but there are no alternatives, no word matches yet, which is the time to offer `:spell`. `mode` and `is_capital()` suit a status line. If `deadline()` returns a time, call `tick` then.
+After each press, draw `before_cursor()`, `provisional()` and `after_cursor()`, in that order. `committed()` is the first and the last of those together. `alternatives()` is what the user can cycle through, and `chosen()` is where they are in it. If `pressed()` has keys but there are no alternatives, no word matches yet, which is the time to offer `:spell`. What's provisional is then a stand-in, which has no digits. `mode` and `is_capital()` suit a status line. If `deadline()` returns a time, call `tick` then.
 
 `finish()` returns the text and empties the editor. `open(text)` ends the old text in the same way, and puts any text in its place, with the cursor at its end. If you want the old one, call `finish()` first. To keep the learned words over a restart, save `editor.dictionary.learned`, and pass each to `dictionary.learn`.
 
@@ -62,7 +62,7 @@ A hold is no more than a tick if its key has no digit, or if it doesn't follow a
 
 ## Limits
 - A hold never takes back committed text. If a tapped character times out before its hold, it stays, and the digit follows it unless it's that very digit. So in tapping mode a late hold of 2 gives "A2", and after 22 it gives "C2". A predicted letter has no timeout.
-- A character on a key without letters takes no press in prediction. A phone's 0 and 1 have no letters, so "b10" is offered for 2, and not for 210.
+- A character on a key without letters takes no press in prediction. A phone's 0 and 1 have no letters, so "b10" is offered for 2, and not for 210. Words that you list or teach are offered as given, so a "10kg" among your saved words is offered for 54.
 - A digit that came with a predicted word was entered in predictive mode. So a predicted "3D" mended with "s" teaches "Ds", just as "4G" mended with "B" teaches "GB".
 - An apostrophe at either end of a word isn't learned, so "goin'" comes back as "goin".
 - An opened text can have letters that are on no key. A word that has one can be edited, but isn't learned.

@@ -724,7 +724,7 @@ fn Editor.end_with(edit self, word: [Entered]) {
 
   // An opened text can have letters that are on no key, and such a word could never be predicted.
   if @options.learns_words
-      and spelling_of(word) is some(spelling)
+      and spelling_of(word, @dictionary.layout) is some(spelling)
       and @dictionary.layout.has_letters_of(spelling) {
     @dictionary.learn(spelling) catch e { panic("a word from the keys can be predicted, but {e}") }
   }

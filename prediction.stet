@@ -1,4 +1,5 @@
 // A word that's being entered with one press for each letter.
+import unicode
 import ./capitals { capitalized }
 import ./dictionary { Dictionary }
 import ./layout { KeyCode, Layout }
@@ -109,7 +110,7 @@ pub fn in_case(word: Str, is_capital: Bool) -> Text {
 }
 
 // Follows the likeliest longer word for as many keys as any word fits, and then takes the first
-// letter of each key.
+// letter of each key. It never has a digit, which could become part of a number before it.
 fn stand_in(dictionary: Dictionary, keys: [KeyCode]) -> Text {
   covered = dictionary.longest_fit(keys)
   var letters = ""
@@ -118,21 +119,28 @@ fn stand_in(dictionary: Dictionary, keys: [KeyCode]) -> Text {
     letters = start_of(dictionary.layout, word, covered)
   }
 
-  for key in keys[covered..] {
-    letters.push_char(dictionary.layout.first_letter(key) else panic("key {key} has no letters"))
-  }
-
+  for key in keys[covered..] { letters.push_char(letter_for(dictionary.layout, key)) }
   letters
 }
 
-// Returns as much of a word as its first presses enter.
+// Returns as much of a word as its first presses enter, with a letter for each digit that takes a
+// press, and nothing for any other.
 fn start_of(layout: Layout, word: Str, presses: Size) -> Text {
   var start = "", left = presses
   for c in word.chars {
     if left == 0 { break }
-    start.push_char(c)
-    if layout.letter_key(c) is not none { left -= 1 }
+    key = layout.letter_key(c)
+    if key is not none { left -= 1 }
+    if not unicode.is_digit(c) {
+      start.push_char(c)
+    } else if key is some(pressed) {
+      start.push_char(letter_for(layout, pressed))
+    }
   }
 
   start
+}
+
+fn letter_for(layout: Layout, key: KeyCode) -> Char {
+  layout.first_letter(key) else panic("key {key} has no letters")
 }

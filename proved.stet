@@ -91,7 +91,7 @@ spec fn is_ready_for(editor: Editor, word: Str, times: [Duration]) -> Bool {
 spec fn is_about_to_learn(editor: Editor, word: Str) -> Bool {
   editor.options.learns_words
     and editor.has_separator()
-    and is_spelling(word, editor.word())
+    and is_spelling(word, editor.word(), editor.dictionary.layout)
     and editor.dictionary.layout.has_letters_of(word)
     and editor.dictionary.layout.keys_of(word).size > 0
 }

@@ -1,6 +1,7 @@
 // Which word the user spelled, given how each of its characters was entered.
 import unicode
 import ./characters { is_joiner, is_letter, is_letter_or_digit }
+import ./layout { Layout }
 
 // A character came with an opened text, or was entered in one of the modes. Spelling says how often
 // it had started by then.
@@ -62,10 +63,10 @@ pub spec fn is_one_word(before: [Entered], after: [Entered]) -> Bool {
 }
 
 // True if this is the spelling to learn from the word.
-pub spec fn is_spelling(spelling: Str, word: [Entered]) -> Bool {
+pub spec fn is_spelling(spelling: Str, word: [Entered], layout: Layout) -> Bool {
   opaque
 
-  kept = without_number(word)
+  kept = without_unpressed_digits(without_number(word), layout)
   shown = kept.map(each => each.shown)
   meant = kept.map(each => each.meant)
   has_tapped_letter(word)
@@ -81,6 +82,16 @@ spec fn without_number(word: [Entered]) -> [Entered] {
   word[last + 1..]
 }
 
+// The word from its first letter on, if a digit in front of that takes no press.
+spec fn without_unpressed_digits(word: [Entered], layout: Layout) -> [Entered] {
+  first = word.find_where(each => is_letter(each.shown)) else return word
+  are_pressed = every each in word[..first] {
+    if unicode.is_digit(each.shown) { layout.letter_key(each.shown) is not none }
+  }
+
+  if are_pressed { word } else { word[first..] }
+}
+
 spec fn without_outer_joiners(chars: [Char]) -> [Char] {
   first = chars.find_where(c => not is_joiner(c)) else return []
   last = chars.find_last_where(c => not is_joiner(c)) else return []
@@ -88,14 +99,14 @@ spec fn without_outer_joiners(chars: [Char]) -> [Char] {
 }
 
 // Returns the spelling to learn, or none if no letter of the word was tapped.
-pub fn spelling_of(word: [Entered]) -> Text? {
-  claim every spelling: Text { (result == spelling) == is_spelling(spelling, word) }
+pub fn spelling_of(word: [Entered], layout: Layout) -> Text? {
+  claim every spelling: Text { (result == spelling) == is_spelling(spelling, word, layout) }
   claim (result is not none) == has_tapped_letter(word)
 
   if not word.any(each => each.is_tapped() and is_letter(each.shown)) { return none }
 
   // An automatic capital isn't part of a spelling, unless the user added others, as in "NASA".
-  kept = after_number(word)
+  kept = after_unpressed_digits(after_number(word), layout)
   meant = kept.map(each => each.meant)
   chars = if meant.any(unicode.is_upper) { kept.map(each => each.shown) } else { meant }
   from_chars(trimmed(chars))
@@ -112,6 +123,21 @@ fn after_number(word: [Entered]) -> [Entered] {
   }
 
   word[start..]
+}
+
+// A digit that takes no press would come back whenever the letters' keys were pressed, and add
+// itself to the user's reading. So it's left out, with the rest of its number.
+fn after_unpressed_digits(word: [Entered], layout: Layout) -> [Entered] {
+  claim result == without_unpressed_digits(word, layout)
+
+  first = word.find_where(each => is_letter(each.shown)) else return word
+  for each in word[..first] {
+    if unicode.is_digit(each.shown) and layout.letter_key(each.shown) is none {
+      return word[first..]
+    }
+  }
+
+  word
 }
 
 fn trimmed(chars: [Char]) -> [Char] {

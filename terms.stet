@@ -180,7 +180,8 @@ spec fn Editor.mode_after_word(self) -> Mode {
 // with a letter that's on no key can't be known.
 internal spec fn Editor.has_learned(self, word: [Entered]) -> Bool {
   every spelling: Text {
-    if is_spelling(spelling, word) and @dictionary.layout.has_letters_of(spelling) {
+    if is_spelling(spelling, word, @dictionary.layout)
+        and @dictionary.layout.has_letters_of(spelling) {
       @dictionary.knows(spelling)
     }
   }

@@ -8,7 +8,9 @@ fn tap_word(edit editor: Editor, word: Str, now: Time) {
     and is_between_words(editor)
   proved require can_be_tapped(editor.dictionary.layout, word)
 
-  claim succeeds and is_spelling(word, editor.word()) and not editor.has_separator()
+  claim succeeds
+    and is_spelling(word, editor.word(), editor.dictionary.layout)
+    and not editor.has_separator()
   claim is_on_letter_key(editor, now)
   claim editor.mode == old editor.mode and editor.options == old editor.options
   claim editor.draft.rest_of_word() == (old editor).draft.rest_of_word()
@@ -22,7 +24,7 @@ fn tap_word(edit editor: Editor, word: Str, now: Time) {
     tap_letter(edit editor, c, now)
   }
 
-  proof small_letters_are_their_spelling(word, editor.word())
+  proof small_letters_are_their_spelling(word, editor.word(), editor.dictionary.layout)
 }
 
 spec fn were_tapped(entered: [Entered], letters: [Char]) -> Bool {
@@ -31,12 +33,12 @@ spec fn were_tapped(entered: [Entered], letters: [Char]) -> Bool {
   }
 }
 
-proof fn small_letters_are_their_spelling(word: Str, entered: [Entered]) {
+proof fn small_letters_are_their_spelling(word: Str, entered: [Entered], layout: Layout) {
   require entered.size > 0,
     were_tapped(entered, word.char_list()),
     every c in word.char_list() { is_small_letter(c) }
 
-  claim is_spelling(word, entered)
+  claim is_spelling(word, entered, layout)
 
   prove entered.find_where(each => is_letter(each.shown)) == 0
   prove entered.map(each => each.meant) == word.char_list()
@@ -122,7 +124,7 @@ fn end_word(edit editor: Editor, word: Str, ending: Button, now: Time) {
   proved require editor.mode is not :predictive
     and editor.options.learns_words
     and not editor.has_separator()
-  proved require is_spelling(word, editor.word())
+  proved require is_spelling(word, editor.word(), editor.dictionary.layout)
     and editor.draft.rest_of_word().is_empty()
     and editor.dictionary.layout.has_letters_of(word)
     and is_ending(editor.dictionary.layout, editor.mode, ending)

@@ -12,7 +12,7 @@ fn after_opening_marks(seed: u64, space: Str) -> Typist {
   rng.shuffle(edit chars)
   waiting = Text.from_chars(chars[1..])
   lone = Text.from_chars(chars[..1])
-  layout = Layout.new([(0, space), (1, "ab"), (2, "7"), (3, "!"), (4, waiting), (5, lone)])
+  layout = Layout.new([(0, space), (1, "ab8"), (2, "7"), (3, "!"), (4, waiting), (5, lone)])
   options = Options { automatic_capitals: rng.below(2) == 0 }
   var user = Typist.new(Editor.new(Dictionary.new(layout, [("a", 1)]), options))
 
@@ -31,7 +31,7 @@ fn after_opening_marks(seed: u64, space: Str) -> Typist {
 
 test "no mark ends spelling before my word begins, or is learned with it" (seed: u64) {
   var user = after_opening_marks(seed, " ")
-  (taps, word) = each(("11_ 11", "bb"), ("2 11", "7b"))
+  (taps, word) = each(("11_ 11", "bb"), ("2 11", "b"), ("111_ 11", "8b"))
   _ = user.enter(taps)
   expect user.editor.mode == :spelling
   _ = user.enter("3")

@@ -15,10 +15,11 @@ test "a unit that's spelled after a number is learned without it" {
   expect user.editor.alternatives() == ["kg"]
 }
 
-test "digits and letters that are tapped in one go are one word" {
+test "digits and letters that are tapped in one go are one word, if each digit takes a press" {
   var user = typist()
-  expect user.enter(each("s", "m") + "1111111 00_" + each("", "s") + "55 4 0_") == "10kg "
-  expect user.editor.dictionary.learned == ["10kg"]
+  (digits, text, word) = each(("2222 5555_", "25kg ", "25kg"), ("1111111 00_", "10kg ", "kg"))
+  expect user.enter(each("s", "m") + digits + each("", "s") + "55 4 0_") == text
+  expect user.editor.dictionary.learned == [word]
 }
 
 test "spell carries on a word that has a letter, even after a digit" {
