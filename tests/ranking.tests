@@ -1,0 +1,47 @@
+// The order of the learned words that share their keys.
+import numberpad { Dictionary, Editor, Layout }
+import ./typing { Typist }
+
+const zorj = "9999 666 777 5"
+const zork = "9999 666 777 55"
+
+test "a correction comes before its typo, until I spell the typo again" {
+  var user = Typist.on_phone()
+  expect user.enter("s {zorj} 0_ < s < 55 0_ 9675") == "Zork [zork]"
+  expect user.editor.alternatives() == ["zork", "zorj"]
+
+  _ = user.enter("+ 0_ 9675")
+  expect user.editor.alternatives() == ["zork", "zorj"]
+
+  _ = user.enter("s {zorj} 0_ 9675")
+  expect user.editor.alternatives() == ["zorj", "zork"] and user.learned() == ["zork", "zorj"]
+}
+
+test "the list's words come first, and teaching the saved words restores the rest" {
+  var user = Typist.on_phone(), dictionary = copy user.editor.dictionary
+  expect user.enter("s 22 0_ s 222 0_ s 2 0_ 2") == "B c a [a]"
+  expect user.editor.alternatives() == ["a", "c", "b"] and user.learned() == ["b", "c"]
+
+  for word in user.learned() { dictionary.learn(word) }
+  user = Typist.new(Editor.new(dictionary))
+  _ = user.enter("2")
+  expect user.editor.alternatives() == ["A", "C", "B"]
+}
+
+test "a word with a tapped letter is the latest again however it ends" {
+  var user = Typist.on_phone()
+  expect user.enter("s {zorj} 0 s {zork} S") == "|Zorj zork" and user.learned() == ["zorj", "zork"]
+  match each("E", "RRRRR", "=", "m", "RRRR 1_", "finish", "open") {
+    "finish" => _ = user.editor.finish()
+    "open" => user.editor.open("")
+    presses => _ = user.enter(presses)
+  }
+
+  expect user.learned() == ["zork", "zorj"]
+  expect user.editor.dictionary.matches([9, 6, 7, 5]) == ["zorj", "zork"]
+}
+
+test "a stand-in follows the correction too" {
+  var user = Typist.on_phone()
+  expect user.enter("s 9999 6 777 55 0 s {zork} 0 96") == "Zmrk zork [zo]"
+}
