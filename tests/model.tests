@@ -104,7 +104,7 @@ fn Model.alternatives(self) -> List<Text> {
   all: List<Text> = if @tapping is some(key) {
     keys[key].char_list().map(c => "{c}")
   } else {
-    (words + @learned).filter(word => keys_of(word) == @pressed)
+    (words + @learned.reversed()).filter(word => keys_of(word) == @pressed)
   }
 
   Set.of(all.map(word => if @is_capital() { with_capital(word) } else { word })).keys()
@@ -112,7 +112,7 @@ fn Model.alternatives(self) -> List<Text> {
 
 // Returns the stand-in without any automatic capital. Learned words all weigh the same.
 fn Model.stand_in(self) -> Text {
-  heaviest_first = words + @learned.sorted_by(word => keys_of(word))
+  heaviest_first = words + @learned.reversed().sorted_by(word => keys_of(word))
   var start = "", covered = 0
   for count in 1..=@pressed.size {
     word = heaviest_first.first_where(each => keys_of(each).first_items(count) == @pressed[..count])
@@ -188,7 +188,8 @@ fn Model.end_part(edit self, part: [Cell]) {
   meant = cells.map(cell => cell.meant).join("")
   spelling = if meant == meant.lower_ascii() { meant } else { text_of(cells) }
   word: Text = spelling.trim_chars("'")
-  if not words.has(word) and not word.contains("z") { @learned.push_unique(word) }
+  if words.has(word) or word.contains("z") { return }
+  @learned = @learned.filter(each => each != word) + [word]
 }
 
 fn Model.commit(edit self) {

@@ -45,3 +45,36 @@ test "a stand-in follows the correction too" {
   var user = Typist.on_phone()
   expect user.enter("s 9999 6 777 55 0 s {zork} 0 96") == "Zmrk zork [zo]"
 }
+
+// The first four of these have the keys 228.
+const words: List<Text> = ["cat", "bat", "act", "Cat", "cats", "a"]
+
+type Word = Int where 0 <= it <= 5
+type Weight = Int where 0 <= it <= 2
+
+// A call with no weight teaches its word. Weights count up from the least Int, so that the list has
+// words that nothing could be lighter than.
+test "after any calls, the list's words come first and then the rest, latest first" (
+  calls: List<(Word, Weight?)>,
+) {
+  var list_only = Dictionary.new(Layout.phone()), dictionary = copy list_only
+  var taught = List<Text>()
+  for (which, weight) in calls {
+    word = words[which]
+    if weight is some(extra) {
+      dictionary.add(word, Int.min_value() + extra)
+      list_only.add(word, Int.min_value() + extra)
+    } else {
+      dictionary.learn(word)
+      if words[..4].has(word) { taught.push(word) }
+    }
+
+    expected = Set.of(list_only.matches([2, 2, 8]) + taught.reversed()).keys()
+    expect dictionary.matches([2, 2, 8]) == expected
+    expect Set.of(dictionary.learned).keys() == dictionary.learned
+
+    var restored = copy list_only
+    for saved in dictionary.learned { restored.learn(saved) }
+    expect restored.matches([2, 2, 8]) == expected
+  }
+}
