@@ -17,11 +17,13 @@
 11. A held key gives its digit once, and never a second time.
 12. Holding a key keeps what I'd entered before it went down, just as I saw it. Only rules 3 and 5 outrank this: if the press was another tap of the same key, and times out before the hold, the character that it moved on to stays.
 13. A stand-in never shows a digit, and a word that I've spelled never comes back with a digit in front that took no press.
+14. Of the learned words for my keys, the one that I spelled last comes first.
 
 ## Other rules
 - A character on a key without letters takes no press in prediction, so "b10" is offered for 2. Otherwise a learned "a1" would get in the way of "a.". Such a key always ends a predicted word.
-- A learned word ranks after the words of the list.
-- Words of equal weight keep the list's order. A word that's listed twice keeps its greater weight. Use doesn't change the order.
+- Learned words rank after the words of the list, latest first. One is the latest again whenever it ends with a tapped letter in it, even by a move, or the program teaches it again.
+- A learned word that the program then adds ranks as a word of the list, and keeps its place among the words to save.
+- Words of equal weight keep the list's order. A word that's listed twice keeps its greater weight. Choosing a predicted word changes no order.
 - Spellings that differ in case are different words, but are offered once where a capital makes them look the same. If both "May" and "may" are known, taking the capital away with shift gives "may".
 - A predicted word has no timeout. Adding or taking back a press returns to its first match, and shift keeps the chosen one.
 - A stand-in is the start of the heaviest word that fits the most presses, and then the first letter of each remaining key. Among equally heavy words, it follows the one with the lowest key codes. A digit that takes no press is left out of it, and any other shows as its key's first letter.
@@ -51,6 +53,6 @@
 - Automatic capitals, where spell starts a new word, and whether punctuation ends spelling depend only on the text before the cursor.
 - A move inside the word, or to either end of it, learns nothing, and spelling goes on. Any other move ends both, even if the word is still empty. A move that has nowhere to go only commits what's provisional.
 - A space or punctuation inside a word ends only the part before it. I'm then in the rest, even if that starts with an apostrophe or a hyphen.
-- Between two of those, as in "ab-|-cd", I'm in both words. They end together, at any move too, and are learned separately.
+- Between two of those, as in "ab-|-cd", I'm in both words. They end together, at any move too, and are learned separately, the left one first.
 - Accept doesn't divide a word that has a letter or a digit after the cursor. Moving back to the end of an accepted word goes back into it. If a hyphen or an apostrophe and another word follow, that stays a word of its own.
 - Two words that touch stay two as I move through them, and when I delete letters where they meet. There I'm in the second. Deleting the space or punctuation between two words makes them one.

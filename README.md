@@ -49,7 +49,9 @@ What's entered goes in at the cursor. A word reaches to both sides of it, and is
 
 After each press, draw `before_cursor()`, `provisional()` and `after_cursor()`, in that order. `committed()` is the first and the last of those together. `alternatives()` is what the user can cycle through, and `chosen()` is where they are in it. If `pressed()` has keys but there are no alternatives, no word matches yet, which is the time to offer `:spell`. What's provisional is then a stand-in, which has no digits. `mode` and `is_capital()` suit a status line. If `deadline()` returns a time, call `tick` then.
 
-`finish()` returns the text and empties the editor. `open(text)` ends the old text in the same way, and puts any text in its place, with the cursor at its end. If you want the old one, call `finish()` first. To keep the learned words over a restart, save `editor.dictionary.learned`, and pass each to `dictionary.learn`.
+`finish()` returns the text and empties the editor. `open(text)` ends the old text in the same way, and puts any text in its place, with the cursor at its end. If you want the old one, call `finish()` first.
+
+Learned words are offered after your list's, latest first, so a correction comes before its typo. One is the latest again whenever it ends with a tapped letter in it, or you teach it again, but not when it's only chosen. To keep them and their ranking over a restart, save `editor.dictionary.learned`, which has each once, latest last, and pass them to `dictionary.learn` in that order.
 
 With half a million words on a phone's keys, loading takes under two seconds on a server's core, and a press takes well under a millisecond on average.
 

@@ -15,21 +15,32 @@ WordError is Shown {
   }
 }
 
-// A learned word goes last, so that a typo never displaces a word of the list.
-const learned_weight = Int.min_value()
+// Only a word of the list has a weight.
+data Entry { word: Text, weight: Int? }
 
-data Entry { word: Text, weight: Int }
+// A learned word is lighter than any of the list's, so that a typo never displaces one.
+fn Entry.outweighs(self, other: Entry) -> Bool {
+  weight = @weight else return false
+  other_weight = other.weight else return true
+  weight > other_weight
+}
+
+// Of two equally heavy words, the list keeps the older first, but a learned word gives way.
+fn Entry.goes_before(self, older: Entry) -> Bool { older.weight is none or @outweighs(older) }
 
 pub type Dictionary {
   pub readonly layout: Layout,
-  // The words that share their keys, heaviest first. The map is sorted so that the words that
-  // begin with the same keys are neighbors.
+  // The words that share their keys, in the order of `matches`. The map is sorted so that the
+  // words that begin with the same keys are neighbors.
   groups: SortedMap<List<KeyCode>, List<Entry>>,
-  // The words that `learn` has added, oldest first. To keep them, save these and learn them again.
+  // The words that `learn` has added, each once, latest last. To keep them and their ranking, save
+  // these and learn them again in this order.
   pub readonly learned: List<Text> = [],
 }
   claim @groups.is_valid()
   claim every group in @groups.entries() { is_group(@layout, group.key, group.value) }
+  claim @learned.all_distinct(word => word)
+  claim every word in @learned { @knows(word) }
 
 spec fn is_group(layout: Layout, keys: [KeyCode], group: [Entry]) -> Bool {
   keys.size > 0 and group.size > 0 and every entry in group { layout.keys_of(entry.word) == keys }
@@ -39,9 +50,28 @@ spec fn has_word(group: [Entry], word: Str) -> Bool {
   any entry in group { entry.word == word }
 }
 
+spec fn has_listed(group: [Entry], word: Str) -> Bool {
+  any entry in group { entry.word == word and entry.weight is not none }
+}
+
+spec fn first_learned(group: [Entry]) -> Text? {
+  at = group.find_where(entry => entry.weight is none) else return none
+  group[at].word
+}
+
 // True if the word is filed under its own keys.
 pub spec fn Dictionary.knows(self, word: Str) -> Bool {
   @groups.value_of(@layout.keys_of(word)) is some(group) and has_word(group, word)
+}
+
+// True if it's a word of the list, whether or not it was learned first.
+spec fn Dictionary.lists(self, word: Str) -> Bool {
+  @groups.value_of(@layout.keys_of(word)) is some(group) and has_listed(group, word)
+}
+
+// True if only words of the list come before it, among those that have its keys.
+spec fn Dictionary.is_first_learned(self, word: Str) -> Bool {
+  @groups.value_of(@layout.keys_of(word)) is some(group) and first_learned(group) == word
 }
 
 pub spec fn Dictionary.is_match(self, word: Str, keys: [KeyCode]) -> Bool {
@@ -68,26 +98,59 @@ pub fn Dictionary.add(edit self, word: Str, weight: Int) fails WordError {
     @knows(other) == ((old self).knows(other) or (succeeds and other == word))
   }
 
+  claim every other: Text {
+    @lists(other) == ((old self).lists(other) or (succeeds and other == word))
+  }
+
   if refusal(@layout, word) is some(reason) { fail reason }
-  add_by_weight(edit @groups.get_or_insert(@layout.keys_of(word), []), Entry { word, weight })
+  @file(Entry { word, weight })
 }
 
-// Adds a word after all the others that have its keys, unless it's already known.
+// Makes a word the first of the learned ones that have its keys. A word of the list stays as it is.
 pub fn Dictionary.learn(edit self, word: Str) fails WordError {
   spec is_new = not (old self).knows(word)
+  spec is_taught = succeeds and not (old self).lists(word)
 
   claim succeeds == (not is_new or is_predictable(@layout, word))
-  claim @learned == if succeeds and is_new { old @learned + [word] } else { old @learned }
+  claim @learned
+    == if is_taught { (old @learned).filter(other => other != word) + [word] } else { old @learned }
+
   claim every other: Text {
     @knows(other) == ((old self).knows(other) or (succeeds and other == word))
   }
 
-  if @matches(@layout.keys_of(word)).has(word) { return }
-  @add(word, learned_weight)
+  claim every other: Text { @lists(other) == (old self).lists(other) }
+  claim if is_taught { @is_first_learned(word) }
+
+  if @groups.get(@layout.keys_of(word)) is some(group) and group.any(entry => entry.word == word) {
+    if group.any(entry => entry.word == word and entry.weight is not none) { return }
+    @learned.retain(other => other != word)
+  } else if refusal(@layout, word) is some(reason) {
+    fail reason
+  }
+
+  @file(Entry { word, weight: none })
   @learned.push(word)
 }
 
-// Returns the words that have exactly these keys, heaviest first.
+fn Dictionary.file(edit self, entry: Entry) {
+  proved require @layout.keys_of(entry.word).size > 0
+
+  claim every word: Text {
+    @knows(word) == ((old self).knows(word) or word == entry.word)
+  }
+
+  claim every word: Text {
+    @lists(word) == ((old self).lists(word) or (word == entry.word and entry.weight is not none))
+  }
+
+  claim @lists(entry.word) or @is_first_learned(entry.word)
+
+  insert_by_rank(edit @groups.get_or_insert(@layout.keys_of(entry.word), []), entry)
+}
+
+// Returns the words that have exactly these keys: the list's, heaviest first, and then the
+// learned ones, latest first.
 pub fn Dictionary.matches(self, keys: [KeyCode]) -> List<Text> {
   claim every word: Text { result.has(word) == @is_match(word, keys) }
 
@@ -101,7 +164,7 @@ pub fn Dictionary.completion(self, keys: [KeyCode]) -> Text? {
   for (group_keys, group) in @groups.iter().at_least(keys).pairs() {
     if group_keys.first_items(keys.size) != keys { break }
     heaviest = group.first() else panic("a group is made for its first word")
-    if best is some(entry) and entry.weight >= heaviest.weight { continue }
+    if best is some(entry) and not heaviest.outweighs(entry) { continue }
     best = heaviest
   }
 
@@ -151,17 +214,25 @@ fn refusal(layout: Layout, word: Str) -> WordError? {
   none
 }
 
-fn add_by_weight(edit group: List<Entry>, take added: Entry) {
+// A word that's there already only moves if the new entry goes before its old one.
+fn insert_by_rank(edit group: List<Entry>, added: Entry) {
   claim group.size > 0
   claim every word: Text {
-    has_word(group, word) == (word == old added.word or has_word(old group, word))
+    has_word(group, word) == (word == added.word or has_word(old group, word))
   }
 
+  claim every word: Text {
+    has_listed(group, word)
+      == ((word == added.word and added.weight is not none) or has_listed(old group, word))
+  }
+
+  claim if not has_listed(group, added.word) { first_learned(group) == added.word }
+
   if group.find_where(entry => entry.word == added.word) is some(known) {
-    if group[known].weight >= added.weight { return }
+    if not added.goes_before(group[known]) { return }
     group.remove(known)
   }
 
-  at = group.find_where(entry => entry.weight < added.weight) else group.size
+  at = group.find_where(entry => added.goes_before(entry)) else group.size
   group.insert(at, added)
 }

@@ -46,10 +46,10 @@ test "the completion is the heaviest word that begins with the keys" {
   expect dictionary.completion([2, 7]) is none
 }
 
-test "a learned word goes last, and is recorded only if it's new" {
+test "learned words follow the list's, latest first, and are each recorded once" {
   var dictionary = on_phone([("cat", each(-5, Int.min_value()))])
   for word in ["bat", "cat", "act", "bat"] { dictionary.learn(word) }
   expect dictionary.learn("café") fails :no_key("café", 'é')
   expect dictionary.matches([2, 2, 8]) == ["cat", "bat", "act"]
-  expect dictionary.learned == ["bat", "act"]
+  expect dictionary.learned == ["act", "bat"]
 }

@@ -44,7 +44,7 @@ test "a move out of the word ends it, and spell in front of a word doesn't" {
   expect user.editor.mode == :predictive and learned(user) == ["zork"]
   expect user.enter("RRRR s 2 88 99 0_") == "The aux |zork"
   _ = user.editor.finish()
-  expect learned(user) == ["zork", "aux"]
+  expect learned(user) == ["aux", "zork"]
 }
 
 test "a space inside a word ends only the part before it" {
@@ -119,7 +119,8 @@ test "where two words meet, I'm in the second, from either side" {
   expect user.enter("s 99= s 999 L") == "X|y" and user.editor.mode == :spelling
   expect learned(user) == ["x"]
   expect user.enter("L s R") == "X|y" and user.editor.mode == :predictive
-  expect learned_in_all("", "s 99= s 999= L" + each("", "LR") + "s 2") == ["x", "y", "ay"]
+  expect learned_in_all("", "s 99= s 999= L s 2") == ["x", "y", "ay"]
+  expect learned_in_all("", "s 99= s 999= LLR s 2") == ["y", "x", "ay"]
 }
 
 test "deleting letters where two words meet leaves them two, and deleting a space joins them" {
@@ -132,7 +133,7 @@ test "moving back to the end of an accepted word goes back into it" {
   _ = user.enter("s 99= 0_ L s 999")
   expect user.editor.finish() == "Xy " and learned(user) == ["x", "xy"]
   expect learned_in_all("", "s 99=" + each("LR", "SE", "111111 L") + "s 999") == ["x", "xy"]
-  expect learned_in_all("", "s 99= 111111 s 22= LL s 999 E") == ["x", "b", "xy"]
+  expect learned_in_all("", "s 99= 111111 s 22= LL s 999 E") == ["x", "xy", "b"]
 }
 
 test "a move that has nowhere to go leaves the word as it is" {
@@ -156,7 +157,8 @@ test "a number from before spell stays out of my word if I move past it" {
 test "an apostrophe or a hyphen joins the parts of a word, and a second one doesn't" {
   expect learned_in_all("", "s 2 3 4 L 111111") == ["ad-g"]
   expect learned_in_all("", "s 2 3 4 L 111111_ 111111") == ["ad", "g"]
-  expect learned_in_all("", "s 2 3 111111 4 LL 111111" + each("", "L", "R", "0")) == ["ad", "g"]
+  expect learned_in_all("", "s 2 3 111111 4 LL 111111" + each("", "R", "0")) == ["ad", "g"]
+  expect learned_in_all("", "s 2 3 111111 4 LL 111111 L") == ["g", "ad"]
   expect learned_in_all("", "s 22 111111 3 111111 4 LL <") == ["b", "g"]
   expect learned_in_all("", "s 2 111111 3 111111 4 LL < 5") == ["a-j-g"]
 }
