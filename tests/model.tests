@@ -53,6 +53,7 @@ data Model {
   pressed: List<Int> = [],  // The keys of the predicted word.
   tapping: Int? = none,
   turns: Int = 0,
+  has_deleted_letter: Bool = false,  // That was the last change, and the word has gone on unmoved.
 }
 
 // A press that can still be held, and all that there was before it.
@@ -171,6 +172,7 @@ fn Model.divide(edit self) {
 }
 
 fn Model.end_word(edit self) {
+  @has_deleted_letter = false
   parts = if @is_between_apostrophes() { [@word(), @rest()] } else { [@word() + @rest(), []] }
   for part in parts { @end_part(part) }
 }
@@ -195,6 +197,7 @@ fn Model.end_part(edit self, part: [Cell]) {
 fn Model.commit(edit self) {
   shown = @provisional()
   if shown.is_empty() { return }
+  @has_deleted_letter = false
   if @tapping is none {
     meant = if @is_capital() and not @is_shifted { @without_capital(shown) } else { shown }
     for at in 0..shown.size {
@@ -246,6 +249,7 @@ fn Model.remove_dividers(edit self) -> Bool {
 fn Model.delete(edit self) {
   was_divided = @remove_dividers()
   @cursor -= 1
+  @has_deleted_letter = @cells[@cursor].is_letter()
   if not @cells.remove(@cursor).is_letter_or_digit() {
     _ = @remove_dividers()
   } else if was_divided and @rest().any(cell => cell.is_letter_or_digit()) {
@@ -265,6 +269,7 @@ fn Model.leave_out_number(edit self) {
 // Puts the cursor after this many of the characters that are shown.
 fn Model.move_to(edit self, count: Int) {
   if count == @before().size { return }
+  @has_deleted_letter = false
 
   // With dividers there, it goes into the second word if there is one, and else into the first.
   places = List
@@ -353,14 +358,14 @@ fn Model.take_step(edit self, step: Step, edit last_press: Press?) {
     :spell => {
       if @tapping is not none { @commit() } else { @drop_provisional() }
       if @mode is :predictive {
-        if @before().ends_with("'") {
+        if @before().ends_with("'") and not @has_deleted_letter {
           @end_part(@word())
           @divide()
         }
 
         for edit cell in @cells { cell.is_before_spell = true }
         @mode = :spelling
-        @leave_out_number()
+        if not @has_deleted_letter { @leave_out_number() }
       }
     }
     :switch_mode => {

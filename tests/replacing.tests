@@ -1,4 +1,5 @@
 // Deleting a letter, and spelling another in its place.
+import random
 import ./typing { Typist }
 
 // Returns the words that are learned from these presses, and from accepting after them.
@@ -35,4 +36,31 @@ test "but not after another change, a move or the end of the word" {
   _ = user.enter("<")
   user.editor.open("l'")
   expect user.enter("s 8=") == "l't" and user.learned() == ["t"]
+}
+
+// Each is some taps, and what they enter.
+const word_parts: List<(Text, Text)> = [
+  ("9_", "w"),
+  ("111111_ 9_", "-w"),
+  ("11111_ 9_", "'w"),
+  ("4H", "4"),
+  ("111111_ 4H", "-4"),
+]
+
+test "whichever letter I replace, and whichever button I press first, my word stays whole" (
+  seed: u64,
+) {
+  var rng = random.new(seed)
+  var parts =
+    [word_parts[0]] + List.filled_by(rng.below(5), _ => { word_parts[rng.below(word_parts.size)] })
+
+  word = parts.map(part => part.1).join("")
+  taps = "s" + parts.map(part => part.0).join("") + each("=", "0_ <", "0_ L", "m")
+  buttons = each("s <", "< s", "< 8 s")
+  for at, c in word.bytes {
+    if c != 'w' { continue }
+    var user = Typist.on_phone("a ")
+    _ = user.enter(taps + "L".repeat(word.size - at - 1) + buttons + "8=")
+    expect user.learned() == [word, word[..at] + "t" + word[at + 1..]]
+  }
 }
