@@ -2,7 +2,7 @@
 // were spelled out.
 part proofs/draft
 
-import ./characters { is_joiner, is_letter_or_digit }
+import ./characters { is_joiner, is_letter, is_letter_or_digit }
 import ./last_character { last_of, split_last, undoes_adding, without_last }
 import ./spelling { Entered, are_joined, has_begun, text_of, untapped }
 
@@ -21,6 +21,8 @@ pub type Draft {
   breaks: Set<Int> = Set(),
   // The same after the cursor, counted from the end of the text so that an edit doesn't shift them.
   breaks_ahead: Set<Int> = Set(),
+  // True from when a letter is deleted until the next change, a move or the end of the word.
+  pub readonly has_deleted_letter: Bool = false,
 }
   claim @before == text_of(@behind)
   claim every at in @breaks { at <= @behind.size }
@@ -50,6 +52,7 @@ pub fn Draft.add_predicted(edit self, shown: Str, meant: Str) {
 
   @before.add(shown)
   @behind.append(untapped(shown, meant, :predictive))
+  @has_deleted_letter = false
 }
 
 pub fn Draft.add(edit self, added: Entered) {
@@ -60,6 +63,7 @@ pub fn Draft.add(edit self, added: Entered) {
   proof ends_alike(@behind)
   @before.push_char(added.shown)
   @behind.push(added)
+  @has_deleted_letter = false
 }
 
 // Starts a new word at the cursor.
@@ -72,9 +76,11 @@ pub fn Draft.break_word(edit self) {
 
 pub fn Draft.delete_last(edit self) {
   claim @before == without_last(old @before)
+  claim if last_of(old @before) is some(c) { @has_deleted_letter == is_letter(c) }
 
   was_broken = @breaks.swap_remove(@behind.size)
   deleted = @pop() else return
+  @has_deleted_letter = is_letter(deleted.shown)
   if not is_letter_or_digit(deleted.shown) {
     // Deleting a space or punctuation goes back into the word before it, even if that was accepted.
     @breaks.swap_remove(@behind.size)
@@ -83,6 +89,8 @@ pub fn Draft.delete_last(edit self) {
     @break_word()
   }
 }
+
+pub fn Draft.forget_deletion(edit self) { @has_deleted_letter = false }
 
 pub fn Draft.move(edit self, motion: Motion) {
   claim @has_moved(motion, old @before, (old self).text_after())
@@ -138,6 +146,7 @@ fn Draft.step_left(edit self) {
   if @breaks.swap_remove(@behind.size) { @breaks_ahead.add(@ahead.size) }
   passed = @pop() else panic("a motion stops at the start")
   @ahead.push(passed)
+  @has_deleted_letter = false
   if not is_letter_or_digit(passed.shown) and @breaks.swap_remove(@behind.size) {
     @breaks_ahead.add(@ahead.size)
   }

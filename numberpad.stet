@@ -307,9 +307,10 @@ pub fn Editor.press(edit self, button: Button, now: Duration) fails NoSuchKey {
     }
   }
 
-  // Spell carries on a word that has a letter. After a number or anything else, it starts anew.
+  // Spell carries on a word that has a letter, or has just lost one. After a number or anything
+  // else, it starts anew.
   claim if succeeds and button is :spell and was_predictive {
-    @draft.word() == mended((old self).word_before_spell(), @before_cursor())
+    @draft.word() == (old self).word_after_spell(@before_cursor())
   }
 
   // A word that was spelled is learned as it ends.
@@ -578,11 +579,14 @@ fn Editor.spell(edit self) {
 
   claim (old self).is_in_tapped_word() or identical(@dictionary, old @dictionary)
   claim if old @mode is :predictive {
-    @draft.word() == mended((old self).word_before_spell(), @before_cursor())
+    @draft.word() == (old self).word_after_spell(@before_cursor())
   }
 
   if @pending is :word(_) { @pending = :nothing } else { @commit() }
-  if @mode is :predictive {
+  if @mode is not :predictive { return }
+
+  // What's left in front of a deleted letter is being mended, even if it's just "e-" or "2".
+  if not @draft.has_deleted_letter {
     // Straight after a word, the user is mending it. After "l'", this is a new one.
     if not @draft.ends_with_letter_or_digit() {
       @end_word_at_cursor()
@@ -591,9 +595,10 @@ fn Editor.spell(edit self) {
 
     // A number isn't carried on, or "kg" would be learned with the reading in front of it.
     if not @draft.word_has(each => is_letter(each.shown)) { @draft.break_word() }
-    @spell_count += 1
-    @mode = :spelling
   }
+
+  @spell_count += 1
+  @mode = :spelling
 }
 
 // Starts a new word if all of this one before the cursor is a number from before spell.
@@ -682,6 +687,7 @@ fn Editor.commit_word(edit self) {
   claim (old self).is_in_tapped_word() or identical(@dictionary, old @dictionary)
 
   @commit()
+  @draft.forget_deletion()
   @end_word()
 }
 

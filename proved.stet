@@ -153,11 +153,12 @@ spec fn is_between_words(editor: Editor) -> Bool {
     and (editor.has_separator() or (editor.deadline() is none and editor.draft.word().is_empty()))
 }
 
-// True if prediction is on, what's been entered of the word has no letter, and shift is off.
+// True if prediction is on, the word has no letter and hasn't just lost one, and shift is off.
 spec fn is_after_number(editor: Editor) -> Bool {
   editor.mode is :predictive
     and editor.pressed().is_empty()
     and not has_letter(editor.word())
+    and not editor.follows_deleted_letter()
     and not editor.is_shifted
 }
 

@@ -91,13 +91,20 @@ spec fn Editor.word_before_spell(self) -> [Entered] {
   if @has_separator() { [] } else if @pending is :word(_) { @draft.word() } else { @word() }
 }
 
-// As much of the text's last word as spell carries on, which is all of it or none.
-spec fn mended(word: [Entered], text: [u8]) -> [Entered] {
+// As much of it as spell carries on, which is all or none, if this text is then before the cursor.
+spec fn Editor.word_after_spell(self, text: [u8]) -> [Entered] {
+  word = @word_before_spell()
+  if @follows_deleted_letter() { return word }
   if has_letter(word) and last_of(text) is some(last) and is_letter_or_digit(last) {
     word
   } else {
     []
   }
+}
+
+// True if spell would come straight after a deleted letter, with no tap to commit in between.
+internal spec fn Editor.follows_deleted_letter(self) -> Bool {
+  @draft.has_deleted_letter and @pending is not :tap(_)
 }
 
 // True if the press would end the part of the word that's before the cursor, and leave any more.
@@ -115,6 +122,7 @@ spec fn Editor.is_ended_by_spell(self) -> Bool {
   @has_separator()
     or (@mode is :predictive
       and @pressed().is_empty()
+      and not @follows_deleted_letter()
       and last_of(@before_cursor() + @provisional()) is some(last)
       and not is_letter_or_digit(last))
 }
