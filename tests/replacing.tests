@@ -38,6 +38,30 @@ test "but not after another change, a move or the end of the word" {
   expect user.enter("s 8=") == "l't" and user.learned() == ["t"]
 }
 
+test "a word keeps the digit that I spelled in front of it" {
+  var user = Typist.on_phone()
+  expect user.enter("s 2H 6 3 0_ < L" + each("s <", "< s") + "66=") == "2n|d"
+  expect user.learned() == ["2md", "2nd"]
+  _ = user.editor.finish()
+  _ = user.enter("263")
+  expect user.editor.alternatives() == ["2nd", "2md"]
+}
+
+test "but not the digits of an opened text" {
+  var user = Typist.on_phone("25jg")
+  expect user.enter("L" + each("< s", "s <") + "55=") == "25k|g" and user.learned() == ["kg"]
+}
+
+test "it keeps them if I mend one of the digits too, or instead" {
+  expect learned("", "s 2H 3H 6 3= LR s <<< 2H 66 3") == ["23md", "22nd"]
+  expect learned("", "s 2H 3H 66 3= L s L < 2H") == ["23nd", "22nd"]
+}
+
+test "a number that was never in the word stays out of it" {
+  expect learned("", "m 2H 5H m s 6 4 0_ <" + each("<< s", "s <<") + "55 4") == ["mg", "kg"]
+  expect learned("", "m 2H 5H 0 6 m s << 55 4") == ["m", "kg"]
+}
+
 // Each is some taps, and what they enter.
 const word_parts: List<(Text, Text)> = [
   ("9_", "w"),
