@@ -54,6 +54,7 @@ data Model {
   tapping: Int? = none,
   turns: Int = 0,
   has_deleted_letter: Bool = false,  // That was the last change, and the word has gone on unmoved.
+  is_mending: Bool = false,          // The word had a letter when this spelling deleted from it.
 }
 
 // A press that can still be held, and all that there was before it.
@@ -247,9 +248,12 @@ fn Model.remove_dividers(edit self) -> Bool {
 }
 
 fn Model.delete(edit self) {
+  is_inside = @word().any(cell => cell.is_letter_or_digit())
+  had_letter = @is_mending or (@word() + @rest()).any(cell => cell.is_letter())
   was_divided = @remove_dividers()
   @cursor -= 1
   @has_deleted_letter = @cells[@cursor].is_letter()
+  @is_mending = @has_deleted_letter or (is_inside and had_letter)
   if not @cells.remove(@cursor).is_letter_or_digit() {
     _ = @remove_dividers()
   } else if was_divided and @rest().any(cell => cell.is_letter_or_digit()) {
@@ -259,8 +263,9 @@ fn Model.delete(edit self) {
   @leave_out_number()
 }
 
-// A number from before spell is no part of the word that's being spelled.
+// A number from before spell is no part of the word that's being spelled, unless that's a mend.
 fn Model.leave_out_number(edit self) {
+  if @is_mending { return }
   if @mode is :spelling and @word().all(cell => cell.is_before_spell and not cell.is_letter()) {
     @divide()
   }
@@ -365,7 +370,8 @@ fn Model.take_step(edit self, step: Step, edit last_press: Press?) {
 
         for edit cell in @cells { cell.is_before_spell = true }
         @mode = :spelling
-        if not @has_deleted_letter { @leave_out_number() }
+        @is_mending = @has_deleted_letter
+        @leave_out_number()
       }
     }
     :switch_mode => {
@@ -500,4 +506,15 @@ test "they agree over long runs that often hold a key, in time or late" {
   }
 
   compare(steps)
+}
+
+test "they agree over long runs that mend words with digits that take a press" {
+  common: List<Step> = [:hold(5), :hold(5), :key(2), :spell, :backspace, :backspace, :left, :right]
+  rare: List<Step> = [:key(0), :key(1), :accept, :switch_mode, :wait]
+  steps = long_run(each(0..40), common, rare)
+  compare(steps.flat_map(step => if step is :hold(key) {
+    [Step.key(key), step]
+  } else {
+    [step, :wait]
+  }))
 }

@@ -1,6 +1,6 @@
 // Deleting a letter, and spelling another in its place.
 import random
-import ./typing { Typist }
+import ./typing { Typist, some_presses }
 
 // Returns the words that are learned from these presses, and from accepting after them.
 fn learned(text: Str, presses: Str) -> List<Text> {
@@ -87,4 +87,29 @@ test "whichever letter I replace, and whichever button I press first, my word st
     _ = user.enter(taps + "L".repeat(word.size - at - 1) + buttons + "8=")
     expect user.learned() == [word, word[..at] + "t" + word[at + 1..]]
   }
+}
+
+// Each of these leaves the text and the cursor as they were.
+const undone: List<Text> = ["9_ <", "9 <", "4H <", "111111_ <", "LR"]
+
+test "however I mend a word, only its digits say whether they're learned with it" (seed: u64) {
+  var rng = random.new(seed)
+  number = "{rng.below(10)}" + some_presses(edit rng, "0123456789", 2)
+  holds = number.char_list().map(digit => "{digit}H").join("")
+  (text, presses, is_tapped) = each(
+    ("", "s {holds} 6 3 0_ <", true),
+    ("", "m {holds} 6 3 m", true),
+    ("", "{holds} m 6 3 m", false),
+    ("{number}md", "", false),
+  )
+
+  var user = Typist.on_phone(text)
+  (deleting, taps) =
+    each(("L s <", "66"), ("L < s", "66"), ("s L <", "66"), ("s <<", "66 3"), ("<< s", "66 3"))
+  slips = List.filled_by(rng.below(3), _ => undone[rng.below(undone.size)]).join("")
+  _ = user.enter(presses + deleting + slips + taps)
+  expect user.editor.finish() == "{number}nd"
+
+  is_kept = is_tapped and not number.contains("0") and not number.contains("1")
+  expect user.learned().last() == if is_kept { "{number}nd" } else { "nd" }
 }
