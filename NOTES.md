@@ -7,7 +7,7 @@
 1. Every word that I'm offered matches the keys that I pressed.
 2. Cycling shows me every match once before any comes round again.
 3. A letter that I'm tapping is committed by a timeout or a different key, and it's the letter that I saw.
-4. A word that I've spelled is offered whenever I press its keys again, unless it has a letter that's on no key. An opening mark is no part of it, and nor is a number in front of it that I entered before spell took me out of prediction.
+4. A word that I've spelled is offered whenever I press its keys again, unless it has a letter that's on no key. An opening mark is no part of it, and nor is a separate number that I spelled it after. Otherwise, digits in front of it are left out only by rule 13, or because they came from predictive mode or an opened text, however I mend it.
 5. Text that I've committed changes only when I delete it, or the program takes it or opens another. Moving the cursor never changes it, beyond committing what I saw. What I enter or delete changes it only at the cursor.
 6. My sentences begin with a capital, unless I say otherwise. But text that's already there never gains or loses one.
 7. With learning off, nothing that I enter gets into the dictionary.
@@ -18,6 +18,7 @@
 12. Holding a key keeps what I'd entered before it went down, just as I saw it. Only rules 3 and 5 outrank this: if the press was another tap of the same key, and times out before the hold, the character that it moved on to stays.
 13. A stand-in never shows a digit, and a word that I've spelled never comes back with a digit in front that took no press.
 14. Of the learned words for my keys, the one that I spelled last comes first.
+15. Deleting a letter and spelling another in its place never divides my word, whichever of spell and backspace I press first.
 
 ## Other rules
 - A character on a key without letters takes no press in prediction, so "b10" is offered for 2. Otherwise a learned "a1" would get in the way of "a.". Such a key always ends a predicted word.
@@ -49,6 +50,7 @@
 - After accept, the next letters are a new word even with no space. Otherwise, spell straight after a word that has a letter, such as "good1", carries on that word, so that it can be mended. In predictive mode, spell after an apostrophe or a hyphen ends the word before it, and starts a new one, which takes in any letters after the cursor.
 - In predictive mode, spell straight after a number starts a new word, so "10", spell, "kg" learns "kg". A number is a word that has no letter so far. Digits and letters that are tapped in one go, after spell or in tapping mode, are one word, such as "3D".
 - Deleting the space or punctuation after a word goes back into that word, even if it was accepted. But while spelling, deleting back to a number from before spell, or into one, starts a new word there. So does moving past tapped digits from before spell, in a word that has no letter.
+- Deleting a letter never starts a new word. What's left of that word isn't taken for a number while I go on spelling it, even if I then delete a digit of it, or move in it. Nor does deleting a digit divide a word that has a letter after the cursor.
 - If a digit comes before a word's first letter, and was entered in predictive mode or came with an opened text, what's learned starts after it.
 - If what's left still has a digit that takes no press before its first letter, it starts at that letter. Words that the program lists or teaches are offered as given.
 - Automatic capitals, where spell starts a new word, and whether punctuation ends spelling depend only on the text before the cursor.

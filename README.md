@@ -43,7 +43,7 @@ Map your device's buttons to these, and pass them to `editor.press(button, now)`
 | `:switch_mode` | Commits the word, and changes to tapping. | Ends the word, and changes between tapping and prediction. Letters that follow with no space still add to it. |
 | `:left`, `:right`, `:start`, `:end` | Commits the word, and moves the cursor. | Commits the tapped character, and moves the cursor. Left and right pass one code point, as backspace does. |
 
-Spelling is tapping until the word ends, and then prediction comes back. White space always ends it. Punctuation does once the word has a letter or a digit, so a word can follow an opening quote or bracket, and is learned without it. Spell straight after a word that has a letter carries on that word, and so does spell straight after deleting a letter. Otherwise, after a hyphen, an apostrophe or a number it starts a new one, so "10", spell, "kg" learns "kg". To teach it "3D", press spell before the 3. A digit in front of a word is never learned with it if it was entered in predictive mode, or came with an opened text. If one takes no press, as a phone's 0 and 1 don't, the word is learned from its first letter, so "15kg" teaches "kg".
+Spelling is tapping until the word ends, and then prediction comes back. White space always ends it. Punctuation does once the word has a letter or a digit, so a word can follow an opening quote or bracket, and is learned without it. Spell straight after a word that has a letter carries on that word, and so does spell straight after deleting a letter. Otherwise, after a hyphen, an apostrophe or a number it starts a new one, so "10", spell, "kg" learns "kg". To teach it "3D", press spell before the 3. Deleting a letter never starts a new word, so a spelled "2md" can be mended to "2nd". A digit in front of a word is never learned with it if it was entered in predictive mode, or came with an opened text. If one takes no press, as a phone's 0 and 1 don't, the word is learned from its first letter, so "15kg" teaches "kg".
 
 What's entered goes in at the cursor. A word reaches to both sides of it, and is learned whole when it ends, if any of its letters was tapped. A move out of the word ends it, and a move inside it doesn't. A space or punctuation in the middle ends only the part before it.
 

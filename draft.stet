@@ -224,6 +224,8 @@ pub fn Draft.has_word_after(self) -> Bool {
   @word_after().any(each => is_letter_or_digit(each.shown))
 }
 
+pub fn Draft.has_letter_after(self) -> Bool { @word_after().any(each => is_letter(each.shown)) }
+
 // Returns the part of the word that's before the cursor.
 pub fn Draft.word_before(self) -> List<Entered> {
   claim result == @word()

@@ -81,6 +81,8 @@ pub type Editor {
   internal readonly is_shifted: Bool = false,
   // How often spelling has started, which tells what was entered before the latest spell.
   spell_count: Size = 0,
+  // True if this spelling is mending a word by deletion, so what's left of that isn't a number.
+  is_mending: Bool = false,
   // The key of the latest press, until it's held or anything but a tick follows.
   key_down: KeyCode? = none,
   // What was provisional until that press changed it, for a hold to go back to.
@@ -519,17 +521,25 @@ fn Editor.backspace(edit self) {
   proved require @displaced is :nothing
 
   match @pending {
-    :nothing => {
-      @draft.delete_last()
-
-      // Deleting can uncover a number that was entered before spell.
-      if @mode is :spelling { @leave_out_number() }
-    }
+    :nothing if @mode is :spelling => @delete_while_spelling()
+    :nothing => @draft.delete_last()
     :word(prediction) if prediction.keys.size > 1 => {
       @predict(prediction.keys[..prediction.keys.size - 1])
     }
     :word(_) | :tap(_) => @pending = :nothing
   }
+}
+
+fn Editor.delete_while_spelling(edit self) {
+  proved require @pending is :nothing
+
+  is_inside_word = @draft.word_has(each => is_letter_or_digit(each.shown))
+  @draft.delete_last()
+  @is_mending =
+    @draft.has_deleted_letter or (is_inside_word and (@is_mending or @draft.has_letter_after()))
+
+  // Deleting can uncover a number that was entered before spell.
+  @leave_out_number()
 }
 
 fn Editor.shift(edit self) {
@@ -586,7 +596,8 @@ fn Editor.spell(edit self) {
   if @mode is not :predictive { return }
 
   // What's left in front of a deleted letter is being mended, even if it's just "e-" or "2".
-  if not @draft.has_deleted_letter {
+  @is_mending = @draft.has_deleted_letter
+  if not @is_mending {
     // Straight after a word, the user is mending it. After "l'", this is a new one.
     if not @draft.ends_with_letter_or_digit() {
       @end_word_at_cursor()
@@ -605,6 +616,7 @@ fn Editor.spell(edit self) {
 fn Editor.leave_out_number(edit self) {
   proved require @pending is :nothing
 
+  if @is_mending { return }
   source = @source()
   if not @draft.word_has(each => is_letter(each.shown) or each.source == source) {
     @draft.break_word()
@@ -640,7 +652,7 @@ fn Editor.move(edit self, motion: Motion) {
   // it's left out as the word is learned.
   if @mode is :spelling
       and @draft.word_has(each => each.is_tapped())
-      and not @draft.word_after().any(each => is_letter(each.shown)) {
+      and not @draft.has_letter_after() {
     @leave_out_number()
   }
 }

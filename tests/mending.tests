@@ -145,9 +145,9 @@ test "an opening mark can become part of a word that I put in front of it" {
   expect learned_in_all("'tis", "SR s L s 99") == ["x'tis"]
 }
 
-test "a number from before spell stays out of my word if I move past it" {
+test "a number from before spell stays out of my word if I move past it, unless I'm mending" {
   expect learned_in_all("", each("m 3333 4444 m", "1111111 00") + "S s E 55 4") == ["kg"]
-  expect learned_in_all("", "m 3333 4444 3 m S s E < 55 4") == ["34d", "kg"]
+  expect learned_in_all("", "m 3333 4444 3 m S s E < 55 4") == ["34d", "34kg"]
   expect learned_in_all("", "s 3333 4444 S E 55 4") == ["34kg"]
 
   var user = opened("10")

@@ -31,20 +31,27 @@ test "spell carries on a word that has a letter, even after a digit" {
 // Each of these adds to a number, and ends in predictive mode.
 const number_parts: List<Text> = ["1111111_", "00_", "00_ 111111_", "m 2222 m", "s 3333 m"]
 
-test "a number from before spell is never part of my word, however I get back to it" (seed: u64) {
+test "a number from before spell stays out however I get back to it, except by a mend" (seed: u64) {
   var rng = random.new(seed), user = typist()
   start = user.enter(each("", "4663 0_", "4663=")).size
   for _ in 0..=rng.below(3) { _ = user.enter(number_parts[rng.below(number_parts.size)]) }
   end = user.editor.committed().size
 
+  // Each 3 was entered after spell, so it started a new word.
+  word_start = user.editor.committed().find_last('3') else start
+
   // Something may follow the number, before spell and after it. It's deleted again, and so may
   // some of the number be.
-  _ = user.enter(each("", "54", "0_", "1_", "=", "m 2 m") + "s" + each("", "2_", "2222_ 111111_"))
+  following = each("", "54", "0_", "1_", "=", "m 2 m")
+  _ = user.enter(following + "s" + each("", "2_", "2222_ 111111_"))
   kept = end - rng.below(end - start)
   while user.editor.committed().size > kept { _ = user.enter("<") }
 
-  _ = user.enter("55 4 0_ 54")
-  expect user.editor.alternatives() == ["kg"]
+  // If a letter followed, this is a mend, which keeps the digits that were tapped in front of that.
+  mended = if following == "m 2 m" { user.editor.committed()[min(word_start, kept)..] } else { "" }
+  tapped = mended[(mended.bytes.find_last_where(c => c is not '2' | '3') else -1) + 1..]
+  _ = user.enter("55 4 0_ {tapped}54")
+  expect user.editor.alternatives() == ["{tapped}kg"]
 }
 
 test "digits that I tap after spell stay in my word when I mend it" {
