@@ -6,6 +6,12 @@ test "letters of any script count, and so do the marks that they're written with
   expect is_letter(c) and is_letter_or_digit(c)
 }
 
+test "every combining mark is a letter, but for the two that follow an emoji" {
+  all = List.filled_by(0x11_0000, code => code).filter_map(code => Char.of(u32(code)))
+  marks = all.filter(c => unicode.category(c) is :nonspacing_mark | :spacing_mark)
+  expect marks.filter(c => not is_letter(c)) == ['\u{fe0e}', '\u{fe0f}']
+}
+
 test "a digit of any script can be in a word, but isn't a letter" {
   c = each('0', '9', '٣', '७')
   expect is_letter_or_digit(c) and not is_letter(c)
