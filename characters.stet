@@ -3,8 +3,12 @@ import unicode
 
 // Combining marks count, since scripts such as Thai and Devanagari write their vowels with them.
 pub fn is_letter(c: Char) -> Bool {
-  unicode.is_letter(c) or unicode.category(c) is :nonspacing_mark | :spacing_mark
+  unicode.is_letter(c)
+    or (unicode.category(c) is :nonspacing_mark | :spacing_mark and not is_emoji_selector(c))
 }
+
+// These two marks only say how to draw the emoji before them, so they're punctuation, as that is.
+fn is_emoji_selector(c: Char) -> Bool { c is '\u{fe0e}' | '\u{fe0f}' }
 
 pub fn is_letter_or_digit(c: Char) -> Bool { is_letter(c) or unicode.is_digit(c) }
 

@@ -36,7 +36,9 @@ test "whatever I press, a variation selector does just what an emoji would" (see
   letter = each("", "c")
   var rng = random.new(seed)
   var user = typist_with(selector, letter), other = typist_with("😀", letter)
-  for symbol in some_presses(edit rng, "0011112223H_+=<^smLRSE", 80).chars {
+
+  // The first press is taken back, and only gives the typist a key to hold.
+  for symbol in ("0<" + some_presses(edit rng, "0011112223H_+=<^smLRSE", 80)).chars {
     expect user.enter("{symbol}") == other.enter("{symbol}").replace("😀", selector)
     expect user.editor.mode == other.editor.mode and user.learned() == other.learned()
   }
