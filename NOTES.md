@@ -45,6 +45,7 @@
 - `finish` and `open` keep tapping mode, and turn shift off.
 - A word is learned in tapping mode too, if any of its letters was tapped. That happens when it ends: at a space or punctuation, accept, a change of mode, a move out of it, `finish` or `open`.
 - A spelled word can have digits, and single apostrophes (`'` or `’`) or hyphens inside it. One at either end isn't learned, so "goin'" comes back as "goin". Combining marks count as letters, but U+FE0E and U+FE0F are punctuation. A number isn't learned.
+- Teaching a word that has one of those two marks, and otherwise only digits, apostrophes and hyphens, does nothing and doesn't fail. Earlier versions could save such a word.
 - A word is learned without its automatic capital, whether that letter was tapped or predicted, unless it has other capitals, as "NASA" does. The capitals of an opened text count as mine.
 - If my last change to the text was deleting a letter, and I haven't moved or ended the word since, spell carries on the word that I'm in. That outranks the next two rules. What's only provisional is no change, and a move that has nowhere to go is no move.
 - After accept, the next letters are a new word even with no space. Otherwise, spell straight after a word that has a letter, such as "good1", carries on that word, so that it can be mended. In predictive mode, spell after an apostrophe or a hyphen ends the word before it, and starts a new one, which takes in any letters after the cursor.

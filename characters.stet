@@ -8,7 +8,7 @@ pub fn is_letter(c: Char) -> Bool {
 }
 
 // These two marks only say how to draw the emoji before them, so they're punctuation, as that is.
-fn is_emoji_selector(c: Char) -> Bool { c is '\u{fe0e}' | '\u{fe0f}' }
+pub fn is_emoji_selector(c: Char) -> Bool { c is '\u{fe0e}' | '\u{fe0f}' }
 
 pub fn is_letter_or_digit(c: Char) -> Bool { is_letter(c) or unicode.is_digit(c) }
 

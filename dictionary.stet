@@ -1,6 +1,7 @@
 // The words that can be predicted, filed under their keys.
 import sorted { SortedMap }
-import ./characters { is_letter }
+import unicode
+import ./characters { is_emoji_selector, is_joiner, is_letter }
 import ./layout { KeyCode, Layout }
 
 pub type WordError = no_letters(Text) | has_space(Text) | no_key(word: Text, letter: Char)
@@ -106,8 +107,27 @@ pub fn Dictionary.add(edit self, word: Str, weight: Int) fails WordError {
   @file(Entry { word, weight })
 }
 
-// Makes a word the first of the learned ones that have its keys. A word of the list stays as it is.
+// Makes a word the first of the learned ones that have its keys, unless it's a word of the list.
 pub fn Dictionary.learn(edit self, word: Str) fails WordError {
+  claim succeeds
+    == (is_stray_selector(word) or (old self).knows(word) or is_predictable(@layout, word))
+  claim if is_stray_selector(word) {
+    identical(self, old self)
+  } else {
+    fails or (@knows(word) and (@lists(word) or @is_first_learned(word)))
+  }
+
+  if not is_stray_selector(word) { @make_latest(word) }
+}
+
+// Earlier versions took an emoji's selector for a letter, and could learn it as a word with no
+// other. The words that they saved still have to load.
+fn is_stray_selector(word: Str) -> Bool {
+  word.chars.all(c => is_emoji_selector(c) or unicode.is_digit(c) or is_joiner(c))
+    and word.chars.any(is_emoji_selector)
+}
+
+internal fn Dictionary.make_latest(edit self, word: Str) fails WordError {
   spec is_new = not (old self).knows(word)
   spec is_taught = succeeds and not (old self).lists(word)
 

@@ -53,3 +53,11 @@ test "learned words follow the list's, latest first, and are each recorded once"
   expect dictionary.matches([2, 2, 8]) == ["cat", "bat", "act"]
   expect dictionary.learned == ["act", "bat"]
 }
+
+test "words that were saved when a selector was a letter still load" {
+  var dictionary = on_phone([])
+  for word in ["\u{fe0f}", "cat", "1\u{fe0f}-2\u{fe0e}", "\u{fe0f}a"] { dictionary.learn(word) }
+  expect dictionary.learned == ["cat", "\u{fe0f}a"]
+  expect dictionary.learn(each("", "1-2", "❤\u{fe0f}")) fails :no_letters(_)
+  expect dictionary.add("\u{fe0f}", 1) fails :no_letters(_)
+}

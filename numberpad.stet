@@ -744,7 +744,9 @@ fn Editor.end_with(edit self, word: [Entered]) {
   if @options.learns_words
       and spelling_of(word, @dictionary.layout) is some(spelling)
       and @dictionary.layout.has_letters_of(spelling) {
-    @dictionary.learn(spelling) catch e { panic("a word from the keys can be predicted, but {e}") }
+    @dictionary.make_latest(spelling) catch e {
+      panic("a word from the keys can be predicted, but {e}")
+    }
   }
 
   if @mode is :spelling { @mode = :predictive }
