@@ -77,6 +77,9 @@ pub fn Draft.break_word(edit self) {
 pub fn Draft.delete_last(edit self) {
   claim @before == without_last(old @before)
   claim if last_of(old @before) is some(c) { @has_deleted_letter == is_letter(c) }
+  claim if (old self).word().last() is some(last) and is_letter(last.shown) {
+    @has_deleted_letter and @word() + [last] == (old self).word()
+  }
 
   was_broken = @breaks.swap_remove(@behind.size)
   deleted = @pop() else return

@@ -315,6 +315,12 @@ pub fn Editor.press(edit self, button: Button, now: Duration) fails NoSuchKey {
     @draft.word() == (old self).word_after_spell(@before_cursor())
   }
 
+  // Deleting a letter leaves the rest of its word going.
+  claim if button is :backspace and (old self).is_after_letter() {
+    @draft.word() == (old self).draft.word()[..(old self).draft.word().size - 1]
+      and @follows_deleted_letter()
+  }
+
   // A word that was spelled is learned as it ends.
   claim if succeeds and @options.learns_words and (old self).ends_word(button, now) {
     @has_learned((old self).word())
@@ -663,6 +669,7 @@ fn Editor.commit(edit self) {
   claim @keeps_words_of(old self)
   claim @draft.rest_of_word() == (old self).draft.rest_of_word()
     and @draft.text_after() == (old self).draft.text_after()
+  claim @draft.has_deleted_letter == (old @draft.has_deleted_letter and old @pending is :nothing)
   claim has_tapped_letter((old self).word()) or identical(@dictionary, old @dictionary)
   claim if (old self).has_separator() {
     @draft.word().is_empty()

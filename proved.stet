@@ -4,6 +4,7 @@ part proofs/spelling
 
 import unicode
 import ./characters { is_joiner, is_letter, is_letter_or_digit }
+import ./draft { word_ends_text }
 import ./last_character { undoes_adding }
 import ./numberpad { Button, Editor, KeyCode, Layout, Mode }
 import ./prediction { in_case }
@@ -169,6 +170,35 @@ spec fn is_ending(layout: Layout, mode: Mode, button: Button) -> Bool {
     :accept => mode is not :tapping
     :key(key) => mode is not :tapping and is_space_key(layout, key)
     else => false
+  }
+}
+
+// Presses spell and backspace after a letter, in either order. The user is then tapping into the
+// same word, without that letter.
+pub fn delete_and_spell(
+  edit editor: Editor,
+  is_spell_first: Bool,
+  first: Duration,
+  second: Duration,
+) {
+  proved require editor.is_after_letter()
+
+  spec word = (old editor).word()
+
+  claim succeeds and editor.mode is not :predictive
+  claim editor.word() == word[..word.size - 1]
+  claim editor.draft.rest_of_word() == (old editor).draft.rest_of_word()
+
+  if is_spell_first {
+    proof word_ends_text(editor.draft)
+    editor.press(:spell, first)
+    prove editor.draft.word() == (old editor).draft.word()
+    prove editor.is_after_letter()
+    editor.press(:backspace, second)
+  } else {
+    editor.press(:backspace, first)
+    prove editor.follows_deleted_letter()
+    editor.press(:spell, second)
   }
 }
 

@@ -38,3 +38,11 @@ test "a held key keeps what was shown, and gives its digit once" {
   press_and_hold(edit editor, 3, 0s, [100ms, 250ms], 500ms, 1h)
   expect editor.committed() == text
 }
+
+test "a word stays whole when a letter is replaced, whichever button comes first" {
+  var editor = phone()
+  editor.open("don'y")
+  delete_and_spell(edit editor, each(false, true), 0s, 1s)
+  editor.press(:key(8), 2s)
+  expect editor.finish() == "don't" and editor.dictionary.learned == ["don't"]
+}

@@ -102,6 +102,11 @@ spec fn Editor.word_after_spell(self, text: [u8]) -> [Entered] {
   }
 }
 
+// True if nothing is provisional, and the word has a letter just before the cursor.
+internal spec fn Editor.is_after_letter(self) -> Bool {
+  @pending is :nothing and @draft.word().last() is some(last) and is_letter(last.shown)
+}
+
 // True if spell would come straight after a deleted letter, with no tap to commit in between.
 internal spec fn Editor.follows_deleted_letter(self) -> Bool {
   @draft.has_deleted_letter and @pending is not :tap(_)

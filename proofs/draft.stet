@@ -8,3 +8,9 @@ proof fn ends_alike(entered: [Entered]) {
     without_last(text_of(entered)) == text_of(entered[..entered.size - 1])
   }
 }
+
+pub proof fn word_ends_text(draft: Draft) {
+  claim if draft.word().last() is some(last) { last_of(draft.before) == last.shown }
+
+  ends_alike(draft.behind)
+}

@@ -113,3 +113,20 @@ test "however I mend a word, only its digits say whether they're learned with it
   is_kept = is_tapped and not number.contains("0") and not number.contains("1")
   expect user.learned().last() == if is_kept { "{number}nd" } else { "nd" }
 }
+
+test "whatever came before, spell and deleting a letter do the same in either order" (seed: u64) {
+  var rng = random.new(seed), user = Typist.on_phone("l'a 25b-c")
+  symbols = "01122H3=<^smLLRE_"
+  _ = user.enter("2")
+  for _ in 0..20 {
+    _ = user.enter(
+      some_presses(edit rng, symbols, 6) + ["=", "L", "R", "111111 s 2 R"][rng.below(4)]
+    )
+    if not (user.editor.before_cursor().bytes.last() is some(c) and c.is_letter()) { continue }
+
+    var other = copy user
+    later = some_presses(edit rng, symbols, 6) + "="
+    expect user.enter("s <" + later) == other.enter("< s" + later)
+    expect user.learned() == other.learned()
+  }
+}
