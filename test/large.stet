@@ -1,5 +1,5 @@
 // Loads half a million words, enters a long text from them, edits a far longer one, holds keys for
-// a million digits, and prints how long each part took.
+// a million digits, learns all the words, and prints how long each part took.
 import numberpad { Button, Dictionary, Editor, Layout, Options }
 import random
 
@@ -73,6 +73,23 @@ fn hold_digits(count: Size) {
   Console.print("{count} digits held in {Clock.monotonic() - start}")
 }
 
+// Teaches all the words, and then the oldest ones again.
+fn learn_all(words: [Text]) {
+  start = Clock.monotonic()
+  var dictionary = Dictionary.new(Layout.phone())
+  for word in words { dictionary.learn(word) }
+  taught = Clock.monotonic()
+
+  oldest = words[..200]
+  for word in oldest { dictionary.learn(word) }
+  if dictionary.learned != words[oldest.size..] + oldest {
+    panic("the words to save came out wrong")
+  }
+
+  Console.print("{words.size} words learned in {taught - start}")
+  Console.print("  {oldest.size} learned again in {Clock.monotonic() - taught}")
+}
+
 fn main() {
   words = made_up_words(500_000)
   exercise("a phone", Layout.phone(), words)
@@ -80,4 +97,5 @@ fn main() {
   exercise("three keys", three_keys, words[..100_000])
   edit_all(words)
   hold_digits(1_000_000)
+  learn_all(Set.of(words).keys())
 }
