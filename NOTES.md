@@ -1,7 +1,7 @@
 # Notes
 
 ## Open questions
-- **Should a hold replace a character that has already timed out?** The digit is meant to take the place of what its press entered, however long the hold takes. But by rule 3 the timeout commits a tapped character, and by rule 5 that then stays. Those rules are kept, so the digit follows it. In tapping mode, a hold of 2 that outlasts the timeout gives "A2" and not "2", and after 22 it gives "C2" and not "B2". To replace it, rule 5 would need an exception, and a timed-out space may already have taught a word.
+- **Should spell straight after a word's leading digits count as a mend?** A mended word keeps the digits that I tapped in front of it, but spell after a number starts a new word unless I've just deleted a letter. The second rule is kept where they meet. So in a spelled "2|d", spell and n teaches "nd". In "23|nd", backspace, spell and 2 teaches "2nd", and not "22nd".
 
 ## Rules that must always hold
 1. Every word that I'm offered matches the keys that I pressed.
@@ -32,7 +32,7 @@
 - A timeout ends exactly at its deadline, and counts from the last tap. A time that's earlier than the last one is accepted, and times nothing out.
 - A press at or after the deadline comes after the timeout, with or without a tick. So if a timed-out space has ended spelling, a change of mode goes from prediction to tapping.
 - A key with a single character commits it at once. If that's a digit, holding the key adds nothing.
-- A hold at or after the deadline comes after the timeout too, with or without a tick.
+- A hold at or after the deadline comes after the timeout too, with or without a tick. It never replaces a character that has timed out.
 - A key's digit can be a decimal digit of any script, such as "٣", but not "²".
 - A hold that's no more than a tick counts as one between another key's press and its hold. A press or a hold that fails doesn't come between them either, but `finish` and `open` do.
 - Taps never skip a character, even if a capital makes two look the same.
@@ -59,4 +59,4 @@
 - A space or punctuation inside a word ends only the part before it. I'm then in the rest, even if that starts with an apostrophe or a hyphen.
 - Between two of those, as in "ab-|-cd", I'm in both words. They end together, at any move too, and are learned separately, the left one first.
 - Accept doesn't divide a word that has a letter or a digit after the cursor. Moving back to the end of an accepted word goes back into it. If a hyphen or an apostrophe and another word follow, that stays a word of its own.
-- Two words that touch stay two as I move through them, and when I delete letters where they meet. There I'm in the second. Deleting the space or punctuation between two words makes them one.
+- Two words that touch stay two as I move through them, and when I delete letters where they meet. There I'm in the second, so a mend belongs to that. Deleting the space or punctuation between two words makes them one.

@@ -25,7 +25,7 @@ fn main() {
 demo/main.stet lets you try it. `stet run demo/main.stet` plays an example, and `stet run demo/main.stet -- 4663 + 0 s 99996663 0 963` takes your own presses. An argument such as `"open:Pump 3 inlet"` opens a text, and `l`, `r`, `h` and `e` are left, right, start and end. A `d` holds the last key for its digit, so `1d 0d 1 5d` is "10.5".
 
 ## Setting up
-- **Keys.** `Layout.phone()` has letters on 2 to 9, punctuation on 1 and the space on 0. For your own, use any codes and any alphabet: `Layout.new([(10, "abcdefghijklm"), (11, "nopqrstuvwxyz"), (12, " .")])`. Each Unicode code point is one tap, and nothing is normalized, so write the layout and the words in the same form. Combining marks are letters, except U+FE0E and U+FE0F, which are punctuation like the emoji that they follow.
+- **Keys.** `Layout.phone()` has letters on 2 to 9, punctuation on 1 and the space on 0. For your own, give each key a code and its characters (see Limits for other alphabets): `Layout.new([(10, "abcdefghijklm"), (11, "nopqrstuvwxyz"), (12, " .")])`. Each Unicode code point is one tap, and nothing is normalized, so write the layout and the words in the same form. Combining marks are letters, except U+FE0E and U+FE0F, which are punctuation like the emoji that they follow.
 - **Words.** Heavier words are offered first. A word is refused if it has a space, no letters, or a letter that's on no key. To skip such words in a long list, call `dictionary.add(word, weight)` for each and catch the failure. A character that isn't on a key with letters takes no press, so "don't" is 3668.
 - **Options.** `Editor.new(dictionary, Options { … })` sets the starting `mode`, the `timeout` (1s), `automatic_capitals` and `learns_words`. **Turn `learns_words` off for a password.**
 
@@ -63,10 +63,15 @@ In any mode, the first digit among the key's characters then takes the place of 
 A hold is no more than a tick if its key has no digit, or if it doesn't follow a press of that key with only ticks between. So it's safe to send one each time that a key repeats.
 
 ## Limits
-- A hold never takes back committed text. If a tapped character times out before its hold, it stays, and the digit follows it unless it's that very digit. So in tapping mode a late hold of 2 gives "A2", and after 22 it gives "C2". A predicted letter has no timeout.
+- A hold never replaces a character that has timed out. That stays, and the digit follows it unless it's that very digit. So in tapping mode a late hold of 2 gives "A2", and after 22 it gives "C2". A predicted letter has no timeout.
 - A character on a key without letters takes no press in prediction. A phone's 0 and 1 have no letters, so "b10" is offered for 2, and not for 210. Words that you list or teach are offered as given, so a "10kg" among your saved words is offered for 54.
 - A digit that came with a predicted word was entered in predictive mode. So a predicted "3D" mended with "s" teaches "Ds", just as "4G" mended with "B" teaches "GB".
 - An apostrophe at either end of a word isn't learned, so "goin'" comes back as "goin".
+- Where two words touch, a mend belongs to the second. If "zorj" was accepted straight before "a", mending its j to k teaches "ka".
+- A name that's spelled at the start of a sentence is learned without its capital.
+- A zero-width non-joiner or a middle dot ends a word, so spelling the Catalan "col·la" teaches "col".
+- Letters with the same capital, such as ı and i, must share a key, and shift may change between words that differ only in those.
+- Only a line feed starts a line, and only ".", "?" and "!" end a sentence.
 - An opened text can have letters that are on no key. A word that has one can be edited, but isn't learned.
 - Taps never skip a character, even if a capital makes two look the same. At the start of a sentence, a key with "abAB" shows A, B, A, B.
 - Capitals are Unicode's default ones, whatever the language, so a Turkish i becomes I. **If your fields begin with units, such as µA or mV, turn `automatic_capitals` off.**
