@@ -53,7 +53,7 @@ After each press, draw `before_cursor()`, `provisional()` and `after_cursor()`, 
 
 Learned words are offered after your list's, latest first, so a correction comes before its typo. One is the latest again whenever it ends with a tapped letter in it, or you teach it again, but not when it's only chosen. To keep them and their ranking over a restart, save `editor.dictionary.learned`, which has each once, latest last, and pass them to `dictionary.learn` in that order.
 
-With half a million words on a phone's keys, loading takes under two seconds on a server's core, and a press takes well under a millisecond on average.
+With half a million words on a phone's keys, loading takes under two seconds on a server's core, and a press takes well under a millisecond on average. Learning a word again takes time in proportion to all the learned words, about a millisecond for each 100,000.
 
 ## Holding a key
 Send a key's press as it goes down. If it stays down, call `editor.hold(key, now)`. You decide how long that takes, and can tick in between, but **make it shorter than the `timeout`** (see Limits).
@@ -73,6 +73,7 @@ A hold is no more than a tick if its key has no digit, or if it doesn't follow a
 - Letters with the same capital, such as ı and i, must share a key, and shift may change between words that differ only in those.
 - Only a line feed starts a line, and only ".", "?" and "!" end a sentence.
 - An opened text can have letters that are on no key. A word that has one can be edited, but isn't learned.
+- `learn` passes over a saved word whose only letter was U+FE0E or U+FE0F, from when those counted as letters.
 - Taps never skip a character, even if a capital makes two look the same. At the start of a sentence, a key with "abAB" shows A, B, A, B.
 - Capitals are Unicode's default ones, whatever the language, so a Turkish i becomes I. **If your fields begin with units, such as µA or mV, turn `automatic_capitals` off.**
 
@@ -103,18 +104,23 @@ These hold for any layout and word list.
 
 **A spelled word is offered.**
 
-The editor keeps a record of where each word starts, and of how each character was entered: tapped in which mode, predicted or opened, and with shift or without. The rules about learning and spelling are proved for the word as it's recorded. **That the record is right is only tested,** except in the one run of presses below.
+The editor keeps a record of where each word starts, and of how each character was entered: tapped in which mode, predicted or opened, and with shift or without. It also records whether a letter has just been deleted. The rules about learning and spelling are proved for the word as it's recorded. **That the record is right is only tested,** except in the one run of presses below.
 - With learning on, a word that has a tapped letter is known once it ends, unless it has a letter that's on no key. Accept, `:switch_mode`, `finish` and `open` teach all of it, on both sides of the cursor. A tapped space or punctuation teaches the part before it.
-- A number in front of the word is left out, unless it was tapped while spelling or in tapping mode.
+- A number in front of the word is left out, unless it was tapped while spelling or in tapping mode, and each of its digits takes a press.
 - A move either learns nothing and keeps the mode, or ends spelling and learns the whole word. If it commits a space or punctuation, the rules for those apply instead.
 - Nothing is learned unless the word at the cursor has a tapped letter.
-- In predictive mode, spell carries on the word before the cursor if that has a letter, and ends with a letter or a digit. Otherwise it starts a new word, as it does after a number.
+- In predictive mode, spell carries on the word before the cursor if that has a letter, and ends with a letter or a digit, or if a letter has just been deleted. Otherwise it starts a new word, as it does after a number.
+- With the cursor after a letter of the word and nothing provisional, spell and backspace, in either order, leave the user tapping into that same word, less the letter.
 - Accept and `:switch_mode` end spelling, and so does white space when it's committed. Punctuation that isn't part of the word does too, but only once the word has a letter or a digit before the cursor. If `:spell` commits the space or punctuation, spelling starts again.
 - Apart from a move, no other press or tick ends spelling. For a key with just one character in the middle of a word, that's only tested.
 - A known word is never forgotten, and pressing its keys offers it, at any pace, when they start a new prediction.
 - A word that was just spelled is offered even while the space after it is still provisional. If the space is on the word's own first key, it has to time out first.
 - One run of presses is proved from start to finish: press spell, tap a word, end it and press its keys, and the word is offered. That covers words of small letters, with no shift or opening mark, with next between the letters, and with every press at the same time. The run starts between words or straight after a number, with no word straight after the cursor.
 - With `learns_words` off, no press, hold, tick, `finish` or `open` changes the dictionary.
+
+**The latest word comes first.**
+- Teaching a word that isn't in the list files it ahead of the other learned words with its keys, and makes it the last of `learned`. The rest of `learned` keeps its order, and no word is there twice.
+- That the editor teaches a known word again as it ends, that the list's words stay ahead, and that words are offered in the order that they're filed in, are only tested.
 
 ## What's only tested
 The editor is compared with a plain model over generated presses. That and the other tests are all that cover:
@@ -123,6 +129,8 @@ The editor is compared with a plain model over generated presses. That and the o
 - the record of where words start and how each character was entered. It's what makes sure that:
   - a word stays whole as it's tapped, and a mended word is learned as it ends up
   - words that touch stay two
+  - a mended word keeps its tapped digits through later deletions and moves
+  - another change, a move or the end of the word stops a letter from counting as just deleted
   - a tapped or held digit counts as entered in the current mode, and a number from before spell stays out
   - a capital from shift is learned, and an automatic one isn't unless the word has others
   - an opened text's characters aren't tapped, and its capitals are the user's own
@@ -130,8 +138,8 @@ The editor is compared with a plain model over generated presses. That and the o
 - that a letter, a digit or a joiner on a key of its own leaves spelling going in the middle of a word
 - that nothing but the word that has ended is learned, and the order of `learned` over a session
 - the mode after `finish` or `open`
-- the order of the matches, and which one is shown after shift
-- the stand-in that's shown while no word matches, and that it has the keys that were pressed
+- the order of the matches, that the saved words restore it, and which one is shown after shift
+- the stand-in that's shown while no word matches, that it has the keys that were pressed, and that it has no digit
 - which layouts are accepted, the phone's keys and the default options
 - that the time for a press or a hold grows no faster than the word, the text or the number of matches
 
