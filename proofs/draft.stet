@@ -11,6 +11,4 @@ proof fn ends_alike(entered: [Entered]) {
 
 pub proof fn word_ends_text(draft: Draft) {
   claim if draft.word().last() is some(last) { last_of(draft.before) == last.shown }
-
-  ends_alike(draft.behind)
 }

@@ -40,7 +40,6 @@ proof fn small_letters_are_their_spelling(word: Str, entered: [Entered], layout:
 
   claim is_spelling(word, entered, layout)
 
-  prove entered.find_where(each => is_letter(each.shown)) == 0
   prove entered.map(each => each.meant) == word.char_list()
   prove entered.size > 0 and is_letter(entered[0].shown)
 }
