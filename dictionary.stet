@@ -75,6 +75,16 @@ spec fn Dictionary.is_first_learned(self, word: Str) -> Bool {
   @groups.value_of(@layout.keys_of(word)) is some(group) and first_learned(group) == word
 }
 
+// True if the word is now the latest, and no other has been added, lost or moved in `learned`.
+spec fn Dictionary.has_made_latest(self, word: Str, earlier: Dictionary) -> Bool {
+  @is_first_learned(word)
+    and @learned == earlier.learned.filter(other => other != word) + [word]
+    and every other: Text {
+      @knows(other) == (earlier.knows(other) or other == word)
+        and @lists(other) == earlier.lists(other)
+    }
+}
+
 pub spec fn Dictionary.is_match(self, word: Str, keys: [KeyCode]) -> Bool {
   @knows(word) and @layout.keys_of(word) == keys
 }
@@ -109,13 +119,11 @@ pub fn Dictionary.add(edit self, word: Str, weight: Int) fails WordError {
 
 // Makes a word the first of the learned ones that have its keys, unless it's a word of the list.
 pub fn Dictionary.learn(edit self, word: Str) fails WordError {
-  claim succeeds
-    == (is_stray_selector(word) or (old self).knows(word) or is_predictable(@layout, word))
-  claim if is_stray_selector(word) {
-    identical(self, old self)
-  } else {
-    fails or (@knows(word) and (@lists(word) or @is_first_learned(word)))
-  }
+  spec is_skipped = is_stray_selector(word)
+  spec is_taught = succeeds and not is_skipped and not (old self).lists(word)
+
+  claim succeeds == (is_skipped or (old self).knows(word) or is_predictable(@layout, word))
+  claim if is_taught { @has_made_latest(word, old self) } else { identical(self, old self) }
 
   if not is_stray_selector(word) { @make_latest(word) }
 }
@@ -127,20 +135,13 @@ fn is_stray_selector(word: Str) -> Bool {
     and word.chars.any(is_emoji_selector)
 }
 
+// Does the work of `learn`, and never passes over a word.
 internal fn Dictionary.make_latest(edit self, word: Str) fails WordError {
   spec is_new = not (old self).knows(word)
   spec is_taught = succeeds and not (old self).lists(word)
 
   claim succeeds == (not is_new or is_predictable(@layout, word))
-  claim @learned
-    == if is_taught { (old @learned).filter(other => other != word) + [word] } else { old @learned }
-
-  claim every other: Text {
-    @knows(other) == ((old self).knows(other) or (succeeds and other == word))
-  }
-
-  claim every other: Text { @lists(other) == (old self).lists(other) }
-  claim if is_taught { @is_first_learned(word) }
+  claim if is_taught { @has_made_latest(word, old self) } else { identical(self, old self) }
 
   if @groups.get(@layout.keys_of(word)) is some(group) and group.any(entry => entry.word == word) {
     if group.any(entry => entry.word == word and entry.weight is not none) { return }
