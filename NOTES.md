@@ -1,13 +1,10 @@
 # Notes
 
-## Open questions
-- **Should spell straight after a word's leading digits count as a mend?** A mended word keeps the digits that I tapped in front of it, but spell after a number starts a new word unless I've just deleted a letter. The second rule is kept where they meet. So in a spelled "2|d", spell and n teaches "nd". In "23|nd", backspace, spell and 2 teaches "2nd", and not "22nd".
-
 ## Rules that must always hold
 1. Every word that I'm offered matches the keys that I pressed.
 2. Cycling shows me every match once before any comes round again.
 3. A letter that I'm tapping is committed by a timeout or a different key, and it's the letter that I saw.
-4. A word that I've spelled is offered whenever I press its keys again, unless it has a letter that's on no key. An opening mark is no part of it, and nor is a separate number that I spelled it after. Otherwise, digits in front of it are left out only by rule 13, or because they came from predictive mode or an opened text, however I mend it.
+4. A word that I've spelled is offered whenever I press its keys again, unless it has a letter that's on no key. An opening mark is no part of it, and nor is a separate number that I spelled it after. A word's own leading digits count as such a number if I start spelling straight after them, unless I've just deleted a letter. Otherwise, digits in front of it are left out only by rule 13, or because they came from predictive mode or an opened text, however I mend it.
 5. Text that I've committed changes only when I delete it, or the program takes it or opens another. Moving the cursor never changes it, beyond committing what I saw. What I enter or delete changes it only at the cursor.
 6. My sentences begin with a capital, unless I say otherwise. But text that's already there never gains or loses one.
 7. With learning off, nothing that I enter gets into the dictionary.

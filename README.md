@@ -66,6 +66,7 @@ A hold is no more than a tick if its key has no digit, or if it doesn't follow a
 - A hold never replaces a character that has timed out. That stays, and the digit follows it unless it's that very digit. So in tapping mode a late hold of 2 gives "A2", and after 22 it gives "C2". A predicted letter has no timeout.
 - A character on a key without letters takes no press in prediction. A phone's 0 and 1 have no letters, so "b10" is offered for 2, and not for 210. Words that you list or teach are offered as given, so a "10kg" among your saved words is offered for 54.
 - A digit that came with a predicted word was entered in predictive mode. So a predicted "3D" mended with "s" teaches "Ds", just as "4G" mended with "B" teaches "GB".
+- Spell straight after a word's leading digits starts a new word, unless a letter has just been deleted. So spelling an n between the 2 and the d of "2d" teaches "nd", and not "2nd".
 - An apostrophe at either end of a word isn't learned, so "goin'" comes back as "goin".
 - Where two words touch, a mend belongs to the second. If "zorj" was accepted straight before "a", mending its j to k teaches "ka".
 - A name that's spelled at the start of a sentence is learned without its capital.
