@@ -63,3 +63,20 @@ test "a proposal has the keys that were pressed, after any presses at any times"
     }
   }
 }
+
+test "a middle dot ends a word" {
+  layout = Layout.new([(1, "c"), (2, "o"), (3, "l"), (4, "·"), (5, "a")])
+  var user = Typist.new(Editor.new(Dictionary.new(layout)), 200ms)
+  expect user.enter("s 1 2 3 4 3 5=") == "Col·la" and user.learned() == ["col"]
+}
+
+test "letters with the same capital share a key, and shift may change between their words" {
+  expect Layout.new([(1, "gğhı"), (2, "ijkl")]) fails :repeated_character('i')
+
+  dictionary = Dictionary.new(Layout.new([(1, "ıi"), (2, "s")]), [("ıs", 2), ("is", 1)])
+  var user = Typist.new(Editor.new(dictionary), 200ms)
+  user.editor.open("a ")
+  expect user.enter("12+") == "a [is]"
+  expect user.enter("^") == "a [Is]" and user.editor.alternatives() == ["Is"]
+  expect user.enter("^") == "a [ıs]"
+}

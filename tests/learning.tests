@@ -160,3 +160,9 @@ test "the mode that's switched from is the one after any timeout" {
   expect user.editor.mode == if is_late { :tapping } else { :predictive }
   expect user.editor.dictionary.learned == ["ad"]
 }
+
+test "a word that's spelled at the start of a sentence is learned without its own capital" {
+  var user = Typist.on_phone()
+  expect user.enter("s 444 11111 555_555 0_ 455") == "I'll [i'll]"
+  expect user.editor.alternatives() == ["i'll"]
+}

@@ -83,3 +83,15 @@ test "finish keeps the mode that the user switched to" {
   expect user.editor.finish() == "ins"
   expect user.enter("44") == "[h]"
 }
+
+test "among equally heavy words, a stand-in follows the one with the lowest keys" {
+  var user = Typist.new(Editor.new(Dictionary.new(Layout.phone(), [("by", 1), ("cd", 1)])), 200ms)
+  expect user.enter("2") == "[C]" and user.editor.alternatives().is_empty()
+}
+
+test "a digit on a key without letters takes no press" {
+  var user = Typist.new(Editor.new(Dictionary.new(Layout.phone(), [("b10", 1)])), 200ms)
+  _ = user.enter("2")
+  expect user.editor.alternatives() == ["B10"]
+  expect user.enter("1 0_") == "B10. "
+}

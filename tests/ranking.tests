@@ -78,3 +78,14 @@ test "after any calls, the list's words come first and then the rest, latest fir
     expect restored.matches([2, 2, 8]) == expected
   }
 }
+
+test "a learned word that's then listed ranks by its weight, and keeps its place to be saved" {
+  var dictionary = Dictionary.new(Layout.phone(), [("cat", 5)])
+  for word in ["bat", "act"] { dictionary.learn(word) }
+  dictionary.add("bat", 9)
+  dictionary.learn("bat")
+
+  var user = Typist.new(Editor.new(dictionary), 200ms)
+  _ = user.enter("228")
+  expect user.editor.alternatives() == ["Bat", "Cat", "Act"] and user.learned() == ["bat", "act"]
+}

@@ -130,3 +130,17 @@ test "whatever came before, spell and deleting a letter do the same in either or
     expect user.learned() == other.learned()
   }
 }
+
+test "spell straight after a word's leading digits starts a new word" {
+  var user = Typist.on_phone()
+  expect user.enter("s 2H 3= L s 66=") == "2n|d" and user.learned() == ["2d", "nd"]
+
+  user = Typist.on_phone()
+  expect user.enter("s 2H 3H 66 3= LL < s 2H=") == "22|nd" and user.learned() == ["23nd", "2nd"]
+}
+
+test "where two words touch, a mend belongs to the second" {
+  var user = Typist.on_phone()
+  expect user.enter("s 9999 666 777 5= s 2= L < s 55=") == "Zork|a"
+  expect user.learned() == ["zorj", "ka"]
+}

@@ -82,3 +82,11 @@ test "finish hands over all the text, and empties the editor" {
   expect typist.editor.finish() == "hi"
   expect typist.enter("4") == "[g]"
 }
+
+test "taps skip no character, even if a capital makes two look the same" {
+  dictionary = Dictionary.new(Layout.new([(1, "abAB")]))
+  var user = Typist.new(Editor.new(dictionary, Options { mode: :tapping }), 200ms)
+  for at, shown in ["A", "B", "A", "B"] {
+    expect user.enter("1") == "[{shown}]" and user.editor.chosen() == at
+  }
+}
