@@ -4,7 +4,8 @@ part proofs/draft
 
 import ./characters { is_joiner, is_letter, is_letter_or_digit }
 import ./last_character { last_of, split_last, undoes_adding, without_last }
-import ./spelling { Entered, are_joined, has_begun, text_of, untapped }
+import ./record { Entered, has_begun, text_of, untapped }
+import ./spelling { are_joined }
 
 pub type Motion = left | right | start | end
 

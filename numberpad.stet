@@ -18,10 +18,8 @@ import ./draft { Draft, Motion, continues }
 import ./last_character { last_of, undoes_adding, without_last }
 import ./layout
 import ./prediction { Prediction, are_matches }
-import ./spelling {
-  Entered, Source, are_joined, has_begun, has_letter, has_tapped_letter, is_one_word, is_spelling,
-  spelling_of,
-}
+import ./record { Entered, Source, has_begun, has_letter, has_tapped_letter }
+import ./spelling { are_joined, is_one_word, is_spelling, spelling_of }
 import ./tap { Tap }
 
 pub type KeyCode = layout.KeyCode

@@ -8,7 +8,8 @@ import ./draft { word_ends_text }
 import ./last_character { undoes_adding }
 import ./numberpad { Button, Editor, KeyCode, Layout, Mode }
 import ./prediction { in_case }
-import ./spelling { Entered, has_letter, is_spelling }
+import ./record { Entered, has_letter }
+import ./spelling { is_spelling }
 
 // Presses next or previous once for each alternative, and returns the words that were shown. Each
 // alternative is among them exactly once, and the user ends up where they began.
