@@ -22,8 +22,6 @@ pub type Draft {
   breaks: Set<Int> = Set(),
   // The same after the cursor, counted from the end of the text so that an edit doesn't shift them.
   breaks_ahead: Set<Int> = Set(),
-  // True from when a letter is deleted until the next change, a move or the end of the word.
-  pub readonly has_deleted_letter: Bool = false,
 }
   claim @before == text_of(@behind)
   claim every at in @breaks { at <= @behind.size }
@@ -53,7 +51,6 @@ pub fn Draft.add_predicted(edit self, shown: Str, meant: Str) {
 
   @before.add(shown)
   @behind.append(untapped(shown, meant, :predictive))
-  @has_deleted_letter = false
 }
 
 pub fn Draft.add(edit self, added: Entered) {
@@ -64,7 +61,6 @@ pub fn Draft.add(edit self, added: Entered) {
   proof ends_alike(@behind)
   @before.push_char(added.shown)
   @behind.push(added)
-  @has_deleted_letter = false
 }
 
 // Starts a new word at the cursor.
@@ -75,16 +71,15 @@ pub fn Draft.break_word(edit self) {
   if @word_has(_ => true) { @breaks.add(@behind.size) }
 }
 
-pub fn Draft.delete_last(edit self) {
-  claim @before == without_last(old @before)
-  claim if last_of(old @before) is some(c) { @has_deleted_letter == is_letter(c) }
+// Returns the character that was deleted, or none at the start of the text.
+pub fn Draft.delete_last(edit self) -> Char? {
+  claim @before == without_last(old @before) and result == last_of(old @before)
   claim if (old self).word().last() is some(last) and is_letter(last.shown) {
-    @has_deleted_letter and @word() + [last] == (old self).word()
+    result == last.shown and @word() + [last] == (old self).word()
   }
 
   was_broken = @breaks.swap_remove(@behind.size)
-  deleted = @pop() else return
-  @has_deleted_letter = is_letter(deleted.shown)
+  deleted = try @pop()
   if not is_letter_or_digit(deleted.shown) {
     // Deleting a space or punctuation goes back into the word before it, even if that was accepted.
     @breaks.swap_remove(@behind.size)
@@ -92,9 +87,11 @@ pub fn Draft.delete_last(edit self) {
     // What's left of two words that touched is still two.
     @break_word()
   }
+
+  deleted.shown
 }
 
-pub fn Draft.forget_deletion(edit self) { @has_deleted_letter = false }
+pub fn Draft.can_move(self, motion: Motion) -> Bool { @steps(motion) != 0 }
 
 pub fn Draft.move(edit self, motion: Motion) {
   claim @has_moved(motion, old @before, (old self).text_after())
@@ -150,7 +147,6 @@ fn Draft.step_left(edit self) {
   if @breaks.swap_remove(@behind.size) { @breaks_ahead.add(@ahead.size) }
   passed = @pop() else panic("a motion stops at the start")
   @ahead.push(passed)
-  @has_deleted_letter = false
   if not is_letter_or_digit(passed.shown) and @breaks.swap_remove(@behind.size) {
     @breaks_ahead.add(@ahead.size)
   }

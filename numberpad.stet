@@ -14,6 +14,7 @@ import unicode
 import ./capitals { starts_sentence }
 import ./characters { is_letter, is_letter_or_digit }
 import ./dictionary
+import ./digits { DigitRule }
 import ./draft { Draft, Motion, continues }
 import ./last_character { last_of, undoes_adding, without_last }
 import ./layout
@@ -77,10 +78,7 @@ pub type Editor {
   internal readonly draft: Draft = Draft.new(),
   pending: Pending = :nothing,
   internal readonly is_shifted: Bool = false,
-  // How often spelling has started, which tells what was entered before the latest spell.
-  spell_count: Size = 0,
-  // True if this spelling is mending a word by deletion, so what's left of that isn't a number.
-  is_mending: Bool = false,
+  internal readonly digit_rule: DigitRule = DigitRule.new(),
   // The key of the latest press, until it's held or anything but a tick follows.
   key_down: KeyCode? = none,
   // What was provisional until that press changed it, for a hold to go back to.
@@ -104,6 +102,8 @@ pub type Editor {
   claim if @displaced is :tap(earlier) {
     @pending is :tap(tap) and tap.key == earlier.key and tap.cycle == earlier.cycle
   }
+  // A mend never outlasts the spelling that it's part of.
+  claim if @digit_rule.mend is :under_way { @mode is :spelling }
   // No word is ever forgotten.
   claim every pub method {
     every word: Text {
@@ -278,6 +278,7 @@ pub fn Editor.press(edit self, button: Button, now: Duration) fails NoSuchKey {
   // Another tap of a key changes nothing but the provisional character.
   claim if succeeds and button is :key(key) and (old self).repeats(key, now) {
     identical(@draft, old @draft)
+      and @digit_rule == old @digit_rule
       and identical(@dictionary, old @dictionary)
       and @mode == old @mode
       and @is_shifted == old @is_shifted
@@ -518,6 +519,7 @@ fn Editor.give_digit(edit self, digit: Char) {
   @pending = replace(edit @displaced, :nothing)
   @commit()
   @draft.add(Entered { shown: digit, meant: digit, source: @source() })
+  @digit_rule.note_change(@mode is :spelling)
   @is_shifted = false
 }
 
@@ -525,25 +527,12 @@ fn Editor.backspace(edit self) {
   proved require @displaced is :nothing
 
   match @pending {
-    :nothing if @mode is :spelling => @delete_while_spelling()
-    :nothing => @draft.delete_last()
+    :nothing => @digit_rule.delete_last(edit @draft, @mode is :spelling)
     :word(prediction) if prediction.keys.size > 1 => {
       @predict(prediction.keys[..prediction.keys.size - 1])
     }
     :word(_) | :tap(_) => @pending = :nothing
   }
-}
-
-fn Editor.delete_while_spelling(edit self) {
-  proved require @pending is :nothing
-
-  is_inside_word = @draft.word_has(each => is_letter_or_digit(each.shown))
-  @draft.delete_last()
-  @is_mending =
-    @draft.has_deleted_letter or (is_inside_word and (@is_mending or @draft.has_letter_after()))
-
-  // Deleting can uncover a number that was entered before spell.
-  @leave_out_number()
 }
 
 fn Editor.shift(edit self) {
@@ -563,7 +552,7 @@ fn Editor.source(self) -> Source {
   match @mode {
     :predictive => :predictive
     :tapping => :tapping
-    :spelling => :spelling(@spell_count)
+    :spelling => @digit_rule.source()
   }
 }
 
@@ -599,32 +588,15 @@ fn Editor.spell(edit self) {
   if @pending is :word(_) { @pending = :nothing } else { @commit() }
   if @mode is not :predictive { return }
 
-  // What's left in front of a deleted letter is being mended, even if it's just "e-" or "2".
-  @is_mending = @draft.has_deleted_letter
-  if not @is_mending {
-    // Straight after a word, the user is mending it. After "l'", this is a new one.
-    if not @draft.ends_with_letter_or_digit() {
-      @end_word_at_cursor()
-      @draft.break_word()
-    }
-
-    // A number isn't carried on, or "kg" would be learned with the reading in front of it.
-    if not @draft.word_has(each => is_letter(each.shown)) { @draft.break_word() }
-  }
-
-  @spell_count += 1
-  @mode = :spelling
-}
-
-// Starts a new word if all of this one before the cursor is a number from before spell.
-fn Editor.leave_out_number(edit self) {
-  proved require @pending is :nothing
-
-  if @is_mending { return }
-  source = @source()
-  if not @draft.word_has(each => is_letter(each.shown) or each.source == source) {
+  // Straight after a word, the user is mending it. After "l'" this is a new one, but not if the
+  // "l'" is what's left in front of a deleted letter.
+  if @digit_rule.mend is :not_mending and not @draft.ends_with_letter_or_digit() {
+    @end_word_at_cursor()
     @draft.break_word()
   }
+
+  @digit_rule.start_spelling(edit @draft)
+  @mode = :spelling
 }
 
 fn Editor.switch_mode(edit self) {
@@ -650,15 +622,7 @@ fn Editor.move(edit self, motion: Motion) {
 
   @commit()
   if @draft.is_left_by(motion) { @end_word() }
-  @draft.move(motion)
-
-  // A move can pass a number from before spell too. One that wasn't tapped needs no break, since
-  // it's left out as the word is learned.
-  if @mode is :spelling
-      and @draft.word_has(each => each.is_tapped())
-      and not @draft.has_letter_after() {
-    @leave_out_number()
-  }
+  @digit_rule.move(edit @draft, motion, @mode is :spelling)
 }
 
 fn Editor.commit(edit self) {
@@ -667,7 +631,8 @@ fn Editor.commit(edit self) {
   claim @keeps_words_of(old self)
   claim @draft.rest_of_word() == (old self).draft.rest_of_word()
     and @draft.text_after() == (old self).draft.text_after()
-  claim @draft.has_deleted_letter == (old @draft.has_deleted_letter and old @pending is :nothing)
+  claim (@digit_rule.mend is :letter_just_deleted)
+    == (old @digit_rule.mend is :letter_just_deleted and old @pending is :nothing)
   claim has_tapped_letter((old self).word()) or identical(@dictionary, old @dictionary)
   claim if (old self).has_separator() {
     @draft.word().is_empty()
@@ -690,6 +655,7 @@ fn Editor.commit(edit self) {
     }
   }
 
+  @digit_rule.note_change(@mode is :spelling)
   @is_shifted = false
 }
 
@@ -704,7 +670,6 @@ fn Editor.commit_word(edit self) {
   claim (old self).is_in_tapped_word() or identical(@dictionary, old @dictionary)
 
   @commit()
-  @draft.forget_deletion()
   @end_word()
 }
 
@@ -754,5 +719,6 @@ fn Editor.end_with(edit self, word: [Entered]) {
     }
   }
 
+  @digit_rule.note_end_of_word()
   if @mode is :spelling { @mode = :predictive }
 }

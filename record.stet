@@ -1,8 +1,8 @@
 // How each character of the text was entered, which says whether a word was spelled out.
 import ./characters { is_letter, is_letter_or_digit }
 
-// A character came with an opened text, or was entered in one of the modes. Spelling says how often
-// it had started by then.
+// A character came with an opened text, or was entered in one of the modes. The number is for
+// `DigitRule`, which alone makes and reads it.
 pub type Source = opened | predictive | tapping | spelling(Size)
 
 // One character of the text. `meant` is what it was before any automatic capital.

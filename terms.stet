@@ -109,7 +109,7 @@ internal spec fn Editor.is_after_letter(self) -> Bool {
 
 // True if spell would come straight after a deleted letter, with no tap to commit in between.
 internal spec fn Editor.follows_deleted_letter(self) -> Bool {
-  @draft.has_deleted_letter and @pending is not :tap(_)
+  @digit_rule.mend is :letter_just_deleted and @pending is not :tap(_)
 }
 
 // True if the press would end the part of the word that's before the cursor, and leave any more.
