@@ -7,10 +7,12 @@
 // 1. A number from before spell is a word of its own, unless the user is mending the word that it
 //    began. `DigitRule` settles that as they type, by starting a new word after the number.
 // 2. The digit has to have been tapped, and has to take a press when the word is predicted.
-//    `spelling_of` settles that as the word is learned.
+//    `without_reading` settles that as the word is learned.
+import unicode
 import ./characters { is_letter, is_letter_or_digit }
 import ./draft { Draft, Motion }
 import ./last_character { last_of }
+import ./layout { Layout }
 import ./record { Entered, Source }
 
 // Deleting the m of "2md" leaves a 2 before the cursor. That's the start of a word that's being
@@ -85,4 +87,46 @@ fn DigitRule.leave_out_number(self, edit draft: Draft, spelled: Source?) {
   if not draft.word_has(each => is_letter(each.shown) or each.source == spelled) {
     draft.break_word()
   }
+}
+
+// The second rule. Returns the word without the digits in front that aren't to be learned with it.
+pub fn without_reading(word: [Entered], layout: Layout) -> [Entered] {
+  claim result == without_reading_spec(word, layout)
+
+  first_letter = word.find_where(each => is_letter(each.shown)) else return word
+
+  // Going back from the first letter, digits are kept as far as one that wasn't tapped.
+  for at, each in reverse word[..first_letter] {
+    if not unicode.is_digit(each.shown) { continue }
+    if not each.is_tapped() { return word[at + 1..] }
+
+    // This one would come back with the letters' keys alone, and add itself to the user's reading.
+    // So the whole number is left out.
+    if layout.letter_key(each.shown) is none { return word[first_letter..] }
+  }
+
+  word
+}
+
+pub spec fn without_reading_spec(word: [Entered], layout: Layout) -> [Entered] {
+  without_unpressed_digits(without_untapped_digits(word), layout)
+}
+
+// The word from after the last digit that's in front of its first letter, and wasn't tapped.
+spec fn without_untapped_digits(word: [Entered]) -> [Entered] {
+  first = word.find_where(each => is_letter(each.shown)) else return word
+  last = word[..first].find_last_where(
+    each => unicode.is_digit(each.shown) and not each.is_tapped()
+  ) else return word
+  word[last + 1..]
+}
+
+// The word from its first letter on, if a digit in front of that takes no press.
+spec fn without_unpressed_digits(word: [Entered], layout: Layout) -> [Entered] {
+  first = word.find_where(each => is_letter(each.shown)) else return word
+  are_pressed = every each in word[..first] {
+    if unicode.is_digit(each.shown) { layout.letter_key(each.shown) is not none }
+  }
+
+  if are_pressed { word } else { word[first..] }
 }

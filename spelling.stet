@@ -1,6 +1,7 @@
 // Which word the user spelled, given how each of its characters was entered.
 import unicode
 import ./characters { is_joiner, is_letter }
+import ./digits { without_reading, without_reading_spec }
 import ./layout { Layout }
 import ./record { Entered, has_tapped_letter }
 
@@ -26,30 +27,12 @@ pub spec fn is_one_word(before: [Entered], after: [Entered]) -> Bool {
 pub spec fn is_spelling(spelling: Str, word: [Entered], layout: Layout) -> Bool {
   opaque
 
-  kept = without_unpressed_digits(without_number(word), layout)
+  kept = without_reading_spec(word, layout)
   shown = kept.map(each => each.shown)
   meant = kept.map(each => each.meant)
   has_tapped_letter(word)
     and spelling.char_list()
       == without_outer_joiners(if meant.any(unicode.is_upper) { shown } else { meant })
-}
-
-// The word from after the last digit that's in front of its first letter, and wasn't tapped.
-spec fn without_number(word: [Entered]) -> [Entered] {
-  front = word[..word.find_where(each => is_letter(each.shown)) else word.size]
-  last = front.find_last_where(each => unicode.is_digit(each.shown) and not each.is_tapped())
-    else return word
-  word[last + 1..]
-}
-
-// The word from its first letter on, if a digit in front of that takes no press.
-spec fn without_unpressed_digits(word: [Entered], layout: Layout) -> [Entered] {
-  first = word.find_where(each => is_letter(each.shown)) else return word
-  are_pressed = every each in word[..first] {
-    if unicode.is_digit(each.shown) { layout.letter_key(each.shown) is not none }
-  }
-
-  if are_pressed { word } else { word[first..] }
 }
 
 spec fn without_outer_joiners(chars: [Char]) -> [Char] {
@@ -65,39 +48,12 @@ pub fn spelling_of(word: [Entered], layout: Layout) -> Text? {
 
   if not word.any(each => each.is_tapped() and is_letter(each.shown)) { return none }
 
+  kept = without_reading(word, layout)
+
   // An automatic capital isn't part of a spelling, unless the user added others, as in "NASA".
-  kept = after_unpressed_digits(after_number(word), layout)
   meant = kept.map(each => each.meant)
   chars = if meant.any(unicode.is_upper) { kept.map(each => each.shown) } else { meant }
   from_chars(trimmed(chars))
-}
-
-// A unit isn't learned with the reading in front of it, but "3D" is if the 3 was tapped too.
-fn after_number(word: [Entered]) -> [Entered] {
-  claim result == without_number(word)
-
-  var start = 0
-  for at, each in word {
-    if is_letter(each.shown) { break }
-    if unicode.is_digit(each.shown) and not each.is_tapped() { start = at + 1 }
-  }
-
-  word[start..]
-}
-
-// A digit that takes no press would come back whenever the letters' keys were pressed, and add
-// itself to the user's reading. So it's left out, with the rest of its number.
-fn after_unpressed_digits(word: [Entered], layout: Layout) -> [Entered] {
-  claim result == without_unpressed_digits(word, layout)
-
-  first = word.find_where(each => is_letter(each.shown)) else return word
-  for each in word[..first] {
-    if unicode.is_digit(each.shown) and layout.letter_key(each.shown) is none {
-      return word[first..]
-    }
-  }
-
-  word
 }
 
 fn trimmed(chars: [Char]) -> [Char] {
