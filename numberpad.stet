@@ -190,20 +190,19 @@ pub fn Editor.tick(edit self, now: Duration) {
   claim @key_down == old @key_down
   claim @after_cursor() == (old self).after_cursor()
   claim if (old self).deadline() is some(deadline) and now >= deadline {
-    @before_cursor() == (old self).before_cursor() + (old self).provisional()
-      and @provisional() == ""
+    @before_cursor() == (old self).shown_before_cursor() and @provisional() == ""
   } else {
     identical(self, old self)
   }
 
-  claim if @options.learns_words and (old self).has_separator() and @deadline() is none {
+  claim if @options.learns_words and (old self).tap_ends_word() and @deadline() is none {
     @has_learned((old self).word())
   }
 
   claim (old self).is_in_tapped_word() or identical(@dictionary, old @dictionary)
 
   claim @mode
-    == if old @mode is :spelling and (old self).has_ending() and (old self).is_due(now) {
+    == if old @mode is :spelling and (old self).tap_ends_spelling() and (old self).is_due(now) {
       :predictive
     } else {
       old @mode
@@ -233,8 +232,7 @@ pub fn Editor.press(edit self, button: Button, now: Duration) fails NoSuchKey {
         and next.key == tap.key
         and next.chosen == (tap.chosen + 1) % tap.cycle.size
     } else {
-      is_move(button)
-        or @before_cursor().starts_with((old self).before_cursor() + (old self).provisional())
+      is_move(button) or @before_cursor().starts_with((old self).shown_before_cursor())
     }
   }
 
@@ -250,29 +248,29 @@ pub fn Editor.press(edit self, button: Button, now: Duration) fails NoSuchKey {
 
   // What's provisional is committed whole and as it was shown, or not at all, and nothing else is.
   // Backspace deletes one character, and only if there's nothing provisional to take back.
-  spec entered = (old self).before_cursor() + (old self).provisional()
+  spec shown = (old self).shown_before_cursor()
 
   claim if succeeds {
     match button {
-      :accept | :switch_mode => @before_cursor() == entered and @provisional() == ""
+      :accept | :switch_mode => @before_cursor() == shown and @provisional() == ""
       :key(key) if (old self).repeats(key, now) => @before_cursor() == (old self).before_cursor()
-      :key(key) if not (old self).predicts(key, now) => @has_tapped(key, entered, now)
+      :key(key) if not (old self).predicts(key, now) => @has_tapped(key, shown, now)
       :backspace if old @pending is :nothing =>
         @before_cursor() == without_last((old self).before_cursor())
       :backspace => @before_cursor() == (old self).before_cursor()
-      :left => @before_cursor() == without_last(entered)
-      :right if (old self).after_cursor() == "" => @before_cursor() == entered
-      :right => @before_cursor() != entered and without_last(@before_cursor()) == entered
+      :left => @before_cursor() == without_last(shown)
+      :right if (old self).after_cursor() == "" => @before_cursor() == shown
+      :right => @before_cursor() != shown and without_last(@before_cursor()) == shown
       :start => @before_cursor() == ""
       :end => @after_cursor() == ""
       else => @before_cursor()
-        == if (old self).pressed().size > 0 { (old self).before_cursor() } else { entered }
+        == if (old self).pressed().size > 0 { (old self).before_cursor() } else { shown }
     }
   }
 
   // A move never changes the text, beyond committing what was shown.
   claim if is_move(button) {
-    @committed() == entered + (old self).after_cursor() and @provisional() == ""
+    @committed() == shown + (old self).after_cursor() and @provisional() == ""
   }
 
   // Another tap of a key changes nothing but the provisional character.
@@ -286,24 +284,24 @@ pub fn Editor.press(edit self, button: Button, now: Duration) fails NoSuchKey {
 
   // The first tap of a key adds to the word if it can, and learns nothing.
   claim if button is :key(key) and (old self).taps_into_word(key) is some(c) {
-    @word() == (old self).word() + [(old self).entered(c)]
-      and not @has_separator()
+    @word() == (old self).word() + [(old self).record_of(c)]
+      and not @tap_ends_word()
       and identical(@dictionary, old @dictionary)
       and @mode == old @mode
   }
 
   // Spelling turns back into prediction when its word ends, which a timeout may have done already.
   spec was_predictive = old @mode is :predictive
-    or (old @mode is :spelling and (old self).has_ending() and (old self).is_due(now))
+    or (old @mode is :spelling and (old self).tap_ends_spelling() and (old self).is_due(now))
 
   claim if succeeds {
     match button {
       :switch_mode => @mode == if was_predictive { :tapping } else { :predictive }
       :spell => @mode == if old @mode is :tapping { :tapping } else { :spelling }
       _ if old @mode is not :spelling => @mode == old @mode
-      _ if (old self).ends_spelling(button, now) => @mode is :predictive
+      _ if (old self).press_ends_spelling(button, now) => @mode is :predictive
       :left | :right | :start | :end => @mode is not :tapping
-      :key(key) if (old self).may_be_lone_ending(key) => @mode is not :tapping
+      :key(key) if (old self).lone_key_may_end_spelling(key) => @mode is not :tapping
       else => @mode is :spelling
     }
   }
@@ -321,7 +319,7 @@ pub fn Editor.press(edit self, button: Button, now: Duration) fails NoSuchKey {
   }
 
   // A word that was spelled is learned as it ends.
-  claim if succeeds and @options.learns_words and (old self).ends_word(button, now) {
+  claim if succeeds and @options.learns_words and (old self).press_ends_word(button, now) {
     @has_learned((old self).word())
   }
 
@@ -330,7 +328,7 @@ pub fn Editor.press(edit self, button: Button, now: Duration) fails NoSuchKey {
   }
 
   // A move either leaves the word going, or ends it and learns all of it.
-  claim if is_move(button) and not (old self).has_separator() {
+  claim if is_move(button) and not (old self).tap_ends_word() {
     (@mode == old @mode and identical(@dictionary, old @dictionary))
       or (@mode is not :spelling and (not @options.learns_words or @has_learned_word_of(old self)))
   }
@@ -344,7 +342,7 @@ pub fn Editor.press(edit self, button: Button, now: Duration) fails NoSuchKey {
   }
 
   claim if succeeds and button is :key(_) and @pending is not :nothing {
-    @without_press().shown_before_cursor() == entered
+    @without_press().shown_before_cursor() == shown
   }
 
   if button is :key(key) and @dictionary.layout.characters(key) is none { fail NoSuchKey { key } }
@@ -408,20 +406,20 @@ pub fn Editor.hold(edit self, key: KeyCode, now: Duration) fails NoSuchKey {
   claim if succeeds and added is some(c) {
     not @is_shifted
       and @word()
-        == (if kept.has_separator() { [] } else { kept.word() })
+        == (if kept.tap_ends_word() { [] } else { kept.word() })
           + [Entered { shown: c, meant: c, source: @source() }]
   }
 
   // Only a space or punctuation that's kept can end spelling, or teach a word.
   claim if succeeds and commits {
-    @mode == if kept.has_ending() { kept.mode_after_word() } else { old @mode }
+    @mode == if kept.tap_ends_spelling() { kept.mode_after_word() } else { old @mode }
   }
 
-  claim if succeeds and commits and @options.learns_words and kept.has_separator() {
+  claim if succeeds and commits and @options.learns_words and kept.tap_ends_word() {
     @has_learned(kept.word())
   }
 
-  claim (kept.has_separator() and has_tapped_letter(kept.word()))
+  claim (kept.tap_ends_word() and has_tapped_letter(kept.word()))
     or identical(@dictionary, old @dictionary)
 
   if @dictionary.layout.characters(key) is none { fail NoSuchKey { key } }
@@ -433,7 +431,7 @@ pub fn Editor.hold(edit self, key: KeyCode, now: Duration) fails NoSuchKey {
 // Accepts what's provisional, and returns the whole text. The editor is then empty, and keeps the
 // words that it has learned.
 pub fn Editor.finish(edit self) -> Text {
-  claim result == (old self).before_cursor() + (old self).provisional() + (old self).after_cursor()
+  claim result == (old self).shown_before_cursor() + (old self).after_cursor()
   claim @committed() == "" and @provisional() == ""
   claim @key_down is none
   claim if @options.learns_words { @has_learned_word_of(old self) }
@@ -462,7 +460,7 @@ pub fn Editor.open(edit self, text: Str) {
 fn Editor.press_key(edit self, key: KeyCode, now: Duration) {
   proved require not @is_due(now) and @displaced is :nothing
 
-  claim if @options.learns_words and (old self).ends_word(:key(key), now) {
+  claim if @options.learns_words and (old self).press_ends_word(:key(key), now) {
     @has_learned((old self).word())
   }
 
@@ -556,7 +554,7 @@ fn Editor.source(self) -> Source {
   }
 }
 
-internal fn Editor.entered(self, c: Char) -> Entered {
+internal fn Editor.record_of(self, c: Char) -> Entered {
   shown = @in_case(c)
   Entered { shown, meant: if @is_shifted { shown } else { c }, source: @source() }
 }
@@ -568,7 +566,7 @@ fn Editor.meant_word(self, prediction: Prediction) -> Text {
 }
 
 fn Editor.accept(edit self) {
-  @commit_word()
+  @commit_and_end_word()
   if not @draft.has_word_after() { @draft.break_word() }
 }
 
@@ -576,7 +574,7 @@ fn Editor.spell(edit self) {
   proved require @displaced is :nothing
 
   claim @keeps_words_of(old self)
-  claim if @options.learns_words and (old self).is_ended_by_spell() {
+  claim if @options.learns_words and (old self).spell_ends_word() {
     @has_learned((old self).word())
   }
 
@@ -591,7 +589,7 @@ fn Editor.spell(edit self) {
   // Straight after a word, the user is mending it. After "l'" this is a new one, but not if the
   // "l'" is what's left in front of a deleted letter.
   if @digit_rule.mend is :not_mending and not @draft.ends_with_letter_or_digit() {
-    @end_word_at_cursor()
+    @end_word_before_cursor()
     @draft.break_word()
   }
 
@@ -601,19 +599,19 @@ fn Editor.spell(edit self) {
 
 fn Editor.switch_mode(edit self) {
   mode: Mode = if @mode is :predictive { :tapping } else { :predictive }
-  @commit_word()
+  @commit_and_end_word()
   @mode = mode
 }
 
 fn Editor.move(edit self, motion: Motion) {
-  spec entered = (old self).before_cursor() + (old self).provisional()
+  spec shown = (old self).shown_before_cursor()
 
   claim @pending is :nothing and @keeps_words_of(old self)
-  claim @draft.has_moved(motion, entered, (old self).draft.text_after())
+  claim @draft.has_moved(motion, shown, (old self).draft.text_after())
   claim (old self).is_in_tapped_word() or identical(@dictionary, old @dictionary)
   claim @mode == (old self).mode_after_word()
-    or (@mode == old @mode and not (old self).has_ending())
-  claim if (old self).has_separator() {
+    or (@mode == old @mode and not (old self).tap_ends_spelling())
+  claim if (old self).tap_ends_word() {
     not @options.learns_words or @has_learned((old self).word())
   } else {
     (@mode == old @mode and identical(@dictionary, old @dictionary))
@@ -621,22 +619,22 @@ fn Editor.move(edit self, motion: Motion) {
   }
 
   @commit()
-  if @draft.is_left_by(motion) { @end_word() }
+  if @draft.is_left_by(motion) { @end_word_on_both_sides() }
   @digit_rule.move(edit @draft, motion, @mode is :spelling)
 }
 
 fn Editor.commit(edit self) {
-  claim @pending is :nothing
-    and @before_cursor() == (old self).before_cursor() + (old self).provisional()
+  claim @pending is :nothing and @before_cursor() == (old self).shown_before_cursor()
   claim @keeps_words_of(old self)
   claim @draft.rest_of_word() == (old self).draft.rest_of_word()
     and @draft.text_after() == (old self).draft.text_after()
   claim (@digit_rule.mend is :letter_just_deleted)
     == (old @digit_rule.mend is :letter_just_deleted and old @pending is :nothing)
   claim has_tapped_letter((old self).word()) or identical(@dictionary, old @dictionary)
-  claim if (old self).has_separator() {
+  claim if (old self).tap_ends_word() {
     @draft.word().is_empty()
-      and @mode == (if (old self).has_ending() { (old self).mode_after_word() } else { old @mode })
+      and @mode
+        == (if (old self).tap_ends_spelling() { (old self).mode_after_word() } else { old @mode })
       and (not @options.learns_words or @has_learned((old self).word()))
   } else {
     @draft.word() == (old self).word()
@@ -649,8 +647,8 @@ fn Editor.commit(edit self) {
     :nothing => return
     :word(prediction) => @draft.add_predicted(prediction.word(), @meant_word(prediction))
     :tap(tap) => {
-      tapped = @entered(tap.character())
-      if @draft.is_ended_by(tapped.shown) { @end_word_at_cursor() }
+      tapped = @record_of(tap.character())
+      if @draft.is_ended_by(tapped.shown) { @end_word_before_cursor() }
       @draft.add(tapped)
     }
   }
@@ -659,10 +657,8 @@ fn Editor.commit(edit self) {
   @is_shifted = false
 }
 
-// Commits what's provisional, and ends the word.
-fn Editor.commit_word(edit self) {
-  claim @pending is :nothing
-    and @before_cursor() == (old self).before_cursor() + (old self).provisional()
+fn Editor.commit_and_end_word(edit self) {
+  claim @pending is :nothing and @before_cursor() == (old self).shown_before_cursor()
   claim @draft.text_after() == (old self).draft.text_after()
     and @draft.rest_of_word() == (old self).draft.rest_of_word()
   claim @keeps_words_of(old self) and @mode == (old self).mode_after_word()
@@ -670,11 +666,10 @@ fn Editor.commit_word(edit self) {
   claim (old self).is_in_tapped_word() or identical(@dictionary, old @dictionary)
 
   @commit()
-  @end_word()
+  @end_word_on_both_sides()
 }
 
-// Ends the word on both sides of the cursor.
-fn Editor.end_word(edit self) {
+fn Editor.end_word_on_both_sides(edit self) {
   proved require @pending is :nothing
 
   claim @keeps_words_of(old self) and @mode == (old self).mode_after_word()
@@ -684,25 +679,25 @@ fn Editor.end_word(edit self) {
   before = @draft.word_before()
   after = @draft.word_after()
   if are_joined(before, after) {
-    @end_with(before + after)
+    @learn_and_stop_spelling(before + after)
   } else {
-    @end_with(before)
-    @end_with(after)
+    @learn_and_stop_spelling(before)
+    @learn_and_stop_spelling(after)
   }
 }
 
-// Ends only the part before the cursor, which leaves the user in the rest.
-fn Editor.end_word_at_cursor(edit self) {
+// This leaves the user in the rest of the word.
+fn Editor.end_word_before_cursor(edit self) {
   proved require @pending is :nothing
 
   claim @keeps_words_of(old self)
   claim if @options.learns_words { @has_learned(@draft.word()) }
 
-  @end_with(@draft.word_before())
+  @learn_and_stop_spelling(@draft.word_before())
 }
 
-// Learns a word if it was spelled, and ends spelling.
-fn Editor.end_with(edit self, word: [Entered]) {
+// A word is only learned if it has a tapped letter.
+fn Editor.learn_and_stop_spelling(edit self, word: [Entered]) {
   // A word that's learned during a prediction could be missing from its alternatives.
   proved require @pending is :nothing
 

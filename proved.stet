@@ -82,7 +82,7 @@ pub fn press_keys_of(edit editor: Editor, word: Str, times: [Duration]) {
 spec fn is_ready_for(editor: Editor, word: Str, times: [Duration]) -> Bool {
   match editor.mode {
     :predictive => editor.pressed().is_empty()
-    :spelling => editor.has_ending()
+    :spelling => editor.tap_ends_spelling()
       and editor.dictionary.layout.keys_of(word).first() is some(key)
       and times.first() is some(now)
       and not editor.repeats(key, now)
@@ -92,7 +92,7 @@ spec fn is_ready_for(editor: Editor, word: Str, times: [Duration]) -> Bool {
 
 spec fn is_about_to_learn(editor: Editor, word: Str) -> Bool {
   editor.options.learns_words
-    and editor.has_separator()
+    and editor.tap_ends_word()
     and is_spelling(word, editor.word(), editor.dictionary.layout)
     and editor.dictionary.layout.has_letters_of(word)
     and editor.dictionary.layout.keys_of(word).size > 0
@@ -152,7 +152,7 @@ spec fn is_space_key(layout: Layout, key: KeyCode) -> Bool {
 // True if the next letter would begin a word, and shift is off.
 spec fn is_between_words(editor: Editor) -> Bool {
   not editor.is_shifted
-    and (editor.has_separator() or (editor.deadline() is none and editor.draft.word().is_empty()))
+    and (editor.tap_ends_word() or (editor.deadline() is none and editor.draft.word().is_empty()))
 }
 
 // True if prediction is on, the word has no letter and hasn't just lost one, and shift is off.
@@ -221,8 +221,7 @@ pub fn press_and_hold(
 
   claim succeeds and editor.provisional() == "" and editor.deadline() is none
   claim editor.dictionary.layout.digit(key) is some(digit)
-    and editor.before_cursor()
-      == (old editor).before_cursor() + (old editor).provisional() + "{digit}"
+    and editor.before_cursor() == (old editor).shown_before_cursor() + "{digit}"
   claim editor.after_cursor() == (old editor).after_cursor()
 
   editor.press(:key(key), pressed_at)

@@ -30,23 +30,11 @@ internal spec fn Editor.without_press(self) -> Editor {
   Editor { ..self, pending: @displaced, displaced: :nothing }
 }
 
-// True if what's provisional is a tapped character that ends the word before it, such as a space.
-internal spec fn Editor.has_separator(self) -> Bool {
-  @pending is :tap(tap) and not @draft.is_continued_by(@in_case(tap.character()))
-}
-
-// True if that separator also ends spelling. An opening mark doesn't.
-internal spec fn Editor.has_ending(self) -> Bool {
-  @pending is :tap(tap)
-    and @has_separator()
-    and (@in_case(tap.character()).is_space() or has_begun(@draft.word()))
-}
-
 // True if pressing the key now would be for a predicted word, and not a tap.
 internal spec fn Editor.predicts(self, key: KeyCode, now: Duration) -> Bool {
   @dictionary.layout.first_letter(key) is not none
     and not @repeats(key, now)
-    and (@mode is :predictive or (@mode is :spelling and @has_ending()))
+    and (@mode is :predictive or (@mode is :spelling and @tap_ends_spelling()))
 }
 
 // The key's first character, if nothing is provisional and tapping it would add to the word.
@@ -77,18 +65,18 @@ spec fn Editor.has_tapped(self, key: KeyCode, before: [u8], now: Duration) -> Bo
   }
 }
 
-// The word up to the cursor, with what's provisional, unless that's a separator.
+// The word up to the cursor, with what's provisional, unless that ends it.
 internal spec fn Editor.word(self) -> [Entered] {
   match @pending {
     :word(prediction) => @draft.word_with(prediction.word(), @meant_word(prediction))
-    :tap(tap) if not @has_separator() => @draft.word() + [@entered(tap.character())]
+    :tap(tap) if not @tap_ends_word() => @draft.word() + [@record_of(tap.character())]
     :tap(_) | :nothing => @draft.word()
   }
 }
 
 // What's left of that word once spell has dropped any prediction, or committed any tap.
 spec fn Editor.word_before_spell(self) -> [Entered] {
-  if @has_separator() { [] } else if @pending is :word(_) { @draft.word() } else { @word() }
+  if @tap_ends_word() { [] } else if @pending is :word(_) { @draft.word() } else { @word() }
 }
 
 // As much of it as spell carries on, which is all or none, if this text is then before the cursor.
@@ -112,55 +100,69 @@ internal spec fn Editor.follows_deleted_letter(self) -> Bool {
   @digit_rule.mend is :letter_just_deleted and @pending is not :tap(_)
 }
 
+// The terms for endings say what does the ending, and then what it ends. A space or any punctuation
+// ends the word before the cursor. That also ends spelling, unless it's a mark that opens a word.
+
+// The tap is the character that's provisional.
+internal spec fn Editor.tap_ends_word(self) -> Bool {
+  @pending is :tap(tap) and not @draft.is_continued_by(@in_case(tap.character()))
+}
+
+internal spec fn Editor.tap_ends_spelling(self) -> Bool {
+  @pending is :tap(tap)
+    and @tap_ends_word()
+    and (@in_case(tap.character()).is_space() or has_begun(@draft.word()))
+}
+
 // True if the press would end the part of the word that's before the cursor, and leave any more.
-internal spec fn Editor.ends_word(self, button: Button, now: Duration) -> Bool {
+internal spec fn Editor.press_ends_word(self, button: Button, now: Duration) -> Bool {
   match button {
-    :accept | :switch_mode => @has_separator()
-    :key(key) => not @repeats(key, now) and (@has_separator() or @is_lone_separator(key))
-    :next | :previous | :shift | :left | :right | :start | :end => @has_separator()
-    :backspace => @has_separator() and @is_due(now)
-    :spell => @is_ended_by_spell()
+    :accept | :switch_mode => @tap_ends_word()
+    :key(key) => not @repeats(key, now) and (@tap_ends_word() or @lone_key_ends_word(key))
+    :next | :previous | :shift | :left | :right | :start | :end => @tap_ends_word()
+    :backspace => @tap_ends_word() and @is_due(now)
+    :spell => @spell_ends_word()
   }
 }
 
-spec fn Editor.is_ended_by_spell(self) -> Bool {
-  @has_separator()
+spec fn Editor.spell_ends_word(self) -> Bool {
+  @tap_ends_word()
     or (@mode is :predictive
       and @pressed().is_empty()
       and not @follows_deleted_letter()
-      and last_of(@before_cursor() + @provisional()) is some(last)
+      and last_of(@shown_before_cursor()) is some(last)
       and not is_letter_or_digit(last))
 }
 
 // True if the press would end spelling, whether or not it starts again.
-internal spec fn Editor.ends_spelling(self, button: Button, now: Duration) -> Bool {
+internal spec fn Editor.press_ends_spelling(self, button: Button, now: Duration) -> Bool {
   match button {
     :accept | :switch_mode => true
-    :key(key) => not @repeats(key, now) and (@has_ending() or @is_lone_ending(key))
-    :next | :previous | :shift | :spell | :left | :right | :start | :end => @has_ending()
-    :backspace => @has_ending() and @is_due(now)
+    :key(key) => not @repeats(key, now) and (@tap_ends_spelling() or @lone_key_ends_spelling(key))
+    :next | :previous | :shift | :spell | :left | :right | :start | :end => @tap_ends_spelling()
+    :backspace => @tap_ends_spelling() and @is_due(now)
   }
 }
 
-// True if the key's only character would end spelling, with or without a capital.
-spec fn Editor.is_lone_ending(self, key: KeyCode) -> Bool {
-  @is_lone_separator(key)
+// A lone key has just one character, which it commits at once. That may get a capital, so these two
+// are only true if the ending is sure either way.
+spec fn Editor.lone_key_ends_word(self, key: KeyCode) -> Bool {
+  before = @shown_before_cursor()
+  @lone_character(key) is some(c)
+    and not continues(before, c)
+    and not continues(before, unicode.title_char(c))
+}
+
+spec fn Editor.lone_key_ends_spelling(self, key: KeyCode) -> Bool {
+  @lone_key_ends_word(key)
     and @lone_character(key) is some(c)
     and (has_begun(@word()) or (c.is_space() and unicode.title_char(c).is_space()))
 }
 
 // True unless the key waits for more taps, or its character is sure to leave spelling going.
-spec fn Editor.may_be_lone_ending(self, key: KeyCode) -> Bool {
+spec fn Editor.lone_key_may_end_spelling(self, key: KeyCode) -> Bool {
   @lone_character(key) is some(c)
     and (has_begun(@word()) or c.is_space() or unicode.title_char(c).is_space())
-}
-
-// True if the key's only character would end the word, with or without a capital.
-spec fn Editor.is_lone_separator(self, key: KeyCode) -> Bool {
-  before = @before_cursor() + @provisional()
-  @lone_character(key) is some(c)
-    and not continues(before, c)
-    and not continues(before, unicode.title_char(c))
 }
 
 spec fn Editor.lone_character(self, key: KeyCode) -> Char? {
@@ -209,9 +211,9 @@ spec fn Editor.has_learned_whole(self, before: [Entered], after: [Entered]) -> B
   }
 }
 
-// The same for all of the word that the user was in. A provisional separator divides it.
+// The same for all of the word that the user was in. A tap that ends a word divides it.
 spec fn Editor.has_learned_word_of(self, earlier: Editor) -> Bool {
-  if earlier.has_separator() {
+  if earlier.tap_ends_word() {
     @has_learned(earlier.word()) and @has_learned(earlier.draft.rest_of_word())
   } else {
     @has_learned_whole(earlier.word(), earlier.draft.rest_of_word())

@@ -10,7 +10,7 @@ fn tap_word(edit editor: Editor, word: Str, now: Time) {
 
   claim succeeds
     and is_spelling(word, editor.word(), editor.dictionary.layout)
-    and not editor.has_separator()
+    and not editor.tap_ends_word()
   claim is_on_letter_key(editor, now)
   claim editor.mode == old editor.mode and editor.options == old editor.options
   claim editor.draft.rest_of_word() == (old editor).draft.rest_of_word()
@@ -48,7 +48,7 @@ proof fn small_letters_are_their_spelling(word: Str, entered: [Entered], layout:
 fn commit_letter(edit editor: Editor, now: Time) {
   proved require editor.mode is not :predictive
     and not editor.is_shifted
-    and not editor.has_separator()
+    and not editor.tap_ends_word()
 
   claim succeeds and editor.deadline() is none and not editor.is_shifted
   claim editor.word() == (old editor).word() and editor.mode == old editor.mode
@@ -66,7 +66,7 @@ fn tap_letter(edit editor: Editor, c: Char, now: Time) {
     and not editor.is_shifted
   proved require is_small_letter(c) and is_on_a_key(editor.dictionary.layout, c)
 
-  claim succeeds and not editor.is_shifted and not editor.has_separator()
+  claim succeeds and not editor.is_shifted and not editor.tap_ends_word()
   claim is_on_letter_key(editor, now)
   claim editor.mode == old editor.mode and editor.options == old editor.options
   claim editor.draft.rest_of_word() == (old editor).draft.rest_of_word()
@@ -87,7 +87,7 @@ fn tap_letter(edit editor: Editor, c: Char, now: Time) {
   position = cycle.find(c) else panic("the letter is on its key")
   prove position < cycle.size and cycle[position] == c
   prove editor.word() == editor.draft.word()
-    and not editor.has_separator()
+    and not editor.tap_ends_word()
     and editor.pressed().is_empty()
   prove not editor.predicts(key, now) and not editor.repeats(key, now)
   editor.press(:key(key), now)
@@ -95,7 +95,7 @@ fn tap_letter(edit editor: Editor, c: Char, now: Time) {
   prove not editor.is_shifted
   prove editor.draft.rest_of_word() == (old editor).draft.rest_of_word()
   prove if cycle.size > 1 { identical(editor.draft, old editor.draft) }
-  spec entered = (old editor).entered(c)
+  spec entered = (old editor).record_of(c)
   prove were_tapped([entered], [c])
   if position == 0 {
     prove editor.word() == (old editor).word() + [entered]
@@ -113,16 +113,16 @@ fn tap_letter(edit editor: Editor, c: Char, now: Time) {
   }
 
   prove editor.repeats(key, now) and editor.chosen() == position
-  prove not editor.has_separator()
-  prove editor.word() == editor.draft.word() + [editor.entered(c)]
-  prove were_tapped([editor.entered(c)], [c])
+  prove not editor.tap_ends_word()
+  prove editor.word() == editor.draft.word() + [editor.record_of(c)]
+  prove were_tapped([editor.record_of(c)], [c])
 }
 
 // Presses the ending. The word is then known, unless a space after it is still provisional.
 fn end_word(edit editor: Editor, word: Str, ending: Button, now: Time) {
   proved require editor.mode is not :predictive
     and editor.options.learns_words
-    and not editor.has_separator()
+    and not editor.tap_ends_word()
   proved require is_spelling(word, editor.word(), editor.dictionary.layout)
     and editor.draft.rest_of_word().is_empty()
     and editor.dictionary.layout.has_letters_of(word)
@@ -135,14 +135,14 @@ fn end_word(edit editor: Editor, word: Str, ending: Button, now: Time) {
   claim if ending is :key(key) and editor.deadline() is not none {
     editor.mode is :spelling
       and editor.repeats(key, now)
-      and editor.has_separator()
+      and editor.tap_ends_word()
       and editor.word() == (old editor).word()
   } else {
     editor.mode is :predictive and editor.pressed().is_empty() and editor.dictionary.knows(word)
   }
 
   prove if ending is :key(key) and editor.dictionary.layout.characters(key) is some(cycle) {
-    not editor.predicts(key, now) and editor.ends_word(ending, now) == (cycle.size == 1)
+    not editor.predicts(key, now) and editor.press_ends_word(ending, now) == (cycle.size == 1)
   }
 
   editor.press(ending, now)
