@@ -110,6 +110,8 @@ pub type Editor {
       if (old self).dictionary.knows(word) { @dictionary.knows(word) }
     }
   }
+  // Nothing is learned from a word that has no tapped letter.
+  claim every pub method { @has_learned_only_if_tapped(old self) }
   // With learning off, as for a password, nothing that's entered gets into the dictionary.
   claim every pub method {
     @options == old @options
@@ -199,8 +201,6 @@ pub fn Editor.tick(edit self, now: Duration) {
     @has_learned((old self).word())
   }
 
-  claim (old self).is_in_tapped_word() or identical(@dictionary, old @dictionary)
-
   claim @mode
     == if old @mode is :spelling and (old self).tap_ends_spelling() and (old self).is_due(now) {
       :predictive
@@ -273,14 +273,17 @@ pub fn Editor.press(edit self, button: Button, now: Duration) fails NoSuchKey {
     @committed() == shown + (old self).after_cursor() and @provisional() == ""
   }
 
-  // Another tap of a key changes nothing but the provisional character.
-  claim if succeeds and button is :key(key) and (old self).repeats(key, now) {
+  // A key that commits nothing, as another tap doesn't, changes only what's provisional.
+  claim if succeeds and button is :key(key) and (old self).commits_nothing(key, now) {
     identical(@draft, old @draft)
       and @digit_rule == old @digit_rule
       and identical(@dictionary, old @dictionary)
       and @mode == old @mode
       and @is_shifted == old @is_shifted
   }
+
+  // Only shift turns shift on.
+  claim button is :shift or old @is_shifted or not @is_shifted
 
   // The first tap of a key adds to the word if it can, and learns nothing.
   claim if button is :key(key) and (old self).taps_into_word(key) is some(c) {
@@ -332,9 +335,6 @@ pub fn Editor.press(edit self, button: Button, now: Duration) fails NoSuchKey {
     (@mode == old @mode and identical(@dictionary, old @dictionary))
       or (@mode is not :spelling and (not @options.learns_words or @has_learned_word_of(old self)))
   }
-
-  // Nothing is learned from a word that has no tapped letter.
-  claim (old self).is_in_tapped_word() or identical(@dictionary, old @dictionary)
 
   // Only a key that's just been pressed can be held, and that goes back to what was shown.
   claim if succeeds {
@@ -435,7 +435,6 @@ pub fn Editor.finish(edit self) -> Text {
   claim @committed() == "" and @provisional() == ""
   claim @key_down is none
   claim if @options.learns_words { @has_learned_word_of(old self) }
-  claim (old self).is_in_tapped_word() or identical(@dictionary, old @dictionary)
 
   @forget_key()
   @accept()
@@ -451,7 +450,6 @@ pub fn Editor.open(edit self, text: Str) {
   claim @before_cursor() == text and @after_cursor() == "" and @provisional() == ""
   claim @key_down is none
   claim if @options.learns_words { @has_learned_word_of(old self) }
-  claim (old self).is_in_tapped_word() or identical(@dictionary, old @dictionary)
 
   _ = @finish()
   @draft = Draft.new(text)
@@ -464,8 +462,7 @@ fn Editor.press_key(edit self, key: KeyCode, now: Duration) {
     @has_learned((old self).word())
   }
 
-  claim @keeps_words_of(old self)
-  claim (old self).is_in_tapped_word() or identical(@dictionary, old @dictionary)
+  claim @has_learned_safely(old self)
 
   @key_down = key
   deadline = now + @options.timeout
@@ -573,12 +570,11 @@ fn Editor.accept(edit self) {
 fn Editor.spell(edit self) {
   proved require @displaced is :nothing
 
-  claim @keeps_words_of(old self)
+  claim @has_learned_safely(old self)
   claim if @options.learns_words and (old self).spell_ends_word() {
     @has_learned((old self).word())
   }
 
-  claim (old self).is_in_tapped_word() or identical(@dictionary, old @dictionary)
   claim if old @mode is :predictive {
     @draft.word() == (old self).word_after_spell(@before_cursor())
   }
@@ -606,9 +602,8 @@ fn Editor.switch_mode(edit self) {
 fn Editor.move(edit self, motion: Motion) {
   spec shown = (old self).shown_before_cursor()
 
-  claim @pending is :nothing and @keeps_words_of(old self)
+  claim @pending is :nothing and @has_learned_safely(old self)
   claim @draft.has_moved(motion, shown, (old self).draft.text_after())
-  claim (old self).is_in_tapped_word() or identical(@dictionary, old @dictionary)
   claim @mode == (old self).mode_after_word()
     or (@mode == old @mode and not (old self).tap_ends_spelling())
   claim if (old self).tap_ends_word() {
@@ -661,9 +656,8 @@ fn Editor.commit_and_end_word(edit self) {
   claim @pending is :nothing and @before_cursor() == (old self).shown_before_cursor()
   claim @draft.text_after() == (old self).draft.text_after()
     and @draft.rest_of_word() == (old self).draft.rest_of_word()
-  claim @keeps_words_of(old self) and @mode == (old self).mode_after_word()
+  claim @has_learned_safely(old self) and @mode == (old self).mode_after_word()
   claim if @options.learns_words { @has_learned_word_of(old self) }
-  claim (old self).is_in_tapped_word() or identical(@dictionary, old @dictionary)
 
   @commit()
   @end_word_on_both_sides()
@@ -672,9 +666,8 @@ fn Editor.commit_and_end_word(edit self) {
 fn Editor.end_word_on_both_sides(edit self) {
   proved require @pending is :nothing
 
-  claim @keeps_words_of(old self) and @mode == (old self).mode_after_word()
+  claim @has_learned_safely(old self) and @mode == (old self).mode_after_word()
   claim if @options.learns_words { @has_learned_whole(@draft.word(), @draft.rest_of_word()) }
-  claim (old self).is_in_tapped_word() or identical(@dictionary, old @dictionary)
 
   before = @draft.word_before()
   after = @draft.word_after()

@@ -37,6 +37,11 @@ internal spec fn Editor.predicts(self, key: KeyCode, now: Duration) -> Bool {
     and (@mode is :predictive or (@mode is :spelling and @tap_ends_spelling()))
 }
 
+// True if pressing the key now would commit nothing.
+spec fn Editor.commits_nothing(self, key: KeyCode, now: Duration) -> Bool {
+  @repeats(key, now) or (@pending is :nothing and @lone_character(key) is none)
+}
+
 // The key's first character, if nothing is provisional and tapping it would add to the word.
 spec fn Editor.taps_into_word(self, key: KeyCode) -> Char? {
   cycle = @dictionary.layout.characters(key) else return none
@@ -169,11 +174,13 @@ spec fn Editor.lone_character(self, key: KeyCode) -> Char? {
   if @dictionary.layout.characters(key) is some([c]) { c } else { none }
 }
 
-// True if the word that the user is in has a tapped letter, with or without what's provisional.
-spec fn Editor.is_in_tapped_word(self) -> Bool {
-  has_tapped_letter(@word())
-    or has_tapped_letter(@draft.word())
-    or has_tapped_letter(@draft.rest_of_word())
+// True if the dictionary is as it was, unless the word that the user was in had a tapped letter,
+// with or without what was provisional.
+spec fn Editor.has_learned_only_if_tapped(self, earlier: Editor) -> Bool {
+  has_tapped_letter(earlier.word())
+    or has_tapped_letter(earlier.draft.word())
+    or has_tapped_letter(earlier.draft.rest_of_word())
+    or identical(@dictionary, earlier.dictionary)
 }
 
 // True if no word has been forgotten since then, the keys are the same, and with learning off so is
@@ -184,6 +191,11 @@ spec fn Editor.keeps_words_of(self, earlier: Editor) -> Bool {
   })
     and identical(@dictionary.layout, earlier.dictionary.layout)
     and (@options.learns_words or identical(@dictionary, earlier.dictionary))
+}
+
+// What a step claims so that the editor can keep all its rules about the dictionary.
+spec fn Editor.has_learned_safely(self, earlier: Editor) -> Bool {
+  @keeps_words_of(earlier) and @has_learned_only_if_tapped(earlier)
 }
 
 // The mode once the word has ended.
