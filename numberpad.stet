@@ -5,7 +5,7 @@
 
 pub module
 
-part terms
+part promises, terms
 
 // A device has to keep taking input, so no press may trip an index or a sum.
 must only panic explicitly
@@ -201,12 +201,7 @@ pub fn Editor.tick(edit self, now: Duration) {
     @has_learned((old self).word())
   }
 
-  claim @mode
-    == if old @mode is :spelling and (old self).tap_ends_spelling() and (old self).is_due(now) {
-      :predictive
-    } else {
-      old @mode
-    }
+  claim @mode == if (old self).is_predictive_at(now) { :predictive } else { old @mode }
 
   if @deadline() is some(deadline) and now >= deadline { @commit() }
 }
@@ -216,134 +211,19 @@ pub fn Editor.press(edit self, button: Button, now: Duration) fails NoSuchKey {
   claim fails == (button is :key(key) and @dictionary.layout.characters(key) is none)
   claim if fails { identical(self, old self) }
 
-  // What's entered or deleted changes the text only at the cursor.
-  claim if not is_move(button) {
-    @after_cursor() == (old self).after_cursor()
-      and @draft.rest_of_word() == (old self).draft.rest_of_word()
-      and (button is :backspace or @before_cursor().starts_with((old self).before_cursor()))
-  }
-
-  // A tapped character is committed as it was shown, by the timeout or by a different key.
-  claim if succeeds and button is not :backspace and old @pending is :tap(tap) {
-    if button == :key(tap.key) and now < tap.deadline {
-      @before_cursor() == (old self).before_cursor()
-        and @deadline() == now + @options.timeout
-        and @pending is :tap(next)
-        and next.key == tap.key
-        and next.chosen == (tap.chosen + 1) % tap.cycle.size
-    } else {
-      is_move(button) or @before_cursor().starts_with((old self).shown_before_cursor())
-    }
-  }
-
-  // A key adds itself to the predicted word, and backspace takes off the last one.
-  claim if succeeds {
-    @pressed() == match button {
-      :key(key) if (old self).predicts(key, now) => (old self).pressed() + [key]
-      :backspace => (old self).pressed()[..max((old self).pressed().size - 1, 0)]
-      :next | :previous | :shift => (old self).pressed()
-      :key(_) | :accept | :spell | :switch_mode | :left | :right | :start | :end => []
-    }
-  }
-
-  // What's provisional is committed whole and as it was shown, or not at all, and nothing else is.
-  // Backspace deletes one character, and only if there's nothing provisional to take back.
-  spec shown = (old self).shown_before_cursor()
-
-  claim if succeeds {
-    match button {
-      :accept | :switch_mode => @before_cursor() == shown and @provisional() == ""
-      :key(key) if (old self).repeats(key, now) => @before_cursor() == (old self).before_cursor()
-      :key(key) if not (old self).predicts(key, now) => @has_tapped(key, shown, now)
-      :backspace if old @pending is :nothing =>
-        @before_cursor() == without_last((old self).before_cursor())
-      :backspace => @before_cursor() == (old self).before_cursor()
-      :left => @before_cursor() == without_last(shown)
-      :right if (old self).after_cursor() == "" => @before_cursor() == shown
-      :right => @before_cursor() != shown and without_last(@before_cursor()) == shown
-      :start => @before_cursor() == ""
-      :end => @after_cursor() == ""
-      else => @before_cursor()
-        == if (old self).pressed().size > 0 { (old self).before_cursor() } else { shown }
-    }
-  }
-
-  // A move never changes the text, beyond committing what was shown.
-  claim if is_move(button) {
-    @committed() == shown + (old self).after_cursor() and @provisional() == ""
-  }
-
-  // A key that commits nothing, as another tap doesn't, changes only what's provisional.
-  claim if succeeds and button is :key(key) and (old self).commits_nothing(key, now) {
-    identical(@draft, old @draft)
-      and @digit_rule == old @digit_rule
-      and identical(@dictionary, old @dictionary)
-      and @mode == old @mode
-      and @is_shifted == old @is_shifted
-  }
-
   // Only shift turns shift on.
   claim button is :shift or old @is_shifted or not @is_shifted
 
-  // The first tap of a key adds to the word if it can, and learns nothing.
-  claim if button is :key(key) and (old self).taps_into_word(key) is some(c) {
-    @word() == (old self).word() + [(old self).record_of(c)]
-      and not @tap_ends_word()
-      and identical(@dictionary, old @dictionary)
-      and @mode == old @mode
-  }
-
-  // Spelling turns back into prediction when its word ends, which a timeout may have done already.
-  spec was_predictive = old @mode is :predictive
-    or (old @mode is :spelling and (old self).tap_ends_spelling() and (old self).is_due(now))
-
-  claim if succeeds {
-    match button {
-      :switch_mode => @mode == if was_predictive { :tapping } else { :predictive }
-      :spell => @mode == if old @mode is :tapping { :tapping } else { :spelling }
-      _ if old @mode is not :spelling => @mode == old @mode
-      _ if (old self).press_ends_spelling(button, now) => @mode is :predictive
-      :left | :right | :start | :end => @mode is not :tapping
-      :key(key) if (old self).lone_key_may_end_spelling(key) => @mode is not :tapping
-      else => @mode is :spelling
-    }
-  }
-
-  // Spell carries on a word that has a letter, or has just lost one. After a number or anything
-  // else, it starts anew.
-  claim if succeeds and button is :spell and was_predictive {
-    @draft.word() == (old self).word_after_spell(@before_cursor())
-  }
-
-  // Deleting a letter leaves the rest of its word going.
-  claim if button is :backspace and (old self).is_after_letter() {
-    @draft.word() == (old self).draft.word()[..(old self).draft.word().size - 1]
-      and @follows_deleted_letter()
-  }
-
-  // A word that was spelled is learned as it ends.
-  claim if succeeds and @options.learns_words and (old self).press_ends_word(button, now) {
-    @has_learned((old self).word())
-  }
-
-  claim if @options.learns_words and button is :accept | :switch_mode {
-    @has_learned_word_of(old self)
-  }
-
-  // A move either leaves the word going, or ends it and learns all of it.
-  claim if is_move(button) and not (old self).tap_ends_word() {
-    (@mode == old @mode and identical(@dictionary, old @dictionary))
-      or (@mode is not :spelling and (not @options.learns_words or @has_learned_word_of(old self)))
-  }
-
-  // Only a key that's just been pressed can be held, and that goes back to what was shown.
-  claim if succeeds {
-    @key_down == if button is :key(key) { some(key) } else { none }
-  }
-
-  claim if succeeds and button is :key(_) and @pending is not :nothing {
-    @without_press().shown_before_cursor() == shown
-  }
+  // promises.stet spells these out.
+  claim @has_edited_only_at_cursor(old self, button)
+  claim if succeeds { @has_committed_as_shown(old self, button, now) }
+  claim if succeeds { @has_followed_taps(old self, button, now) }
+  claim if succeeds { @has_followed_prediction(old self, button, now) }
+  claim if succeeds { @has_waited_for_commit(old self, button, now) }
+  claim if succeeds { @has_right_mode(old self, button, now) }
+  claim if succeeds { @has_carried_on_word(old self, button, now) }
+  claim if succeeds { @has_learned_ended_word(old self, button, now) }
+  claim if succeeds { @is_ready_for_hold(old self, button) }
 
   if button is :key(key) and @dictionary.layout.characters(key) is none { fail NoSuchKey { key } }
 
@@ -379,48 +259,18 @@ pub fn Editor.hold(edit self, key: KeyCode, now: Duration) fails NoSuchKey {
   claim @after_cursor() == (old self).after_cursor()
     and @before_cursor().starts_with((old self).before_cursor())
 
-  // With no digit to give, it's a tick.
+  // With no digit to give, it's a tick. A digit is never given a second time.
   spec digit = (old self).digit_to_give(key)
   spec commits = digit is not none or (old self).is_due(now)
 
   claim commits or identical(self, old self)
-
-  // The digit follows what's kept, unless the press has committed that very digit.
-  spec replaces = digit is not none and (old self).is_provisional_at(now)
-  spec kept = if replaces { (old self).without_press() } else { old self }
-  spec added = if replaces or last_of(kept.shown_before_cursor()) != digit { digit } else { none }
-
-  claim if succeeds and commits {
-    @pending is :nothing
-      and if added is some(c) {
-        @before_cursor() == kept.shown_before_cursor() + "{c}"
-      } else {
-        @before_cursor() == kept.shown_before_cursor()
-      }
-  }
-
-  // It's never given a second time.
   claim @key_down == if digit is none { old @key_down } else { none }
 
-  // It counts as tapped in the mode that the user is in, and uses up shift.
-  claim if succeeds and added is some(c) {
-    not @is_shifted
-      and @word()
-        == (if kept.tap_ends_word() { [] } else { kept.word() })
-          + [Entered { shown: c, meant: c, source: @source() }]
-  }
-
-  // Only a space or punctuation that's kept can end spelling, or teach a word.
+  // promises.stet spells these out.
+  claim if succeeds and commits { @has_given_digit(old self, digit, now) }
   claim if succeeds and commits {
-    @mode == if kept.tap_ends_spelling() { kept.mode_after_word() } else { old @mode }
+    @has_ended_only_by_kept_tap((old self).kept_by_hold(digit, now))
   }
-
-  claim if succeeds and commits and @options.learns_words and kept.tap_ends_word() {
-    @has_learned(kept.word())
-  }
-
-  claim (kept.tap_ends_word() and has_tapped_letter(kept.word()))
-    or identical(@dictionary, old @dictionary)
 
   if @dictionary.layout.characters(key) is none { fail NoSuchKey { key } }
 

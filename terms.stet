@@ -30,6 +30,16 @@ internal spec fn Editor.without_press(self) -> Editor {
   Editor { ..self, pending: @displaced, displaced: :nothing }
 }
 
+// The editor without what a hold of this digit would replace.
+spec fn Editor.kept_by_hold(self, digit: Char?, now: Duration) -> Editor {
+  if digit is not none and @is_provisional_at(now) { @without_press() } else { self }
+}
+
+// True if the mode would be predictive by then, as it is once a timeout has ended spelling.
+spec fn Editor.is_predictive_at(self, now: Duration) -> Bool {
+  @mode is :predictive or (@mode is :spelling and @tap_ends_spelling() and @is_due(now))
+}
+
 // True if pressing the key now would be for a predicted word, and not a tap.
 internal spec fn Editor.predicts(self, key: KeyCode, now: Duration) -> Bool {
   @dictionary.layout.first_letter(key) is not none
