@@ -2,10 +2,13 @@
 //
 // The package reads no clock. Each time is a Duration since any start that the caller likes, such
 // as when the device was switched on.
+//
+// This file has all that a caller can use. The steps behind the buttons are in entering.stet and
+// ending.stet.
 
 pub module
 
-part promises, terms
+part ending, entering, promises, terms
 
 // A device has to keep taking input, so no press may trip an index or a sum.
 must only panic explicitly
@@ -303,260 +306,4 @@ pub fn Editor.open(edit self, text: Str) {
 
   _ = @finish()
   @draft = Draft.new(text)
-}
-
-fn Editor.press_key(edit self, key: KeyCode, now: Duration) {
-  proved require not @is_due(now) and @displaced is :nothing
-
-  claim if @options.learns_words and (old self).press_ends_word(:key(key), now) {
-    @has_learned((old self).word())
-  }
-
-  claim @has_learned_safely(old self)
-
-  @key_down = key
-  deadline = now + @options.timeout
-  if edit @pending is :tap(tap) and tap.key == key {
-    @displaced = :tap(tap)
-    tap.repeat(deadline)
-    return
-  }
-
-  has_letters = @dictionary.layout.first_letter(key) is not none
-  if has_letters and @pending is :word(prediction) {
-    keys = prediction.keys + [key]
-    earlier = replace(edit @pending, :nothing)
-    @predict(keys)
-    @displaced = earlier
-    return
-  }
-
-  @commit()
-  if has_letters and @mode is :predictive { @predict([key]) } else { @start_tap(key, deadline) }
-}
-
-fn Editor.start_tap(edit self, key: KeyCode, deadline: Duration) {
-  proved require @displaced is :nothing
-  proved require @mode is not :predictive or @dictionary.layout.first_letter(key) is none
-
-  cycle = @dictionary.layout.characters(key) else panic("press has checked the key")
-  @pending = :tap(Tap.new(key, cycle, deadline))
-
-  // With nothing to cycle through, a second tap has to be a second character.
-  if cycle.size == 1 { @commit() }
-}
-
-fn Editor.predict(edit self, take keys: List<KeyCode>) {
-  proved require @mode is :predictive and keys.size > 0 and @displaced is :nothing
-
-  @pending = :word(Prediction.new(@dictionary, keys, @is_capital()))
-}
-
-fn Editor.forget_key(edit self) { (@key_down, @displaced) = (none, :nothing) }
-
-fn Editor.give_digit(edit self, digit: Char) {
-  @key_down = none
-
-  // A press always enters something, so with nothing provisional, that's the last character. It's
-  // too late to take it back, and it may be the digit itself.
-  if @pending is :nothing and @draft.ends_with(digit) { return }
-
-  @pending = replace(edit @displaced, :nothing)
-  @commit()
-  @draft.add(Entered { shown: digit, meant: digit, source: @source() })
-  @digit_rule.note_change(@mode is :spelling)
-  @is_shifted = false
-}
-
-fn Editor.backspace(edit self) {
-  proved require @displaced is :nothing
-
-  match @pending {
-    :nothing => @digit_rule.delete_last(edit @draft, @mode is :spelling)
-    :word(prediction) if prediction.keys.size > 1 => {
-      @predict(prediction.keys[..prediction.keys.size - 1])
-    }
-    :word(_) | :tap(_) => @pending = :nothing
-  }
-}
-
-fn Editor.shift(edit self) {
-  proved require @displaced is :nothing
-
-  if @pending is :tap(_) { @commit() }
-  gets_capital = not @is_capital()
-  @is_shifted = not @is_shifted
-  if edit @pending is :word(prediction) { prediction.set_capital(@dictionary, gets_capital) }
-}
-
-fn Editor.in_case(self, c: Char) -> Char {
-  if @is_capital() { unicode.title_char(c) } else { c }
-}
-
-fn Editor.source(self) -> Source {
-  match @mode {
-    :predictive => :predictive
-    :tapping => :tapping
-    :spelling => @digit_rule.source()
-  }
-}
-
-internal fn Editor.record_of(self, c: Char) -> Entered {
-  shown = @in_case(c)
-  Entered { shown, meant: if @is_shifted { shown } else { c }, source: @source() }
-}
-
-// Returns the predicted word without any automatic capital. One that came from shift stays.
-fn Editor.meant_word(self, prediction: Prediction) -> Text {
-  is_automatic = @is_capital() and not @is_shifted
-  if is_automatic { prediction.word_without_capital(@dictionary) } else { prediction.word() }
-}
-
-fn Editor.accept(edit self) {
-  @commit_and_end_word()
-  if not @draft.has_word_after() { @draft.break_word() }
-}
-
-fn Editor.spell(edit self) {
-  proved require @displaced is :nothing
-
-  claim @has_learned_safely(old self)
-  claim if @options.learns_words and (old self).spell_ends_word() {
-    @has_learned((old self).word())
-  }
-
-  claim if old @mode is :predictive {
-    @draft.word() == (old self).word_after_spell(@before_cursor())
-  }
-
-  if @pending is :word(_) { @pending = :nothing } else { @commit() }
-  if @mode is not :predictive { return }
-
-  // Straight after a word, the user is mending it. After "l'" this is a new one, but not if the
-  // "l'" is what's left in front of a deleted letter.
-  if @digit_rule.mend is :not_mending and not @draft.ends_with_letter_or_digit() {
-    @end_word_before_cursor()
-    @draft.break_word()
-  }
-
-  @digit_rule.start_spelling(edit @draft)
-  @mode = :spelling
-}
-
-fn Editor.switch_mode(edit self) {
-  mode: Mode = if @mode is :predictive { :tapping } else { :predictive }
-  @commit_and_end_word()
-  @mode = mode
-}
-
-fn Editor.move(edit self, motion: Motion) {
-  spec shown = (old self).shown_before_cursor()
-
-  claim @pending is :nothing and @has_learned_safely(old self)
-  claim @draft.has_moved(motion, shown, (old self).draft.text_after())
-  claim @mode == (old self).mode_after_word()
-    or (@mode == old @mode and not (old self).tap_ends_spelling())
-  claim if (old self).tap_ends_word() {
-    not @options.learns_words or @has_learned((old self).word())
-  } else {
-    (@mode == old @mode and identical(@dictionary, old @dictionary))
-      or (@mode is not :spelling and (not @options.learns_words or @has_learned_word_of(old self)))
-  }
-
-  @commit()
-  if @draft.is_left_by(motion) { @end_word_on_both_sides() }
-  @digit_rule.move(edit @draft, motion, @mode is :spelling)
-}
-
-fn Editor.commit(edit self) {
-  claim @pending is :nothing and @before_cursor() == (old self).shown_before_cursor()
-  claim @keeps_words_of(old self)
-  claim @draft.rest_of_word() == (old self).draft.rest_of_word()
-    and @draft.text_after() == (old self).draft.text_after()
-  claim (@digit_rule.mend is :letter_just_deleted)
-    == (old @digit_rule.mend is :letter_just_deleted and old @pending is :nothing)
-  claim has_tapped_letter((old self).word()) or identical(@dictionary, old @dictionary)
-  claim if (old self).tap_ends_word() {
-    @draft.word().is_empty()
-      and @mode
-        == (if (old self).tap_ends_spelling() { (old self).mode_after_word() } else { old @mode })
-      and (not @options.learns_words or @has_learned((old self).word()))
-  } else {
-    @draft.word() == (old self).word()
-      and @mode == old @mode
-      and identical(@dictionary, old @dictionary)
-  }
-
-  @displaced = :nothing
-  match replace(edit @pending, :nothing) {
-    :nothing => return
-    :word(prediction) => @draft.add_predicted(prediction.word(), @meant_word(prediction))
-    :tap(tap) => {
-      tapped = @record_of(tap.character())
-      if @draft.is_ended_by(tapped.shown) { @end_word_before_cursor() }
-      @draft.add(tapped)
-    }
-  }
-
-  @digit_rule.note_change(@mode is :spelling)
-  @is_shifted = false
-}
-
-fn Editor.commit_and_end_word(edit self) {
-  claim @pending is :nothing and @before_cursor() == (old self).shown_before_cursor()
-  claim @draft.text_after() == (old self).draft.text_after()
-    and @draft.rest_of_word() == (old self).draft.rest_of_word()
-  claim @has_learned_safely(old self) and @mode == (old self).mode_after_word()
-  claim if @options.learns_words { @has_learned_word_of(old self) }
-
-  @commit()
-  @end_word_on_both_sides()
-}
-
-fn Editor.end_word_on_both_sides(edit self) {
-  proved require @pending is :nothing
-
-  claim @has_learned_safely(old self) and @mode == (old self).mode_after_word()
-  claim if @options.learns_words { @has_learned_whole(@draft.word(), @draft.rest_of_word()) }
-
-  before = @draft.word_before()
-  after = @draft.word_after()
-  if are_joined(before, after) {
-    @learn_and_stop_spelling(before + after)
-  } else {
-    @learn_and_stop_spelling(before)
-    @learn_and_stop_spelling(after)
-  }
-}
-
-// This leaves the user in the rest of the word.
-fn Editor.end_word_before_cursor(edit self) {
-  proved require @pending is :nothing
-
-  claim @keeps_words_of(old self)
-  claim if @options.learns_words { @has_learned(@draft.word()) }
-
-  @learn_and_stop_spelling(@draft.word_before())
-}
-
-// A word is only learned if it has a tapped letter.
-fn Editor.learn_and_stop_spelling(edit self, word: [Entered]) {
-  // A word that's learned during a prediction could be missing from its alternatives.
-  proved require @pending is :nothing
-
-  claim @keeps_words_of(old self) and @mode == (old self).mode_after_word()
-  claim if @options.learns_words { @has_learned(word) }
-  claim has_tapped_letter(word) or identical(@dictionary, old @dictionary)
-
-  // An opened text can have letters that are on no key, and such a word could never be predicted.
-  if @options.learns_words
-      and spelling_of(word, @dictionary.layout) is some(spelling)
-      and @dictionary.layout.has_letters_of(spelling) {
-    @dictionary.make_latest(spelling) catch e {
-      panic("a word from the keys can be predicted, but {e}")
-    }
-  }
-
-  @digit_rule.note_end_of_word()
-  if @mode is :spelling { @mode = :predictive }
 }
