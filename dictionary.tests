@@ -61,3 +61,14 @@ test "words that were saved when a selector was a letter still load" {
   expect dictionary.learn(each("", "1-2", "❤\u{fe0f}")) fails :no_letters(_)
   expect dictionary.add("\u{fe0f}", 1) fails :no_letters(_)
 }
+
+test "a learned word is only the completion if the list has none, and the lowest keys win a tie" {
+  var dictionary = on_phone([("cool", Int.min_value())])
+  for word in ["bat", "act", "cup", "bob"] { dictionary.learn(word) }
+  expect dictionary.completion([2]) == "cool"
+  expect dictionary.completion([2, 6]) == "cool"
+
+  var without_list = on_phone([])
+  for word in dictionary.learned { without_list.learn(word) }
+  expect without_list.completion([2]) == "act"
+}

@@ -107,9 +107,7 @@ fn Editor.learn_and_stop_spelling(edit self, word: [Entered]) {
   if @options.learns_words
       and spelling_of(word, @dictionary.layout) is some(spelling)
       and @dictionary.layout.has_letters_of(spelling) {
-    @dictionary.make_latest(spelling) catch e {
-      panic("a word from the keys can be predicted, but {e}")
-    }
+    @dictionary.learn(spelling) catch e { panic("a word from the keys can be predicted, but {e}") }
   }
 
   @digit_rule.note_end_of_word()

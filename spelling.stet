@@ -45,6 +45,7 @@ spec fn without_outer_joiners(chars: [Char]) -> [Char] {
 pub fn spelling_of(word: [Entered], layout: Layout) -> Text? {
   claim every spelling: Text { (result == spelling) == is_spelling(spelling, word, layout) }
   claim (result is not none) == has_tapped_letter(word)
+  claim if result is some(spelling) { spelling.char_list().any(is_letter) }
 
   if not word.any(each => each.is_tapped() and is_letter(each.shown)) { return none }
 
@@ -53,7 +54,9 @@ pub fn spelling_of(word: [Entered], layout: Layout) -> Text? {
   // An automatic capital isn't part of a spelling, unless the user added others, as in "NASA".
   meant = kept.map(each => each.meant)
   chars = if meant.any(unicode.is_upper) { kept.map(each => each.shown) } else { meant }
-  from_chars(trimmed(chars))
+  spelling = trimmed(chars)
+  if not spelling.any(is_letter) { panic("a letter is still one without its capital") }
+  from_chars(spelling)
 }
 
 fn trimmed(chars: [Char]) -> [Char] {
