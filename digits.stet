@@ -55,7 +55,7 @@ pub fn DigitRule.note_end_of_word(edit self) { @mend = :not_mending }
 pub fn DigitRule.delete_last(edit self, edit draft: Draft, is_spelling: Bool) {
   claim if last_of(old draft.before) is some(c) { (@mend is :letter_just_deleted) == is_letter(c) }
 
-  is_in_spelled_word = is_spelling and draft.word_has(each => is_letter_or_digit(each.shown))
+  is_in_spelled_word = is_spelling and draft.word_before_has(each => is_letter_or_digit(each.shown))
   @mend = match draft.delete_last() {
     some(deleted) if is_letter(deleted) => :letter_just_deleted
     none if @mend is :letter_just_deleted => :letter_just_deleted
@@ -75,7 +75,9 @@ pub fn DigitRule.move(edit self, edit draft: Draft, motion: Motion, is_spelling:
 
   // A move never divides a word that has a letter. A number that wasn't tapped needn't be divided
   // either, since the second rule leaves it out.
-  if is_spelling and draft.word_has(each => each.is_tapped()) and not draft.has_letter_after() {
+  if is_spelling
+      and draft.word_before_has(each => each.is_tapped())
+      and not draft.has_letter_after() {
     @leave_out_number(edit draft, @source())
   }
 }
@@ -84,7 +86,7 @@ pub fn DigitRule.move(edit self, edit draft: Draft, motion: Motion, is_spelling:
 // spell. `spelled` is the source of what's been spelled since, or none as spelling starts.
 fn DigitRule.leave_out_number(self, edit draft: Draft, spelled: Source?) {
   if @mend is not :not_mending { return }
-  if not draft.word_has(each => is_letter(each.shown) or each.source == spelled) {
+  if not draft.word_before_has(each => is_letter(each.shown) or each.source == spelled) {
     draft.break_word()
   }
 }

@@ -5,7 +5,7 @@ part proofs/draft
 import ./characters { is_joiner, is_letter, is_letter_or_digit }
 import ./last_character { last_of, split_last, undoes_adding, without_last }
 import ./record { Entered, has_begun, text_of, untapped }
-import ./spelling { are_joined }
+import ./spelling { is_one_word }
 
 pub type Motion = left | right | start | end
 
@@ -27,18 +27,18 @@ pub type Draft {
   claim every at in @breaks { at <= @behind.size }
 
 pub fn Draft.new(text: Str = "") -> Draft {
-  claim result.before == text and result.text_after() == "" and result.rest_of_word().is_empty()
+  claim result.before == text and result.after_spec() == "" and result.word_after_spec().is_empty()
 
   Draft { before: text, behind: untapped(text, text, :opened) }
 }
 
 // Returns the text after the cursor.
 pub fn Draft.after(self) -> Text {
-  claim result == @text_after()
+  claim result == @after_spec()
 
   var text = ""
   for at, each in reverse @ahead {
-    invariant text + text_from_end(@ahead[..at]) == @text_after()
+    invariant text + text_from_end(@ahead[..at]) == @after_spec()
 
     text.push_char(each.shown)
   }
@@ -46,8 +46,20 @@ pub fn Draft.after(self) -> Text {
   text
 }
 
+pub spec fn Draft.after_spec(self) -> [u8] { text_from_end(@ahead) }
+
+spec fn text_from_end(ahead: [Entered]) -> [u8] {
+  opaque
+
+  claim result.is_empty() == ahead.is_empty()
+
+  first = ahead.last() else return []
+  "{first.shown}" + text_from_end(ahead[..ahead.size - 1])
+}
+
 pub fn Draft.add_predicted(edit self, shown: Str, meant: Str) {
-  claim @before == old @before + shown and @word() == (old self).word_with(shown, meant)
+  claim @before == old @before + shown
+    and @word_before_spec() == (old self).word_before_with(shown, meant)
 
   @before.add(shown)
   @behind.append(untapped(shown, meant, :predictive))
@@ -55,8 +67,12 @@ pub fn Draft.add_predicted(edit self, shown: Str, meant: Str) {
 
 pub fn Draft.add(edit self, added: Entered) {
   claim @before == old @before + "{added.shown}"
-  claim @word()
-    == if continues(old @before, added.shown) { (old self).word() + [added] } else { [] }
+  claim @word_before_spec()
+    == if continues(old @before, added.shown) {
+      (old self).word_before_spec() + [added]
+    } else {
+      []
+    }
 
   proof ends_alike(@behind)
   @before.push_char(added.shown)
@@ -65,17 +81,17 @@ pub fn Draft.add(edit self, added: Entered) {
 
 // Starts a new word at the cursor.
 pub fn Draft.break_word(edit self) {
-  claim @before == old @before and @word().is_empty()
+  claim @before == old @before and @word_before_spec().is_empty()
 
   // A break that isn't needed could divide a word that's later entered around it.
-  if @word_has(_ => true) { @breaks.add(@behind.size) }
+  if @word_before_has(_ => true) { @breaks.add(@behind.size) }
 }
 
 // Returns the character that was deleted, or none at the start of the text.
 pub fn Draft.delete_last(edit self) -> Char? {
   claim @before == without_last(old @before) and result == last_of(old @before)
-  claim if (old self).word().last() is some(last) and is_letter(last.shown) {
-    result == last.shown and @word() + [last] == (old self).word()
+  claim if (old self).word_before_spec().last() is some(last) and is_letter(last.shown) {
+    result == last.shown and @word_before_spec() + [last] == (old self).word_before_spec()
   }
 
   was_broken = @breaks.swap_remove(@behind.size)
@@ -94,11 +110,11 @@ pub fn Draft.delete_last(edit self) -> Char? {
 pub fn Draft.can_move(self, motion: Motion) -> Bool { @steps(motion) != 0 }
 
 pub fn Draft.move(edit self, motion: Motion) {
-  claim @has_moved(motion, old @before, (old self).text_after())
+  claim @has_moved(motion, old @before, (old self).after_spec())
 
   steps = @steps(motion)
   for done in 0..steps.abs() {
-    invariant @before + @text_after() == old @before + (old self).text_after()
+    invariant @before + @after_spec() == old @before + (old self).after_spec()
     invariant @behind.size == old @behind.size + (if steps < 0 { -done } else { done })
     invariant if done == 0 { @before == old @before }
     invariant if done == 1 and steps < 0 { @before == without_last(old @before) }
@@ -110,13 +126,24 @@ pub fn Draft.move(edit self, motion: Motion) {
   }
 }
 
+// True if the text is still these two parts, and the cursor has made this motion from between them.
+pub spec fn Draft.has_moved(self, motion: Motion, before: [u8], after: [u8]) -> Bool {
+  @before + @after_spec() == before + after and match motion {
+    :left => @before == without_last(before)
+    :right if after.is_empty() => @before == before
+    :right => @before != before and without_last(@before) == before
+    :start => @before == ""
+    :end => @after_spec() == ""
+  }
+}
+
 // Says whether a motion would take the cursor out of its word.
 pub fn Draft.is_left_by(self, motion: Motion) -> Bool {
   steps = @steps(motion)
   if steps == 0 { return false }
   before = @word_before()
   after = @word_after()
-  if not are_joined(before, after) { return true }
+  if not is_one_word(before, after) { return true }
 
   // Where two words touch, the cursor is in the second, unless that starts with a joiner.
   if steps == -before.size { return is_joiner(before[0].shown) }
@@ -140,7 +167,7 @@ fn Draft.steps(self, motion: Motion) -> Int {
 // A break at the cursor is in `breaks` if the cursor is in the word after it, and in `breaks_ahead`
 // if it's back in the word before it.
 fn Draft.step_left(edit self) {
-  claim @before + @text_after() == old @before + (old self).text_after()
+  claim @before + @after_spec() == old @before + (old self).after_spec()
   claim @before == without_last(old @before)
   claim @behind.size == old @behind.size - 1 and @ahead.size == old @ahead.size + 1
 
@@ -153,7 +180,7 @@ fn Draft.step_left(edit self) {
 }
 
 fn Draft.step_right(edit self) {
-  claim @before + @text_after() == old @before + (old self).text_after()
+  claim @before + @after_spec() == old @before + (old self).after_spec()
   claim @before != old @before and without_last(@before) == old @before
   claim @behind.size == old @behind.size + 1 and @ahead.size == old @ahead.size - 1
 
@@ -196,20 +223,23 @@ pub fn Draft.is_continued_by(self, c: Char) -> Bool {
   is_in_word(@behind, c)
 }
 
+pub spec fn continues(before: [u8], c: Char) -> Bool { is_in_word_spec(last_of(before), c) }
+
 // Says whether adding this character would end the word. White space always does, but other
 // marks only once the word has a letter or a digit, since until then they may be opening it.
 pub fn Draft.is_ended_by(self, c: Char) -> Bool {
-  claim result == (not continues(@before, c) and (c.is_space() or has_begun(@word())))
+  claim result == (not continues(@before, c) and (c.is_space() or has_begun(@word_before_spec())))
 
-  not @is_continued_by(c) and (c.is_space() or @word_has(each => is_letter_or_digit(each.shown)))
+  not @is_continued_by(c)
+    and (c.is_space() or @word_before_has(each => is_letter_or_digit(each.shown)))
 }
 
 // Says whether the word before the cursor has a character of this kind.
-pub fn Draft.word_has(self, is_wanted: fn(Entered) -> Bool) -> Bool {
-  claim result == @word().any(each => is_wanted(each))
+pub fn Draft.word_before_has(self, is_wanted: fn(Entered) -> Bool) -> Bool {
+  claim result == @word_before_spec().any(each => is_wanted(each))
 
   for at, each in reverse @behind {
-    invariant @word().any(one => is_wanted(one))
+    invariant @word_before_spec().any(one => is_wanted(one))
       == last_word(@behind[..at], @breaks).any(one => is_wanted(one))
 
     if @breaks.has(at + 1) or not is_in_word(@behind[..at], each.shown) { break }
@@ -226,12 +256,13 @@ pub fn Draft.has_word_after(self) -> Bool {
 
 pub fn Draft.has_letter_after(self) -> Bool { @word_after().any(each => is_letter(each.shown)) }
 
-// Returns the part of the word that's before the cursor.
+// Returns the part of the word that's before the cursor. That's empty after a space, other
+// punctuation or a break.
 pub fn Draft.word_before(self) -> List<Entered> {
-  claim result == @word()
+  claim result == @word_before_spec()
 
   for at, each in reverse @behind {
-    invariant @word() == last_word(@behind[..at], @breaks) + @behind[at..]
+    invariant @word_before_spec() == last_word(@behind[..at], @breaks) + @behind[at..]
 
     if @breaks.has(at + 1) or not is_in_word(@behind[..at], each.shown) { return @behind[at + 1..] }
   }
@@ -239,14 +270,30 @@ pub fn Draft.word_before(self) -> List<Entered> {
   @behind
 }
 
+pub spec fn Draft.word_before_spec(self) -> [Entered] { last_word(@behind, @breaks) }
+
+// What that word would be after these predicted letters.
+pub spec fn Draft.word_before_with(self, shown: Str, meant: Str) -> [Entered] {
+  last_word(@behind + untapped(shown, meant, :predictive), @breaks)
+}
+
+spec fn last_word(entered: [Entered], breaks: Set<Int>) -> [Entered] {
+  opaque
+
+  last = entered.last() else return []
+  before = entered[..entered.size - 1]
+  if breaks.has(entered.size) or not is_in_word_spec(before.last()?.shown, last.shown) { return [] }
+  last_word(before, breaks) + [last]
+}
+
 // Returns the part of the word that's after the cursor. That can start with a joiner whatever comes
 // before it, or a space that's put in front of the "'t" of "don't" would leave that in no word.
 pub fn Draft.word_after(self) -> List<Entered> {
-  claim result == @rest_of_word()
+  claim result == @word_after_spec()
 
   var word = List<Entered>(), takes_joiner = true
   for at, each in reverse @ahead {
-    invariant @rest_of_word() == word + first_word(@ahead[..at], @breaks_ahead, takes_joiner)
+    invariant @word_after_spec() == word + first_word(@ahead[..at], @breaks_ahead, takes_joiner)
 
     if @breaks_ahead.has(at + 1) { break }
     if not (is_letter_or_digit(each.shown) or (takes_joiner and is_joiner(each.shown))) { break }
@@ -257,38 +304,7 @@ pub fn Draft.word_after(self) -> List<Entered> {
   word
 }
 
-// True if the text is still these two parts, and the cursor has made this motion from between them.
-pub spec fn Draft.has_moved(self, motion: Motion, before: [u8], after: [u8]) -> Bool {
-  @before + @text_after() == before + after and match motion {
-    :left => @before == without_last(before)
-    :right if after.is_empty() => @before == before
-    :right => @before != before and without_last(@before) == before
-    :start => @before == ""
-    :end => @text_after() == ""
-  }
-}
-
-pub spec fn Draft.text_after(self) -> [u8] { text_from_end(@ahead) }
-
-spec fn text_from_end(ahead: [Entered]) -> [u8] {
-  opaque
-
-  claim result.is_empty() == ahead.is_empty()
-
-  first = ahead.last() else return []
-  "{first.shown}" + text_from_end(ahead[..ahead.size - 1])
-}
-
-// The word up to the cursor. It's empty after a space, other punctuation or a break.
-pub spec fn Draft.word(self) -> [Entered] { last_word(@behind, @breaks) }
-
-// What that word would be after these predicted letters.
-pub spec fn Draft.word_with(self, shown: Str, meant: Str) -> [Entered] {
-  last_word(@behind + untapped(shown, meant, :predictive), @breaks)
-}
-
-// The word from the cursor on.
-pub spec fn Draft.rest_of_word(self) -> [Entered] { first_word(@ahead, @breaks_ahead, true) }
+pub spec fn Draft.word_after_spec(self) -> [Entered] { first_word(@ahead, @breaks_ahead, true) }
 
 spec fn first_word(ahead: [Entered], breaks: Set<Int>, takes_joiner: Bool) -> [Entered] {
   opaque
@@ -302,26 +318,15 @@ spec fn first_word(ahead: [Entered], breaks: Set<Int>, takes_joiner: Bool) -> [E
   [first] + first_word(ahead[..ahead.size - 1], breaks, is_letter_or_digit(first.shown))
 }
 
-spec fn last_word(entered: [Entered], breaks: Set<Int>) -> [Entered] {
-  opaque
-
-  last = entered.last() else return []
-  before = entered[..entered.size - 1]
-  if breaks.has(entered.size) or not follows(before.last()?.shown, last.shown) { return [] }
-  last_word(before, breaks) + [last]
-}
-
-pub spec fn continues(before: [u8], c: Char) -> Bool { follows(last_of(before), c) }
-
 // A joiner is only part of a word if it follows a letter or a digit.
-spec fn follows(previous: Char?, c: Char) -> Bool {
-  is_letter_or_digit(c) or (is_joiner(c) and previous is some(last) and is_letter_or_digit(last))
-}
-
 fn is_in_word(before: [Entered], c: Char) -> Bool {
-  claim result == follows(before.last()?.shown, c)
+  claim result == is_in_word_spec(before.last()?.shown, c)
 
   is_letter_or_digit(c) or (is_joiner(c) and ends_with_letter_or_digit(before))
+}
+
+spec fn is_in_word_spec(previous: Char?, c: Char) -> Bool {
+  is_letter_or_digit(c) or (is_joiner(c) and previous is some(last) and is_letter_or_digit(last))
 }
 
 fn ends_with_letter_or_digit(entered: [Entered]) -> Bool {

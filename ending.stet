@@ -11,11 +11,11 @@ fn Editor.spell(edit self) {
 
   claim @has_learned_safely(old self)
   claim if @options.learns_words and (old self).spell_ends_word() {
-    @has_learned((old self).word())
+    @has_learned((old self).word_before())
   }
 
   claim if old @mode is :predictive {
-    @draft.word() == (old self).word_after_spell(@before_cursor())
+    @draft.word_before_spec() == (old self).word_carried_on_by_spell(@before_cursor())
   }
 
   if @pending is :word(_) { @pending = :nothing } else { @commit() }
@@ -42,11 +42,11 @@ fn Editor.move(edit self, motion: Motion) {
   spec shown = (old self).shown_before_cursor()
 
   claim @pending is :nothing and @has_learned_safely(old self)
-  claim @draft.has_moved(motion, shown, (old self).draft.text_after())
+  claim @draft.has_moved(motion, shown, (old self).draft.after_spec())
   claim @mode == (old self).mode_after_word()
     or (@mode == old @mode and not (old self).tap_ends_spelling())
   claim if (old self).tap_ends_word() {
-    not @options.learns_words or @has_learned((old self).word())
+    not @options.learns_words or @has_learned((old self).word_before())
   } else {
     (@mode == old @mode and identical(@dictionary, old @dictionary))
       or (@mode is not :spelling and (not @options.learns_words or @has_learned_word_of(old self)))
@@ -59,8 +59,8 @@ fn Editor.move(edit self, motion: Motion) {
 
 fn Editor.commit_and_end_word(edit self) {
   claim @pending is :nothing and @before_cursor() == (old self).shown_before_cursor()
-  claim @draft.text_after() == (old self).draft.text_after()
-    and @draft.rest_of_word() == (old self).draft.rest_of_word()
+  claim @draft.after_spec() == (old self).draft.after_spec()
+    and @draft.word_after_spec() == (old self).draft.word_after_spec()
   claim @has_learned_safely(old self) and @mode == (old self).mode_after_word()
   claim if @options.learns_words { @has_learned_word_of(old self) }
 
@@ -72,11 +72,13 @@ fn Editor.end_word_on_both_sides(edit self) {
   proved require @pending is :nothing
 
   claim @has_learned_safely(old self) and @mode == (old self).mode_after_word()
-  claim if @options.learns_words { @has_learned_whole(@draft.word(), @draft.rest_of_word()) }
+  claim if @options.learns_words {
+    @has_learned_whole(@draft.word_before_spec(), @draft.word_after_spec())
+  }
 
   before = @draft.word_before()
   after = @draft.word_after()
-  if are_joined(before, after) {
+  if is_one_word(before, after) {
     @learn_and_stop_spelling(before + after)
   } else {
     @learn_and_stop_spelling(before)
@@ -89,7 +91,7 @@ fn Editor.end_word_before_cursor(edit self) {
   proved require @pending is :nothing
 
   claim @keeps_words_of(old self)
-  claim if @options.learns_words { @has_learned(@draft.word()) }
+  claim if @options.learns_words { @has_learned(@draft.word_before_spec()) }
 
   @learn_and_stop_spelling(@draft.word_before())
 }

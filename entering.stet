@@ -5,7 +5,7 @@ fn Editor.press_key(edit self, key: KeyCode, now: Duration) {
   proved require not @is_due(now) and @displaced is :nothing
 
   claim if @options.learns_words and (old self).press_ends_word(:key(key), now) {
-    @has_learned((old self).word())
+    @has_learned((old self).word_before())
   }
 
   claim @has_learned_safely(old self)
@@ -89,18 +89,18 @@ fn Editor.shift(edit self) {
 fn Editor.commit(edit self) {
   claim @pending is :nothing and @before_cursor() == (old self).shown_before_cursor()
   claim @keeps_words_of(old self)
-  claim @draft.rest_of_word() == (old self).draft.rest_of_word()
-    and @draft.text_after() == (old self).draft.text_after()
+  claim @draft.word_after_spec() == (old self).draft.word_after_spec()
+    and @draft.after_spec() == (old self).draft.after_spec()
   claim (@digit_rule.mend is :letter_just_deleted)
     == (old @digit_rule.mend is :letter_just_deleted and old @pending is :nothing)
-  claim has_tapped_letter((old self).word()) or identical(@dictionary, old @dictionary)
+  claim has_tapped_letter((old self).word_before()) or identical(@dictionary, old @dictionary)
   claim if (old self).tap_ends_word() {
-    @draft.word().is_empty()
+    @draft.word_before_spec().is_empty()
       and @mode
         == (if (old self).tap_ends_spelling() { (old self).mode_after_word() } else { old @mode })
-      and (not @options.learns_words or @has_learned((old self).word()))
+      and (not @options.learns_words or @has_learned((old self).word_before()))
   } else {
-    @draft.word() == (old self).word()
+    @draft.word_before_spec() == (old self).word_before()
       and @mode == old @mode
       and identical(@dictionary, old @dictionary)
   }

@@ -23,7 +23,7 @@ import ./last_character { last_of, undoes_adding, without_last }
 import ./layout
 import ./prediction { Prediction, are_matches }
 import ./record { Entered, Source, has_begun, has_letter, has_tapped_letter }
-import ./spelling { are_joined, is_one_word, is_spelling, spelling_of }
+import ./spelling { is_one_word, is_one_word_spec, is_spelling_of, spelling_of }
 import ./tap { Tap }
 
 pub type KeyCode = layout.KeyCode
@@ -201,7 +201,7 @@ pub fn Editor.tick(edit self, now: Duration) {
   }
 
   claim if @options.learns_words and (old self).tap_ends_word() and @deadline() is none {
-    @has_learned((old self).word())
+    @has_learned((old self).word_before())
   }
 
   claim @mode == if (old self).is_predictive_at(now) { :predictive } else { old @mode }

@@ -9,7 +9,7 @@ spec fn Editor.has_edited_only_at_cursor(self, earlier: Editor, button: Button) 
     @committed() == earlier.shown_before_cursor() + earlier.after_cursor() and @provisional() == ""
   } else {
     @after_cursor() == earlier.after_cursor()
-      and @draft.rest_of_word() == earlier.draft.rest_of_word()
+      and @draft.word_after_spec() == earlier.draft.word_after_spec()
       and (button is :backspace or @before_cursor().starts_with(earlier.before_cursor()))
   }
 }
@@ -99,7 +99,7 @@ spec fn Editor.has_carried_on_word(self, earlier: Editor, button: Button, now: D
   match button {
     // The first tap of a key adds to the word if it can, and learns nothing.
     :key(key) if earlier.taps_into_word(key) is some(c) => {
-      @word() == earlier.word() + [earlier.record_of(c)]
+      @word_before() == earlier.word_before() + [earlier.record_of(c)]
         and not @tap_ends_word()
         and identical(@dictionary, earlier.dictionary)
         and @mode == earlier.mode
@@ -108,12 +108,12 @@ spec fn Editor.has_carried_on_word(self, earlier: Editor, button: Button, now: D
     // Spell carries on a word that has a letter, or has just lost one. After a number or anything
     // else, it starts anew.
     :spell if earlier.is_predictive_at(now) =>
-      @draft.word() == earlier.word_after_spell(@before_cursor())
+      @draft.word_before_spec() == earlier.word_carried_on_by_spell(@before_cursor())
 
     // Deleting a letter leaves the rest of its word going.
     :backspace if earlier.is_after_letter() => {
-      word = earlier.draft.word()
-      @draft.word() == word[..word.size - 1] and @follows_deleted_letter()
+      word = earlier.draft.word_before_spec()
+      @draft.word_before_spec() == word[..word.size - 1] and @follows_deleted_letter()
     }
     else => true
   }
@@ -127,7 +127,7 @@ spec fn Editor.has_learned_ended_word(
   button: Button,
   now: Duration,
 ) -> Bool {
-  has_learned_part = not @options.learns_words or @has_learned(earlier.word())
+  has_learned_part = not @options.learns_words or @has_learned(earlier.word_before())
   has_learned_all = not @options.learns_words or @has_learned_word_of(earlier)
   (has_learned_part or not earlier.press_ends_word(button, now)) and match button {
     :accept | :switch_mode => has_learned_all
@@ -156,8 +156,8 @@ spec fn Editor.has_given_digit(self, earlier: Editor, digit: Char?, now: Duratio
     and if digit is some(c) and is_added {
       @before_cursor() == kept.shown_before_cursor() + "{c}"
         and not @is_shifted
-        and @word()
-          == (if kept.tap_ends_word() { [] } else { kept.word() })
+        and @word_before()
+          == (if kept.tap_ends_word() { [] } else { kept.word_before() })
             + [Entered { shown: c, meant: c, source: @source() }]
     } else {
       @before_cursor() == kept.shown_before_cursor()
@@ -167,7 +167,7 @@ spec fn Editor.has_given_digit(self, earlier: Editor, digit: Char?, now: Duratio
 // Only a space or punctuation that a hold keeps can end spelling, or teach a word.
 spec fn Editor.has_ended_only_by_kept_tap(self, kept: Editor) -> Bool {
   @mode == (if kept.tap_ends_spelling() { kept.mode_after_word() } else { kept.mode })
-    and (not (@options.learns_words and kept.tap_ends_word()) or @has_learned(kept.word()))
-    and ((kept.tap_ends_word() and has_tapped_letter(kept.word()))
+    and (not (@options.learns_words and kept.tap_ends_word()) or @has_learned(kept.word_before()))
+    and ((kept.tap_ends_word() and has_tapped_letter(kept.word_before()))
       or identical(@dictionary, kept.dictionary))
 }

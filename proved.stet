@@ -9,7 +9,7 @@ import ./last_character { undoes_adding }
 import ./numberpad { Button, Editor, KeyCode, Layout, Mode }
 import ./prediction { in_case }
 import ./record { Entered, has_letter }
-import ./spelling { is_spelling }
+import ./spelling { is_spelling_of }
 
 // Presses next or previous once for each alternative, and returns the words that were shown. Each
 // alternative is among them exactly once, and the user ends up where they began.
@@ -93,7 +93,7 @@ spec fn is_ready_for(editor: Editor, word: Str, times: [Duration]) -> Bool {
 spec fn is_about_to_learn(editor: Editor, word: Str) -> Bool {
   editor.options.learns_words
     and editor.tap_ends_word()
-    and is_spelling(word, editor.word(), editor.dictionary.layout)
+    and is_spelling_of(word, editor.word_before(), editor.dictionary.layout)
     and editor.dictionary.layout.has_letters_of(word)
     and editor.dictionary.layout.keys_of(word).size > 0
 }
@@ -109,7 +109,7 @@ pub type Time = Duration where it < 100_000_000h
 pub fn spell_and_predict(edit editor: Editor, word: Str, ending: Button, now: Time) {
   proved require editor.options.learns_words
     and (is_between_words(editor) or is_after_number(editor))
-    and editor.draft.rest_of_word().is_empty()
+    and editor.draft.word_after_spec().is_empty()
   proved require can_be_tapped(editor.dictionary.layout, word)
   proved require is_ending(editor.dictionary.layout, editor.mode, ending)
 
@@ -152,14 +152,15 @@ spec fn is_space_key(layout: Layout, key: KeyCode) -> Bool {
 // True if the next letter would begin a word, and shift is off.
 spec fn is_between_words(editor: Editor) -> Bool {
   not editor.is_shifted
-    and (editor.tap_ends_word() or (editor.deadline() is none and editor.draft.word().is_empty()))
+    and (editor.tap_ends_word()
+      or (editor.deadline() is none and editor.draft.word_before_spec().is_empty()))
 }
 
 // True if prediction is on, the word has no letter and hasn't just lost one, and shift is off.
 spec fn is_after_number(editor: Editor) -> Bool {
   editor.mode is :predictive
     and editor.pressed().is_empty()
-    and not has_letter(editor.word())
+    and not has_letter(editor.word_before())
     and not editor.follows_deleted_letter()
     and not editor.is_shifted
 }
@@ -184,16 +185,16 @@ pub fn delete_and_spell(
 ) {
   proved require editor.is_after_letter()
 
-  spec word = (old editor).word()
+  spec word = (old editor).word_before()
 
   claim succeeds and editor.mode is not :predictive
-  claim editor.word() == word[..word.size - 1]
-  claim editor.draft.rest_of_word() == (old editor).draft.rest_of_word()
+  claim editor.word_before() == word[..word.size - 1]
+  claim editor.draft.word_after_spec() == (old editor).draft.word_after_spec()
 
   if is_spell_first {
     proof word_ends_text(editor.draft)
     editor.press(:spell, first)
-    prove editor.draft.word() == (old editor).draft.word()
+    prove editor.draft.word_before_spec() == (old editor).draft.word_before_spec()
     prove editor.is_after_letter()
     editor.press(:backspace, second)
   } else {

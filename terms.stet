@@ -80,23 +80,29 @@ spec fn Editor.has_tapped(self, key: KeyCode, before: [u8], now: Duration) -> Bo
   }
 }
 
-// The word up to the cursor, with what's provisional, unless that ends it.
-internal spec fn Editor.word(self) -> [Entered] {
+// The part of the word that's before the cursor, with what's provisional, unless that ends it.
+internal spec fn Editor.word_before(self) -> [Entered] {
   match @pending {
-    :word(prediction) => @draft.word_with(prediction.word(), @meant_word(prediction))
-    :tap(tap) if not @tap_ends_word() => @draft.word() + [@record_of(tap.character())]
-    :tap(_) | :nothing => @draft.word()
+    :word(prediction) => @draft.word_before_with(prediction.word(), @meant_word(prediction))
+    :tap(tap) if not @tap_ends_word() => @draft.word_before_spec() + [@record_of(tap.character())]
+    :tap(_) | :nothing => @draft.word_before_spec()
   }
 }
 
 // What's left of that word once spell has dropped any prediction, or committed any tap.
-spec fn Editor.word_before_spell(self) -> [Entered] {
-  if @tap_ends_word() { [] } else if @pending is :word(_) { @draft.word() } else { @word() }
+spec fn Editor.word_left_for_spell(self) -> [Entered] {
+  if @tap_ends_word() {
+    []
+  } else if @pending is :word(_) {
+    @draft.word_before_spec()
+  } else {
+    @word_before()
+  }
 }
 
 // As much of it as spell carries on, which is all or none, if this text is then before the cursor.
-spec fn Editor.word_after_spell(self, text: [u8]) -> [Entered] {
-  word = @word_before_spell()
+spec fn Editor.word_carried_on_by_spell(self, text: [u8]) -> [Entered] {
+  word = @word_left_for_spell()
   if @follows_deleted_letter() { return word }
   if has_letter(word) and last_of(text) is some(last) and is_letter_or_digit(last) {
     word
@@ -107,7 +113,7 @@ spec fn Editor.word_after_spell(self, text: [u8]) -> [Entered] {
 
 // True if nothing is provisional, and the word has a letter just before the cursor.
 internal spec fn Editor.is_after_letter(self) -> Bool {
-  @pending is :nothing and @draft.word().last() is some(last) and is_letter(last.shown)
+  @pending is :nothing and @draft.word_before_spec().last() is some(last) and is_letter(last.shown)
 }
 
 // True if spell would come straight after a deleted letter, with no tap to commit in between.
@@ -126,7 +132,7 @@ internal spec fn Editor.tap_ends_word(self) -> Bool {
 internal spec fn Editor.tap_ends_spelling(self) -> Bool {
   @pending is :tap(tap)
     and @tap_ends_word()
-    and (@in_case(tap.character()).is_space() or has_begun(@draft.word()))
+    and (@in_case(tap.character()).is_space() or has_begun(@draft.word_before_spec()))
 }
 
 // True if the press would end the part of the word that's before the cursor, and leave any more.
@@ -171,13 +177,13 @@ spec fn Editor.lone_key_ends_word(self, key: KeyCode) -> Bool {
 spec fn Editor.lone_key_ends_spelling(self, key: KeyCode) -> Bool {
   @lone_key_ends_word(key)
     and @lone_character(key) is some(c)
-    and (has_begun(@word()) or (c.is_space() and unicode.title_char(c).is_space()))
+    and (has_begun(@word_before()) or (c.is_space() and unicode.title_char(c).is_space()))
 }
 
 // True unless the key waits for more taps, or its character is sure to leave spelling going.
 spec fn Editor.lone_key_may_end_spelling(self, key: KeyCode) -> Bool {
   @lone_character(key) is some(c)
-    and (has_begun(@word()) or c.is_space() or unicode.title_char(c).is_space())
+    and (has_begun(@word_before()) or c.is_space() or unicode.title_char(c).is_space())
 }
 
 spec fn Editor.lone_character(self, key: KeyCode) -> Char? {
@@ -187,9 +193,9 @@ spec fn Editor.lone_character(self, key: KeyCode) -> Char? {
 // True if the dictionary is as it was, unless the word that the user was in had a tapped letter,
 // with or without what was provisional.
 spec fn Editor.has_learned_only_if_tapped(self, earlier: Editor) -> Bool {
-  has_tapped_letter(earlier.word())
-    or has_tapped_letter(earlier.draft.word())
-    or has_tapped_letter(earlier.draft.rest_of_word())
+  has_tapped_letter(earlier.word_before())
+    or has_tapped_letter(earlier.draft.word_before_spec())
+    or has_tapped_letter(earlier.draft.word_after_spec())
     or identical(@dictionary, earlier.dictionary)
 }
 
@@ -217,7 +223,7 @@ spec fn Editor.mode_after_word(self) -> Mode {
 // with a letter that's on no key can't be known.
 internal spec fn Editor.has_learned(self, word: [Entered]) -> Bool {
   every spelling: Text {
-    if is_spelling(spelling, word, @dictionary.layout)
+    if is_spelling_of(spelling, word, @dictionary.layout)
         and @dictionary.layout.has_letters_of(spelling) {
       @dictionary.knows(spelling)
     }
@@ -226,7 +232,7 @@ internal spec fn Editor.has_learned(self, word: [Entered]) -> Bool {
 
 // The same for a word that has a part on either side of the cursor.
 spec fn Editor.has_learned_whole(self, before: [Entered], after: [Entered]) -> Bool {
-  if is_one_word(before, after) {
+  if is_one_word_spec(before, after) {
     @has_learned(before + after)
   } else {
     @has_learned(before) and @has_learned(after)
@@ -236,8 +242,8 @@ spec fn Editor.has_learned_whole(self, before: [Entered], after: [Entered]) -> B
 // The same for all of the word that the user was in. A tap that ends a word divides it.
 spec fn Editor.has_learned_word_of(self, earlier: Editor) -> Bool {
   if earlier.tap_ends_word() {
-    @has_learned(earlier.word()) and @has_learned(earlier.draft.rest_of_word())
+    @has_learned(earlier.word_before()) and @has_learned(earlier.draft.word_after_spec())
   } else {
-    @has_learned_whole(earlier.word(), earlier.draft.rest_of_word())
+    @has_learned_whole(earlier.word_before(), earlier.draft.word_after_spec())
   }
 }

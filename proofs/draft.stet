@@ -10,5 +10,5 @@ proof fn ends_alike(entered: [Entered]) {
 }
 
 pub proof fn word_ends_text(draft: Draft) {
-  claim if draft.word().last() is some(last) { last_of(draft.before) == last.shown }
+  claim if draft.word_before_spec().last() is some(last) { last_of(draft.before) == last.shown }
 }

@@ -9,22 +9,22 @@ fn tap_word(edit editor: Editor, word: Str, now: Time) {
   proved require can_be_tapped(editor.dictionary.layout, word)
 
   claim succeeds
-    and is_spelling(word, editor.word(), editor.dictionary.layout)
+    and is_spelling_of(word, editor.word_before(), editor.dictionary.layout)
     and not editor.tap_ends_word()
   claim is_on_letter_key(editor, now)
   claim editor.mode == old editor.mode and editor.options == old editor.options
-  claim editor.draft.rest_of_word() == (old editor).draft.rest_of_word()
+  claim editor.draft.word_after_spec() == (old editor).draft.word_after_spec()
   claim identical(editor.dictionary.layout, old editor.dictionary.layout)
 
   letters = word.char_list()
   for at, c in letters {
-    invariant were_tapped(editor.word(), letters[..at])
+    invariant were_tapped(editor.word_before(), letters[..at])
 
     commit_letter(edit editor, now)
     tap_letter(edit editor, c, now)
   }
 
-  proof small_letters_are_their_spelling(word, editor.word(), editor.dictionary.layout)
+  proof small_letters_are_their_spelling(word, editor.word_before(), editor.dictionary.layout)
 }
 
 spec fn were_tapped(entered: [Entered], letters: [Char]) -> Bool {
@@ -38,7 +38,7 @@ proof fn small_letters_are_their_spelling(word: Str, entered: [Entered], layout:
     were_tapped(entered, word.char_list()),
     every c in word.char_list() { is_small_letter(c) }
 
-  claim is_spelling(word, entered, layout)
+  claim is_spelling_of(word, entered, layout)
 
   prove entered.map(each => each.meant) == word.char_list()
   prove entered.size > 0 and is_letter(entered[0].shown)
@@ -51,8 +51,8 @@ fn commit_letter(edit editor: Editor, now: Time) {
     and not editor.tap_ends_word()
 
   claim succeeds and editor.deadline() is none and not editor.is_shifted
-  claim editor.word() == (old editor).word() and editor.mode == old editor.mode
-  claim editor.draft.rest_of_word() == (old editor).draft.rest_of_word()
+  claim editor.word_before() == (old editor).word_before() and editor.mode == old editor.mode
+  claim editor.draft.word_after_spec() == (old editor).draft.word_after_spec()
   claim editor.options == old editor.options
     and identical(editor.dictionary.layout, old editor.dictionary.layout)
 
@@ -69,10 +69,10 @@ fn tap_letter(edit editor: Editor, c: Char, now: Time) {
   claim succeeds and not editor.is_shifted and not editor.tap_ends_word()
   claim is_on_letter_key(editor, now)
   claim editor.mode == old editor.mode and editor.options == old editor.options
-  claim editor.draft.rest_of_word() == (old editor).draft.rest_of_word()
+  claim editor.draft.word_after_spec() == (old editor).draft.word_after_spec()
   claim identical(editor.dictionary.layout, old editor.dictionary.layout)
-  claim editor.word().last() is some(last)
-    and editor.word() == (old editor).word() + [last]
+  claim editor.word_before().last() is some(last)
+    and editor.word_before() == (old editor).word_before() + [last]
     and were_tapped([last], [c])
 
   layout = copy editor.dictionary.layout
@@ -86,19 +86,19 @@ fn tap_letter(edit editor: Editor, c: Char, now: Time) {
   cycle = layout.characters(key) else panic("the layout has that key")
   position = cycle.find(c) else panic("the letter is on its key")
   prove position < cycle.size and cycle[position] == c
-  prove editor.word() == editor.draft.word()
+  prove editor.word_before() == editor.draft.word_before_spec()
     and not editor.tap_ends_word()
     and editor.pressed().is_empty()
   prove not editor.predicts(key, now) and not editor.repeats(key, now)
   editor.press(:key(key), now)
   prove editor.mode == old editor.mode
   prove not editor.is_shifted
-  prove editor.draft.rest_of_word() == (old editor).draft.rest_of_word()
+  prove editor.draft.word_after_spec() == (old editor).draft.word_after_spec()
   prove if cycle.size > 1 { identical(editor.draft, old editor.draft) }
   spec entered = (old editor).record_of(c)
   prove were_tapped([entered], [c])
   if position == 0 {
-    prove editor.word() == (old editor).word() + [entered]
+    prove editor.word_before() == (old editor).word_before() + [entered]
     return
   }
 
@@ -114,7 +114,7 @@ fn tap_letter(edit editor: Editor, c: Char, now: Time) {
 
   prove editor.repeats(key, now) and editor.chosen() == position
   prove not editor.tap_ends_word()
-  prove editor.word() == editor.draft.word() + [editor.record_of(c)]
+  prove editor.word_before() == editor.draft.word_before_spec() + [editor.record_of(c)]
   prove were_tapped([editor.record_of(c)], [c])
 }
 
@@ -123,8 +123,8 @@ fn end_word(edit editor: Editor, word: Str, ending: Button, now: Time) {
   proved require editor.mode is not :predictive
     and editor.options.learns_words
     and not editor.tap_ends_word()
-  proved require is_spelling(word, editor.word(), editor.dictionary.layout)
-    and editor.draft.rest_of_word().is_empty()
+  proved require is_spelling_of(word, editor.word_before(), editor.dictionary.layout)
+    and editor.draft.word_after_spec().is_empty()
     and editor.dictionary.layout.has_letters_of(word)
     and is_ending(editor.dictionary.layout, editor.mode, ending)
   proved require not (ending is :key(key) and editor.repeats(key, now))
@@ -136,7 +136,7 @@ fn end_word(edit editor: Editor, word: Str, ending: Button, now: Time) {
     editor.mode is :spelling
       and editor.repeats(key, now)
       and editor.tap_ends_word()
-      and editor.word() == (old editor).word()
+      and editor.word_before() == (old editor).word_before()
   } else {
     editor.mode is :predictive and editor.pressed().is_empty() and editor.dictionary.knows(word)
   }
@@ -147,7 +147,7 @@ fn end_word(edit editor: Editor, word: Str, ending: Button, now: Time) {
 
   editor.press(ending, now)
   prove if ending is :key(_) and editor.deadline() is not none {
-    editor.draft.word() == (old editor).word()
+    editor.draft.word_before_spec() == (old editor).word_before()
   }
 }
 
