@@ -18,7 +18,9 @@ pub type Draft {
   // The characters after the cursor, last first, so that each step of the cursor is a pop and a
   // push.
   ahead: List<Entered> = [],
-  // A new word starts after this many characters, even if nothing separates it from the one before.
+  // A break keeps two words apart that have nothing between them. If the user accepts "a" and goes
+  // straight on to spell "b", the text is "ab", but it's "b" that's learned. Each break is given by
+  // the number of characters before it.
   breaks: Set<Int> = Set(),
   // The same after the cursor, counted from the end of the text so that an edit doesn't shift them.
   breaks_ahead: Set<Int> = Set(),
@@ -164,19 +166,19 @@ fn Draft.steps(self, motion: Motion) -> Int {
   }
 }
 
-// A break at the cursor is in `breaks` if the cursor is in the word after it, and in `breaks_ahead`
-// if it's back in the word before it.
+// A step that leaves a break puts it in the set for the side that it's now on. One that lands on a
+// break has to choose which of the two words the cursor is in, say for an accepted "a".
+// - At "a|b" it's in the second, since a letter or a digit is the start of a word to edit.
+// - At "a| b" or "a|-b" no word starts, so it's back in the "a", which the user can add to. The
+//   break is then ahead, where it keeps the "-b" from becoming part of that word.
 fn Draft.step_left(edit self) {
   claim @before + @after_spec() == old @before + (old self).after_spec()
   claim @before == without_last(old @before)
   claim @behind.size == old @behind.size - 1 and @ahead.size == old @ahead.size + 1
 
-  if @breaks.swap_remove(@behind.size) { @breaks_ahead.add(@ahead.size) }
-  passed = @pop() else panic("a motion stops at the start")
-  @ahead.push(passed)
-  if not is_letter_or_digit(passed.shown) and @breaks.swap_remove(@behind.size) {
-    @breaks_ahead.add(@ahead.size)
-  }
+  @put_break_ahead()
+  @ahead.push(@pop() else panic("a motion stops at the start"))
+  if not starts_with_letter_or_digit(@ahead) { @put_break_ahead() }
 }
 
 fn Draft.step_right(edit self) {
@@ -184,11 +186,19 @@ fn Draft.step_right(edit self) {
   claim @before != old @before and without_last(@before) == old @before
   claim @behind.size == old @behind.size + 1 and @ahead.size == old @ahead.size - 1
 
-  if @breaks_ahead.swap_remove(@ahead.size) { @breaks.add(@behind.size) }
+  @put_break_behind()
   @add(@ahead.pop() else panic("a motion stops at the end"))
-  if starts_with_letter_or_digit(@ahead) and @breaks_ahead.swap_remove(@ahead.size) {
-    @breaks.add(@behind.size)
-  }
+  if starts_with_letter_or_digit(@ahead) { @put_break_behind() }
+}
+
+// If there's a break at the cursor, this leaves the cursor in the word before it.
+fn Draft.put_break_ahead(edit self) {
+  if @breaks.swap_remove(@behind.size) { @breaks_ahead.add(@ahead.size) }
+}
+
+// If there's a break at the cursor, this leaves the cursor in the word after it.
+fn Draft.put_break_behind(edit self) {
+  if @breaks_ahead.swap_remove(@ahead.size) { @breaks.add(@behind.size) }
 }
 
 fn Draft.pop(edit self) -> Entered? {
