@@ -2,6 +2,7 @@
 import numberpad { Button, Dictionary, Editor, Layout, Options }
 import random
 import unicode
+import ./typing { layout_of }
 
 // These have odd capitals or none, are marks, or have cases but aren't letters.
 const awkward =
@@ -31,9 +32,7 @@ fn some_text(edit rng: random.Rng, size: Size) -> Text {
 fn some_layout(edit rng: random.Rng) -> Layout {
   loop {
     keys = List.filled_by(key_count, _ => some_text(edit rng, 1 + rng.below(4)))
-    var assigned = List<(Int, Str)>()
-    for key, characters in keys { assigned.push((key, characters)) }
-    return Layout.new(assigned) catch :repeated_character(_) { continue }
+    return layout_of(keys) catch :repeated_character(_) { continue }
   }
 }
 

@@ -2,52 +2,40 @@
 import numberpad { Button, Dictionary, Editor, Layout }
 import ./typing { Typist }
 
-fn opened(text: Str) -> Typist {
-  words = [("the", 5), ("a", 4), ("good", 3), ("home", 2), ("pump", 1)]
-  var editor = Editor.new(Dictionary.new(Layout.phone(), words))
-  editor.open(text)
-  Typist.new(editor)
-}
-
-fn screen(text: Str, presses: Str) -> Text {
-  var user = opened(text)
-  user.enter(presses)
-}
-
 test "a number in a label is changed" {
-  var user = opened("Pump 3 inlet")
+  var user = Typist.on_phone("Pump 3 inlet")
   expect user.enter("LLLLLL < s 4444_") == "Pump 4| inlet"
-  expect user.editor.finish() == "Pump 4 inlet" and user.editor.dictionary.learned.is_empty()
+  expect user.editor.finish() == "Pump 4 inlet" and user.learned().is_empty()
 }
 
 test "predicted words go in at the cursor, with the capitals that the text before it calls for" {
-  var user = opened("Pump. good")
+  var user = Typist.on_phone("Pump. good")
   expect user.enter("S L < 843") == "[The]|Pump. good"
   expect user.editor.committed() == "Pump. good"
   expect user.enter("0_ E R LLLL 4663+") == "The Pump. [Home]|good"
   expect user.editor.committed() == "The Pump. good"
   _ = user.enter("0")
-  expect user.editor.finish() == "The Pump. Home good" and user.editor.dictionary.learned.is_empty()
+  expect user.editor.finish() == "The Pump. Home good" and user.learned().is_empty()
 }
 
 test "left and right pass one character, as backspace counts them" {
-  expect screen("ae\u{301}😀", "L") == "ae\u{301}|😀"
-  expect screen("ae\u{301}😀", "LL") == "ae|\u{301}😀"
-  expect screen("😀é", "SR") == "😀|é"
-  expect screen("😀é", "L<") == "|é"
-  expect screen("", "LRSE<") == ""
+  expect Typist.on_phone("ae\u{301}😀").enter("L") == "ae\u{301}|😀"
+  expect Typist.on_phone("ae\u{301}😀").enter("LL") == "ae|\u{301}😀"
+  expect Typist.on_phone("😀é").enter("SR") == "😀|é"
+  expect Typist.on_phone("😀é").enter("L<") == "|é"
+  expect Typist.on_phone().enter("LRSE<") == ""
 }
 
 test "a move commits what's provisional as it was shown, and then moves" {
-  expect screen("a b", "LL 4663+ L") == "ahom|e b"
-  expect screen("a b", "LL 4663+ R") == "ahome |b"
-  expect screen("b", "S s 22 S") == "|Bb"
-  expect screen("b", "S 9797 E") == "Wpwpb"
+  expect Typist.on_phone("a b").enter("LL 4663+ L") == "ahom|e b"
+  expect Typist.on_phone("a b").enter("LL 4663+ R") == "ahome |b"
+  expect Typist.on_phone("b").enter("S s 22 S") == "|Bb"
+  expect Typist.on_phone("b").enter("S 9797 E") == "Wpwpb"
 }
 
 test "prediction matches only the keys that I pressed, and shift lasts over a move" {
-  expect screen("gd", "L 2") == "g[a]|d"
-  expect screen("a b", "^ L 2") == "a [A]|b"
+  expect Typist.on_phone("gd").enter("L 2") == "g[a]|d"
+  expect Typist.on_phone("a b").enter("^ L 2") == "a [A]|b"
 }
 
 type Key = Int where 0 <= it <= 9
@@ -56,7 +44,7 @@ test "a move keeps the text, and any other press changes it only at the cursor" 
   text: Text,
   presses: List<(Key, Button)>,
 ) {
-  var editor = opened(text).editor
+  var editor = Typist.on_phone(text).editor
   for (key, other) in presses {
     button: Button = if other is :key(_) { :key(key) } else { other }
     (before, provisional, after) =

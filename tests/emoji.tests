@@ -17,7 +17,7 @@ test "a heart doesn't cost a sentence its capital" {
 
 test "a key with a heart is tapped in predictive mode, and its selector is one tap" {
   layout = Layout.new([(1, "😀{heart}👍"), (2, "abc")])
-  var user = Typist.new(Editor.new(Dictionary.new(layout, [("a", 1)])), 200ms)
+  var user = Typist.new(Dictionary.new(layout, [("a", 1)]))
   expect user.enter("21") == "A[😀]"
   expect user.editor.alternatives() == ["😀", "❤", "\u{fe0f}", "👍"]
   expect user.enter("_") == "A😀" and user.learned().is_empty()
@@ -26,9 +26,9 @@ test "a key with a heart is tapped in predictive mode, and its selector is one t
 // Has this mark after a heart, both in the text and on a key that may have a letter too.
 fn typist_with(mark: Str, letter: Str) -> Typist {
   layout = Layout.new([(0, " ."), (1, "❤{mark}{letter}"), (2, "ab2"), (3, "'")])
-  var editor = Editor.new(Dictionary.new(layout, [("a", 1)]))
-  editor.open("Ab. ❤{mark} a{mark}")
-  Typist.new(editor)
+  var user = Typist.new(Dictionary.new(layout, [("a", 1)]))
+  user.editor.open("Ab. ❤{mark} a{mark}")
+  user
 }
 
 test "whatever I press, a variation selector does just what an emoji would" (seed: u64) {
@@ -36,9 +36,7 @@ test "whatever I press, a variation selector does just what an emoji would" (see
   letter = each("", "c")
   var rng = random.new(seed)
   var user = typist_with(selector, letter), other = typist_with("😀", letter)
-
-  // The first press is taken back, and only gives the typist a key to hold.
-  for symbol in ("0<" + some_presses(edit rng, "0011112223H_+=<^smLRSE", 80)).chars {
+  for symbol in some_presses(edit rng, "0011112223H_+=<^smLRSE", 80).chars {
     expect user.enter("{symbol}") == other.enter("{symbol}").replace("😀", selector)
     expect user.editor.mode == other.editor.mode and user.learned() == other.learned()
   }

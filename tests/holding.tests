@@ -3,97 +3,80 @@ import numberpad { Dictionary, Editor, Layout, NoSuchKey, Options }
 import random
 import ./typing { Typist, some_presses }
 
-fn typist() -> Typist {
-  words = [("the", 5), ("a", 4), ("good", 3), ("home", 2), ("pump", 1)]
-  Typist.new(Editor.new(Dictionary.new(Layout.phone(), words)), 200ms)
-}
-
 // Taps on keys that have no digit, two digits, and nothing but a digit.
 fn odd_typist() -> Typist {
   layout = Layout.new([(1, "ab"), (2, "c78"), (3, "3")])
-  Typist.new(Editor.new(Dictionary.new(layout), Options { mode: :tapping }), 200ms)
-}
-
-fn screen(presses: Str) -> Text {
-  var user = typist()
-  user.enter(presses)
-}
-
-fn learned(presses: Str) -> List<Text> {
-  var user = typist()
-  _ = user.enter(presses)
-  _ = user.editor.finish()
-  user.editor.dictionary.learned
+  Typist.new(Dictionary.new(layout), Options { mode: :tapping })
 }
 
 test "an address takes one press for each character" {
-  var user = typist()
+  var user = Typist.on_phone()
   expect user.enter("1H 9H 2H 1 1H 6H 8H 1 1H 0H 1 2H 5H") == "192.168.10.25"
   expect user.editor.deadline() is none and user.editor.mode == :predictive
-  expect user.editor.dictionary.learned.is_empty()
+  expect user.learned().is_empty()
 }
 
 test "a space stays when its own key is held straight after it" {
-  expect screen("7867 0 0H 7H") == "Pump 07"
+  expect Typist.on_phone().enter("7867 0 0H 7H") == "Pump 07"
 }
 
 test "the match that I'd cycled to is committed, with or without a tick" {
-  var user = typist()
+  var user = Typist.on_phone()
   _ = user.enter("4663+ 2")
   if each(false, true) { user.editor.tick(user.now + 250ms) }
   expect user.enter("H") == "Home2"
-  expect user.editor.finish() == "Home2" and user.editor.dictionary.learned.is_empty()
+  expect user.editor.finish() == "Home2" and user.learned().is_empty()
 }
 
 test "so is a stand-in, or a word that I've shifted" {
-  expect screen("786 7H") == "Pum7"
-  expect screen("4663+ ^ 2H") == "home2"
+  expect Typist.on_phone().enter("786 7H") == "Pum7"
+  expect Typist.on_phone().enter("4663+ ^ 2H") == "home2"
 }
 
 test "the character that I'd tapped on the same key is committed" {
-  var user = typist()
+  var user = Typist.on_phone()
   expect user.enter("m 22 2H") == "B2" and user.editor.mode == :tapping
-  expect screen("m 2222 2H") == "22"
-  expect screen("m 222 2H") == "C2"
+  expect Typist.on_phone().enter("m 2222 2H") == "22"
+  expect Typist.on_phone().enter("m 222 2H") == "C2"
 }
 
 test "spelling goes on after a held digit, which is part of the word" {
-  var user = typist()
+  var user = Typist.on_phone()
   expect user.enter("s 3H") == "3" and user.editor.mode == :spelling
-  expect user.enter("^3 0_") == "3D " and user.editor.dictionary.learned == ["3D"]
+  expect user.enter("^3 0_") == "3D " and user.learned() == ["3D"]
 }
 
 test "a number that's held before spell is no part of the word" {
-  var user = typist()
-  expect user.enter("1H 0H s 55 4 0_") == "10kg " and user.editor.dictionary.learned == ["kg"]
-  expect learned("2H m 55 4") == ["kg"]
-  expect learned("m 2H 55 4") == ["2kg"]
+  var user = Typist.on_phone()
+  expect user.enter("1H 0H s 55 4 0_") == "10kg " and user.learned() == ["kg"]
+  expect Typist.on_phone().learned_after("2H m 55 4 F") == ["kg"]
+  expect Typist.on_phone().learned_after("m 2H 55 4 F") == ["2kg"]
 }
 
 test "what a hold replaces neither ends a word nor counts as a tapped letter" {
-  expect learned("s 22 1H 0H 2") == ["b10a"]
-  expect learned("4663 s 2H").is_empty()
+  expect Typist.on_phone().learned_after("s 22 1H 0H 2 F") == ["b10a"]
+  expect Typist.on_phone().learned_after("4663 s 2H F").is_empty()
 }
 
 test "a space that a hold commits ends spelling before the digit" {
-  var user = typist()
+  var user = Typist.on_phone()
   expect user.enter("s 99 0 0H") == "X 0" and user.editor.mode == :predictive
-  expect learned("s 99 0 0H m 4") == ["x", "g"]
+  expect Typist.on_phone().learned_after("s 99 0 0H m 4 F") == ["x", "g"]
 }
 
 test "a held digit uses up shift, and a sentence's capital" {
-  expect screen(each("", "^") + "2H 4663") == "2[good]"
+  expect Typist.on_phone().enter(each("", "^") + "2H 4663") == "2[good]"
 }
 
 test "a digit goes in at the cursor, and a second hold adds nothing" {
-  var user = typist()
+  var user = Typist.on_phone()
   user.editor.open("Pump 3 inlet")
   expect user.enter("LLLLLL < 4H") == "Pump 4| inlet" and user.editor.mode == :predictive
   expect user.enter("H") == "Pump 4| inlet" and user.editor.mode == :predictive
 }
 
 test "a hold of a key that wasn't pressed is a tick" {
-  var user = typist()
+  var user = Typist.on_phone()
   _ = user.enter("4663+")
   user.editor.hold(3, user.now + 200ms)
   expect user.enter("") == "[Home]"
@@ -105,11 +88,11 @@ test "a hold of a key that wasn't pressed is a tick" {
 
 test "any other button comes between a press and its hold" {
   presses = each("", "m") + "46" + each("+", "-", "=", "<", "^", "s", "m", "L", "R", "S", "E")
-  expect screen(presses + "H") == screen(presses)
+  expect Typist.on_phone().enter(presses + "H") == Typist.on_phone().enter(presses)
 }
 
 test "so do opening a text and finishing" {
-  var user = typist()
+  var user = Typist.on_phone()
   _ = user.enter("2")
   user.editor.open("ok")
   expect user.enter("H") == "ok"
@@ -119,7 +102,7 @@ test "so do opening a text and finishing" {
 }
 
 test "a hold of a key that the layout lacks fails, and changes nothing" {
-  var user = typist()
+  var user = Typist.on_phone()
   (presses, shown) = each(("4663+", "[Home]"), ("m 2", "[A]"))
   _ = user.enter(presses)
   expect user.editor.hold(77, 1h) fails NoSuchKey { key: 77 }
@@ -127,7 +110,7 @@ test "a hold of a key that the layout lacks fails, and changes nothing" {
 }
 
 test "a key can still be held after a failure, or a hold of another key" {
-  var user = typist()
+  var user = Typist.on_phone()
   _ = user.enter("4663+ 2")
   expect user.editor.press(:key(77), user.now) fails NoSuchKey { key: 77 }
   expect user.editor.hold(77, user.now) fails NoSuchKey { key: 77 }
@@ -137,7 +120,7 @@ test "a key can still be held after a failure, or a hold of another key" {
 
 test "a key with no digit goes on waiting, and one with two gives the first" {
   dictionary = Dictionary.new(Layout.new([(1, "ab"), (2, "c78")]))
-  var user = Typist.new(Editor.new(dictionary, Options { mode: :tapping }), 200ms)
+  var user = Typist.new(dictionary, Options { mode: :tapping })
   expect user.enter("1H") == "[A]" and user.editor.deadline() == 200ms + 1s
   expect user.enter("2H") == "A7"
 }
@@ -150,7 +133,7 @@ test "a key that has only its digit gives it once" {
 
 test "a character that has timed out stays, and the digit follows it" {
   (delay, shown) = each((999ms, "B2"), (1s, "C2"))
-  var user = typist()
+  var user = Typist.on_phone()
   _ = user.enter("m 22 2")
   if each(false, true) { user.editor.tick(user.now + delay) }
   user.editor.hold(2, user.now + delay)
@@ -158,9 +141,9 @@ test "a character that has timed out stays, and the digit follows it" {
 }
 
 test "a space that has timed out has ended its word" {
-  var user = typist()
+  var user = Typist.on_phone()
   expect user.enter("s 99 0_H") == "X 0" and user.editor.mode == :predictive
-  expect user.editor.dictionary.learned == ["x"]
+  expect user.learned() == ["x"]
 }
 
 test "a digit that has timed out isn't given again" {
@@ -170,11 +153,11 @@ test "a digit that has timed out isn't given again" {
 }
 
 test "a predicted letter is replaced however long the hold takes" {
-  expect screen("4663+ 2__H") == "Home2"
+  expect Typist.on_phone().enter("4663+ 2__H") == "Home2"
 }
 
 test "whatever came before, a held key keeps what I saw and adds one digit" (seed: u64) {
-  var rng = random.new(seed), user = typist()
+  var rng = random.new(seed), user = Typist.on_phone()
   for _ in 0..20 {
     _ = user.enter(some_presses(edit rng, "00112246634+-=<^smLRSE_", 6))
     seen = user.editor.before_cursor() + user.editor.provisional()
@@ -189,8 +172,8 @@ test "whatever came before, a held key keeps what I saw and adds one digit" (see
 
 test "no hold changes committed text, whatever the timeout" (seed: u64) {
   options = Options { timeout: each(1ms, 300ms, 500ms, 1s) }
-  var user = Typist.new(Editor.new(Dictionary.new(Layout.phone()), options)), rng = random.new(seed)
-  for symbol in ("2" + some_presses(edit rng, "01222HHHH<^smL_", 60)).chars {
+  var user = Typist.with_words([], options), rng = random.new(seed)
+  for symbol in some_presses(edit rng, "01222HHHH<^smL_", 60).chars {
     (before, after) = (user.editor.before_cursor(), user.editor.after_cursor())
     _ = user.enter("{symbol}")
     if symbol == 'H' {

@@ -3,15 +3,10 @@ import random
 import ./typing { Typist, some_presses }
 
 fn typist(options: Options = Options {}) -> Typist {
-  Typist.new(Editor.new(Dictionary.new(Layout.phone(), [("good", 9), ("in", 9)]), options))
+  Typist.with_words([("good", 9), ("in", 9)], options)
 }
 
-// Returns the words that are learned from these presses, starting in tapping mode.
-fn learned(presses: Str) -> List<Text> {
-  var user = typist(Options { mode: :tapping })
-  _ = user.enter(presses)
-  user.editor.dictionary.learned
-}
+fn tapping() -> Typist { typist(Options { mode: :tapping }) }
 
 test "a word is spelled once, and predicted from then on" {
   var user = typist()
@@ -25,25 +20,25 @@ test "a word is spelled once, and predicted from then on" {
 }
 
 test "a word is learned however it ends, and not before" {
-  expect learned("2 3_").is_empty()
-  expect learned("2 3 0").is_empty()
-  expect learned("2 3" + each("0_", "1_", "=", "m", "0 4")) == ["ad"]
+  expect tapping().learned_after("2 3_").is_empty()
+  expect tapping().learned_after("2 3 0").is_empty()
+  expect tapping().learned_after("2 3" + each("0_", "1_", "=", "m", "0 4")) == ["ad"]
 
   var user = typist()
   _ = user.enter("s 2 3")
   expect user.editor.finish() == "Ad"
-  expect user.editor.dictionary.learned == ["ad"]
+  expect user.learned() == ["ad"]
 }
 
 test "shift's capitals are learned, and a sentence's isn't" {
-  expect learned("2 3 0 ^4 5=") == ["ad", "Gj"]
-  expect learned("2 ^3 ^4=") == ["ADG"]
+  expect tapping().learned_after("2 3 0 ^4 5=") == ["ad", "Gj"]
+  expect tapping().learned_after("2 ^3 ^4=") == ["ADG"]
 }
 
 test "a predicted word that's mended isn't learned with its sentence's capital" {
   var user = typist()
   expect user.enter("4663 0_ < s 7777 0 46637") == "Goods [goods]"
-  expect learned("m 466 m 33 999=") == ["gooey"]
+  expect tapping().learned_after("m 466 m 33 999=") == ["gooey"]
 }
 
 test "a mended word keeps a capital that's its own, or that came from shift" {
@@ -57,9 +52,9 @@ test "a mended word keeps a capital that's its own, or that came from shift" {
     ("4663 m ^99=", "GoodX"),
   )
 
-  var user = Typist.new(Editor.new(Dictionary.new(Layout.phone(), words)))
+  var user = Typist.with_words(words)
   _ = user.enter(presses)
-  expect user.editor.dictionary.learned == [spelling]
+  expect user.learned() == [spelling]
 }
 
 test "automatic capitals make no difference to which words are learned" (seed: u64) {
@@ -67,31 +62,31 @@ test "automatic capitals make no difference to which words are learned" (seed: u
   presses = List.filled_by(8, _ => some_presses(edit rng, "23466_+-=<sm", 10)).join("1 0") + "="
   var with_capitals = typist(), without = typist(Options { automatic_capitals: false })
   expect with_capitals.enter(presses).lower_ascii() == without.enter(presses)
-  expect with_capitals.editor.dictionary.learned == without.editor.dictionary.learned
+  expect with_capitals.learned() == without.learned()
 }
 
 test "apostrophes, hyphens and digits can be inside a word" {
-  expect learned("6 11111 2=") == ["m'a"]
-  expect learned("6 111111 2=") == ["m-a"]
-  expect learned("6 7 3333=") == ["mp3"]
-  expect learned("11111 2 3 11111 0_") == ["ad"]
-  expect learned("2 111111_111111 3=") == ["a", "d"]
+  expect tapping().learned_after("6 11111 2=") == ["m'a"]
+  expect tapping().learned_after("6 111111 2=") == ["m-a"]
+  expect tapping().learned_after("6 7 3333=") == ["mp3"]
+  expect tapping().learned_after("11111 2 3 11111 0_") == ["ad"]
+  expect tapping().learned_after("2 111111_111111 3=") == ["a", "d"]
 }
 
 test "a word that's mended is learned as it ends up" {
-  expect learned("2 3 4_ < 5=") == ["adj"]
-  expect learned("2 3 4 0_ << 0_") == ["adg", "ad"]
-  expect learned("m 4663 m 7777=") == ["goods"]
-  expect learned("m s 2 3 4 0_ << s 5=") == ["adg", "adj"]
-  expect learned("m s 6 7 3333 0_ < s 7777=") == ["mp3", "mp3s"]
-  expect learned("m s 2222 0_ < s 3=") == ["d"]
-  expect learned("2222 0_ < 3=") == ["2d"]
+  expect tapping().learned_after("2 3 4_ < 5=") == ["adj"]
+  expect tapping().learned_after("2 3 4 0_ << 0_") == ["adg", "ad"]
+  expect tapping().learned_after("m 4663 m 7777=") == ["goods"]
+  expect tapping().learned_after("m s 2 3 4 0_ << s 5=") == ["adg", "adj"]
+  expect tapping().learned_after("m s 6 7 3333 0_ < s 7777=") == ["mp3", "mp3s"]
+  expect tapping().learned_after("m s 2222 0_ < s 3=") == ["d"]
+  expect tapping().learned_after("2222 0_ < 3=") == ["2d"]
 }
 
 test "an accepted word can be mended once the space after it is deleted" {
   var user = typist()
   expect user.enter("46 0 4663= 0_ < s 7777 0 46637") == "In goods [goods]"
-  expect user.editor.dictionary.learned == ["goods"]
+  expect user.learned() == ["goods"]
 }
 
 // Makes presses that have no space or punctuation, and returns where the word then starts. That
@@ -126,24 +121,24 @@ test "a word that I delete back to is mended whole, whatever came after it" (see
 }
 
 test "a word that's spelled straight after another is its own word" {
-  expect learned("2 3= 4 5=") == ["ad", "gj"]
-  expect learned("2 3= 6_ < 4 5=") == ["ad", "gj"]
-  expect learned("m 4663= s 2 3=") == ["ad"]
-  expect learned("m 4663 111111 s 2 3=") == ["ad"]
+  expect tapping().learned_after("2 3= 4 5=") == ["ad", "gj"]
+  expect tapping().learned_after("2 3= 6_ < 4 5=") == ["ad", "gj"]
+  expect tapping().learned_after("m 4663= s 2 3=") == ["ad"]
+  expect tapping().learned_after("m 4663 111111 s 2 3=") == ["ad"]
 }
 
 test "a mended word is learned when spell starts another after its hyphen" {
-  expect learned("m s 2 3 4 0_ << 111111 s 5 6=") == ["adg", "ad", "jm"]
+  expect tapping().learned_after("m s 2 3 4 0_ << 111111 s 5 6=") == ["adg", "ad", "jm"]
 }
 
 test "known words, numbers and stand-ins aren't learned" {
-  expect learned("444 66 0 2222 3333 0 m 9797 0_").is_empty()
+  expect tapping().learned_after("444 66 0 2222 3333 0 m 9797 0_").is_empty()
 }
 
 test "nothing is learned when learning is off" {
   var user = typist(Options { learns_words: false })
   expect user.enter("s 2 3 0 46") == "Ad [in]"
-  expect user.editor.dictionary.learned.is_empty()
+  expect user.learned().is_empty()
 }
 
 test "punctuation doesn't end spelling before the first letter" {
@@ -158,7 +153,7 @@ test "the mode that's switched from is the one after any timeout" {
   is_late = each(false, true)
   user.editor.press(:switch_mode, if is_late { 1h } else { 1s })
   expect user.editor.mode == if is_late { :tapping } else { :predictive }
-  expect user.editor.dictionary.learned == ["ad"]
+  expect user.learned() == ["ad"]
 }
 
 test "a word that's spelled at the start of a sentence is learned without its own capital" {

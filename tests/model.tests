@@ -1,6 +1,7 @@
 // Compares the editor with a plain model, on a layout so small that most words share their keys.
 import numberpad { Button, Dictionary, Editor, Layout, Mode }
 import random
+import ./typing { layout_of }
 
 const keys: List<Text> = [" ", ".'", "ab", "cde", "12", "f34"]
 
@@ -415,9 +416,7 @@ fn button_for(step: Step) -> Button? {
 }
 
 fn compare(steps: [Step]) {
-  var assigned = List<(Int, Str)>()
-  for key, characters in keys { assigned.push((key, characters)) }
-  var dictionary = Dictionary.new(Layout.new(assigned))
+  var dictionary = Dictionary.new(layout_of(keys))
   for rank, word in reverse words { dictionary.add(word, -rank) }
   var editor = Editor.new(dictionary), model = Model {}, now = 0s
   var last_press: Press? = none

@@ -2,36 +2,28 @@
 import numberpad { Dictionary, Editor, Layout }
 import ./typing { Typist }
 
-fn typist() -> Typist {
-  Typist.new(Editor.new(Dictionary.new(Layout.phone(), [("good", 3), ("kg", 2), ("2nd", 1)])))
-}
-
-fn learned(presses: Str) -> List<Text> {
-  var user = typist()
-  _ = user.enter(presses)
-  user.editor.dictionary.learned
-}
+fn typist() -> Typist { Typist.with_words([("good", 3), ("kg", 2), ("2nd", 1)]) }
 
 test "a number from predictive mode is left out of a unit that's tapped after a change of mode" {
-  var user = Typist.new(Editor.new(Dictionary.new(Layout.phone())))
+  var user = Typist.with_words([])
   expect user.enter("1111111 00_ m 55 4 0_") == "10kg "
-  expect user.editor.dictionary.learned == ["kg"]
+  expect user.learned() == ["kg"]
 }
 
 test "a number is left out of a predicted unit that's mended" {
-  expect learned("1111111 54 " + each("+ 0_ < s", "m") + "7777=") == ["kgs"]
+  expect typist().learned_after("1111111 54 " + each("+ 0_ < s", "m") + "7777=") == ["kgs"]
 }
 
 test "what's learned starts after the last such digit, and after a joiner that follows it" {
-  expect learned("m 2222 m 00 m 3333_ ^3=") == ["3D"]
-  expect learned("00_ 111111 m 2=") == ["a"]
-  expect learned("m 3333 m 111111 m 2=") == ["3-a"]
+  expect typist().learned_after("m 2222 m 00 m 3333_ ^3=") == ["3D"]
+  expect typist().learned_after("00_ 111111 m 2=") == ["a"]
+  expect typist().learned_after("m 3333 m 111111 m 2=") == ["3-a"]
 }
 
 test "a digit after the first letter stays, however it was entered" {
-  expect learned("00 54 00_ m 2=") == ["kg0a"]
+  expect typist().learned_after("00 54 00_ m 2=") == ["kg0a"]
 }
 
 test "a digit that came with a predicted word was entered in predictive mode too" {
-  expect learned("263 m 7777=") == ["nds"]
+  expect typist().learned_after("263 m 7777=") == ["nds"]
 }

@@ -2,58 +2,53 @@
 import numberpad { Dictionary, Editor, Layout, Mode, Options }
 import ./typing { Typist }
 
-fn typist(options: Options = Options {}) -> Typist {
-  words = [("the", 5), ("a", 4), ("good", 3), ("home", 2), ("pump", 1)]
-  Typist.new(Editor.new(Dictionary.new(Layout.phone(), words), options))
-}
-
 test "any text is committed exactly as it's given, at any time" (text: Text) {
-  var user = typist()
+  var user = Typist.on_phone()
   _ = user.enter(each("", "4663", "4663 0", "s", "^", "s 2222"))
   user.editor.open(text)
   expect user.editor.committed() == text and user.editor.provisional() == ""
   expect user.editor.deadline() is none and user.editor.mode == :predictive
-  expect user.editor.finish() == text and user.editor.dictionary.learned.is_empty()
+  expect user.editor.finish() == text and user.learned().is_empty()
 }
 
 test "opening ends the old text as finishing does" {
   mode = each(Mode.predictive, :tapping)
-  var user = typist(Options { mode })
+  var user = Typist.on_phone(options: Options { mode })
   _ = user.enter("s 2 3" + each("", "^", "0"))
   user.editor.open("ok ")
-  expect user.editor.dictionary.learned == ["ad"]
+  expect user.learned() == ["ad"]
   expect user.editor.mode == mode and not user.editor.is_capital()
 }
 
 test "a word with a letter that's on no key isn't learned, and a number is left out of another" {
-  var user = typist()
+  var user = Typist.on_phone()
   user.editor.open("café")
   _ = user.enter("s 7777")
-  expect user.editor.finish() == "cafés" and user.editor.dictionary.learned.is_empty()
+  expect user.editor.finish() == "cafés" and user.learned().is_empty()
 
   user.editor.open("10kg")
   _ = user.enter("s 7777")
   user.editor.open("ok")
-  expect user.enter("") == "ok" and user.editor.dictionary.learned == ["kgs"]
+  expect user.enter("") == "ok" and user.learned() == ["kgs"]
 }
 
 test "the capitals of an opened text are my own, and only its letters need a key" {
   (text, word) = each(("Zork", "Zorks"), ("zork", "zorks"), ("o’b٣", "o’b٣s"), ("é ٣b", "bs"))
-  var user = typist()
+  var user = Typist.on_phone()
   user.editor.open(text)
   _ = user.enter("s 7777=")
-  expect user.editor.dictionary.learned == [word]
+  expect user.learned() == [word]
 }
 
 test "what I enter follows on from the opened text" {
-  var user = typist()
+  var user = Typist.on_phone()
   user.editor.open("Hi. 😀")
   expect user.enter("< 4663") == "Hi. [Good]"
 }
 
 test "nothing is learned from either text when learning is off" {
-  var user = typist(Options { learns_words: false })
+  var user = Typist.on_phone(options: Options { learns_words: false })
   _ = user.enter("s 2 3")
   user.editor.open("zork")
-  expect user.enter("s 7777=") == "zorks" and user.editor.dictionary.learned.is_empty()
+  expect user.enter("s 7777=") == "zorks" and user.learned().is_empty()
 }

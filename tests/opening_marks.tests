@@ -14,7 +14,7 @@ fn after_opening_marks(seed: u64, space: Str) -> Typist {
   lone = Text.from_chars(chars[..1])
   layout = Layout.new([(0, space), (1, "ab8"), (2, "7"), (3, "!"), (4, waiting), (5, lone)])
   options = Options { automatic_capitals: rng.below(2) == 0 }
-  var user = Typist.new(Editor.new(Dictionary.new(layout, [("a", 1)]), options))
+  var user = Typist.new(Dictionary.new(layout, [("a", 1)]), options)
 
   // Spell follows nothing, a space, an accepted word, a number, punctuation or a dropped word.
   _ = user.enter(each("", "1 0", "1=", "2", "1 4", "1 0 1") + "s")
@@ -35,24 +35,23 @@ test "no mark ends spelling before my word begins, or is learned with it" (seed:
   _ = user.enter(taps)
   expect user.editor.mode == :spelling
   _ = user.enter("3")
-  expect user.editor.mode == :predictive and user.editor.dictionary.learned == [word]
+  expect user.editor.mode == :predictive and user.learned() == [word]
 }
 
 test "punctuation ends spelling once my word has a digit" (seed: u64) {
   var user = after_opening_marks(seed, " ")
   _ = user.enter("2 3")
-  expect user.editor.mode == :predictive and user.editor.dictionary.learned.is_empty()
+  expect user.editor.mode == :predictive and user.learned().is_empty()
 }
 
 test "white space of any kind ends spelling before my word begins" (seed: u64) {
   var user = after_opening_marks(seed, each(" ", "\n", "\t ", "\u{a0}", "\u{3000} "))
   _ = user.enter("0_")
-  expect user.editor.mode == :predictive and user.editor.dictionary.learned.is_empty()
+  expect user.editor.mode == :predictive and user.learned().is_empty()
 }
 
 test "so do accept, a change of mode and finishing" (seed: u64) {
   var user = after_opening_marks(seed, " ")
-  ending = each("=", "m", "finish")
-  if ending == "finish" { _ = user.editor.finish() } else { _ = user.enter(ending) }
-  expect user.editor.mode == :predictive and user.editor.dictionary.learned.is_empty()
+  _ = user.enter(each("=", "m", "F"))
+  expect user.editor.mode == :predictive and user.learned().is_empty()
 }

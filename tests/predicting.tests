@@ -2,7 +2,7 @@ import numberpad { Dictionary, Editor, Layout, Options }
 import ./typing { Typist }
 
 fn typist() -> Typist {
-  dictionary = Dictionary.new(Layout.phone(), [
+  words = [
     ("good", 9),
     ("home", 7),
     ("gone", 5),
@@ -12,21 +12,16 @@ fn typist() -> Typist {
     ("cool", 2),
     ("don't", 3),
     ("o'clock", 1),
-  ])
+  ]
 
-  Typist.new(Editor.new(dictionary, Options { automatic_capitals: false }))
-}
-
-fn screen(presses: Str) -> Text {
-  var user = typist()
-  user.enter(presses)
+  Typist.with_words(words, Options { automatic_capitals: false })
 }
 
 test "one press for each letter proposes the heaviest match" {
   var user = typist()
   expect user.enter("4663") == "[good]"
   expect user.editor.alternatives() == ["good", "home", "gone"]
-  expect screen("3668") == "[don't]"
+  expect typist().enter("3668") == "[don't]"
 }
 
 test "cycling goes round the matches in both directions" {
@@ -36,15 +31,15 @@ test "cycling goes round the matches in both directions" {
   for word in ["good", "gone", "home"] { expect user.enter("-") == "[{word}]" }
 }
 
-test "a word has no timeout" { expect screen("46_63_") == "[good]" }
+test "a word has no timeout" { expect typist().enter("46_63_") == "[good]" }
 
 test "a key without letters commits the word, and is tapped" {
-  expect screen("46+ 0 4663+ 1111") == "go home[!]"
-  expect screen("46+ 11 0 46") == "go, [in]"
+  expect typist().enter("46+ 0 4663+ 1111") == "go home[!]"
+  expect typist().enter("46+ 11 0 46") == "go, [in]"
 }
 
 test "accept commits a word, so that another can follow it" {
-  expect screen("4663+= 4663") == "home[good]"
+  expect typist().enter("4663+= 4663") == "home[good]"
 }
 
 test "an unfinished word shows the start of the likeliest longer one" {
@@ -52,16 +47,16 @@ test "an unfinished word shows the start of the likeliest longer one" {
   expect user.enter("2667") == "[comp]"
   expect user.editor.alternatives().is_empty()
   expect user.enter("+-") == "[comp]"
-  expect screen("625") == "[o'cl]"
+  expect typist().enter("625") == "[o'cl]"
 }
 
 test "presses that fit no word aren't lost" {
-  expect screen("2667 99") == "[compww]"
-  expect screen("97 0_") == "wp "
+  expect typist().enter("2667 99") == "[compww]"
+  expect typist().enter("97 0_") == "wp "
 }
 
 test "a stand-in has letters, even from a key that begins with its digit" {
-  var user = Typist.new(Editor.new(Dictionary.new(Layout.new([(2, "2abc"), (3, "3def")]))))
+  var user = Typist.new(Dictionary.new(Layout.new([(2, "2abc"), (3, "3def")])))
   expect user.enter("232") == "[Ada]"
 }
 
@@ -74,7 +69,7 @@ test "backspace takes back one press at a time" {
 }
 
 test "switching the mode commits what's provisional" {
-  expect screen("4663+ m 7777 m 0 46") == "homes [in]"
+  expect typist().enter("4663+ m 7777 m 0 46") == "homes [in]"
 }
 
 test "finish keeps the mode that the user switched to" {
@@ -85,12 +80,12 @@ test "finish keeps the mode that the user switched to" {
 }
 
 test "among equally heavy words, a stand-in follows the one with the lowest keys" {
-  var user = Typist.new(Editor.new(Dictionary.new(Layout.phone(), [("by", 1), ("cd", 1)])), 200ms)
+  var user = Typist.with_words([("by", 1), ("cd", 1)])
   expect user.enter("2") == "[C]" and user.editor.alternatives().is_empty()
 }
 
 test "a digit on a key without letters takes no press" {
-  var user = Typist.new(Editor.new(Dictionary.new(Layout.phone(), [("b10", 1)])), 200ms)
+  var user = Typist.with_words([("b10", 1)])
   _ = user.enter("2")
   expect user.editor.alternatives() == ["B10"]
   expect user.enter("1 0_") == "B10. "

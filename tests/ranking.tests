@@ -23,7 +23,7 @@ test "the list's words come first, and teaching the saved words restores the res
   expect user.editor.alternatives() == ["a", "c", "b"] and user.learned() == ["b", "c"]
 
   for word in user.learned() { dictionary.learn(word) }
-  user = Typist.new(Editor.new(dictionary))
+  user = Typist.new(dictionary)
   _ = user.enter("2")
   expect user.editor.alternatives() == ["A", "C", "B"]
 }
@@ -31,12 +31,7 @@ test "the list's words come first, and teaching the saved words restores the res
 test "a word with a tapped letter is the latest again however it ends" {
   var user = Typist.on_phone()
   expect user.enter("s {zorj} 0 s {zork} S") == "|Zorj zork" and user.learned() == ["zorj", "zork"]
-  match each("E", "RRRRR", "=", "m", "RRRR 1_", "finish", "open") {
-    "finish" => _ = user.editor.finish()
-    "open" => user.editor.open("")
-    presses => _ = user.enter(presses)
-  }
-
+  _ = user.enter(each("E", "RRRRR", "=", "m", "RRRR 1_", "F", "O"))
   expect user.learned() == ["zork", "zorj"]
   expect user.editor.dictionary.matches([9, 6, 7, 5]) == ["zorj", "zork"]
 }
@@ -85,7 +80,7 @@ test "a learned word that's then listed ranks by its weight, and keeps its place
   dictionary.add("bat", 9)
   dictionary.learn("bat")
 
-  var user = Typist.new(Editor.new(dictionary), 200ms)
+  var user = Typist.new(dictionary)
   _ = user.enter("228")
   expect user.editor.alternatives() == ["Bat", "Cat", "Act"] and user.learned() == ["bat", "act"]
 }

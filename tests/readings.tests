@@ -4,10 +4,6 @@ import random
 import unicode
 import ./typing { Typist, some_presses }
 
-fn with_only(word: Str) -> Typist {
-  Typist.new(Editor.new(Dictionary.new(Layout.phone(), [(word, 1)])), 200ms)
-}
-
 test "a unit doesn't come back with the end of an old reading" {
   var user = Typist.on_phone()
   expect user.enter("m 1H 1 0H 55 4 0_") == "1.0kg " and user.learned() == ["kg"]
@@ -27,20 +23,20 @@ test "a stand-in shows a digit that takes a press as its key's first letter" {
 }
 
 test "a stand-in leaves out a digit that takes no press" {
-  var user = with_only("10kg")
+  var user = Typist.with_words([("10kg", 1)])
   expect user.enter("1H 5") == "1[k]"
 }
 
 test "that holds anywhere in a stand-in, which then takes a capital as usual" {
   (word, presses, shown) = each(("b10s2x", "272", "[Bsa]"), ("2nd", "26", "[An]"))
-  var user = with_only(word)
+  var user = Typist.with_words([(word, 1)])
   expect user.enter(presses) == shown
 }
 
 test "a word that the program lists or teaches is offered as given" {
   var dictionary = Dictionary.new(Layout.phone(), [("10kg", 1)])
   dictionary.learn("0kg")
-  var user = Typist.new(Editor.new(dictionary))
+  var user = Typist.new(dictionary)
   _ = user.enter("54")
   expect user.editor.alternatives() == ["10kg", "0kg"]
 }
@@ -48,7 +44,7 @@ test "a word that the program lists or teaches is offered as given" {
 test "whatever I've spelled, each digit in front of a proposal is one that I pressed" (seed: u64) {
   // Only the digits of keys 2 and 3 take a press.
   layout = Layout.new([(0, " 0"), (1, "١-."), (2, "a2"), (3, "٣d")])
-  var rng = random.new(seed), user = Typist.new(Editor.new(Dictionary.new(layout)))
+  var rng = random.new(seed), user = Typist.new(Dictionary.new(layout))
   readings = List.filled_by(10, _ => {
     number = List.filled_by(1 + rng.below(3), _ => "{rng.below(4)}H").join("")
     "0_s" + number + some_presses(edit rng, "122233H_+=<smLR", 8)

@@ -2,13 +2,6 @@
 import random
 import ./typing { Typist, some_presses }
 
-// Returns the words that are learned from these presses, and from accepting after them.
-fn learned(text: Str, presses: Str) -> List<Text> {
-  var user = Typist.on_phone(text)
-  _ = user.enter(presses + "=")
-  user.learned()
-}
-
 test "a word is learned whole when I mend the letter after its hyphen" {
   var user = Typist.on_phone("e-nail")
   expect user.enter("LLL" + each("< s", "s <") + "6=") == "e-m|ail" and user.learned() == ["e-mail"]
@@ -25,12 +18,14 @@ test "with nothing deleted, spell after an apostrophe starts a new word" {
 }
 
 test "spell still carries on after presses that leave the text, the cursor and the word alone" {
-  expect learned("don'y", "<" + each("_", "+", "-", "^^", "8 <", "R", "E") + "s 8") == ["don't"]
+  expect Typist.on_phone("don'y")
+      .learned_after("<" + each("_", "+", "-", "^^", "8 <", "R", "E") + "s 8=")
+    == ["don't"]
 }
 
 test "but not after another change, a move or the end of the word" {
   since = each("1_ <", "2H <", "< 11111", "LR", "SE", "=", "mm")
-  expect learned("don'y", "< {since} s 8") == ["t"]
+  expect Typist.on_phone("don'y").learned_after("< {since} s 8=") == ["t"]
 
   var user = Typist.on_phone("don'y")
   _ = user.enter("<")
@@ -53,13 +48,14 @@ test "but not the digits of an opened text" {
 }
 
 test "it keeps them if I mend one of the digits too, or instead" {
-  expect learned("", "s 2H 3H 6 3= LR s <<< 2H 66 3") == ["23md", "22nd"]
-  expect learned("", "s 2H 3H 66 3= L s L < 2H") == ["23nd", "22nd"]
+  expect Typist.on_phone().learned_after("s 2H 3H 6 3= LR s <<< 2H 66 3=") == ["23md", "22nd"]
+  expect Typist.on_phone().learned_after("s 2H 3H 66 3= L s L < 2H=") == ["23nd", "22nd"]
 }
 
 test "a number that was never in the word stays out of it" {
-  expect learned("", "m 2H 5H m s 6 4 0_ <" + each("<< s", "s <<") + "55 4") == ["mg", "kg"]
-  expect learned("", "m 2H 5H 0 6 m s << 55 4") == ["m", "kg"]
+  expect Typist.on_phone().learned_after("m 2H 5H m s 6 4 0_ <" + each("<< s", "s <<") + "55 4=")
+    == ["mg", "kg"]
+  expect Typist.on_phone().learned_after("m 2H 5H 0 6 m s << 55 4=") == ["m", "kg"]
 }
 
 // Each is some taps, and what they enter.
@@ -117,7 +113,6 @@ test "however I mend a word, only its digits say whether they're learned with it
 test "whatever came before, spell and deleting a letter do the same in either order" (seed: u64) {
   var rng = random.new(seed), user = Typist.on_phone("l'a 25b-c")
   symbols = "01122H3=<^smLLRE_"
-  _ = user.enter("2")
   for _ in 0..20 {
     _ = user.enter(
       some_presses(edit rng, symbols, 6) + ["=", "L", "R", "111111 s 2 R"][rng.below(4)]

@@ -1,29 +1,40 @@
 // Helpers that let a test write its presses as text.
-import numberpad { Button, Dictionary, Editor, KeyCode, Layout }
+import numberpad { Button, Dictionary, Editor, KeyCode, Layout, Options }
 import random
 
-pub type Typist {
-  pub editor: Editor,
-  pub readonly now: Duration = 0s,
-  pace: Duration,
-  last_key: KeyCode? = none,
+pub type Typist { pub editor: Editor, pub readonly now: Duration = 0s, last_key: KeyCode = 0 }
+
+pub fn Typist.new(take dictionary: Dictionary, options: Options = Options {}) -> Typist {
+  Typist { editor: Editor.new(dictionary, options) }
 }
 
-pub fn Typist.new(take editor: Editor, pace: Duration = 100ms) -> Typist { Typist { editor, pace } }
+// Starts with a phone's keys and these words.
+pub fn Typist.with_words(words: [(Str, Int)], options: Options = Options {}) -> Typist {
+  Typist.new(Dictionary.new(Layout.phone(), words), options)
+}
 
 // Starts with a phone's keys, five common words, and this text in the field.
-pub fn Typist.on_phone(text: Str = "") -> Typist {
+pub fn Typist.on_phone(text: Str = "", options: Options = Options {}) -> Typist {
   words = [("the", 5), ("a", 4), ("good", 3), ("home", 2), ("pump", 1)]
-  var editor = Editor.new(Dictionary.new(Layout.phone(), words))
-  editor.open(text)
-  Typist.new(editor, 200ms)
+  var user = Typist.with_words(words, options)
+  user.editor.open(text)
+  user
 }
 
 pub fn Typist.learned(self) -> List<Text> { @editor.dictionary.learned }
 
-// Makes the presses, and returns the screen, with what's provisional in brackets. A digit is a key,
-// `H` sends a hold of the last key after 500 ms, `_` waits for two seconds, and spaces are only
-// there for the reader. A bar shows the cursor, unless it's at the end.
+// Returns the words that would then have been learned. This ends no word that the presses don't.
+pub fn Typist.learned_after(take self, presses: Str) -> List<Text> {
+  _ = @enter(presses)
+  @learned()
+}
+
+// Makes the presses 200 ms apart, and returns the screen. What's provisional is in brackets, and a
+// bar shows the cursor, unless it's at the end.
+//
+// A digit is a key, and `button_for` has the other buttons. `H` holds the last key after 500 ms, or
+// key 0 if there's been none. `_` waits for two seconds, `F` finishes, and `O` opens an empty text.
+// Spaces are only there for the reader.
 pub fn Typist.enter(edit self, presses: Str) -> Text {
   for symbol in presses.replace(" ", "").chars { @send(symbol) }
 
@@ -42,15 +53,24 @@ fn Typist.send(edit self, symbol: Char) {
     }
     'H' => {
       @now += 500ms
-      @editor.hold(@last_key else panic("no key has been pressed"), @now)
+      @editor.hold(@last_key, @now)
     }
+    'F' => _ = @editor.finish()
+    'O' => @editor.open("")
     else => {
-      @now += @pace
+      @now += 200ms
       button = button_for(symbol)
       if button is :key(key) { @last_key = key }
       @editor.press(button, @now)
     }
   }
+}
+
+// Each key's code is its position.
+pub fn layout_of(keys: [Text]) -> Layout {
+  var assigned = List<(KeyCode, Str)>()
+  for key, characters in keys { assigned.push((key, characters)) }
+  Layout.new(assigned)
 }
 
 // Returns up to `most` presses, each one of these symbols.
