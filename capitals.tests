@@ -5,7 +5,7 @@ test "a sentence starts the text, a line, or after a stop and a space" {
   expect starts_sentence(before)
 }
 
-test "nothing else starts one" {
+test "no sentence starts after a word, a comma, or a stop with no space" {
   expect not starts_sentence(
     each("Hi", "Hi ", "Hi, ", "3.", "example.", "etc., ", "Hi .", "Hi. 5 ")
   )
@@ -15,7 +15,7 @@ test "each stop ends a sentence by itself, before any kind of space" {
   expect starts_sentence("Hi" + each(".", "?", "!") + each(" ", "\t", "\u{a0}"))
 }
 
-test "no other punctuation or space ends one" {
+test "in ASCII, only a stop or a new line ends a sentence" {
   c = Char(u8(each(0..128)))
   expect starts_sentence("Hi{c} ") == (c is '.' | '?' | '!' | '\n')
 }

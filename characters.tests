@@ -22,7 +22,7 @@ test "no digit has a capital" {
   for c in all.filter(unicode.is_digit) { expect unicode.title_char(c) == c }
 }
 
-test "spaces, punctuation and symbols are neither" {
+test "spaces, punctuation and symbols are neither letters nor digits" {
   expect not is_letter_or_digit(each(' ', '\n', '\u{a0}', '.', '\'', '’', '-', '_', '²', '€', '😀'))
 }
 

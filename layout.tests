@@ -31,7 +31,7 @@ test "what isn't on a key with letters takes no press" {
   expect phone.keys_of("pump1") == [7, 8, 6, 7]
 }
 
-test "keys can have any codes, and any alphabet" {
+test "keys can have any codes, and Greek, Cyrillic or Turkish letters" {
   layout = Layout.new([(-7, "αβσς"), (4000, "ЖЯ"), (3, "iı")])
   expect layout.keys_of("Σαςжİı") == [-7, -7, -7, 4000, 3, 3]
   expect layout.characters(4000) is some(cycle) and cycle == ['Ж', 'Я']

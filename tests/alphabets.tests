@@ -9,7 +9,9 @@ type Position = Int where 0 <= it <= 3
 
 type LetterKey = Int where 1 <= it <= 4
 
-test "a word in any alphabet is offered as it was spelled" (letters: List<(LetterKey, Position)>) {
+test "a word with odd capitals, or none, or vowel signs is offered as it was spelled" (
+  letters: List<(LetterKey, Position)>,
+) {
   if letters.is_empty() { return }
   options = Options { automatic_capitals: each(true, false) }
   var pad = Editor.new(Dictionary.new(layout_of(keys)), options)

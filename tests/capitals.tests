@@ -76,7 +76,7 @@ test "shift changes a word's capital if the list allows, and changes nothing els
   }
 }
 
-test "the next text starts afresh" {
+test "the next text starts with a capital, even if shift was on" {
   var user = typist()
   _ = user.enter("46= ^")
   expect user.editor.finish() == "In"

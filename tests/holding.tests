@@ -20,7 +20,7 @@ test "a space stays when its own key is held straight after it" {
   expect Typist.on_phone().enter("7867 0 0H 7H") == "Pump 07"
 }
 
-test "the match that I'd cycled to is committed, with or without a tick" {
+test "a hold commits the match that I'd cycled to, with or without a tick" {
   var user = Typist.on_phone()
   _ = user.enter("4663+ 2")
   if each(false, true) { user.editor.tick(user.now + 250ms) }
@@ -28,12 +28,12 @@ test "the match that I'd cycled to is committed, with or without a tick" {
   expect user.editor.finish() == "Home2" and user.learned().is_empty()
 }
 
-test "so is a stand-in, or a word that I've shifted" {
+test "a hold commits a stand-in, or a word that I've shifted, as it was shown" {
   expect Typist.on_phone().enter("786 7H") == "Pum7"
   expect Typist.on_phone().enter("4663+ ^ 2H") == "home2"
 }
 
-test "the character that I'd tapped on the same key is committed" {
+test "a hold commits the character that I'd tapped on the same key" {
   var user = Typist.on_phone()
   expect user.enter("m 22 2H") == "B2" and user.editor.mode == :tapping
   expect Typist.on_phone().enter("m 2222 2H") == "22"
@@ -68,7 +68,7 @@ test "a held digit uses up shift, and a sentence's capital" {
   expect Typist.on_phone().enter(each("", "^") + "2H 4663") == "2[good]"
 }
 
-test "a digit goes in at the cursor, and a second hold adds nothing" {
+test "a held digit goes in at the cursor, and a second hold adds nothing" {
   var user = Typist.on_phone()
   user.editor.open("Pump 3 inlet")
   expect user.enter("LLLLLL < 4H") == "Pump 4| inlet" and user.editor.mode == :predictive
@@ -86,12 +86,12 @@ test "a hold of a key that wasn't pressed is a tick" {
   expect user.enter("") == "Home."
 }
 
-test "any other button comes between a press and its hold" {
+test "a hold gives no digit if any other button has followed its press" {
   presses = each("", "m") + "46" + each("+", "-", "=", "<", "^", "s", "m", "L", "R", "S", "E")
   expect Typist.on_phone().enter(presses + "H") == Typist.on_phone().enter(presses)
 }
 
-test "so do opening a text and finishing" {
+test "a hold gives no digit if I've opened a text or finished since its press" {
   var user = Typist.on_phone()
   _ = user.enter("2")
   user.editor.open("ok")
@@ -118,20 +118,20 @@ test "a key can still be held after a failure, or a hold of another key" {
   expect user.enter("H") == "Home2"
 }
 
-test "a key with no digit goes on waiting, and one with two gives the first" {
+test "a held key with no digit goes on waiting, and one with two gives the first" {
   dictionary = Dictionary.new(Layout.new([(1, "ab"), (2, "c78")]))
   var user = Typist.new(dictionary, Options { mode: :tapping })
   expect user.enter("1H") == "[A]" and user.editor.deadline() == 200ms + 1s
   expect user.enter("2H") == "A7"
 }
 
-test "a key that has only its digit gives it once" {
+test "a held key that has only its digit gives it once" {
   var user = odd_typist()
   expect user.enter("1 3H") == "A3"
   expect user.enter("3H 3_H") == "A333"
 }
 
-test "a character that has timed out stays, and the digit follows it" {
+test "a character that has timed out stays, and the held digit follows it" {
   (delay, shown) = each((999ms, "B2"), (1s, "C2"))
   var user = Typist.on_phone()
   _ = user.enter("m 22 2")
@@ -140,13 +140,13 @@ test "a character that has timed out stays, and the digit follows it" {
   expect user.enter("") == shown and user.enter("_H") == shown
 }
 
-test "a space that has timed out has ended its word" {
+test "a space that times out before its hold has ended its word" {
   var user = Typist.on_phone()
   expect user.enter("s 99 0_H") == "X 0" and user.editor.mode == :predictive
   expect user.learned() == ["x"]
 }
 
-test "a digit that has timed out isn't given again" {
+test "a late hold doesn't give again a digit that has timed out" {
   var user = odd_typist()
   expect user.enter("22_H") == "7"
   expect user.enter("222_H") == "787"

@@ -450,25 +450,25 @@ fn long_run(seed: Int, common: [Step], rare: [Step]) -> List<Step> {
 test "the editor agrees with the model" (steps: List<Step>) { compare(steps) }
 
 // Generated lists are short, and seldom spell a word and then press its keys.
-test "they agree over long runs that are mostly letters" {
+test "the editor agrees with the model on runs that are mostly letters" {
   common: List<Step> = [:key(2), :key(3), :key(2), :key(3), :key(0), :key(1), :next, :backspace]
   rare: List<Step> = [:previous, :accept, :shift, :spell, :switch_mode, :wait]
   compare(long_run(each(0..40), common, rare))
 }
 
-test "they agree over long runs that are mostly numbers, marks, spelling and deleting" {
+test "the editor agrees with the model on runs that are mostly numbers, marks, spelling and deleting" {
   common: List<Step> = [:key(4), :key(4), :key(1), :key(1), :key(2), :spell, :backspace, :wait]
   rare: List<Step> = [:key(0), :key(3), :backspace, :accept, :shift, :switch_mode]
   compare(long_run(each(0..40), common, rare))
 }
 
-test "they agree over long runs that often open a text" {
+test "the editor agrees with the model on runs that often open a text" {
   common: List<Step> = [:key(2), :key(3), :key(4), :key(1), :spell, :backspace, :backspace]
   rare: List<Step> = [:key(0), :accept, :shift, :switch_mode, :wait]
   compare(long_run(each(0..40), common, rare + List.filled_by(saved.size, at => Step.open(at))))
 }
 
-test "they agree over long runs that keep moving the cursor" {
+test "the editor agrees with the model on runs that keep moving the cursor" {
   entering = each(
     [Step.key(2), :key(3), :key(0), :accept],
     [Step.key(2), :key(1), :key(1), :accept],
@@ -493,7 +493,7 @@ test "they agree over long runs that keep moving the cursor" {
   compare(long_run(seed, common + entering, rare + [Step.open(seed % saved.size)]))
 }
 
-test "they agree over long runs that often hold a key, in time or late" {
+test "the editor agrees with the model on runs that often hold a key, in time or late" {
   common: List<Step> = [:key(5), :key(5), :key(4), :key(2), :key(1), :next, :spell]
   rare: List<Step> = [:key(0), :accept, :backspace, :shift, :switch_mode, :left, :hold(5), :open(1)]
   seed = each(0..40)
@@ -507,7 +507,7 @@ test "they agree over long runs that often hold a key, in time or late" {
   compare(steps)
 }
 
-test "they agree over long runs that mend words with digits that take a press" {
+test "the editor agrees with the model on runs that mend words with digits that take a press" {
   common: List<Step> = [:hold(5), :hold(5), :key(2), :spell, :backspace, :backspace, :left, :right]
   rare: List<Step> = [:key(0), :key(1), :accept, :switch_mode, :wait]
   steps = long_run(each(0..40), common, rare)

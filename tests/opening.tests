@@ -2,7 +2,7 @@
 import numberpad { Dictionary, Editor, Layout, Mode, Options }
 import ./typing { Typist }
 
-test "any text is committed exactly as it's given, at any time" (text: Text) {
+test "any text that's opened is committed exactly as it's given, at any time" (text: Text) {
   var user = Typist.on_phone()
   _ = user.enter(each("", "4663", "4663 0", "s", "^", "s 2222"))
   user.editor.open(text)
@@ -46,7 +46,7 @@ test "what I enter follows on from the opened text" {
   expect user.enter("< 4663") == "Hi. [Good]"
 }
 
-test "nothing is learned from either text when learning is off" {
+test "with learning off, neither the old text nor the opened one teaches a word" {
   var user = Typist.on_phone(options: Options { learns_words: false })
   _ = user.enter("s 2 3")
   user.editor.open("zork")

@@ -50,7 +50,7 @@ test "white space of any kind ends spelling before my word begins" (seed: u64) {
   expect user.editor.mode == :predictive and user.learned().is_empty()
 }
 
-test "so do accept, a change of mode and finishing" (seed: u64) {
+test "accept, a change of mode and finishing end spelling before my word begins" (seed: u64) {
   var user = after_opening_marks(seed, " ")
   _ = user.enter(each("=", "m", "F"))
   expect user.editor.mode == :predictive and user.learned().is_empty()

@@ -31,7 +31,7 @@ test "cycling goes round the matches in both directions" {
   for word in ["good", "gone", "home"] { expect user.enter("-") == "[{word}]" }
 }
 
-test "a word has no timeout" { expect typist().enter("46_63_") == "[good]" }
+test "a predicted word has no timeout" { expect typist().enter("46_63_") == "[good]" }
 
 test "a key without letters commits the word, and is tapped" {
   expect typist().enter("46+ 0 4663+ 1111") == "go home[!]"

@@ -36,7 +36,7 @@ test "a word with a tapped letter is the latest again however it ends" {
   expect user.editor.dictionary.matches([9, 6, 7, 5]) == ["zorj", "zork"]
 }
 
-test "a stand-in follows the correction too" {
+test "a stand-in follows the correction, and not its typo" {
   var user = Typist.on_phone()
   expect user.enter("s 9999 6 777 55 0 s {zork} 0 96") == "Zmrk zork [zo]"
 }

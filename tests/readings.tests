@@ -27,13 +27,13 @@ test "a stand-in leaves out a digit that takes no press" {
   expect user.enter("1H 5") == "1[k]"
 }
 
-test "that holds anywhere in a stand-in, which then takes a capital as usual" {
+test "a stand-in shows no digit in any position, and takes a capital as usual" {
   (word, presses, shown) = each(("b10s2x", "272", "[Bsa]"), ("2nd", "26", "[An]"))
   var user = Typist.with_words([(word, 1)])
   expect user.enter(presses) == shown
 }
 
-test "a word that the program lists or teaches is offered as given" {
+test "a word that the program lists or teaches keeps any digits in front of it" {
   var dictionary = Dictionary.new(Layout.phone(), [("10kg", 1)])
   dictionary.learn("0kg")
   var user = Typist.new(dictionary)

@@ -7,7 +7,7 @@ test "a word is learned whole when I mend the letter after its hyphen" {
   expect user.enter("LLL" + each("< s", "s <") + "6=") == "e-m|ail" and user.learned() == ["e-mail"]
 }
 
-test "or after its apostrophe, even if I try prediction first" {
+test "a word is learned whole when I mend after its apostrophe, even if I try prediction first" {
   var user = Typist.on_phone("don'y")
   expect user.enter("< 8 s 8 0_") == "don't " and user.learned() == ["don't"]
 }
@@ -17,13 +17,13 @@ test "with nothing deleted, spell after an apostrophe starts a new word" {
   expect user.enter(each("", "2 <") + "s 2 6 444=") == "l'ami" and user.learned() == ["ami"]
 }
 
-test "spell still carries on after presses that leave the text, the cursor and the word alone" {
+test "a mend outlasts presses that leave the text, the cursor and the word alone" {
   expect Typist.on_phone("don'y")
       .learned_after("<" + each("_", "+", "-", "^^", "8 <", "R", "E") + "s 8=")
     == ["don't"]
 }
 
-test "but not after another change, a move or the end of the word" {
+test "a mend is over if another change, a move or the word's end comes before spell" {
   since = each("1_ <", "2H <", "< 11111", "LR", "SE", "=", "mm")
   expect Typist.on_phone("don'y").learned_after("< {since} s 8=") == ["t"]
 
@@ -33,7 +33,7 @@ test "but not after another change, a move or the end of the word" {
   expect user.enter("s 8=") == "l't" and user.learned() == ["t"]
 }
 
-test "a word keeps the digit that I spelled in front of it" {
+test "a mended word keeps the digit that I spelled in front of it" {
   var user = Typist.on_phone()
   expect user.enter("s 2H 6 3 0_ < L" + each("s <", "< s") + "66=") == "2n|d"
   expect user.learned() == ["2md", "2nd"]
@@ -42,17 +42,17 @@ test "a word keeps the digit that I spelled in front of it" {
   expect user.editor.alternatives() == ["2nd", "2md"]
 }
 
-test "but not the digits of an opened text" {
+test "a mended word is learned without the digits that an opened text has in front of it" {
   var user = Typist.on_phone("25jg")
   expect user.enter("L" + each("< s", "s <") + "55=") == "25k|g" and user.learned() == ["kg"]
 }
 
-test "it keeps them if I mend one of the digits too, or instead" {
+test "a word keeps its spelled digits if I mend one of them, with or without a letter" {
   expect Typist.on_phone().learned_after("s 2H 3H 6 3= LR s <<< 2H 66 3=") == ["23md", "22nd"]
   expect Typist.on_phone().learned_after("s 2H 3H 66 3= L s L < 2H=") == ["23nd", "22nd"]
 }
 
-test "a number that was never in the word stays out of it" {
+test "a number that was never in the word stays out of it when I mend it" {
   expect Typist.on_phone().learned_after("m 2H 5H m s 6 4 0_ <" + each("<< s", "s <<") + "55 4=")
     == ["mg", "kg"]
   expect Typist.on_phone().learned_after("m 2H 5H 0 6 m s << 55 4=") == ["m", "kg"]
