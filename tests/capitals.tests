@@ -1,4 +1,4 @@
-import numberpad { Dictionary, Editor, Layout }
+import numberpad { Dictionary, Layout }
 import ./typing { Typist }
 
 fn typist() -> Typist {

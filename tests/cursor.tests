@@ -1,5 +1,5 @@
 // Moving the cursor, and changing the text where it is.
-import numberpad { Button, Dictionary, Editor, Layout }
+import numberpad { Button }
 import ./typing { Typist }
 
 test "a number in a label is changed" {

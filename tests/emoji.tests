@@ -1,5 +1,5 @@
 // Emoji that end with a variation selector, as a red heart does.
-import numberpad { Dictionary, Editor, Layout }
+import numberpad { Dictionary, Layout }
 import random
 import ./typing { Typist, some_presses }
 

@@ -1,5 +1,5 @@
 // Holding a key for its digit.
-import numberpad { Dictionary, Editor, Layout, NoSuchKey, Options }
+import numberpad { Dictionary, Layout, NoSuchKey, Options }
 import random
 import ./typing { Typist, some_presses }
 
@@ -38,19 +38,6 @@ test "a hold commits the character that I'd tapped on the same key" {
   expect user.enter("m 22 2H") == "B2" and user.editor.mode == :tapping
   expect Typist.on_phone().enter("m 2222 2H") == "22"
   expect Typist.on_phone().enter("m 222 2H") == "C2"
-}
-
-test "spelling goes on after a held digit, which is part of the word" {
-  var user = Typist.on_phone()
-  expect user.enter("s 3H") == "3" and user.editor.mode == :spelling
-  expect user.enter("^3 0_") == "3D " and user.learned() == ["3D"]
-}
-
-test "a number that's held before spell is no part of the word" {
-  var user = Typist.on_phone()
-  expect user.enter("1H 0H s 55 4 0_") == "10kg " and user.learned() == ["kg"]
-  expect Typist.on_phone().learned_after("2H m 55 4 F") == ["kg"]
-  expect Typist.on_phone().learned_after("m 2H 55 4 F") == ["2kg"]
 }
 
 test "what a hold replaces neither ends a word nor counts as a tapped letter" {

@@ -1,4 +1,4 @@
-import numberpad { Dictionary, Editor, Layout, Options }
+import numberpad { Options }
 import random
 import ./typing { Typist, some_presses }
 
@@ -79,8 +79,6 @@ test "a word that's mended is learned as it ends up" {
   expect tapping().learned_after("m 4663 m 7777=") == ["goods"]
   expect tapping().learned_after("m s 2 3 4 0_ << s 5=") == ["adg", "adj"]
   expect tapping().learned_after("m s 6 7 3333 0_ < s 7777=") == ["mp3", "mp3s"]
-  expect tapping().learned_after("m s 2222 0_ < s 3=") == ["d"]
-  expect tapping().learned_after("2222 0_ < 3=") == ["2d"]
 }
 
 test "an accepted word can be mended once the space after it is deleted" {

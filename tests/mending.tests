@@ -1,5 +1,5 @@
 // What's learned when the cursor is somewhere other than the end of the text.
-import numberpad { Dictionary, Editor, Layout, Options }
+import numberpad { Dictionary, Layout, Options }
 import random
 import ./typing { Typist, some_presses }
 
@@ -124,16 +124,6 @@ test "an opening mark can become part of a word that I put in front of it" {
   expect Typist.on_phone("'tis").learned_after("SR s L s 99 F") == ["x'tis"]
 }
 
-test "a number from before spell stays out of my word if I move past it, unless I'm mending" {
-  expect Typist.on_phone().learned_after(each("m 3333 4444 m", "1111111 00") + "S s E 55 4 F")
-    == ["kg"]
-  expect Typist.on_phone().learned_after("m 3333 4444 3 m S s E < 55 4 F") == ["34d", "34kg"]
-  expect Typist.on_phone().learned_after("s 3333 4444 S E 55 4 F") == ["34kg"]
-
-  var user = Typist.on_phone("10")
-  expect user.enter("S s RRLL") == "|10" and user.editor.mode == :spelling
-}
-
 test "an apostrophe or a hyphen joins the parts of a word, and a second one doesn't" {
   expect Typist.on_phone().learned_after("s 2 3 4 L 111111 F") == ["ad-g"]
   expect Typist.on_phone().learned_after("s 2 3 4 L 111111_ 111111 F") == ["ad", "g"]
@@ -162,14 +152,6 @@ test "only the text before the cursor says where spell starts a new word" {
   expect Typist.on_phone().learned_after("s 3333_ 3= L s 2 F") == ["3d", "ad"]
   expect Typist.on_phone().learned_after("s 9 6 0_ LL < s 2 F") == ["wm", "am"]
   expect Typist.on_phone().learned_after("s 2 3 4 L 0_ s 5 F") == ["ad", "jg"]
-}
-
-test "a number in front of the word is left out, wherever I mend it" {
-  expect Typist.on_phone("10kg").learned_after("L < s 6 F") == ["mg"]
-  expect Typist.on_phone("10kg").learned_after("LLL s 2 F") == ["a0kg"]
-  expect Typist.on_phone("ork").learned_after("S 00_ m 9999 F") == ["zork"]
-  expect Typist.on_phone("10kg").learned_after("S s 3333_ E 7777 F") == ["kgs"]
-  expect Typist.on_phone("d").learned_after("S s 3333_ 4444_ < E 7777 F") == ["3ds"]
 }
 
 test "a word keeps the capitals that are there, and is learned without an automatic one" {

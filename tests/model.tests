@@ -1,5 +1,5 @@
 // Compares the editor with a plain model, on a layout so small that most words share their keys.
-import numberpad { Button, Dictionary, Editor, Layout, Mode }
+import numberpad { Button, Dictionary, Editor, Mode }
 import random
 import ./typing { layout_of }
 

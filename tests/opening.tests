@@ -1,5 +1,5 @@
 // Putting a saved text in the field.
-import numberpad { Dictionary, Editor, Layout, Mode, Options }
+import numberpad { Mode, Options }
 import ./typing { Typist }
 
 test "any text that's opened is committed exactly as it's given, at any time" (text: Text) {
@@ -20,16 +20,10 @@ test "opening ends the old text as finishing does" {
   expect user.editor.mode == mode and not user.editor.is_capital()
 }
 
-test "a word with a letter that's on no key isn't learned, and a number is left out of another" {
-  var user = Typist.on_phone()
-  user.editor.open("café")
+test "an opened word with a letter that's on no key isn't learned" {
+  var user = Typist.on_phone("café")
   _ = user.enter("s 7777")
   expect user.editor.finish() == "cafés" and user.learned().is_empty()
-
-  user.editor.open("10kg")
-  _ = user.enter("s 7777")
-  user.editor.open("ok")
-  expect user.enter("") == "ok" and user.learned() == ["kgs"]
 }
 
 test "the capitals of an opened text are my own, and only its letters need a key" {

@@ -1,5 +1,5 @@
 // Draws the marks that come between spell and a word, from any that a layout could have.
-import numberpad { Dictionary, Editor, Layout, Options }
+import numberpad { Dictionary, Layout, Options }
 import random
 import ./typing { Typist }
 

@@ -1,4 +1,4 @@
-import numberpad { Dictionary, Editor, Layout, Options }
+import numberpad { Dictionary, Layout, Options }
 import ./typing { Typist }
 
 fn typist() -> Typist {

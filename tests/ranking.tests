@@ -1,5 +1,5 @@
 // The order of the learned words that share their keys.
-import numberpad { Dictionary, Editor, Layout }
+import numberpad { Dictionary, Layout }
 import ./typing { Typist }
 
 const zorj = "9999 666 777 5"

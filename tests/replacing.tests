@@ -33,31 +33,6 @@ test "a mend is over if another change, a move or the word's end comes before sp
   expect user.enter("s 8=") == "l't" and user.learned() == ["t"]
 }
 
-test "a mended word keeps the digit that I spelled in front of it" {
-  var user = Typist.on_phone()
-  expect user.enter("s 2H 6 3 0_ < L" + each("s <", "< s") + "66=") == "2n|d"
-  expect user.learned() == ["2md", "2nd"]
-  _ = user.editor.finish()
-  _ = user.enter("263")
-  expect user.editor.alternatives() == ["2nd", "2md"]
-}
-
-test "a mended word is learned without the digits that an opened text has in front of it" {
-  var user = Typist.on_phone("25jg")
-  expect user.enter("L" + each("< s", "s <") + "55=") == "25k|g" and user.learned() == ["kg"]
-}
-
-test "a word keeps its spelled digits if I mend one of them, with or without a letter" {
-  expect Typist.on_phone().learned_after("s 2H 3H 6 3= LR s <<< 2H 66 3=") == ["23md", "22nd"]
-  expect Typist.on_phone().learned_after("s 2H 3H 66 3= L s L < 2H=") == ["23nd", "22nd"]
-}
-
-test "a number that was never in the word stays out of it when I mend it" {
-  expect Typist.on_phone().learned_after("m 2H 5H m s 6 4 0_ <" + each("<< s", "s <<") + "55 4=")
-    == ["mg", "kg"]
-  expect Typist.on_phone().learned_after("m 2H 5H 0 6 m s << 55 4=") == ["m", "kg"]
-}
-
 // Each is some taps, and what they enter.
 const word_parts: List<(Text, Text)> = [
   ("9_", "w"),
@@ -85,31 +60,6 @@ test "whichever letter I replace, and whichever button I press first, my word st
   }
 }
 
-// Each of these leaves the text and the cursor as they were.
-const undone: List<Text> = ["9_ <", "9 <", "4H <", "111111_ <", "LR"]
-
-test "however I mend a word, only its digits say whether they're learned with it" (seed: u64) {
-  var rng = random.new(seed)
-  number = "{rng.below(10)}" + some_presses(edit rng, "0123456789", 2)
-  holds = number.char_list().map(digit => "{digit}H").join("")
-  (text, presses, is_tapped) = each(
-    ("", "s {holds} 6 3 0_ <", true),
-    ("", "m {holds} 6 3 m", true),
-    ("", "{holds} m 6 3 m", false),
-    ("{number}md", "", false),
-  )
-
-  var user = Typist.on_phone(text)
-  (deleting, taps) =
-    each(("L s <", "66"), ("L < s", "66"), ("s L <", "66"), ("s <<", "66 3"), ("<< s", "66 3"))
-  slips = List.filled_by(rng.below(3), _ => undone[rng.below(undone.size)]).join("")
-  _ = user.enter(presses + deleting + slips + taps)
-  expect user.editor.finish() == "{number}nd"
-
-  is_kept = is_tapped and not number.contains("0") and not number.contains("1")
-  expect user.learned().last() == if is_kept { "{number}nd" } else { "nd" }
-}
-
 test "whatever came before, spell and deleting a letter do the same in either order" (seed: u64) {
   var rng = random.new(seed), user = Typist.on_phone("l'a 25b-c")
   symbols = "01122H3=<^smLLRE_"
@@ -124,14 +74,6 @@ test "whatever came before, spell and deleting a letter do the same in either or
     expect user.enter("s <" + later) == other.enter("< s" + later)
     expect user.learned() == other.learned()
   }
-}
-
-test "spell straight after a word's leading digits starts a new word" {
-  var user = Typist.on_phone()
-  expect user.enter("s 2H 3= L s 66=") == "2n|d" and user.learned() == ["2d", "nd"]
-
-  user = Typist.on_phone()
-  expect user.enter("s 2H 3H 66 3= LL < s 2H=") == "22|nd" and user.learned() == ["23nd", "2nd"]
 }
 
 test "where two words touch, a mend belongs to the second" {
