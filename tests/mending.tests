@@ -1,7 +1,91 @@
-// What's learned when the cursor is somewhere other than the end of the text.
-import numberpad { Dictionary, Layout, Options }
+// Going back to a word to add to it, or to replace a letter. digits.tests has the mends that
+// involve digits in front of the word.
+import numberpad { Options }
 import random
 import ./typing { Typist, some_presses }
+
+fn tapping() -> Typist { Typist.on_phone(options: Options { mode: :tapping }) }
+
+// Going back to the end of a word.
+
+test "a word that's mended is learned as it ends up" {
+  expect tapping().learned_after("2 3 4_ < 5=") == ["adj"]
+  expect tapping().learned_after("2 3 4 0_ << 0_") == ["adg", "ad"]
+  expect tapping().learned_after("m 4663 m 7777=") == ["goods"]
+  expect tapping().learned_after("m s 2 3 4 0_ << s 5=") == ["adg", "adj"]
+  expect tapping().learned_after("m s 6 7 3333 0_ < s 7777=") == ["mp3", "mp3s"]
+}
+
+test "an accepted word can be mended once the space after it is deleted" {
+  var user = Typist.with_words([("good", 9), ("in", 9)])
+  expect user.enter("46 0 4663= 0_ < s 7777 0 46637") == "In goods [goods]"
+  expect user.learned() == ["goods"]
+}
+
+test "a predicted word that's mended isn't learned with its sentence's capital" {
+  var user = Typist.on_phone()
+  expect user.enter("4663 0_ < s 7777 0 46637") == "Goods [goods]"
+  expect tapping().learned_after("m 466 m 33 999=") == ["gooey"]
+}
+
+test "a mended word keeps a capital that's its own, or that came from shift" {
+  words = [("London", 9), ("May", 9), ("may", 5), ("good", 9)]
+  (presses, spelling) = each(
+    ("566366 m 33 777=", "Londoner"),
+    ("5663 m 9=", "Londw"),
+    ("629 m 22 33=", "maybe"),
+    ("2 0 629 m 2=", "Maya"),
+    ("2 0 ^4663 m 999=", "Goody"),
+    ("4663 m ^99=", "GoodX"),
+  )
+
+  var user = Typist.with_words(words)
+  _ = user.enter(presses)
+  expect user.learned() == [spelling]
+}
+
+test "a mended word is learned when spell starts another after its hyphen" {
+  expect tapping().learned_after("m s 2 3 4 0_ << 111111 s 5 6=") == ["adg", "ad", "jm"]
+}
+
+// Makes presses that have no space or punctuation, and returns where the word then starts. That
+// only moves when spell follows a number in predictive mode.
+fn word_start_after(edit user: Typist, presses: Str, start_before: Size) -> Size {
+  var start = start_before
+  for symbol in presses.chars {
+    starts_spelling = symbol == 's' and user.editor.mode == :predictive
+    _ = user.enter("{symbol}")
+    text = user.editor.committed()
+    if starts_spelling and text[start..].bytes.all(c => c.is_digit()) { start = text.size }
+  }
+
+  start
+}
+
+test "a word that I delete back to is mended whole, whatever came after it" (seed: u64) {
+  var rng = random.new(seed), user = Typist.on_phone(options: Options { automatic_capitals: false })
+  var start = word_start_after(edit user, some_presses(edit rng, "2346_+ms", 8) + "4 m", 0)
+  word = user.editor.committed()
+
+  // Any buttons, a space or punctuation, and then anything at all.
+  _ = user.enter(some_presses(edit rng, "=sm+_", 3) + each("0_", "1_", "11111_", "111111_"))
+  _ = user.enter(some_presses(edit rng, "01246=sm+_", 8) + "=")
+  while user.editor.committed() != word { _ = user.enter("<") }
+
+  start = word_start_after(edit user, "s 7777=", start)
+  expect user.editor.committed() == word + "s"
+  mended = word[start..] + "s"
+  dictionary = user.editor.dictionary
+  expect dictionary.matches(dictionary.layout.keys_of(mended)).has(mended)
+}
+
+test "punctuation ends spelling at once if I'm mending a word" {
+  var user = Typist.on_phone()
+  expect user.enter("4663 0_ < s 1_") == "Good."
+  expect user.editor.mode == :predictive and user.learned().is_empty()
+}
+
+// Deleting a letter, and spelling another in its place.
 
 test "a word that's mended in its middle is learned whole" {
   var user = Typist.on_phone("an outlat here")
@@ -12,155 +96,87 @@ test "a word that's mended in its middle is learned whole" {
   expect user.editor.alternatives() == ["Outlet"]
 }
 
-test "a move inside the word learns nothing yet, and spelling goes on" {
-  var user = Typist.on_phone()
-  expect user.enter("s 9999 6 777 55 LL") == "Zm|rk"
-  expect user.enter("< 666 E") == "Zork"
-  expect user.editor.mode == :spelling and user.learned().is_empty()
-  _ = user.enter("0_")
-  expect user.editor.mode == :predictive and user.learned() == ["zork"]
-}
-
-test "a move out of the word ends it, and spell in front of a word doesn't" {
-  var user = Typist.on_phone()
-  expect user.enter("843 0 s 9999 666 777 55 S") == "|The zork"
-  expect user.editor.mode == :predictive and user.learned() == ["zork"]
-  expect user.enter("RRRR s 2 88 99 0_") == "The aux |zork"
-  _ = user.editor.finish()
-  expect user.learned() == ["aux", "zork"]
-}
-
-test "a space inside a word ends only the part before it" {
-  var user = Typist.on_phone()
-  expect user.enter("s 9999 666 777 55 LL 0_") == "Zo |rk" and user.learned() == ["zo"]
-  _ = user.editor.finish()
-  expect user.learned() == ["zo", "rk"]
-}
-
-test "a word is learned whole and nothing else is, wherever the cursor is when it ends" (
-  seed: u64,
-) {
-  var rng = random.new(seed), user = Typist.on_phone("an outlat-3b here")
-  _ = user.enter("LLLLLLLLL <" + each("s", "m") + "33")
-  var at = 5
-  for step in some_presses(edit rng, "LLR", 20).chars {
-    next = if step == 'L' { at - 1 } else { at + 1 }
-    if not (0 <= next <= "outlet-3b".size) { continue }
-    at = next
-    _ = user.enter("{step}")
-    expect user.editor.mode != :predictive and user.learned().is_empty()
-  }
-
-  _ = user.enter(each("=", "m", "S", "E", "L".repeat(at + 1), "R".repeat(10 - at), "F", "O"))
-  expect user.learned() == ["outlet-3b"] and user.editor.mode != :spelling
-}
-
-test "however I edit a text by tapping, each word that it ends up with is known if it's mine" (
-  seed: u64,
-) {
-  // Each key has one character, and the text has none of those letters, except as capitals.
-  layout = Layout.new([(0, " "), (1, "-"), (2, "a"), (3, "b"), (4, "c"), (5, ".")])
-  options = Options { mode: :tapping, automatic_capitals: false }
-  var rng = random.new(seed), user = Typist.new(Dictionary.new(layout), options)
-  user.editor.open("AB-C --BA. C-")
-  _ = user.enter(some_presses(edit rng, "01112345LLLLLRRSE<<", 100))
-
-  text = user.editor.finish()
-  for part in text.replace(".", " ").replace("--", " ").words() {
-    word: Text = part.trim_chars("-")
-    expect user.learned().has(word) == (word != word.upper_ascii())
-  }
-}
-
-test "no word of an opened text is learned unless I tap a letter of it" (seed: u64) {
-  var rng = random.new(seed)
-
-  // The first presses have no keys with letters, and the second never leave predictive mode.
-  presses = some_presses(edit rng, each("LLLRRSE<=^sm_01", "LLLRRSE<=^+_012346"), 80)
-  expect Typist.on_phone("Zork's 10kg out-let 3D.").learned_after(presses + "F").is_empty()
-}
-
-test "accept doesn't divide a word" {
-  expect Typist.on_phone("outlat").learned_after("L < s 33= s 8= F") == ["outlet", "outlett"]
-  expect Typist.on_phone("e-mail").learned_after("S R s 2= s 2= F") == ["ea-mail", "eaa-mail"]
-}
-
-test "two words that touch stay two as I move through them" {
-  var user = Typist.on_phone()
-  expect user.enter("s 99= s 999 LL E") == "Xy"
-  expect user.editor.finish() == "Xy" and user.learned() == ["x", "y"]
-  expect Typist.on_phone().learned_after("s 99= 111111 s 999 LLL RRR S E F") == ["x", "y"]
-}
-
-test "where two words meet, I'm in the second, from either side" {
-  var user = Typist.on_phone()
-  expect user.enter("s 99= s 999 L") == "X|y" and user.editor.mode == :spelling
-  expect user.learned() == ["x"]
-  expect user.enter("L s R") == "X|y" and user.editor.mode == :predictive
-  expect Typist.on_phone().learned_after("s 99= s 999= L s 2 F") == ["x", "y", "ay"]
-  expect Typist.on_phone().learned_after("s 99= s 999= LLR s 2 F") == ["y", "x", "ay"]
-}
-
-test "deleting letters where two words meet leaves them two, and deleting a space joins them" {
-  expect Typist.on_phone().learned_after("s 99 2= s 999 L < S F") == ["xa", "y", "x"]
-  expect Typist.on_phone().learned_after("s 99= 0 s 999 L < F") == ["x", "xy"]
-}
-
-test "moving back to the end of an accepted word goes back into it" {
-  var user = Typist.on_phone()
-  _ = user.enter("s 99= 0_ L s 999")
-  expect user.editor.finish() == "Xy " and user.learned() == ["x", "xy"]
-  expect Typist.on_phone().learned_after("s 99=" + each("LR", "SE", "111111 L") + "s 999 F")
-    == ["x", "xy"]
-  expect Typist.on_phone().learned_after("s 99= 111111 s 22= LL s 999 E F") == ["x", "xy", "b"]
-}
-
-test "a move that has nowhere to go leaves the word as it is" {
-  expect Typist.on_phone().learned_after("s 99=" + each("R", "E") + "s 999 F") == ["x", "y"]
-  expect Typist.on_phone().learned_after("s 99" + each("R", "E") + "999 F") == ["xy"]
-}
-
-test "an opening mark can become part of a word that I put in front of it" {
-  expect Typist.on_phone("'tis").learned_after("SR s L s 99 F") == ["x'tis"]
-}
-
-test "an apostrophe or a hyphen joins the parts of a word, and a second one doesn't" {
-  expect Typist.on_phone().learned_after("s 2 3 4 L 111111 F") == ["ad-g"]
-  expect Typist.on_phone().learned_after("s 2 3 4 L 111111_ 111111 F") == ["ad", "g"]
-  expect Typist.on_phone().learned_after("s 2 3 111111 4 LL 111111" + each("", "R", "0") + "F")
-    == ["ad", "g"]
-  expect Typist.on_phone().learned_after("s 2 3 111111 4 LL 111111 L F") == ["g", "ad"]
-  expect Typist.on_phone().learned_after("s 22 111111 3 111111 4 LL < F") == ["b", "g"]
-  expect Typist.on_phone().learned_after("s 2 111111 3 111111 4 LL < 5 F") == ["a-j-g"]
-}
-
-test "I'm in the rest of a divided word even if it starts with an apostrophe" {
-  var user = Typist.on_phone()
-  expect user.enter("s 3 666_66 11111 8 LL 0_ R") == "Don '|t" and user.learned() == ["don"]
-  expect Typist.on_phone().learned_after("s 3 666_66 11111 8 LL 0 F") == ["don", "t"]
-}
-
-test "only the text before the cursor says whether punctuation ends spelling" {
-  var user = Typist.on_phone("zork")
-  expect user.enter("S s 1_") == ".|zork" and user.editor.mode == :spelling
-  expect user.enter("R 1_") == ".z.|ork" and user.editor.mode == :predictive
-}
-
-test "only the text before the cursor says where spell starts a new word" {
-  expect Typist.on_phone("ork").learned_after("S s 9999 F") == ["zork"]
-  expect Typist.on_phone("l'au").learned_after("LL s 33 F") == ["eau"]
-  expect Typist.on_phone().learned_after("s 3333_ 3= L s 2 F") == ["3d", "ad"]
-  expect Typist.on_phone().learned_after("s 9 6 0_ LL < s 2 F") == ["wm", "am"]
-  expect Typist.on_phone().learned_after("s 2 3 4 L 0_ s 5 F") == ["ad", "jg"]
-}
-
 test "a word keeps the capitals that are there, and is learned without an automatic one" {
   var user = Typist.on_phone("Pump")
   expect user.enter("S s 2=") == "A|Pump" and user.learned() == ["APump"]
   expect user.enter("< R < s 5=") == "J|ump" and user.learned() == ["APump", "jump"]
 }
 
-test "a move learns nothing when learning is off" {
-  var user = Typist.on_phone("an outlat here", Options { learns_words: false })
-  expect user.enter("LLLLLL < s 33 S") == "|an outlet here" and user.learned().is_empty()
+test "a word is learned whole when I mend the letter after its hyphen" {
+  var user = Typist.on_phone("e-nail")
+  expect user.enter("LLL" + each("< s", "s <") + "6=") == "e-m|ail" and user.learned() == ["e-mail"]
+}
+
+test "a word is learned whole when I mend after its apostrophe, even if I try prediction first" {
+  var user = Typist.on_phone("don'y")
+  expect user.enter("< 8 s 8 0_") == "don't " and user.learned() == ["don't"]
+}
+
+test "with nothing deleted, spell after an apostrophe starts a new word" {
+  var user = Typist.on_phone("l'")
+  expect user.enter(each("", "2 <") + "s 2 6 444=") == "l'ami" and user.learned() == ["ami"]
+}
+
+test "a mend outlasts presses that leave the text, the cursor and the word alone" {
+  since = each("_", "+", "-", "^^", "8 <", "R", "E")
+  expect Typist.on_phone("don'y").learned_after("< {since} s 8=") == ["don't"]
+}
+
+test "a mend is over if another change, a move or the word's end comes before spell" {
+  since = each("1_ <", "2H <", "< 11111", "LR", "SE", "=", "mm")
+  expect Typist.on_phone("don'y").learned_after("< {since} s 8=") == ["t"]
+
+  var user = Typist.on_phone("don'y")
+  _ = user.enter("<")
+  user.editor.open("l'")
+  expect user.enter("s 8=") == "l't" and user.learned() == ["t"]
+}
+
+// Each is some taps, and what they enter.
+const word_parts: List<(Text, Text)> = [
+  ("9_", "w"),
+  ("111111_ 9_", "-w"),
+  ("11111_ 9_", "'w"),
+  ("4H", "4"),
+  ("111111_ 4H", "-4"),
+]
+
+test "whichever letter I replace, and whichever button I press first, my word stays whole" (
+  seed: u64,
+) {
+  var rng = random.new(seed)
+  var parts =
+    [word_parts[0]] + List.filled_by(rng.below(5), _ => { word_parts[rng.below(word_parts.size)] })
+
+  word = parts.map(part => part.1).join("")
+  taps = "s" + parts.map(part => part.0).join("") + each("=", "0_ <", "0_ L", "m")
+  buttons = each("s <", "< s", "< 8 s")
+  for at, c in word.bytes {
+    if c != 'w' { continue }
+    var user = Typist.on_phone("a ")
+    _ = user.enter(taps + "L".repeat(word.size - at - 1) + buttons + "8=")
+    expect user.learned() == [word, word[..at] + "t" + word[at + 1..]]
+  }
+}
+
+test "whatever came before, spell and deleting a letter do the same in either order" (seed: u64) {
+  var rng = random.new(seed), user = Typist.on_phone("l'a 25b-c")
+  symbols = "01122H3=<^smLLRE_"
+  for _ in 0..20 {
+    _ = user.enter(
+      some_presses(edit rng, symbols, 6) + ["=", "L", "R", "111111 s 2 R"][rng.below(4)]
+    )
+    if not (user.editor.before_cursor().bytes.last() is some(c) and c.is_letter()) { continue }
+
+    var other = copy user
+    later = some_presses(edit rng, symbols, 6) + "="
+    expect user.enter("s <" + later) == other.enter("< s" + later)
+    expect user.learned() == other.learned()
+  }
+}
+
+test "where two words touch, a mend belongs to the second" {
+  var user = Typist.on_phone()
+  expect user.enter("s 9999 666 777 5= s 2= L < s 55=") == "Zork|a"
+  expect user.learned() == ["zorj", "ka"]
 }
