@@ -1,7 +1,8 @@
 # numberpad
-Text entry for a device with a few keys, such as a remote control or a handheld meter. You assign letters to keys, supply a weighted word list and send timed presses. The user either taps a key until its letter comes up, or presses once for each letter and picks from the words that match. Sentences get capitals, and a word that's spelled out is predicted from then on. Holding a key enters its digit. You can open a saved text, and the user can edit it anywhere with a cursor.
+This package lets people enter text on a device that has only a few keys, such as a remote control or a handheld meter. You assign letters to the keys, supply a weighted word list and send timed presses. The user presses once for each letter, and picks from the words that match. If their word is missing, they spell it out by tapping each key until its letter comes up, and it's predicted from then on. Sentences get their capitals automatically.
 
-Add it to your project with `stet add PATH/TO/THIS/FOLDER local/numberpad`.
+## Entering text
+Add the package to your project with `stet add PATH/TO/THIS/FOLDER local/numberpad`. This program predicts one word, spells another, and then predicts that too.
 
 ```stet
 import local/numberpad { Dictionary, Editor, Layout }
@@ -10,26 +11,33 @@ fn main() {
   dictionary = Dictionary.new(Layout.phone(), [("good", 90), ("home", 70), ("gone", 50)])
   var editor = Editor.new(dictionary)
 
-  // Each time is a Duration since any start that you like, such as power-on.
-  for at, key in [4, 6, 6, 3] { editor.press(:key(key), 200ms * at) }
+  // Each press has a time, which is a Duration since any start that you like, such as power-on.
+  for key in [4, 6, 6, 3] { editor.press(:key(key), 1s) }
   Console.print(editor.alternatives().join(" "))  // Good Home Gone
-  editor.press(:next, 1s)
-  Console.print(editor.provisional())  // Home
+  editor.press(:next, 2s)
+  editor.press(:key(0), 3s)  // A space commits "Home".
 
-  editor.press(:key(1), 2s)  // This commits the word, and taps a full stop.
-  editor.tick(3s)            // The timeout commits that.
-  Console.print(editor.committed())  // Home.
+  // "hog" isn't in the list, so tap it out: 44 is h, 666 is o and 4 is g.
+  editor.press(:spell, 4s)
+  for key in [4, 4, 6, 6, 6, 4, 0] { editor.press(:key(key), 5s) }
+  editor.tick(6s)  // The timeout commits the space, and the word is learned.
+
+  // It now takes one press for each letter.
+  for key in [4, 6, 4] { editor.press(:key(key), 7s) }
+  Console.print(editor.provisional())  // hog
+  Console.print(editor.finish())       // Home hog hog
 }
 ```
 
-demo/main.stet lets you try it. `stet run demo/main.stet` plays an example, and `stet run demo/main.stet -- 4663 + 0 s 99996663 0 963` takes your own presses. An argument such as `"open:Pump 3 inlet"` opens a text, and `l`, `r`, `h` and `e` are left, right, start and end. A `d` holds the last key for its digit, so `1d 0d 1 5d` is "10.5".
+A word or a character is *provisional* while the user can still change it, and is then *committed* to the text. After each press, draw `before_cursor()`, `provisional()` and `after_cursor()`, in that order. `committed()` is the text on both sides of the cursor. If `deadline()` returns a time, call `tick` then.
 
-## Setting up
-- **Keys.** `Layout.phone()` has letters on 2 to 9, punctuation on 1 and the space on 0. For your own, give each key a code and its characters (see Limits for other alphabets): `Layout.new([(10, "abcdefghijklm"), (11, "nopqrstuvwxyz"), (12, " .")])`. Each Unicode code point is one tap, and nothing is normalized, so write the layout and the words in the same form. Combining marks are letters, except U+FE0E and U+FE0F, which are punctuation like the emoji that they follow.
-- **Words.** Heavier words are offered first. A word is refused if it has a space, no letters, or a letter that's on no key. To skip such words in a long list, call `dictionary.add(word, weight)` for each and catch the failure. A character that isn't on a key with letters takes no press, so "don't" is 3668.
-- **Options.** `Editor.new(dictionary, Options { … })` sets the starting `mode`, the `timeout` (1s), `automatic_capitals` and `learns_words`. **Turn `learns_words` off for a password.**
+`alternatives()` is what the user can cycle through, and `chosen()` is where they are in it. If `pressed()` has keys but there are no alternatives, no word matches yet, so that's the time to offer `:spell`. The provisional word is then a *stand-in*, which has a letter for each press. `mode` and `is_capital()` suit a status line.
 
-## Presses
+`finish()` returns the text and empties the editor. To edit a saved text, pass it to `open`, which finishes the old one without returning it, and leaves the cursor at the end of the new one.
+
+To try all this, run `stet run demo/main.stet`, which plays an example, or give it your own presses, as in `stet run demo/main.stet -- 4663 + 0 s 99996663 0 963`. There `+` is next, `s` is spell, and `l`, `r`, `h` and `e` are left, right, start and end. A `d` holds the last key, and an argument such as `"open:Pump 3 inlet"` opens a text.
+
+## Buttons
 Map your device's buttons to these, and pass them to `editor.press(button, now)`. You don't need them all.
 
 | Button | While predicting a word | Otherwise |
@@ -43,105 +51,79 @@ Map your device's buttons to these, and pass them to `editor.press(button, now)`
 | `:switch_mode` | Commits the word, and changes to tapping. | Ends the word, and changes between tapping and prediction. Letters that follow with no space still add to it. |
 | `:left`, `:right`, `:start`, `:end` | Commits the word, and moves the cursor. | Commits the tapped character, and moves the cursor. Left and right pass one code point, as backspace does. |
 
-Spelling is tapping until the word ends, and then prediction comes back. White space always ends it. Punctuation does once the word has a letter or a digit, so a word can follow an opening quote or bracket, and is learned without it. Spell straight after a word that has a letter carries on that word, and so does spell straight after deleting a letter. Otherwise, after a hyphen, an apostrophe or a number it starts a new one, so "10", spell, "kg" learns "kg". To teach it "3D", press spell before the 3. Deleting a letter never starts a new word, so a spelled "2md" can be mended to "2nd". A digit in front of a word is never learned with it if it was entered in predictive mode, or came with an opened text. If one takes no press, as a phone's 0 and 1 don't, the word is learned from its first letter, so "15kg" teaches "kg".
+Spelling is tapping until the word ends, and then prediction comes back.
 
-What's entered goes in at the cursor. A word reaches to both sides of it, and is learned whole when it ends, if any of its letters was tapped. A move out of the word ends it, and a move inside it doesn't. A space or punctuation in the middle ends only the part before it.
+**To let a long press enter a digit,** send the press as the key goes down, and call `editor.hold(key, now)` if it stays down. You decide how long that takes, but **make it shorter than the `timeout`**. In any mode, what the user saw before the press is then committed, and so is the first digit among the key's characters. A hold is no more than a tick if its key has no digit, or if anything but ticks has followed that key's press, so it's safe to send one each time that a key repeats.
 
-After each press, draw `before_cursor()`, `provisional()` and `after_cursor()`, in that order. `committed()` is the first and the last of those together. `alternatives()` is what the user can cycle through, and `chosen()` is where they are in it. If `pressed()` has keys but there are no alternatives, no word matches yet, which is the time to offer `:spell`. What's provisional is then a stand-in, which has no digits. `mode` and `is_capital()` suit a status line. If `deadline()` returns a time, call `tick` then.
+## Setting up
+- **Keys.** `Layout.phone()` has letters on 2 to 9, punctuation on 1 and the space on 0. For your own, give each key a code and its characters, as in `Layout.new([(10, "abcdefghijklm"), (11, "nopqrstuvwxyz"), (12, " .")])`.
+- **Words.** Heavier words are offered first. A word is refused if it has a space, no letters, or a letter that's on no key. To skip such words in a long list, call `dictionary.add(word, weight)` for each and catch the failure. A character that isn't on a key with letters takes no press, so "don't" is 3668.
+- **Options.** `Editor.new(dictionary, Options { … })` sets the starting `mode`, the `timeout` (1s), `automatic_capitals` and `learns_words`. **Turn `learns_words` off for a password.**
+- **Saving what's learned.** Save `editor.dictionary.learned`, which has each word once, latest last. After a restart, pass the words to `dictionary.learn` in that order, and they keep their ranking.
 
-`finish()` returns the text and empties the editor. `open(text)` ends the old text in the same way, and puts any text in its place, with the cursor at its end. If you want the old one, call `finish()` first.
-
-Learned words are offered after your list's, latest first, so a correction comes before its typo. One is the latest again whenever it ends with a tapped letter in it, or you teach it again, but not when it's only chosen. To keep them and their ranking over a restart, save `editor.dictionary.learned`, which has each once, latest last, and pass them to `dictionary.learn` in that order.
-
-With half a million words on a phone's keys, loading takes under two seconds on a server's core, and a press takes well under a millisecond on average. Learning a word again takes time in proportion to all the learned words, about a millisecond for each 100,000.
-
-## Holding a key
-Send a key's press as it goes down. If it stays down, call `editor.hold(key, now)`. You decide how long that takes, and can tick in between, but **make it shorter than the `timeout`** (see Limits).
-
-In any mode, the first digit among the key's characters then takes the place of what that one press entered. What was provisional before the press is committed as the user saw it, the digit is committed after it, and nothing is left provisional. For shift, spelling and learning, it counts as a digit that was tapped in the current mode.
-
-A hold is no more than a tick if its key has no digit, or if it doesn't follow a press of that key with only ticks between. So it's safe to send one each time that a key repeats.
+## Spelling and learning in detail
+- **A word is learned as it ends,** in any mode, if one of its letters was tapped. It ends at a space or punctuation, accept, a change of mode, a move out of it, `finish` or `open`. All of it is learned, on both sides of the cursor, but a space or punctuation in the middle ends only the part before it.
+- **Learned words are offered after your list's,** latest first, so a correction comes before its typo. One is the latest again whenever it ends with a tapped letter in it, or you teach it again, but not when it's only chosen.
+- **White space always ends spelling.** Punctuation only does once the word has a letter or a digit, so a word can follow an opening quote, and is learned without it.
+- **Spell carries on a word** if it comes straight after one that has a letter, or straight after a letter was deleted. So a spelled "2md" can be mended to "2nd". Otherwise it starts a new word, as it does after a hyphen, an apostrophe or a number.
+- **Digits in front of a word are only learned with it if they were tapped or held as part of it,** while spelling or in tapping mode. So "10", spell, "kg" teaches "kg", and to teach "3D" you press spell before the 3. If one of them takes no press, as a phone's 0 and 1 don't, the word is learned from its first letter, so "15kg" teaches "kg".
 
 ## Limits
+**Digits**
 - A hold never replaces a character that has timed out. That stays, and the digit follows it unless it's that very digit. So in tapping mode a late hold of 2 gives "A2", and after 22 it gives "C2". A predicted letter has no timeout.
 - A character on a key without letters takes no press in prediction. A phone's 0 and 1 have no letters, so "b10" is offered for 2, and not for 210. Words that you list or teach are offered as given, so a "10kg" among your saved words is offered for 54.
 - A digit that came with a predicted word was entered in predictive mode. So a predicted "3D" mended with "s" teaches "Ds", just as "4G" mended with "B" teaches "GB".
 - Spell straight after a word's leading digits starts a new word, unless a letter has just been deleted. So spelling an n between the 2 and the d of "2d" teaches "nd", and not "2nd".
+
+**What's learned**
 - An apostrophe at either end of a word isn't learned, so "goin'" comes back as "goin".
 - Where two words touch, a mend belongs to the second. If "zorj" was accepted straight before "a", mending its j to k teaches "ka".
 - A name that's spelled at the start of a sentence is learned without its capital.
+- An opened text can have letters that are on no key. A word that has one can be edited, but isn't learned.
+- `learn` passes over a saved word whose only letter was U+FE0E or U+FE0F, from when those counted as letters.
+
+**Alphabets and capitals**
+- Each Unicode code point is one tap, and nothing is normalized, so write the layout and the words in the same form. Combining marks are letters, except U+FE0E and U+FE0F, which are punctuation like the emoji that they follow.
 - A zero-width non-joiner or a middle dot ends a word, so spelling the Catalan "col·la" teaches "col".
 - Letters with the same capital, such as ı and i, must share a key, and shift may change between words that differ only in those.
 - Only a line feed starts a line, and only ".", "?" and "!" end a sentence.
-- An opened text can have letters that are on no key. A word that has one can be edited, but isn't learned.
-- `learn` passes over a saved word whose only letter was U+FE0E or U+FE0F, from when those counted as letters.
 - Taps never skip a character, even if a capital makes two look the same. At the start of a sentence, a key with "abAB" shows A, B, A, B.
 - Capitals are Unicode's default ones, whatever the language, so a Turkish i becomes I. **If your fields begin with units, such as µA or mV, turn `automatic_capitals` off.**
 
+**Speed**
+- With half a million words on a phone's keys, loading takes under two seconds on a server's core, and a press takes well under a millisecond on average.
+- Loading grows with the square of the number of words that share the same keys.
+- Learning a word again takes time in proportion to all the learned words, about a millisecond for each 100,000.
+
 ## What's proved
-These hold for any layout and word list.
+These hold for any layout and word list. The rules for each press are in promises.stet, and those that take several presses are in proved.stet.
 
-**Words match their keys.**
-- A layout has just the keys and characters that you gave it. A word's keys are one for each of its characters that's on a key with letters, in order, and each is the key that the character is tapped on.
-- A dictionary starts with just the words of your list, and is refused only if one of them has a space, no letters, or a letter that's on no key.
-- While predicting, a key with letters adds itself to `pressed()`, and backspace takes off the last one.
-- The alternatives are exactly the dictionary's words that have those keys, apart from a capital. None is there twice, and the provisional word is one of them if there are any.
-- Pressing next, or previous, once for each alternative shows every one exactly once, and ends where it began.
+**Words match their keys.** A layout has just the keys that you gave it, and a dictionary starts with just your words. The alternatives are exactly the known words that have the keys that were pressed, apart from a capital. Cycling in either direction shows each of them once, and ends where it began.
 
-**What's shown is what's committed.**
-- Taps go through a key's characters in order, and round again. Another tap in time commits nothing, and restarts the timeout. The timeout, or any other button but backspace, commits the character as it was shown.
-- Accept, a change of mode, a move or a key without letters commits a predicted word as it was shown. No other press commits any of it.
-- Backspace deletes the character before the cursor if nothing is provisional, and otherwise leaves the committed text alone. No other press or tick changes the text that's already committed, and what they add goes in at the cursor.
-- A move never changes the text, beyond committing what was shown. Left and right pass one character, if there is one, and start and end go all the way.
-- `finish` returns the text before the cursor, the provisional and the text after it, and leaves all three empty. `open` leaves exactly your text, with the cursor at its end and nothing provisional.
-- A press or a hold fails only for a key that the layout lacks, and then changes nothing.
+**What's shown is what's committed.** Taps go through a key's characters in order. The timeout, or any other button but backspace, commits the character as it was shown. A predicted word is committed whole and as it was shown, or not at all. What's entered goes in at the cursor, and only backspace changes text that's already committed. A move goes where it should, and `finish` and `open` hand over the text exactly. A press or a hold fails only for a key that the layout lacks, and then changes nothing.
 
-**A held key gives its digit once.**
-- A key's digit is the first digit among its characters.
-- Pressing a key that has a digit and holding it in time commits what was shown before the press, and then the digit, at the cursor. Nothing is left provisional, and a second hold adds nothing. In time means that the hold and any ticks come before the timeout. A predicted letter has no timeout.
-- A late hold never changes committed text. It adds the digit, unless the press has already left that digit before the cursor.
-- A hold is no more than a tick if its key has no digit, or if another press, `finish`, `open` or a hold of that key has come since the key's press.
-- A held digit becomes part of the word, and turns shift off. A hold ends spelling or teaches a word only by committing a space or punctuation, under the rules below.
+**A held key gives its digit once.** A hold that comes in time commits what was shown before the press, and then the digit. A second hold adds nothing, and a late one never changes committed text.
 
-**A spelled word is offered.**
+**A known word is never forgotten,** and pressing its keys offers it, at any pace, when they start a new prediction. With `learns_words` off, nothing that the editor does changes the dictionary. Teaching a word that isn't in the list files it ahead of the other learned words with its keys, and makes it the last of `learned`, whose other words keep their order.
 
-The editor keeps a record of where each word starts, and of how each character was entered: tapped in which mode, predicted or opened, and with shift or without. It also records whether a letter has just been deleted. The rules about learning and spelling are proved for the word as it's recorded. **That the record is right is only tested,** except in the one run of presses below.
-- With learning on, a word that has a tapped letter is known once it ends, unless it has a letter that's on no key. Accept, `:switch_mode`, `finish` and `open` teach all of it, on both sides of the cursor. A tapped space or punctuation teaches the part before it.
-- A number in front of the word is left out, unless it was tapped while spelling or in tapping mode, and each of its digits takes a press.
-- A move either learns nothing and keeps the mode, or ends spelling and learns the whole word. If it commits a space or punctuation, the rules for those apply instead.
+**A spelled word is offered.** The editor keeps a record of where each word starts, how each character was entered, and whether a letter has just been deleted. These rules are proved for the word as it's recorded, and **that the record is right is only tested.**
+- With learning on, a word that has a tapped letter is known once it ends, unless it has a letter that's on no key. Digits in front of it are left out unless they were tapped and each takes a press.
 - Nothing is learned unless the word at the cursor has a tapped letter.
-- In predictive mode, spell carries on the word before the cursor if that has a letter, and ends with a letter or a digit, or if a letter has just been deleted. Otherwise it starts a new word, as it does after a number.
-- With the cursor after a letter of the word and nothing provisional, spell and backspace, in either order, leave the user tapping into that same word, less the letter.
-- Accept and `:switch_mode` end spelling, and so does white space when it's committed. Punctuation that isn't part of the word does too, but only once the word has a letter or a digit before the cursor. If `:spell` commits the space or punctuation, spelling starts again.
-- Apart from a move, no other press or tick ends spelling. For a key with just one character in the middle of a word, that's only tested.
-- A known word is never forgotten, and pressing its keys offers it, at any pace, when they start a new prediction.
-- A word that was just spelled is offered even while the space after it is still provisional. If the space is on the word's own first key, it has to time out first.
-- One run of presses is proved from start to finish: press spell, tap a word, end it and press its keys, and the word is offered. That covers words of small letters, with no shift or opening mark, with next between the letters, and with every press at the same time. The run starts between words or straight after a number, with no word straight after the cursor.
-- With `learns_words` off, no press, hold, tick, `finish` or `open` changes the dictionary.
+- Spell carries on a word or starts a new one as described above. After a letter, spell and backspace in either order leave the user in the same word, less that letter.
+- Accept, a change of mode and white space end spelling, and so does punctuation once the word has a letter or a digit. A move either learns nothing and keeps the mode, or ends spelling and learns the whole word, unless it commits a space or punctuation.
 
-**The latest word comes first.**
-- Teaching a word that isn't in the list files it ahead of the other learned words with its keys, and makes it the last of `learned`. The rest of `learned` keeps its order, and no word is there twice.
-- That the editor teaches a known word again as it ends, that the list's words stay ahead, and that words are offered in the order that they're filed in, are only tested.
+One run is proved from start to finish, record and all: press spell, tap a word, end it and press its keys, and the word is offered. That covers words of small letters, with no shift or opening mark, with next between the letters, and with every press at the same time. The run starts between words or straight after a number, with no word straight after the cursor.
 
 ## What's only tested
-The editor is compared with a plain model over generated presses. That and the other tests are all that cover:
-- which characters are letters, digits and joiners, that white space is none of those, that no digit has a capital, and that a capital is a letter on the same key as its small one. The proofs above take these as they find them.
-- where capitals go, and how a word takes one
-- the record of where words start and how each character was entered. It's what makes sure that:
-  - a word stays whole as it's tapped, and a mended word is learned as it ends up
-  - words that touch stay two
-  - a mended word keeps its tapped digits through later deletions and moves
-  - another change, a move or the end of the word stops a letter from counting as just deleted
-  - a tapped or held digit counts as entered in the current mode, and a number from before spell stays out
-  - a capital from shift is learned, and an automatic one isn't unless the word has others
-  - an opened text's characters aren't tapped, and its capitals are the user's own
-- which moves leave a word, that accept doesn't divide one, and that moving back to an accepted word goes back into it
-- that a letter, a digit or a joiner on a key of its own leaves spelling going in the middle of a word
-- that nothing but the word that has ended is learned, and the order of `learned` over a session
-- the mode after `finish` or `open`
-- the order of the matches, that the saved words restore it, and which one is shown after shift
-- the stand-in that's shown while no word matches, that it has the keys that were pressed, and that it has no digit
-- which layouts are accepted, the phone's keys and the default options
-- that the time for a press or a hold grows no faster than the word, the text or the number of matches
+The editor is compared with a plain model over generated presses. That and the other tests are all that cover these:
+- The record of a word, which says where words that touch are divided, which digits were spelled as part of a word, how long a mend lasts, and which capitals are the user's own.
+- Which characters are letters, digits and joiners, and what their capitals are. The proofs take these as they find them.
+- Where capitals go, and which match is shown after shift.
+- Which moves leave a word, that accept doesn't divide one, and that a key with just one character leaves spelling going in the middle of one.
+- That nothing but the word that has ended is learned, and that the editor makes a known word the latest again.
+- The order in which matches are offered, and that the saved words restore it.
+- The stand-in, including that it has the keys that were pressed, and no digit.
+- Which layouts are accepted, the phone's keys, the default options, and the mode after `finish` or `open`.
+- That the time for a press or a hold grows no faster than the word, the text or the number of matches.
 
 A few of the package's own assumptions are checked as it runs, and would panic if they broke. The proofs are about calls that return, so they don't rule that out. The main one is that the dictionary accepts every word that can be spelled on its keys.
