@@ -8,10 +8,10 @@
 5. A stand-in never shows a digit, and a word that I've spelled never comes back with a digit in front that took no press.
 6. Text that I've committed changes only when I delete it, or the program takes it or opens another. Moving the cursor never changes it, beyond committing what I saw. What I enter or delete changes it only at the cursor.
 7. My sentences begin with a capital, unless I say otherwise. But text that's already there never gains or loses one.
-8. Punctuation never ends spelling before my word has a letter or a digit, and white space always ends it.
+8. Punctuation never ends spelling before my word has a letter or a digit, and white space always ends it. Only the part before the cursor counts.
 9. A word that I've spelled or mended is learned whole, wherever in it the cursor is when it ends. Replacing a letter never divides it, whichever of spell and backspace I press first.
 10. Of the learned words for my keys, the one that I spelled last comes first.
-11. No word is learned unless I tapped a letter of it, and with learning off, nothing that I enter gets into the dictionary.
+11. No word of my text is learned unless I tapped a letter of it, and with learning off, nothing that I enter gets into the dictionary.
 12. A held key gives its digit once, and keeps what I'd entered before it went down, just as I saw it. Only rules 3 and 6 outrank this: if the press was another tap of the same key, and times out before the hold, the character that it moved on to stays.
 
 ## Other rules
