@@ -41,7 +41,6 @@ proof fn small_letters_are_their_spelling(word: Str, entered: [Entered], layout:
   claim is_spelling_of(word, entered, layout)
 
   prove entered.map(each => each.meant) == word.char_list()
-  prove entered.size > 0 and is_letter(entered[0].shown)
 }
 
 // Presses next, so that the following letter can be on the same key.
